@@ -1,0 +1,21 @@
+// The signs that seeds raise.
+import ./spelling { ways_to_spell }
+import ./words { Word }
+
+pub const first_seed = 1
+
+// Each sign has two rows, and is read as a page is.
+pub table Sign | text: Str                                        | newspaper: Str {
+  metropolitan | "GRAND METROPOLITAN HOTEL\nAND WINTER BALLROOMS" | "The Harbor Evening Ledger"
+  kingfisher   | "KINGFISHER COSMOPOLITAN\nHOTEL AND WINTER GARDENS" | "The Port Halcyon Sentinel"
+  wellington   | "WELLINGTON COMMODORE\nHOTEL AND MINERAL WATERS" | "The Saltmarket Courier"
+  flamingo     | "FLAMINGO WATERFRONT\nHOTEL AND WINTER GARDENS"  | "The Esplanade Nightly Post"
+  dogwood      | "DOGWOOD CENTRAL HOTEL\nAND MINERAL WATERS"      | "The Ferry Point Observer"
+}
+
+pub fn raised_by(seed: u32) -> Sign { Sign.all[(Int(seed) - first_seed).floor_mod(Sign.all.size)] }
+
+// Lists the words that the sign can spell with all of the `kept` letters burning.
+pub fn Sign.words(self, kept: [Int] = []) -> List<Word> {
+  Word.all.filter(word => not ways_to_spell(@text, word.text, kept).is_empty())
+}
