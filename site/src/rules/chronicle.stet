@@ -1,0 +1,83 @@
+// The city's history, which is a list of the words that its sign has spelled. Everything that's
+// drawn or printed is worked out from it. Nights are counted from 0.
+import ./oracle
+import ./signs { Sign }
+import ./spelling { spells }
+import ./words { Word }
+
+// `lit` has the places of the letters that survived, and `kept` those that the reader asked for.
+pub data Issue { word: Word, lit: List<Int>, kept: List<Int> }
+
+// Tomorrow's issue is set in advance, so a letter is only ever promised along with a word for it.
+pub type Chronicle {
+  pub readonly seed: u32,
+  pub readonly sign: Sign,
+  pub readonly issues: List<Issue>,
+  pub readonly tomorrow: Issue,
+}
+  claim @issues.size > 0
+  // Every word comes from the sign's own letters, in their order.
+  claim every issue in @issues { spells(@sign.text, issue.lit, issue.word.text) }
+  claim spells(@sign.text, @tomorrow.lit, @tomorrow.word.text)
+  // No letter that the reader kept goes dark.
+  claim every issue in @issues {
+    every place in issue.kept { issue.lit.has(place) }
+  }
+  claim every place in @tomorrow.kept { @tomorrow.lit.has(place) }
+
+// Asks the oracle for the issue after `past`, and accepts it only if it keeps the rules.
+fn plan(seed: u32, sign: Sign, past: [Issue], kept: [Int]) -> Issue? {
+  claim if result is some(issue) {
+    issue.kept == kept
+      and spells(sign.text, issue.lit, issue.word.text)
+      and every place in kept { issue.lit.has(place) }
+  }
+
+  (word, lit) = try oracle.propose(seed, sign, past.map(issue => issue.word), kept)
+  if not spells(sign.text, lit, word.text) { return none }
+  if not kept.all(place => lit.has(place)) { return none }
+  Issue { word, lit, kept }
+}
+
+pub fn Chronicle.new(seed: u32) -> Chronicle {
+  sign = signs.raised_by(seed)
+  first = plan(seed, sign, [], []) else panic("every sign spells something")
+  tomorrow = plan(seed, sign, [first], []) else panic("every sign spells something")
+  Chronicle { seed, sign, issues: [first], tomorrow }
+}
+
+pub fn Chronicle.tonight(self) -> Int { @issues.size - 1 }
+
+pub fn Chronicle.begin_next_night(edit self) {
+  // What was promised is printed, and no back issue changes.
+  claim @issues == old @issues + [old @tomorrow]
+  claim @tomorrow.kept.is_empty()
+
+  @issues.push(@tomorrow)
+  @tomorrow = plan(@seed, @sign, @issues, []) else panic("every sign spells something")
+}
+
+// Keeps a letter burning tomorrow. If no word has it along with the others that are kept, those are
+// let go, oldest first, until one does. Returns false if no word has it at all, as with a space.
+pub fn Chronicle.keep(edit self, place: Int) -> Bool {
+  claim @issues == old @issues
+  claim if result { @tomorrow.kept.has(place) } else { @tomorrow == old @tomorrow }
+
+  others = @tomorrow.kept.filter(other => other != place)
+  for dropped in 0..=others.size {
+    if plan(@seed, @sign, @issues, others[dropped..] + [place]) is some(issue) {
+      @tomorrow = issue
+      return true
+    }
+  }
+
+  false
+}
+
+pub fn Chronicle.let_go(edit self, place: Int) {
+  claim @issues == old @issues
+  claim @tomorrow.kept == (old @tomorrow.kept).filter(other => other != place)
+
+  others = @tomorrow.kept.filter(other => other != place)
+  @tomorrow = plan(@seed, @sign, @issues, others) else panic("tomorrow's word has these letters")
+}

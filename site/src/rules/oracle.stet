@@ -1,0 +1,37 @@
+// The sign's taste in words. It only proposes, and the chronicle checks each proposal.
+import random
+import ./signs { Sign, first_seed }
+import ./spelling { ways_to_spell }
+import ./words { Word }
+
+const opening: List<Word> = [:rain, :moon, :tide]
+
+// A word isn't repeated within this many nights, unless the kept letters leave no other.
+const nights_of_rest = 12
+
+// A word grows likelier with each night that it's away, up to this many.
+const longest_absence = 60
+
+// Picks the next word and the letters that spell it. The same arguments give the same answer.
+pub fn propose(seed: u32, sign: Sign, past: [Word], kept: [Int]) -> (Word, List<Int>)? {
+  var rng = random.stream(seed, past.size)
+  choices = shortlist(seed, sign.words(kept: kept), past)
+  word = choices[try rng.weighted(choices.map(choice => appeal(choice, past)))]
+  (word, try rng.choice(ways_to_spell(sign.text, word.text, kept)))
+}
+
+fn shortlist(seed: u32, possible: [Word], past: [Word]) -> List<Word> {
+  if seed == first_seed and opening.get(past.size) is some(word) and possible.has(word) {
+    return [word]
+  }
+
+  rested = possible.filter(word => nights_away(word, past) > nights_of_rest)
+  if rested.is_empty() { possible } else { rested }
+}
+
+fn nights_away(word: Word, past: [Word]) -> Int {
+  latest = past.find_last_where(other => other == word) else return longest_absence
+  min(past.size - latest, longest_absence)
+}
+
+fn appeal(word: Word, past: [Word]) -> F64 { F64(nights_away(word, past)).powi(2) }
