@@ -1,7 +1,9 @@
 // The sign's taste in words. It only proposes, and the chronicle checks each proposal.
 import random
+import ./encounters { encounter }
 import ./signs { Sign, first_seed }
 import ./spelling { ways_to_spell }
+import ./traces { nights_standing }
 import ./words { Word }
 
 const opening: List<Word> = [:rain, :moon, :tide]
@@ -34,4 +36,9 @@ fn nights_away(word: Word, past: [Word]) -> Int {
   min(past.size - latest, longest_absence)
 }
 
-fn appeal(word: Word, past: [Word]) -> F64 { F64(nights_away(word, past)).powi(2) }
+// The sign favors a word that has something to say to what's already in the city.
+fn appeal(word: Word, past: [Word]) -> F64 {
+  residents = past[max(past.size + 1 - nights_standing, 0)..]
+  encounters = residents.count(resident => encounter(word, resident) is not none)
+  F64(nights_away(word, past)).powi(2) * F64(1 + 3 * encounters)
+}

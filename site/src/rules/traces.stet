@@ -1,0 +1,92 @@
+// What the marvels leave behind, and what later nights do to it. The picture draws only what's
+// here.
+import ./chronicle { Issue }
+import ./encounters { encounter }
+import ./timetable { Instant, word_is_spelled }
+import ./words { Mark, Word }
+
+// A trace stands for this many nights, counting its own, and then gives way to a statue.
+pub const nights_standing = 6
+
+pub data Touch { night: Int, word: Word, mark: Mark }
+pub data Trace { night: Int, word: Word, touches: List<Touch> }
+
+// Whether someone who had watched until `now` would have seen the sign say `word` on that night.
+spec fn was_spelled(issues: [Issue], now: Instant, night: Int, word: Word) -> Bool {
+  0 <= night <= now.night
+    and night < issues.size
+    and issues[night].word == word
+    and (night < now.night or now.ms >= word_is_spelled)
+}
+
+// Lists the traces in the city, oldest first.
+pub fn standing(issues: [Issue], now: Instant) -> List<Trace> {
+  require now.night < issues.size
+
+  // Nothing is there, and nothing has been done to it, unless it was spelled first.
+  claim every trace in result { was_spelled(issues, now, trace.night, trace.word) }
+  claim every trace in result {
+    every touch in trace.touches {
+      touch.night > trace.night and was_spelled(issues, now, touch.night, touch.word)
+    }
+  }
+
+  // Each of the last six nights has left one trace once it's spelled, and no older night has.
+  spec oldest = max(now.night - 5, 0)
+  claim result.size == now.night - oldest + (if now.ms >= word_is_spelled { 1 } else { 0 })
+  claim every i, trace in result { trace.night == oldest + i }
+
+  // Every trace but the newest has been acted upon by the night after it.
+  claim every i in 0..result.size - 1 {
+    result[i].touches.size > 0 and result[i].touches[0].night == result[i].night + 1
+  }
+
+  spelled = issues[..now.nights_spelled()]
+  var traces = List<Trace>()
+  for night in nights_cleared(now)..spelled.size {
+    traces.push(Trace { night, word: spelled[night].word, touches: touches(spelled, night) })
+  }
+
+  traces
+}
+
+// Lists the words that have a statue on the promenade, in the order that they first came.
+pub fn statues(issues: [Issue], now: Instant) -> List<Word> {
+  require now.night < issues.size
+  claim every word: Word {
+    result.has(word) == (any night in 0..now.night - 5 { issues[night].word == word })
+  }
+
+  var words = List<Word>()
+  for night in 0..nights_cleared(now) {
+    if not words.has(issues[night].word) { words.push(issues[night].word) }
+  }
+
+  words
+}
+
+fn nights_cleared(now: Instant) -> Int { max(now.night + 1 - nights_standing, 0) }
+
+// Lists what later nights have done to one night's trace. A mark is only made once.
+fn touches(issues: [Issue], origin: Int) -> List<Touch> {
+  require 0 <= origin < issues.size
+  claim every touch in result {
+    origin < touch.night < issues.size and issues[touch.night].word == touch.word
+  }
+
+  claim if origin + 1 < issues.size { result.size > 0 and result[0].night == origin + 1 }
+
+  var made = List<Touch>()
+  for night in origin + 1..issues.size {
+    word = issues[night].word
+    mark = mark_made(word, issues[origin].word, night - origin) else continue
+    if made.all(touch => touch.mark != mark) { made.push(Touch { night, word, mark }) }
+  }
+
+  made
+}
+
+fn mark_made(newcomer: Word, resident: Word, nights_apart: Int) -> Mark? {
+  if encounter(newcomer, resident) is some(meeting) { return meeting.mark }
+  if nights_apart == 1 or newcomer.is_widespread { newcomer.mark } else { none }
+}

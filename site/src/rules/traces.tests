@@ -1,0 +1,43 @@
+import ./timetable { photograph_is_taken }
+
+pub fn history(words: [Word]) -> List<Issue> {
+  words.map(word => Issue { word, lit: [], kept: [] })
+}
+
+pub fn late_on(night: Int) -> Instant { Instant { night, ms: photograph_is_taken } }
+
+fn marks_after(words: [Word]) -> List<List<Mark>> {
+  traces = standing(history(words), late_on(words.size - 1))
+  traces.map(trace => trace.touches.map(touch => touch.mark))
+}
+
+test "a marvel and its marks wait for the very millisecond that the word is spelled" {
+  issues = history([:rain, :moon])
+  expect standing(issues, Instant { night: 0, ms: word_is_spelled - 1 }).is_empty()
+  expect standing(issues, Instant { night: 1, ms: word_is_spelled - 1 })
+    == [Trace { night: 0, word: :rain, touches: [] }]
+  expect standing(issues, Instant { night: 1, ms: word_is_spelled }) == [
+    Trace { night: 0, word: :rain, touches: [Touch { night: 1, word: :moon, mark: :haloed }] },
+    Trace { night: 1, word: :moon, touches: [] },
+  ]
+}
+
+test "most words mark only last night's trace, and a widespread one marks them all" {
+  expect marks_after([:pear, :owl, :lion]) == [[:nested], [:clawed], []]
+  expect marks_after([:pear, :owl, :hats]) == [[:nested, :hatted], [:hatted], []]
+}
+
+test "an encounter reaches back over other nights, and has its own mark" {
+  expect marks_after([:tide, :owl, :moon]) == [[:nested, :swollen], [:haloed], []]
+}
+
+test "nothing gets a second hat" {
+  expect marks_after([:pear, :hats, :hats]) == [[:hatted], [:hatted], []]
+}
+
+test "a trace is cleared after six nights, and each word gets one statue" {
+  issues = history([:moon, :moon, :owl, :tea, :cat, :fog, :net, :pear, :ants])
+  expect standing(issues, late_on(5))[0].night == 0 and statues(issues, late_on(5)).is_empty()
+  expect standing(issues, late_on(6))[0].night == 1 and statues(issues, late_on(6)) == [Word.moon]
+  expect statues(issues, late_on(8)) == [Word.moon, :owl]
+}
