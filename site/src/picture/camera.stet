@@ -1,0 +1,40 @@
+// Takes the photograph: draws a scene from back to front, and prints it in halftone.
+import browser
+import ./halftone
+import ./motion { frame_height, frame_width }
+import ./neon
+import ./paint { Pen }
+import ./scene { Scene }
+import ./sky
+
+const most_pixels_across = 2400
+
+pub type Camera { pen: Pen, screen: CanvasPattern }
+
+// Sizes the canvas to the display's own pixels.
+pub fn Camera.new(canvas: HTMLCanvasElement) -> Camera {
+  width = pixels_across(canvas)
+  canvas.width = width
+  canvas.height = (F64(width) * frame_height / frame_width).round()
+  pen = canvas.get_context("2d", alpha: false) else panic("a canvas has a 2D context")
+  Camera { pen, screen: halftone.screen_for(pen, width) }
+}
+
+fn pixels_across(canvas: HTMLCanvasElement) -> Int {
+  width = canvas.get_bounding_client_rect().width * window.device_pixel_ratio
+  width.round().to_int_clamped(100, most_pixels_across)
+}
+
+pub fn Camera.fits(self) -> Bool { @pen.canvas.width == pixels_across(@pen.canvas) }
+
+pub fn Camera.shoot(self, scene: Scene) {
+  zoom = F64(@pen.canvas.width) / frame_width
+  @pen.set_transform(zoom, 0, 0, zoom, 0, 0)
+  @pen.line_cap = :round
+  @pen.line_join = :round
+
+  sky.draw_sky(@pen, scene)
+  neon.draw_sign(@pen, scene)
+  halftone.print(@pen, @screen)
+  neon.draw_burning_tubes(@pen, scene)
+}
