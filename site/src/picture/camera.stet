@@ -1,15 +1,17 @@
 // Takes the photograph: draws a scene from back to front, and prints it in halftone.
 import browser
+import ./buildings
 import ./halftone
+import ./harbor
 import ./motion { frame_height, frame_width }
 import ./neon
-import ./paint { Pen }
+import ./paint { Pen, scratch_pen }
 import ./scene { Scene }
 import ./sky
 
 const most_pixels_across = 2400
 
-pub type Camera { pen: Pen, screen: CanvasPattern }
+pub type Camera { pen: Pen, spare: Pen, screen: CanvasPattern }
 
 // Sizes the canvas to the display's own pixels.
 pub fn Camera.new(canvas: HTMLCanvasElement) -> Camera {
@@ -17,7 +19,7 @@ pub fn Camera.new(canvas: HTMLCanvasElement) -> Camera {
   canvas.width = width
   canvas.height = (F64(width) * frame_height / frame_width).round()
   pen = canvas.get_context("2d", alpha: false) else panic("a canvas has a 2D context")
-  Camera { pen, screen: halftone.screen_for(pen, width) }
+  Camera { pen, spare: scratch_pen(width, canvas.height), screen: halftone.screen_for(pen, width) }
 }
 
 fn pixels_across(canvas: HTMLCanvasElement) -> Int {
@@ -34,7 +36,10 @@ pub fn Camera.shoot(self, scene: Scene) {
   @pen.line_join = :round
 
   sky.draw_sky(@pen, scene)
+  buildings.draw_row(@pen, scene, :far)
   neon.draw_sign(@pen, scene)
-  halftone.print(@pen, @screen)
+  buildings.draw_row(@pen, scene, :near)
+  harbor.draw_water(@pen, @spare, scene)
+  halftone.print(@pen, @spare, @screen)
   neon.draw_burning_tubes(@pen, scene)
 }

@@ -11,6 +11,9 @@ const ink = "#17151a"
 // Tones this close to the middle stay gray, which smooths the edge of each dot.
 const softness = 0.085
 
+// This much of the smooth picture is laid back over the dots, to save details smaller than one.
+const show_through = 0.3
+
 // Makes the screen for a canvas of this many pixels across. Its tile is a whole number of pixels,
 // or the dots would beat against the display's own grid.
 pub fn screen_for(pen: Pen, pixels_across: Int) -> CanvasPattern {
@@ -29,8 +32,10 @@ pub fn screen_for(pen: Pen, pixels_across: Int) -> CanvasPattern {
 // Each tile has two dots, which sets the rows at the traditional 45 degrees.
 fn spot(x: F64, y: F64) -> F64 { 0.5 + 0.44 * (tau * x).cos() * (tau * y).cos() }
 
-pub fn print(pen: Pen, screen: CanvasPattern) {
+// `spare` is a canvas of the same size as the pen's.
+pub fn print(pen: Pen, spare: Pen, screen: CanvasPattern) {
   darkest = 0.5 - softness
+  spare.draw_image(pen.canvas, 0, 0)
   aside(pen, () => {
     pen.reset_transform()
     pen.global_alpha = 0.5
@@ -41,6 +46,11 @@ pub fn print(pen: Pen, screen: CanvasPattern) {
     // The burn takes the darker half to black, and the dodge takes the lighter half to white.
     wash(pen, :color_burn, gray(1.0 - darkest).css())
     wash(pen, :color_dodge, gray(1.0 - 2.0 * softness / (1.0 - darkest)).css())
+    pen.global_composite_operation = :source_over
+    pen.global_alpha = show_through
+    pen.draw_image(spare.canvas, 0, 0)
+    pen.global_alpha = 1
+
     wash(pen, :screen, ink)
     wash(pen, :multiply, paper)
   })

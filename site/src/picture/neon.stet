@@ -3,12 +3,11 @@ import browser
 import ./motion { frame_width, wave }
 import ./paint { Pen, aside, black, color, glow, gray, segment, stroke }
 import ./scene { Scene }
+import ./skyline { hotel_roof_y }
 import ./tubes { Tube, brightness, first_row_y, letter_pitch, row_pitch, tubes }
 
 const neon = color(1.0, 0.3, 0.24)
 const hot_core = color(1.0, 0.94, 0.86)
-
-pub const hotel_roof_y = 285.0
 
 // Each letter is 28 wide and 52 tall, about its center. Only those on the signs are here.
 table bends(letter: u8) -> Str {

@@ -5,10 +5,11 @@ import ../rules/timetable { Instant, morning_begins, night_length, word_is_spell
 import ../rules/traces { Trace }
 import ../rules/words { Word }
 import ./motion { ramp }
+import ./skyline { Tower }
 
 // `seconds` drives ripples and flutters, which go on in a back issue while its `now` stands still.
 pub data Scene {
-  seed: u32,
+  towers: List<Tower>,
   sign: Sign,
   issue: Issue,
   now: Instant,
@@ -19,7 +20,7 @@ pub data Scene {
 
 pub fn Scene.new(chronicle: Chronicle, now: Instant, seconds: F64) -> Scene {
   Scene {
-    seed: chronicle.seed,
+    towers: skyline.towers(chronicle.seed),
     sign: chronicle.sign,
     issue: chronicle.issues[now.night],
     now,

@@ -1,0 +1,56 @@
+// Draws the water, which mirrors whatever has been drawn above it.
+import browser
+import ./motion { fraction, frame_height, frame_width, quay_y, scatter, wave }
+import ./paint { Pen, color, segment, stroke, white }
+import ./scene { Scene }
+
+const strip_height = 3.0
+
+// Reflections are shortened by this much, so that the water has room for the sky.
+const foreshortening = 2.1
+
+const sea = color(0.2, 0.27, 0.33)
+
+// `mirror` is a spare canvas of the same size as the pen's.
+pub fn draw_water(pen: Pen, mirror: Pen, scene: Scene) {
+  level = quay_y
+  draw_reflection(pen, mirror, level, scene.seconds, 1.0)
+  pen.fill_style = sea.css(0.3)
+  pen.fill_rect(0, level, frame_width, frame_height - level)
+  draw_glints(pen, level, scene.seconds)
+}
+
+fn draw_reflection(pen: Pen, mirror: Pen, level: F64, seconds: F64, choppiness: F64) {
+  zoom = F64(pen.canvas.width) / frame_width
+  mirror.draw_image(pen.canvas, 0, 0)
+  for strip in 0..((frame_height - level) / strip_height).ceil().to_int_clamped() {
+    depth = F64(strip) * strip_height
+    ripple = wave(depth.sqrt() * 0.9 - seconds * 0.4) + 0.6 * wave(depth * 0.13 + seconds * 0.3)
+    shift = ripple * (1.5 + depth * 0.05) * choppiness
+    source_y = max(level - (depth + strip_height) * foreshortening, 0.0)
+    pen.draw_image(
+      mirror.canvas,
+      0,
+      source_y * zoom,
+      frame_width * zoom,
+      strip_height * foreshortening * zoom,
+      shift,
+      level + depth,
+      frame_width,
+      strip_height + 1.0,
+    )
+  }
+}
+
+fn draw_glints(pen: Pen, level: F64, seconds: F64) {
+  pen.begin_path()
+  segment(pen, 0.0, level, frame_width, level)
+  for glint in 0..44 {
+    x = fraction(scatter(glint, 6) + seconds * 0.004) * frame_width
+    y = level + scatter(glint, 7) * (frame_height - level)
+    length = 24.0 * wave(seconds * 0.2 + scatter(glint, 8))
+    if length > 0.0 { segment(pen, x - length, y, x + length, y) }
+  }
+
+  stroke(pen, white.css(0.5), 2.5)
+}
