@@ -1,0 +1,129 @@
+// A sprite is a stack of SVG paths that fits a square from -100 to 100, with y running downward.
+import browser
+import ../picture/motion { wave }
+import ../picture/paint { Color, Pen, aside, black, white }
+
+// A body is shaded and outlined, and a patch is flat.
+type Kind = body | patch | line(width: F64)
+
+// The layer rocks about a point by this many degrees each way.
+data Swing { x: F64, y: F64, degrees: F64, per_second: F64 }
+
+pub type Layer { kind: Kind, color: Color, path: Text, swing: Swing? = none }
+
+// `crown` is where a hat would go, and `foot` is the height of what it stands on.
+pub data Sprite { layers: List<Layer>, crown: (F64, F64), foot: F64 }
+
+// How a sprite's own colors have been changed. The `overlay` is painted on each of its bodies.
+pub data Finish { tint: Color = white, amount: F64 = 0.0, overlay: List<Layer> = [] }
+
+pub fn Sprite.new(
+  take layers: List<Layer>,
+  crown: (F64, F64) = (0.0, -90.0),
+  foot: F64 = 100.0,
+) -> Sprite {
+  Sprite { layers, crown, foot }
+}
+
+pub fn body(color: Color, path: Str) -> Layer { Layer { kind: :body, color, path } }
+pub fn patch(color: Color, path: Str) -> Layer { Layer { kind: :patch, color, path } }
+
+pub fn line(color: Color, width: F64, path: Str) -> Layer {
+  Layer { kind: :line(width), color, path }
+}
+
+pub fn Layer.swinging(self, x: F64, y: F64, degrees: F64, per_second: F64 = 0.3) -> Layer {
+  Layer { ..self, swing: Swing { x, y, degrees, per_second } }
+}
+
+pub fn oval(x: Int, y: Int, across: Int, down: Int) -> Text {
+  half = "A{across} {down} 0 1 1"
+  "M{x - across} {y}{half} {x + across} {y}{half} {x - across} {y}Z"
+}
+
+pub fn circle(x: Int, y: Int, radius: Int) -> Text { oval(x, y, radius, radius) }
+
+pub fn dots(radius: Int, centers: [(Int, Int)]) -> Text {
+  centers.map(((x, y)) => circle(x, y, radius)).join("")
+}
+
+// Makes a ring of rounded points, as for a mane, a sun or a daisy.
+pub fn rosette(x: Int, y: Int, points: Int, inner: F64, outer: F64) -> Text {
+  step = 360.0 / F64(points)
+  reach = inner + (outer - inner) * 4.0 / 3.0
+  var path = "M{around(x, y, 0.0, inner)}"
+  for point in 0..points {
+    start = F64(point) * step
+    path.add("C{around(x, y, start + step * 0.1, reach)} {around(x, y, start + step * 0.9, reach)}")
+    path.add(" {around(x, y, start + step, inner)}")
+  }
+
+  path
+}
+
+fn around(x: Int, y: Int, degrees: F64, radius: F64) -> Text {
+  angle = degrees.to_radians()
+  "{(F64(x) + radius * angle.cos()).to_fixed(1)} {(F64(y) + radius * angle.sin()).to_fixed(1)}"
+}
+
+pub fn Sprite.draw(self, pen: Pen, seconds: F64, finish: Finish = Finish {}) {
+  for layer in @layers { aside(pen, () => layer.draw(pen, seconds, finish)) }
+}
+
+// Draws it with the middle of its foot at a point.
+pub fn Sprite.stand(
+  self,
+  pen: Pen,
+  x: F64,
+  y: F64,
+  size: F64,
+  seconds: F64,
+  finish: Finish = Finish {},
+) {
+  aside(pen, () => {
+    pen.transform(size, 0, 0, size, x, y - @foot * size)
+    @draw(pen, seconds, finish: finish)
+  })
+}
+
+fn Layer.draw(self, pen: Pen, seconds: F64, finish: Finish) {
+  if @swing is some(swing) {
+    pen.translate(swing.x, swing.y)
+    pen.rotate((swing.degrees * wave(seconds * swing.per_second)).to_radians())
+    pen.translate(-swing.x, -swing.y)
+  }
+
+  shape = Path2D(@path)
+
+  // Black is left alone, so that a gilded face still has its eyes.
+  shade = if @color == black { black } else { @color.toward(finish.tint, finish.amount) }
+  match @kind {
+    :body => draw_body(pen, shape, shade, finish.overlay)
+    :patch => {
+      pen.fill_style = shade.css()
+      pen.fill(shape)
+    }
+    :line(width) => outline(pen, shape, shade, width)
+  }
+}
+
+fn draw_body(pen: Pen, shape: Path2D, shade: Color, overlay: [Layer]) {
+  light = pen.create_radial_gradient(-40, -55, 10, -20, -30, 190)
+  light.add_color_stop(0, shade.toward(white, 0.3).css())
+  light.add_color_stop(0.4, shade.css())
+  light.add_color_stop(1, shade.toward(black, 0.6).css())
+  outline(pen, shape, black, 5.0)
+  pen.fill_style = light
+  pen.fill(shape)
+  if overlay.is_empty() { return }
+  pen.clip(shape)
+  for layer in overlay { layer.draw(pen, 0.0, Finish {}) }
+}
+
+fn outline(pen: Pen, shape: Path2D, shade: Color, width: F64) {
+  pen.stroke_style = shade.css()
+  pen.line_width = width
+  pen.stroke(shape)
+}
+
+expect circle(10, 20, 5) == "M5 20A5 5 0 1 1 15 20A5 5 0 1 1 5 20Z"
