@@ -1,7 +1,7 @@
 // A sprite is a stack of SVG paths that fits a square from -100 to 100, with y running downward.
 import browser
 import ../picture/motion { wave }
-import ../picture/paint { Color, Pen, aside, black, white }
+import ../picture/paint { Color, Pen, aside, black, gray, white }
 
 // A body is shaded and outlined, and a patch is flat.
 type Kind = body | patch | line(width: F64)
@@ -15,7 +15,12 @@ pub type Layer { kind: Kind, color: Color, path: Text, swing: Swing? = none }
 pub data Sprite { layers: List<Layer>, crown: (F64, F64), foot: F64 }
 
 // How a sprite's own colors have been changed. The `overlay` is painted on each of its bodies.
-pub data Finish { tint: Color = white, amount: F64 = 0.0, overlay: List<Layer> = [] }
+pub data Finish {
+  grayness: F64 = 0.0,
+  tint: Color = white,
+  amount: F64 = 0.0,
+  overlay: List<Layer> = [],
+}
 
 pub fn Sprite.new(
   take layers: List<Layer>,
@@ -94,9 +99,7 @@ fn Layer.draw(self, pen: Pen, seconds: F64, finish: Finish) {
   }
 
   shape = Path2D(@path)
-
-  // Black is left alone, so that a gilded face still has its eyes.
-  shade = if @color == black { black } else { @color.toward(finish.tint, finish.amount) }
+  shade = finish.applied_to(@color)
   match @kind {
     :body => draw_body(pen, shape, shade, finish.overlay)
     :patch => {
@@ -105,6 +108,13 @@ fn Layer.draw(self, pen: Pen, seconds: F64, finish: Finish) {
     }
     :line(width) => outline(pen, shape, shade, width)
   }
+}
+
+// Black is left alone, so that a gilded face still has its eyes.
+fn Finish.applied_to(self, color: Color) -> Color {
+  if color == black { return black }
+  lightness = 0.3 * color.r + 0.6 * color.g + 0.1 * color.b
+  color.toward(gray(lightness), @grayness).toward(@tint, @amount)
 }
 
 fn draw_body(pen: Pen, shape: Path2D, shade: Color, overlay: [Layer]) {

@@ -6,6 +6,8 @@ import ./harbor
 import ./motion { frame_height, frame_width }
 import ./neon
 import ./paint { Pen, scratch_pen }
+import ./promenade
+import ./relics { draw_relics }
 import ./scene { Scene }
 import ./sky
 
@@ -37,9 +39,17 @@ pub fn Camera.shoot(self, scene: Scene) {
 
   sky.draw_sky(@pen, scene)
   buildings.draw_row(@pen, scene, :far)
-  neon.draw_sign(@pen, scene)
+  draw_relics(@pen, scene, :wedged)
+  neon.draw_ironwork(@pen)
+  buildings.draw_row(@pen, scene, :hotel)
   buildings.draw_row(@pen, scene, :near)
+  draw_relics(@pen, scene, :sky)
+  draw_relics(@pen, scene, :roof)
+  draw_relics(@pen, scene, :street)
+  neon.draw_glass(@pen, scene)
   harbor.draw_water(@pen, @spare, scene)
+  draw_relics(@pen, scene, :harbor)
+  promenade.draw_promenade(@pen, scene)
   halftone.print(@pen, @spare, @screen)
   neon.draw_burning_tubes(@pen, scene)
 }

@@ -33,8 +33,8 @@ table bends(letter: u8) -> Str {
   else => ""
 }
 
-// Draws the ironwork, the dead glass and the glow, all of which go through the halftone screen.
-pub fn draw_sign(pen: Pen, scene: Scene) {
+// Draws the glow and the dead glass, which go through the halftone screen.
+pub fn draw_glass(pen: Pen, scene: Scene) {
   all = tubes(scene.sign)
   for tube in all {
     hum = 0.06 * wave(scene.seconds * 0.4 + F64(tube.place) * 0.37)
@@ -49,7 +49,6 @@ pub fn draw_sign(pen: Pen, scene: Scene) {
     )
   }
 
-  draw_ironwork(pen)
   for tube in all {
     trace_tube(pen, tube, black.css(), 13.0)
     trace_tube(pen, tube, gray(0.46).css(), 5.0)
@@ -76,7 +75,7 @@ fn trace_tube(pen: Pen, tube: Tube, style: Str, width: F64) {
   })
 }
 
-fn draw_ironwork(pen: Pen) {
+pub fn draw_ironwork(pen: Pen) {
   middle = frame_width / 2.0
   reach = letter_pitch * 12.0
   top = first_row_y - row_pitch / 2.0

@@ -1,10 +1,12 @@
-// All that the camera is told. It learns of marvels only through `traces.standing`.
+// All that the camera is told. It learns of marvels only through `traces.standing` and `statues`.
 import ../rules/chronicle { Chronicle, Issue }
 import ../rules/signs { Sign }
-import ../rules/timetable { Instant, morning_begins, night_length, word_is_spelled }
-import ../rules/traces { Trace }
+import ../rules/timetable {
+  Instant, marvel_begins, marvel_has_arrived, morning_begins, night_length, word_is_spelled,
+}
+import ../rules/traces { Trace, nights_standing }
 import ../rules/words { Word }
-import ./motion { ramp }
+import ./motion { quay_y, ramp }
 import ./skyline { Tower }
 
 // `seconds` drives ripples and flutters, which go on in a back issue while its `now` stands still.
@@ -19,14 +21,18 @@ pub data Scene {
 }
 
 pub fn Scene.new(chronicle: Chronicle, now: Instant, seconds: F64) -> Scene {
+  staged(chronicle.seed, chronicle.sign, chronicle.issues, now, seconds)
+}
+
+fn staged(seed: u32, sign: Sign, issues: [Issue], now: Instant, seconds: F64) -> Scene {
   Scene {
-    towers: skyline.towers(chronicle.seed),
-    sign: chronicle.sign,
-    issue: chronicle.issues[now.night],
+    towers: skyline.towers(seed),
+    sign,
+    issue: issues[now.night],
     now,
     seconds,
-    traces: traces.standing(chronicle.issues, now),
-    statues: traces.statues(chronicle.issues, now),
+    traces: traces.standing(issues, now),
+    statues: traces.statues(issues, now),
   }
 }
 
@@ -38,4 +44,21 @@ pub fn Scene.progress(self, start: Int, end: Int) -> F64 {
 // Runs from 0 in the twilight between two nights to 1 in the dead of one.
 pub fn Scene.darkness(self) -> F64 {
   @progress(0, word_is_spelled) - @progress(morning_begins, night_length)
+}
+
+// Counts the nights since the dusk of a trace's own, with their fraction.
+pub fn Scene.age(self, trace: Trace) -> F64 {
+  F64(@now.night - trace.night) + F64(@now.ms) / F64(night_length)
+}
+
+pub fn Scene.arrival(self, trace: Trace) -> F64 {
+  if trace.night == @now.night { @progress(marvel_begins, marvel_has_arrived) } else { 1.0 }
+}
+
+pub fn Scene.is_last_night(self, trace: Trace) -> Bool {
+  @now.night == trace.night + nights_standing - 1
+}
+
+pub fn Scene.departure(self, trace: Trace) -> F64 {
+  if @is_last_night(trace) { @progress(morning_begins, night_length) } else { 0.0 }
 }

@@ -9,7 +9,7 @@ pub const lot_roof_y = 478.0
 // They alternate across the hotel, so that the newest two never crowd each other.
 const lots = [310.0, 885.0, 470.0, 1050.0, 150.0, 735.0]
 
-pub type Row = far | near
+pub type Row = far | hotel | near
 pub type Roof = flat | stepped | spire | dome | tank
 
 // `x` is the middle of the tower's foot. `lean` is how far its top is moved for each unit of
@@ -44,7 +44,11 @@ pub fn towers(seed: u32) -> List<Tower> {
     )
   }
 
-  build(edit all, :near, :flat, frame_width / 2.0, 112.0, quay_y - hotel_roof_y)
+  // The hotel widens in two steps on its way down.
+  for (width, height) in [(96.0, quay_y - hotel_roof_y), (124.0, 236.0), (156.0, 150.0)] {
+    build(edit all, :hotel, :flat, frame_width / 2.0, width, height)
+  }
+
   for x in lots { build(edit all, :near, :flat, x, 96.0, quay_y - lot_roof_y) }
   for block in 0..15 {
     x = F64(block) * 84.0 + rng.float() * 24.0

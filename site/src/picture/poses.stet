@@ -1,0 +1,54 @@
+// Where a relic is at each moment: it arrives, dwindles night by night, and leaves for its plinth.
+import ../rules/traces { Trace, nights_standing }
+import ./motion { blend, frame_width, quay_y, ramp, wave }
+import ./promenade { plinth_x, plinth_y, statue_size }
+import ./scene { Scene }
+import ./skyline { lot_roof_y, lot_x }
+import ./staging { Entrance, staging }
+
+// By its last night, a relic is down to this share of its first size.
+const dwindled = 0.55
+
+// `x` and `y` are the middle of its foot.
+pub data Pose { x: F64, y: F64, size: F64 }
+
+fn Pose.toward(self, other: Pose, amount: F64) -> Pose {
+  Pose {
+    x: blend(@x, other.x, amount),
+    y: blend(@y, other.y, amount),
+    size: blend(@size, other.size, amount),
+  }
+}
+
+pub fn pose(scene: Scene, trace: Trace) -> Pose {
+  settled = at_rest(scene, trace)
+  plinth = scene.statues.find(trace.word) else scene.statues.size
+  in_the_wings(settled, staging(trace.word).entrance)
+    .toward(settled, scene.arrival(trace))
+    .toward(Pose { x: plinth_x(plinth), y: plinth_y, size: statue_size }, scene.departure(trace))
+}
+
+pub fn at_rest(scene: Scene, trace: Trace) -> Pose {
+  plan = staging(trace.word)
+  size =
+    plan.perch.size * blend(1.0, dwindled, ramp(scene.age(trace), 0.0, F64(nights_standing - 1)))
+  bob = wave(scene.seconds * 0.13 + F64(trace.night) * 0.3)
+  y = match plan.perch {
+    :wedged => 520.0
+    :sky => 305.0 + plan.relic.foot * size + 7.0 * bob
+    :roof => lot_roof_y
+    :street => quay_y
+    :harbor => quay_y + 66.0 + 3.0 * bob
+  }
+
+  Pose { x: lot_x(trace.night), y, size }
+}
+
+fn in_the_wings(settled: Pose, entrance: Entrance) -> Pose {
+  match entrance {
+    :descends => Pose { ..settled, y: -40.0 }
+    :sprouts => Pose { ..settled, size: 0.0 }
+    :crosses => Pose { ..settled, x: frame_width + 130.0 * settled.size }
+    :surfaces => Pose { ..settled, y: max(settled.y, quay_y) + 215.0 * settled.size }
+  }
+}

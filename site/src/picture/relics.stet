@@ -1,0 +1,63 @@
+// Draws what the marvels have left standing.
+import browser
+import ../art/sprite { Finish }
+import ../rules/timetable { marvel_begins }
+import ../rules/traces { Trace }
+import ./motion { frame_width, ramp }
+import ./paint { Pen, aside, black, cream, glow, segment, stroke, white }
+import ./poses { Pose }
+import ./scene { Scene }
+import ./staging { Perch, staging }
+
+pub fn draw_relics(pen: Pen, scene: Scene, perch: Perch) {
+  for trace in scene.traces {
+    // One that's leaving comes to the front, on its way over the water.
+    depth = if scene.departure(trace) > 0.0 { Perch.harbor } else { staging(trace.word).perch }
+    if depth != perch or scene.arrival(trace) == 0.0 { continue }
+    aside(pen, () => draw_relic(pen, scene, trace))
+    if scene.is_last_night(trace) {
+      raised = scene.progress(0, marvel_begins) * (1.0 - ramp(scene.departure(trace), 0.0, 0.2))
+      if raised > 0.0 {
+        aside(pen, () => draw_scaffold(pen, poses.at_rest(scene, trace), raised))
+      }
+    }
+  }
+}
+
+fn draw_relic(pen: Pen, scene: Scene, trace: Trace) {
+  plan = staging(trace.word)
+  pose = poses.pose(scene, trace)
+  if plan.perch == :harbor and scene.departure(trace) == 0.0 {
+    hide_below(pen, poses.at_rest(scene, trace).y)
+  }
+
+  pen.transform(pose.size, 0, 0, pose.size, pose.x, pose.y)
+
+  // The newest is floodlit and tinted by hand, and the older ones fade back into the newsprint.
+  staleness = ramp(scene.age(trace), 0.7, 3.5)
+  glow(pen, 0.0, -plan.relic.foot, 210.0, cream, 0.6 - 0.4 * staleness)
+  plan.relic.stand(pen, 0.0, 0.0, 1.0, scene.seconds, finish: Finish {
+    grayness: 0.2 + 0.6 * staleness,
+  })
+}
+
+fn hide_below(pen: Pen, waterline: F64) {
+  pen.begin_path()
+  pen.rect(0, 0, frame_width, waterline)
+  pen.clip()
+}
+
+// The Public Works come on a relic's last night.
+fn draw_scaffold(pen: Pen, pose: Pose, raised: F64) {
+  pen.transform(pose.size, 0, 0, pose.size * raised, pose.x, pose.y)
+  pen.begin_path()
+  for x in [-100.0, -60.0, 60.0, 100.0] { segment(pen, x, 0.0, x, -170.0) }
+  for y in [0.0, -50.0, -100.0] {
+    segment(pen, -108.0, y - 50.0, 108.0, y - 50.0)
+    segment(pen, -100.0, y, -60.0, y - 50.0)
+    segment(pen, 100.0, y, 60.0, y - 50.0)
+  }
+
+  stroke(pen, black.css(), 7.0)
+  stroke(pen, white.css(), 3.0)
+}
