@@ -9,7 +9,7 @@ type Kind = body | patch | line(width: F64)
 // The layer rocks about a point by this many degrees each way.
 data Swing { x: F64, y: F64, degrees: F64, per_second: F64 }
 
-pub type Layer { kind: Kind, color: Color, path: Text, swing: Swing? = none }
+pub type Layer { kind: Kind, color: Color, path: Text, swing: Swing? = none, opacity: F64 = 1.0 }
 
 // `crown` is where a hat would go, and `foot` is the height of what it stands on.
 pub data Sprite { layers: List<Layer>, crown: (F64, F64), foot: F64 }
@@ -40,6 +40,8 @@ pub fn line(color: Color, width: F64, path: Str) -> Layer {
 pub fn Layer.swinging(self, x: F64, y: F64, degrees: F64, per_second: F64 = 0.3) -> Layer {
   Layer { ..self, swing: Swing { x, y, degrees, per_second } }
 }
+
+pub fn Layer.thinned(self, opacity: F64) -> Layer { Layer { ..self, opacity } }
 
 pub fn oval(x: Int, y: Int, across: Int, down: Int) -> Text {
   half = "A{across} {down} 0 1 1"
@@ -98,6 +100,7 @@ fn Layer.draw(self, pen: Pen, seconds: F64, finish: Finish) {
     pen.translate(-swing.x, -swing.y)
   }
 
+  if @opacity < 1.0 { pen.global_alpha = pen.global_alpha * @opacity }
   shape = Path2D(@path)
   shade = finish.applied_to(@color)
   match @kind {
@@ -127,7 +130,7 @@ fn draw_body(pen: Pen, shape: Path2D, shade: Color, overlay: [Layer]) {
   pen.fill(shape)
   if overlay.is_empty() { return }
   pen.clip(shape)
-  for layer in overlay { layer.draw(pen, 0.0, Finish {}) }
+  for layer in overlay { aside(pen, () => layer.draw(pen, 0.0, Finish {})) }
 }
 
 fn outline(pen: Pen, shape: Path2D, shade: Color, width: F64) {

@@ -1,8 +1,8 @@
 // Draws what the marvels have left standing.
 import browser
-import ../art/sprite { Finish }
 import ../rules/timetable { marvel_begins }
 import ../rules/traces { Trace }
+import ./marks { Marking, draw_marked }
 import ./motion { frame_width, ramp }
 import ./paint { Pen, aside, black, cream, glow, segment, stroke, white }
 import ./poses { Pose }
@@ -12,8 +12,8 @@ import ./staging { Perch, staging }
 pub fn draw_relics(pen: Pen, scene: Scene, perch: Perch) {
   for trace in scene.traces {
     // One that's leaving comes to the front, on its way over the water.
-    depth = if scene.departure(trace) > 0.0 { Perch.harbor } else { staging(trace.word).perch }
-    if depth != perch or scene.arrival(trace) == 0.0 { continue }
+    plane = if scene.departure(trace) > 0.0 { Perch.harbor } else { staging(trace.word).perch }
+    if plane != perch or scene.arrival(trace) == 0.0 { continue }
     aside(pen, () => draw_relic(pen, scene, trace))
     if scene.is_last_night(trace) {
       raised = scene.progress(0, marvel_begins) * (1.0 - ramp(scene.departure(trace), 0.0, 0.2))
@@ -36,9 +36,10 @@ fn draw_relic(pen: Pen, scene: Scene, trace: Trace) {
   // The newest is floodlit and tinted by hand, and the older ones fade back into the newsprint.
   staleness = ramp(scene.age(trace), 0.7, 3.5)
   glow(pen, 0.0, -plan.relic.foot, 210.0, cream, 0.6 - 0.4 * staleness)
-  plan.relic.stand(pen, 0.0, 0.0, 1.0, scene.seconds, finish: Finish {
-    grayness: 0.2 + 0.6 * staleness,
-  })
+  staying = 1.0 - scene.departure(trace)
+  markings =
+    trace.touches.map(touch => Marking { mark: touch.mark, depth: scene.depth(touch) * staying })
+  draw_marked(pen, plan.relic, markings, 0.2 + 0.6 * staleness, scene.seconds)
 }
 
 fn hide_below(pen: Pen, waterline: F64) {

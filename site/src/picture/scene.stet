@@ -2,9 +2,10 @@
 import ../rules/chronicle { Chronicle, Issue }
 import ../rules/signs { Sign }
 import ../rules/timetable {
-  Instant, marvel_begins, marvel_has_arrived, morning_begins, night_length, word_is_spelled,
+  Instant, marks_are_made, marks_begin, marvel_begins, marvel_has_arrived, morning_begins,
+  night_length, word_is_spelled,
 }
-import ../rules/traces { Trace, nights_standing }
+import ../rules/traces { Touch, Trace, nights_standing }
 import ../rules/words { Word }
 import ./motion { quay_y, ramp }
 import ./skyline { Tower }
@@ -53,6 +54,10 @@ pub fn Scene.age(self, trace: Trace) -> F64 {
 
 pub fn Scene.arrival(self, trace: Trace) -> F64 {
   if trace.night == @now.night { @progress(marvel_begins, marvel_has_arrived) } else { 1.0 }
+}
+
+pub fn Scene.depth(self, touch: Touch) -> F64 {
+  if touch.night == @now.night { @progress(marks_begin, marks_are_made) } else { 1.0 }
 }
 
 pub fn Scene.is_last_night(self, trace: Trace) -> Bool {
