@@ -1,7 +1,8 @@
 // Draws the towers.
 import browser
+import ./aftermath { daylight, lingering, warped }
 import ./motion { fraction, quay_y, scatter }
-import ./paint { Color, Pen, aside, cream, gray, white }
+import ./paint { Color, Pen, aside, cream, gold, gray, white }
 import ./scene { Scene }
 import ./skyline { Roof, Row, Tower }
 
@@ -18,8 +19,15 @@ table outline(roof: Roof) -> Str {
 }
 
 pub fn draw_row(pen: Pen, scene: Scene, row: Row) {
-  for tower in scene.towers {
-    if tower.row == row { aside(pen, () => draw_tower(pen, scene, tower)) }
+  parting = if row is :hotel | :lot { 0.0 } else { lingering(scene, :twin) }
+  for planned in scene.towers {
+    if planned.row != row { continue }
+    tower = warped(scene, planned)
+    sides: List<F64> = if parting > 0.0 { [-1.0, 1.0] } else { [0.0] }
+    for side in sides {
+      x = tower.x + side * parting * (tower.width / 2.0 + 5.0)
+      aside(pen, () => draw_tower(pen, scene, Tower { ..tower, x }))
+    }
   }
 }
 
@@ -42,11 +50,13 @@ fn draw_tower(pen: Pen, scene: Scene, tower: Tower) {
 
 fn wall_color(scene: Scene, tower: Tower) -> Color {
   level = if tower.row == :far { 0.3 } else { 0.05 }
-  gray(level + 0.09 * scatter(tower.id, 1) + 0.16 * (1.0 - scene.darkness()))
+  stone = gray(level + 0.09 * scatter(tower.id, 1) + 0.16 * daylight(scene))
+  stone.toward(gold, min(lingering(scene, :gold), 1.0) * (0.3 + 0.4 * scatter(tower.id, 2)))
 }
 
 fn draw_windows(pen: Pen, scene: Scene, tower: Tower) {
-  share_lit = 0.1 + 0.32 * scene.darkness()
+  share_lit = (0.42 - 0.32 * daylight(scene) + 0.6 * lingering(scene, :eels))
+    * (1.0 - lingering(scene, :dream))
   columns = ((tower.width - 10.0) / window_pitch).to_int_clamped(1, 9)
   left = -F64(columns) * window_pitch / 2.0
 

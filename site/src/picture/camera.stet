@@ -10,6 +10,7 @@ import ./promenade
 import ./relics { draw_relics }
 import ./scene { Scene }
 import ./sky
+import ./skyline { Row }
 
 const most_pixels_across = 2400
 
@@ -41,8 +42,7 @@ pub fn Camera.shoot(self, scene: Scene) {
   buildings.draw_row(@pen, scene, :far)
   draw_relics(@pen, scene, :wedged)
   neon.draw_ironwork(@pen)
-  buildings.draw_row(@pen, scene, :hotel)
-  buildings.draw_row(@pen, scene, :near)
+  for row in [Row.hotel, :tall, :lot, :waterfront] { buildings.draw_row(@pen, scene, row) }
   draw_relics(@pen, scene, :sky)
   draw_relics(@pen, scene, :roof)
   draw_relics(@pen, scene, :street)

@@ -1,7 +1,8 @@
 // Draws the water, which mirrors whatever has been drawn above it.
 import browser
+import ./aftermath { flood_mark, lingering, water_level }
 import ./motion { fraction, frame_height, frame_width, quay_y, scatter, wave }
-import ./paint { Pen, color, segment, stroke, white }
+import ./paint { Pen, black, color, disc, gold, gray, ice, segment, stroke, white }
 import ./scene { Scene }
 
 const strip_height = 3.0
@@ -10,14 +11,52 @@ const strip_height = 3.0
 const foreshortening = 2.1
 
 const sea = color(0.2, 0.27, 0.33)
+const tea = color(0.7, 0.42, 0.2)
 
 // `mirror` is a spare canvas of the same size as the pen's.
 pub fn draw_water(pen: Pen, mirror: Pen, scene: Scene) {
-  level = quay_y
-  draw_reflection(pen, mirror, level, scene.seconds, 1.0)
-  pen.fill_style = sea.css(0.3)
-  pen.fill_rect(0, level, frame_width, frame_height - level)
+  level = water_level(scene)
+  frost = flood_mark(scene, :frozen)
+  if level > quay_y { draw_bare_quay(pen, level) }
+  draw_reflection(pen, mirror, level, scene.seconds, 1.0 - frost)
+  stains = [
+    sea.css(0.3),
+    ice.css(0.14 * lingering(scene, :tide)),
+    gold.css(0.5 * flood_mark(scene, :gilded)),
+    tea.css(0.55 * flood_mark(scene, :steeped)),
+    ice.css(0.6 * frost),
+  ]
+  for stain in stains {
+    pen.fill_style = stain
+    pen.fill_rect(0, level, frame_width, frame_height - level)
+  }
+
   draw_glints(pen, level, scene.seconds)
+  if frost > 0.0 { draw_skaters(pen, scene.seconds, frost) }
+}
+
+fn draw_bare_quay(pen: Pen, level: F64) {
+  pen.fill_style = gray(0.5).css()
+  pen.fill_rect(0, quay_y, frame_width, level - quay_y)
+  pen.begin_path()
+  for pile in 0..40 {
+    segment(pen, F64(pile) * 31.0, quay_y, F64(pile) * 31.0, level)
+  }
+
+  stroke(pen, black.css(), 6.0)
+}
+
+fn draw_skaters(pen: Pen, seconds: F64, opacity: F64) {
+  pen.fill_style = black.css(opacity)
+  for skater in 0..16 {
+    x = fraction(scatter(skater, 14) + seconds * (0.01 + 0.02 * scatter(skater, 15))) * frame_width
+    y = quay_y + 20.0 + 70.0 * scatter(skater, 16)
+    disc(pen, x + 9.0, y - 29.0, 4.5)
+    pen.begin_path()
+    segment(pen, x, y, x + 6.0, y - 22.0)
+    segment(pen, x + 3.0, y - 13.0, x - 12.0, y - 7.0 + 5.0 * wave(seconds + scatter(skater, 14)))
+    stroke(pen, black.css(opacity), 5.0)
+  }
 }
 
 fn draw_reflection(pen: Pen, mirror: Pen, level: F64, seconds: F64, choppiness: F64) {

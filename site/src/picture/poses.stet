@@ -1,5 +1,6 @@
 // Where a relic is at each moment: it arrives, dwindles night by night, and leaves for its plinth.
 import ../rules/traces { Trace, nights_standing }
+import ./aftermath { water_level }
 import ./motion { blend, frame_width, quay_y, ramp, wave }
 import ./promenade { plinth_x, plinth_y, statue_size }
 import ./scene { Scene }
@@ -38,7 +39,7 @@ pub fn at_rest(scene: Scene, trace: Trace) -> Pose {
     :sky => 305.0 + plan.relic.foot * size + 7.0 * bob
     :roof => lot_roof_y
     :street => quay_y
-    :harbor => quay_y + 66.0 + 3.0 * bob
+    :harbor => min(water_level(scene), quay_y) + 72.0 + 3.0 * bob
   }
 
   Pose { x: lot_x(trace.night), y, size }

@@ -1,10 +1,11 @@
 import browser
+import ./aftermath
 import ./motion { fraction, frame_height, frame_width, quay_y, scatter, wave }
 import ./paint { Pen, aside, color, disc, glow, gray, white }
 import ./scene { Scene }
 
 pub fn draw_sky(pen: Pen, scene: Scene) {
-  daylight = 1.0 - scene.darkness()
+  daylight = aftermath.daylight(scene)
   air = pen.create_linear_gradient(0, 0, 0, quay_y)
   air.add_color_stop(0, gray(0.13).toward(gray(0.36), daylight).css())
   air.add_color_stop(0.45, color(0.27, 0.28, 0.3).toward(gray(0.56), daylight).css())

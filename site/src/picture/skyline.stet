@@ -9,7 +9,7 @@ pub const lot_roof_y = 478.0
 // They alternate across the hotel, so that the newest two never crowd each other.
 const lots = [310.0, 885.0, 470.0, 1050.0, 150.0, 735.0]
 
-pub type Row = far | hotel | near
+pub type Row = far | hotel | tall | lot | waterfront
 pub type Roof = flat | stepped | spire | dome | tank
 
 // `x` is the middle of the tower's foot. `lean` is how far its top is moved for each unit of
@@ -36,7 +36,7 @@ pub fn towers(seed: u32) -> List<Tower> {
   for x in [40.0, 215.0, 395.0, 790.0, 985.0, 1160.0] {
     build(
       edit all,
-      :near,
+      :tall,
       any_roof(edit rng),
       x,
       50.0 + rng.float() * 16.0,
@@ -49,12 +49,12 @@ pub fn towers(seed: u32) -> List<Tower> {
     build(edit all, :hotel, :flat, frame_width / 2.0, width, height)
   }
 
-  for x in lots { build(edit all, :near, :flat, x, 96.0, quay_y - lot_roof_y) }
+  for x in lots { build(edit all, :lot, :flat, x, 96.0, quay_y - lot_roof_y) }
   for block in 0..15 {
     x = F64(block) * 84.0 + rng.float() * 24.0
     build(
       edit all,
-      :near,
+      :waterfront,
       any_roof(edit rng),
       x,
       52.0 + rng.float() * 30.0,

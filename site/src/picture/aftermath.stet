@@ -1,0 +1,88 @@
+// What the marvels do to the city as a whole, and how it recovers.
+import ../rules/timetable { marvel_begins, morning_begins, night_length }
+import ../rules/traces { Trace, nights_standing }
+import ../rules/words { Mark, Word }
+import ./motion { blend, quay_y, ramp, scatter, wave }
+import ./scene { Scene }
+import ./skyline { Tower, lot_x }
+
+const flood_depth = 62.0
+
+// How hard tonight's marvel is blowing, from 0 to 1. It's over by dawn.
+pub fn fury(scene: Scene) -> F64 {
+  scene.progress(marvel_begins, marvel_begins + 2000) - scene.progress(morning_begins, night_length)
+}
+
+// How much is left of a word's effect. It's 1 on the night, and wears away over those that follow.
+pub fn lingering(scene: Scene, word: Word) -> F64 {
+  var most = 0.0
+  for trace in scene.traces {
+    if trace.word == word { most = max(most, strength(scene, trace)) }
+  }
+
+  most
+}
+
+pub fn strength(scene: Scene, trace: Trace) -> F64 {
+  var left = scene.arrival(trace) * (1.0 - ramp(scene.age(trace), 1.0, F64(nights_standing)))
+  for touch in trace.touches {
+    left *= blend(1.0, multiplier(touch.mark), scene.depth(touch))
+  }
+
+  left
+}
+
+table multiplier(mark: Mark) -> F64 {
+  :swollen             => 1.6
+  :shrunken or :melted => 0.1
+  else                 => 1.0
+}
+
+// How far the flood has taken on a mark, such as by freezing. That lasts until the flood is
+// cleared.
+pub fn flood_mark(scene: Scene, mark: Mark) -> F64 {
+  var most = 0.0
+  for trace in scene.traces {
+    if trace.word == :tide
+        and trace.touches.first_where(touch => touch.mark == mark) is some(made) {
+      most = max(most, scene.depth(made) * (1.0 - scene.departure(trace)))
+    }
+  }
+
+  most
+}
+
+pub fn water_level(scene: Scene) -> F64 {
+  quay_y - flood_depth * lingering(scene, :tide) + 34.0 * min(lingering(scene, :drain), 1.0)
+}
+
+// Runs from 0 to 1. NOON's light is the first of all effects to wear off.
+pub fn daylight(scene: Scene) -> F64 {
+  max(1.0 - scene.darkness(), min(lingering(scene, :noon), 1.0).powi(6))
+}
+
+// The hotel has the sign to hold up, and the lots have the relics, so those keep their shapes.
+pub fn warped(scene: Scene, tower: Tower) -> Tower {
+  if tower.row is :hotel | :lot { return tower }
+  quirk = scatter(tower.id, 21)
+  melt = min(lingering(scene, :melt), 1.0)
+  beat = lingering(scene, :piano) * wave(scene.seconds * 0.6 + F64(tower.id % 2) * 0.5)
+  stretch = 1.0 + (0.2 + 0.3 * quirk) * (lingering(scene, :grow) - melt) + 0.08 * beat
+  lean = melt * (quirk - 0.5) * 0.9
+    - lingering(scene, :gale) * (0.2 + 0.04 * wave(scene.seconds * 0.4 + quirk))
+    + shouldered_aside(scene, tower)
+  Tower { ..tower, height: tower.height * stretch, width: tower.width * (1.0 + 0.2 * melt), lean }
+}
+
+// The moon is a tight fit.
+fn shouldered_aside(scene: Scene, tower: Tower) -> F64 {
+  var lean = 0.0
+  for trace in scene.traces {
+    gap = tower.x - lot_x(trace.night)
+    if trace.word == :moon and tower.row == :tall and gap.abs() < 160.0 {
+      lean += 0.22 * gap.sign() * strength(scene, trace)
+    }
+  }
+
+  lean
+}
