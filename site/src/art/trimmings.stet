@@ -47,6 +47,18 @@ pub const puff = Sprite([body(white, rosette(0, 20, 8, 60, 82))])
 pub const blossom =
   Sprite([patch(pink, rosette(0, 10, 5, 30, 92)), patch(white, circle(0, 10, 24))])
 
+pub const snowflake = Sprite([patch(white, circle(0, 0, 80))])
+
+pub const snowdrift = Sprite([
+  patch(
+    white,
+    "M-132 110Q-120 20 0 14T132 110L118 190L96 126L66 220L40 126L6 176L-24 126L-56 236L-82 126L-118 180Z",
+  ),
+])
+
+const blade = "M-90 60Q-60-70 100-70Q60 80-90 60"
+pub const leaf = Sprite([body(green, blade)])
+pub const feather = Sprite([patch(white, blade), line(black, 8, "M-110 80L60-40")])
 pub const coin = Sprite([body(gold, oval(0, 20, 62, 80))])
 pub const bolt = Sprite([patch(cream, "M30-100L-50 14H-6L-30 100L54-22H8Z")])
 

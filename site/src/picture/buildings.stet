@@ -1,6 +1,7 @@
 // Draws the towers.
 import browser
 import ./aftermath { daylight, lingering, warped }
+import ./litter { litter_on }
 import ./motion { fraction, quay_y, scatter }
 import ./paint { Color, Pen, aside, cream, gold, gray, white }
 import ./scene { Scene }
@@ -34,11 +35,12 @@ pub fn draw_row(pen: Pen, scene: Scene, row: Row) {
 fn draw_tower(pen: Pen, scene: Scene, tower: Tower) {
   pen.transform(1, 0, -tower.lean, 1, tower.x, quay_y)
   pen.translate(0, -tower.height)
+  roof_scale = min(tower.height / 120.0, 1.0)
   wall = wall_color(scene, tower)
   pen.fill_style = wall.css()
   pen.fill_rect(-tower.width / 2.0, 0, tower.width, tower.height)
   aside(pen, () => {
-    pen.scale(tower.width / 60.0, min(tower.height / 120.0, 1.0))
+    pen.scale(tower.width / 60.0, roof_scale)
     pen.fill(Path2D(outline(tower.roof)))
   })
 
@@ -46,6 +48,10 @@ fn draw_tower(pen: Pen, scene: Scene, tower: Tower) {
   pen.fill_style = wall.toward(white, 0.2).css()
   pen.fill_rect(tower.width / 2.0 - 7.0, 0, 7, tower.height)
   draw_windows(pen, scene, tower)
+  if litter_on(scene, tower) is some(litter) {
+    perch_y = if tower.roof is :flat | :tank { 0.0 } else { -22.0 * roof_scale }
+    litter.sprite.stand(pen, 0.0, perch_y, litter.size * tower.width / 250.0, scene.seconds)
+  }
 }
 
 fn wall_color(scene: Scene, tower: Tower) -> Color {

@@ -11,6 +11,7 @@ import ./relics { draw_relics }
 import ./scene { Scene }
 import ./sky
 import ./skyline { Row }
+import ./weather
 
 const most_pixels_across = 2400
 
@@ -49,6 +50,7 @@ pub fn Camera.shoot(self, scene: Scene) {
   neon.draw_glass(@pen, scene)
   harbor.draw_water(@pen, @spare, scene)
   draw_relics(@pen, scene, :harbor)
+  weather.draw_weather(@pen, scene)
   promenade.draw_promenade(@pen, scene)
   halftone.print(@pen, @spare, @screen)
   neon.draw_burning_tubes(@pen, scene)
