@@ -11,7 +11,7 @@ pub const cloud = Sprite(
       gray(0.8),
       "M-72 40C-112 38-108-14-74-14C-80-50-40-62-24-44C-10-84 56-78 54-30C80-42 98-22 90-4C116 6 106 42 76 40Z",
     ),
-    line(slate, 3, "M-74-14q20-2 26 14M-24-44q12 10 8 26M54-30q-16 6-16 22M-20 22q20 12 40 0"),
+    line(slate, 3, "M-74-14q20-2 26 14M-24-44q12 10 8 26M54-30q-16 6-16 22"),
   ],
   crown: (14, -64),
   foot: 42,

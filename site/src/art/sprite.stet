@@ -14,9 +14,11 @@ pub type Layer { kind: Kind, color: Color, path: Text, swing: Swing? = none, opa
 // `crown` is where a hat would go, and `foot` is the height of what it stands on.
 pub data Sprite { layers: List<Layer>, crown: (F64, F64), foot: F64 }
 
-// How a sprite's own colors have been changed. The `overlay` is painted on each of its bodies.
+// How a sprite's own colors have been changed. A rounded one gets shadows and the `overlay` on each
+// of its bodies, which is too slow for small things that come in dozens.
 pub data Finish {
-  grayness: F64 = 0.0,
+  is_rounded: Bool = false,
+  grayness: F64 = 0.55,
   tint: Color = white,
   amount: F64 = 0.0,
   overlay: List<Layer> = [],
@@ -104,12 +106,12 @@ fn Layer.draw(self, pen: Pen, seconds: F64, finish: Finish) {
   shape = Path2D(@path)
   shade = finish.applied_to(@color)
   match @kind {
-    :body => draw_body(pen, shape, shade, finish.overlay)
+    :body => draw_body(pen, shape, shade, finish)
     :patch => {
       pen.fill_style = shade.css()
       pen.fill(shape)
     }
-    :line(width) => outline(pen, shape, shade, width)
+    :line(width) => outline(pen, shape, shade.css(), width)
   }
 }
 
@@ -120,21 +122,25 @@ fn Finish.applied_to(self, color: Color) -> Color {
   color.toward(gray(lightness), @grayness).toward(@tint, @amount)
 }
 
-fn draw_body(pen: Pen, shape: Path2D, shade: Color, overlay: [Layer]) {
+fn draw_body(pen: Pen, shape: Path2D, shade: Color, finish: Finish) {
   light = pen.create_radial_gradient(-40, -55, 10, -20, -30, 190)
   light.add_color_stop(0, shade.toward(white, 0.3).css())
   light.add_color_stop(0.4, shade.css())
   light.add_color_stop(1, shade.toward(black, 0.6).css())
-  outline(pen, shape, black, 5.0)
+  outline(pen, shape, black.css(0.7), 3.0)
   pen.fill_style = light
   pen.fill(shape)
-  if overlay.is_empty() { return }
+  if not finish.is_rounded { return }
   pen.clip(shape)
-  for layer in overlay { aside(pen, () => layer.draw(pen, 0.0, Finish {})) }
+  for layer in finish.overlay { aside(pen, () => layer.draw(pen, 0.0, Finish {})) }
+
+  // Its own outline, moved toward the light, leaves a soft shadow inside the far edge.
+  pen.translate(-5, -5)
+  for width in [10.0, 20.0, 34.0] { outline(pen, shape, black.css(0.11), width) }
 }
 
-fn outline(pen: Pen, shape: Path2D, shade: Color, width: F64) {
-  pen.stroke_style = shade.css()
+fn outline(pen: Pen, shape: Path2D, style: Str, width: F64) {
+  pen.stroke_style = style
   pen.line_width = width
   pen.stroke(shape)
 }

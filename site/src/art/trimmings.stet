@@ -85,8 +85,8 @@ pub const sparks = Sprite([
 
 pub const kelp = Sprite([
   line(
-    green,
-    9,
+    green.toward(black, 0.5),
+    6,
     "M-66-50q-14 22 0 44t0 44t0 30M-30-70q14 22 0 44t0 40M18-72q-14 22 0 44t0 44t0 44M62-52q14 22 0 44t0 36",
   ).swinging(0, -70, 3),
   body(red, rosette(-26, 48, 5, 7, 24)),
@@ -155,6 +155,10 @@ pub const stripes: List<Layer> = [
   line(red, 17, "M-130-14H130M-130 20H130M-130 54H130M-130 88H130"),
   line(white, 17, "M-130 3H130M-130 37H130M-130 71H130"),
 ]
+
+pub const smudges: List<Layer> = [
+  (-44, -30), (30, -56), (44, 20), (-16, 62), (-4, -4), (84, 70), (-82, 50),
+].map(((x, y)) => patch(black, rosette(x, y, 7, 12, 22)))
 
 pub const ribbon: List<Layer> = [line(red, 13, "M0-120V120M-130 10H130")]
 

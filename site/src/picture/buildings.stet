@@ -55,7 +55,7 @@ fn draw_tower(pen: Pen, scene: Scene, tower: Tower) {
 }
 
 fn wall_color(scene: Scene, tower: Tower) -> Color {
-  level = if tower.row == :far { 0.3 } else { 0.05 }
+  level = if tower.row == :far { 0.29 } else { 0.05 }
   stone = gray(level + 0.09 * scatter(tower.id, 1) + 0.16 * daylight(scene))
   stone.toward(gold, min(lingering(scene, :gold), 1.0) * (0.3 + 0.4 * scatter(tower.id, 2)))
 }

@@ -12,7 +12,7 @@ const ink = "#17151a"
 const softness = 0.085
 
 // This much of the smooth picture is laid back over the dots, to save details smaller than one.
-const show_through = 0.3
+const show_through = 0.26
 
 // Makes the screen for a canvas of this many pixels across. Its tile is a whole number of pixels,
 // or the dots would beat against the display's own grid.
@@ -30,7 +30,7 @@ pub fn screen_for(pen: Pen, pixels_across: Int) -> CanvasPattern {
 }
 
 // Each tile has two dots, which sets the rows at the traditional 45 degrees.
-fn spot(x: F64, y: F64) -> F64 { 0.5 + 0.44 * (tau * x).cos() * (tau * y).cos() }
+fn spot(x: F64, y: F64) -> F64 { 0.5 + 0.5 * (tau * x).cos() * (tau * y).cos() }
 
 // `spare` is a canvas of the same size as the pen's.
 pub fn print(pen: Pen, spare: Pen, screen: CanvasPattern) {

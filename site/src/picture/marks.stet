@@ -37,7 +37,7 @@ table changes(mark: Mark) -> List<Change> {
   :nibbled     => [:bite]
   :hatted      => [:on_top(objects.top_hat)]
   :dancing     => [:dance, :on_top(trimmings.tune)]
-  :sooty       => [:tint(gray(0.16))]
+  :sooty       => [:tint(gray(0.5)), :pattern(trimmings.smudges)]
   :steeped     => [:underfoot(trimmings.teacup)]
   :nested      => [:underfoot(trimmings.nest)]
   :clawed      => [:pattern(trimmings.claw_marks)]
@@ -107,7 +107,7 @@ fn turn(pen: Pen, relic: Sprite, degrees: F64) {
 }
 
 fn finish_of(outfit: Outfit, grayness: F64) -> Finish {
-  var finish = Finish { grayness }
+  var finish = Finish { is_rounded: true, grayness }
   for (change, depth) in outfit {
     if change is :tint(color) {
       finish.tint = if finish.amount > 0.0 { finish.tint.toward(color, depth) } else { color }

@@ -51,7 +51,7 @@ pub fn draw_glass(pen: Pen, scene: Scene) {
 
   for tube in all {
     trace_tube(pen, tube, black.css(), 13.0)
-    trace_tube(pen, tube, gray(0.46).css(), 5.0)
+    trace_tube(pen, tube, gray(0.5).css(), 5.0)
   }
 }
 

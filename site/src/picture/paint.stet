@@ -16,12 +16,12 @@ pub const slate = gray(0.3)
 pub const silver = gray(0.66)
 pub const white = gray(1.0)
 pub const cream = color(1.0, 0.96, 0.8)
-pub const gold = color(1.0, 0.74, 0.28)
+pub const gold = color(0.98, 0.76, 0.38)
 pub const red = color(0.9, 0.3, 0.27)
 pub const pink = color(1.0, 0.66, 0.7)
 pub const green = color(0.42, 0.64, 0.42)
 pub const blue = color(0.42, 0.58, 0.76)
-pub const ice = color(0.74, 0.9, 1.0)
+pub const ice = color(0.8, 0.89, 1.0)
 pub const brown = color(0.6, 0.46, 0.34)
 
 pub fn Color.toward(self, other: Color, amount: F64) -> Color {

@@ -4,7 +4,7 @@ import ../rules/timetable { marvel_begins }
 import ../rules/traces { Trace }
 import ./marks { Marking, draw_marked }
 import ./motion { frame_width, ramp }
-import ./paint { Pen, aside, black, cream, glow, segment, stroke, white }
+import ./paint { Pen, aside, black, glow, segment, stroke, white }
 import ./poses { Pose }
 import ./scene { Scene }
 import ./staging { Perch, staging }
@@ -35,11 +35,11 @@ fn draw_relic(pen: Pen, scene: Scene, trace: Trace) {
 
   // The newest is floodlit and tinted by hand, and the older ones fade back into the newsprint.
   staleness = ramp(scene.age(trace), 0.7, 3.5)
-  glow(pen, 0.0, -plan.relic.foot, 210.0, cream, 0.6 - 0.4 * staleness)
+  glow(pen, 0.0, -plan.relic.foot, 210.0, white, 0.55 - 0.35 * staleness)
   staying = 1.0 - scene.departure(trace)
   markings =
     trace.touches.map(touch => Marking { mark: touch.mark, depth: scene.depth(touch) * staying })
-  draw_marked(pen, plan.relic, markings, 0.2 + 0.6 * staleness, scene.seconds)
+  draw_marked(pen, plan.relic, markings, 0.4 + 0.45 * staleness, scene.seconds)
 }
 
 fn hide_below(pen: Pen, waterline: F64) {

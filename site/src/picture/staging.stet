@@ -45,7 +45,7 @@ pub table staging(word: Word) -> Staging {
   :eels   => staged(creatures.eel, :harbor, :surfaces)
   :hand   => staged(creatures.hand, :sky, :descends)
   :door   => staged(objects.door, :sky, :sprouts)
-  :mail   => staged(objects.envelope, :wedged, :descends)
+  :mail   => staged(objects.envelope, :roof, :descends)
   :wool   => staged(creatures.sheep, :street, :crosses)
   :planet => staged(nature.planet, :sky, :descends)
   :noon   => staged(nature.sun, :wedged, :surfaces)

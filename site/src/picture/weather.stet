@@ -148,7 +148,7 @@ fn draw_meshes(pen: Pen, lowered: F64, seconds: F64) {
     for slant in [-quay_y, quay_y] { segment(pen, x, hem, x + slant, hem - quay_y) }
   }
 
-  stroke(pen, white.css(0.6), 3.0)
+  stroke(pen, white.css(0.4), 3.0)
 }
 
 // Fog is the only weather that outstays its night.
@@ -161,7 +161,7 @@ fn draw_fog(pen: Pen, thickness: F64, seconds: F64) {
         470.0 + 120.0 * scatter(bank, 37),
       )
       pen.scale(1.0, 0.4)
-      glow(pen, 0.0, 0.0, 400.0, white, 0.75 * thickness * thickness)
+      glow(pen, 0.0, 0.0, 400.0, white, 0.36 * thickness * thickness)
     })
   }
 }
