@@ -1,0 +1,97 @@
+// Writes the front page for a moment in the city's history. It never names a word before the sign
+// does.
+import time
+import ../rules/chronicle { Issue }
+import ../rules/encounters { encounter }
+import ../rules/timetable { Instant }
+import ../rules/traces { Trace, nights_standing }
+import ./stories { story, wording }
+
+const dusk_headlines: List<Text> = [
+  "Hotel Sign Flickers; No Cause for Concern",
+  "Sign Has Been Repaired, Management Says",
+  "Quiet Night Expected",
+  "Electrician Is Confident This Time",
+  "Citizens Asked Not to Read the Sign",
+  "All Letters Present at Time of Going to Press",
+  "Worst Is Over, Says Same Official",
+]
+
+const first_date = time.Date.parse("1931-10-01") else panic("that's a date")
+
+const months =
+  "January February March April May June July August September October November December"
+
+// Something that's still standing, with what has been done to it.
+pub data Listing { key night: Int, name: Text, state: Text, stay: Text }
+
+pub data Edition { headline: Text, caption: Text, paragraphs: List<Text>, listings: List<Listing> }
+
+pub fn Edition.new(issues: [Issue], now: Instant) -> Edition {
+  standing = traces.standing(issues, now)
+  listings = standing.reversed().map(trace => listing(trace, now.night))
+  if not now.is_spelled() {
+    return Edition {
+      headline: dusk_headlines[now.night % dusk_headlines.size],
+      caption: "Dusk over the harbor. The sign is beginning to stutter.",
+      paragraphs: [
+        "The hotel's sign was lit at the usual hour. Some of its letters appear to be failing, and a small crowd has gathered on the promenade to see which.",
+      ],
+      listings,
+    }
+  }
+
+  word = issues[now.night].word
+  aftermath = Set.of(standing.flat_map(trace => news_of(trace, now.night))).keys().join(" ")
+  var paragraphs: List<Text> = ["At dusk the sign said {word.text}. {story(word).report}"]
+  if not aftermath.is_empty() { paragraphs.push(aftermath) }
+  Edition {
+    headline: headline(issues, now.night),
+    caption: "The city from the promenade, with the sign reading {word.text}.",
+    paragraphs,
+    listings,
+  }
+}
+
+// A word that keeps coming back takes its two headlines in turn.
+pub fn headline(issues: [Issue], night: Int) -> Text {
+  word = issues[night].word
+  visits = issues[..night].count(issue => issue.word == word)
+  if visits % 2 == 0 { story(word).headline } else { story(word).sequel }
+}
+
+pub fn dateline(night: Int) -> Text {
+  date = first_date.plus_days(night) else panic("nobody has watched for that long")
+  "{months.words().list()[date.month - 1]} {date.day}, {date.year}"
+}
+
+// Says what happens to a trace on this night.
+fn news_of(trace: Trace, night: Int) -> List<Text> {
+  relic = story(trace.word).relic
+  var news = List<Text>()
+  for touch in trace.touches {
+    if touch.night != night { continue }
+    news.push(
+      encounter(touch.word, trace.word)?.report else "The {relic} {wording(touch.mark).news}."
+    )
+  }
+
+  if nights_left(trace, night) == 0 {
+    news.push("Public Works will remove the {relic} by morning.")
+  }
+
+  news
+}
+
+fn nights_left(trace: Trace, night: Int) -> Int { trace.night + nights_standing - 1 - night }
+
+fn listing(trace: Trace, night: Int) -> Listing {
+  states = trace.touches.map(touch => wording(touch.mark).state)
+  left = nights_left(trace, night)
+  Listing {
+    night: trace.night,
+    name: "The {story(trace.word).relic}",
+    state: if states.is_empty() { "as it came" } else { states.join(", ") },
+    stay: if left == 0 { "goes at dawn" } else { left.with_noun("more night", "more nights") },
+  }
+}

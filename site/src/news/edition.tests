@@ -1,0 +1,40 @@
+import ../rules/timetable { word_is_spelled }
+import ../rules/traces { history, late_on }
+import ../rules/words { Word }
+
+fn edition_after(words: [Word]) -> Edition { Edition(history(words), late_on(words.size - 1)) }
+
+expect [dateline(0), dateline(31), dateline(151)]
+  == ["October 1, 1931", "November 1, 1931", "February 29, 1932"]
+
+test "until it's spelled, the page is the same whatever the word will be" (
+  past: List<Word>,
+  a: Word,
+  b: Word,
+) {
+  dusk = Instant { night: past.size, ms: word_is_spelled - 1 }
+  expect Edition(history(past + [a]), dusk) == Edition(history(past + [b]), dusk)
+}
+
+test "a back issue isn't changed by what came after" (
+  first: Word,
+  past: List<Word>,
+  later: List<Word>,
+) {
+  expect Edition(history([first] + past + later), late_on(past.size))
+    == edition_after([first] + past)
+}
+
+test "the story tells what tonight did to earlier marvels, and nothing older" {
+  expect edition_after([:tide, :owl, :winter]).paragraphs[1]
+    == "The flood has frozen solid. Commuters are skating to work. The owl has frozen over."
+}
+
+test "a removal is announced on a relic's sixth night" {
+  edition = edition_after([:pear, :owl, :lion, :door, :mail, :cat])
+  expect edition.paragraphs[1].starts_with("Public Works will remove the pear by morning.")
+  expect edition.listings.map(it => it.stay)[3..]
+    == ["2 more nights", "1 more night", "goes at dawn"]
+}
+
+expect edition_after([:pear, :owl, :pear]).headline == "Another Pear, Making a Pair"
