@@ -1,5 +1,114 @@
 @import "stet/look";
 
-/* The build works out the page's colors from this one. `stet doc PAGE-PARTS.look` has the other settings, and the classes. */
-@palette { color: #2a5bd7 }
-#photograph { display: block; width: 880px; aspect-ratio: 5 / 3 }
+@palette { color: #b3261a; gray: warm; buttons: ink }
+
+/* Newsprint is the same color by day and by night. The photograph uses this paper and ink too. */
+:root {
+  --paper: #f3ecd9;
+  --ink: #17151a;
+  --faint-ink: #5d564c;
+  --red-ink: #b3261a;
+  --radius: 0px;
+  --font-sans: "Iowan Old Style", Georgia, "Liberation Serif", "Times New Roman", serif;
+  --font-heading: var(--font-sans);
+  --font-banner: "Franklin Gothic Medium Cond", "Avenir Next Condensed", "Arial Narrow",
+    "Liberation Sans Narrow", sans-serif-condensed, sans-serif;
+}
+
+body { background: #26221f; color: var(--ink); }
+
+.paper {
+  max-width: 1240px;
+  min-height: 100dvh;
+  margin: 0 auto;
+  padding: 8px clamp(10px, 2.2vw, 28px) 24px;
+  background: var(--paper);
+  box-shadow: inset 0 0 70px #b8a06a40, 0 0 40px #000;
+  container-type: inline-size;
+}
+
+h1, h2, h3, p, figure, ul { margin: 0; }
+
+h3 {
+  padding: 4px 0;
+  border-top: 3px solid var(--ink);
+  font: 700 0.95rem var(--font-banner);
+  letter-spacing: 0.08em;
+  text-transform: uppercase;
+}
+
+button {
+  min-height: 30px;
+  padding: 0 10px;
+  border: 1px solid var(--ink);
+  background: none;
+  box-shadow: none;
+  color: var(--ink);
+  font: 700 0.85rem var(--font-banner);
+  letter-spacing: 0.06em;
+  text-transform: uppercase;
+}
+button:hover:enabled { background: #17151a18; }
+button[aria-pressed="true"]:enabled { background: var(--ink); color: var(--paper); }
+
+.masthead {
+  display: grid;
+  grid-template-columns: 10rem 1fr 10rem;
+  align-items: center;
+  padding-bottom: 4px;
+  border-bottom: 4px double var(--ink);
+  text-align: center;
+}
+.masthead h1 {
+  font: 700 clamp(1.5rem, 4.4cqw, 3.2rem) / 1.1 var(--font-heading);
+  font-variant: small-caps;
+  letter-spacing: 0;
+}
+.ear { padding: 4px 8px; border: 1px solid var(--ink); font-size: 0.8rem; font-style: italic; line-height: 1.2; }
+
+.folio {
+  display: flex;
+  flex-wrap: wrap;
+  gap: 5px 20px;
+  align-items: center;
+  justify-content: space-between;
+  padding: 5px 0;
+  border-bottom: 1px solid var(--ink);
+}
+.buttons { display: flex; gap: 5px; align-items: center; }
+.dateline { font-size: 0.9rem; letter-spacing: 0.1em; text-transform: uppercase; }
+
+/* The banner's height is fixed, so that the photograph doesn't jump when the headline changes. */
+.headline {
+  display: grid;
+  place-content: center;
+  height: 1.4em;
+  font: 700 4.05cqw / 1 var(--font-banner);
+  letter-spacing: -0.01em;
+  text-align: center;
+  text-transform: uppercase;
+}
+
+.spread { display: grid; grid-template-columns: minmax(0, 1fr) 26%; gap: 16px 22px; }
+
+canvas { display: block; width: 100%; aspect-ratio: 5 / 3; background: var(--ink); }
+figcaption { padding: 3px 0 8px; font-size: 0.88rem; font-style: italic; }
+
+.story { min-height: 14rem; padding-bottom: 12px; line-height: 1.32; font-size: 1.03rem; }
+.story p + p { text-indent: 1.2em; }
+.story p:first-child::first-letter { float: left; padding-right: 4px; font-size: 3em; font-weight: 700; line-height: 0.85; }
+
+.listings { padding: 0; list-style: none; }
+.listings li { padding: 5px 0; border-top: 1px solid #17151a40; line-height: 1.25; }
+.listings small { float: right; color: var(--faint-ink); }
+.listings i { display: block; }
+
+@media (max-width: 860px) {
+  .masthead, .spread { grid-template-columns: minmax(0, 1fr); }
+  .ear { display: none; }
+  .folio { justify-content: center; }
+  .dateline { order: -1; width: 100%; text-align: center; }
+  .headline { height: 2.4em; font-size: 6.6cqw; }
+  .story { min-height: 0; }
+  button { min-height: 36px; }
+}

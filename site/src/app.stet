@@ -1,5 +1,59 @@
+// The front page.
+import icons { Icon }
+import ./news/edition { dateline }
+import ./newsroom
 import ./photograph { Photograph }
 
 view Page() {
-  <main><Photograph/></main>
+  <div class="paper light">
+    <header class="masthead">
+      <p class="ear">"“All the News That’s Fit to Spell”"</p>
+      <h1>{newsroom.chronicle.sign.newspaper}</h1>
+      <p class="ear">"Tonight’s weather:"<br/>"see sign."</p>
+    </header>
+    <div class="folio">
+      <p class="dateline">
+        "No. {newsroom.press_time.night + 1} · {dateline(newsroom.press_time.night)}"
+      </p>
+      <PaceButtons/>
+    </div>
+    <main>
+      <h2 class="headline" aria-live="polite">{newsroom.front_page.headline}</h2>
+      <div class="spread">
+        <div>
+          <Photograph/>
+        </div>
+        <div>
+          <article class="story">
+            for paragraph in newsroom.front_page.paragraphs { <p>{paragraph}</p> }
+          </article>
+          <StillStanding/>
+        </div>
+      </div>
+    </main>
+  </div>
+}
+
+view PaceButtons() {
+  <div class="buttons" role="group" aria-label="The pace of the nights">
+    <button aria-pressed={newsroom.pace == :paused} on.click={newsroom.toggle_pace(:paused)}>
+      <Icon name={icons.pause}/>"Pause"
+    </button>
+    <button aria-pressed={newsroom.pace == :hurried} on.click={newsroom.toggle_pace(:hurried)}>
+      <Icon name={icons.fast_forward}/>"Hurry"
+    </button>
+    <button on.click={newsroom.next_night()}><Icon name={icons.skip_forward}/>"Next night"</button>
+  </div>
+}
+
+view StillStanding() {
+  <section>
+    <h3>"Still with us"</h3>
+    if newsroom.front_page.listings.is_empty() { <p>"Nothing unusual, so far."</p> }
+    <ul class="listings">
+      for listing in newsroom.front_page.listings {
+        <li><b>{listing.name}</b>" "<small>{listing.stay}</small>" "<i>{listing.state}</i></li>
+      }
+    </ul>
+  </section>
 }

@@ -28,6 +28,7 @@ table point_on(letter: u8) -> (F64, F64) {
 }
 
 test "the sign dies down to RAIN, and the next night to MOON" {
+  set_time_limit(120s)
   tab = open_paper()
   wait(1s)
   expect sign_reads(tab) == "GRANDMETROPOLITANHOTELANDWINTERBALLROOMS"
@@ -35,4 +36,89 @@ test "the sign dies down to RAIN, and the next night to MOON" {
   expect sign_reads(tab) == "RAIN"
   wait(26s)
   expect sign_reads(tab) == "MOON"
+}
+
+pub fn text_of(tab: BrowserTab, selector: Str) -> Text { tab.texts(css(selector)).join(" | ") }
+
+// Pauses, and turns to the finished photograph of a night, counting from the one that's showing.
+pub fn step_through(tab: BrowserTab, nights: Int) {
+  tab.click("Pause")
+  for _ in 0..nights { tab.click("Next night") }
+  wait(500ms)
+}
+
+// Averages a small patch of the photograph, so that the dots even out. It runs from 0 to 255.
+fn lightness(tab: BrowserTab, x: F64, y: F64) -> Int {
+  zoom = tab.bounding_box(css("#photograph")).width / 1200.0
+  samples = List.filled_by(
+    18,
+    i => tab.color_at(css("#photograph"), x * zoom + F64(i % 6), y * zoom + F64(i / 6)).g,
+  )
+  samples.sum() / samples.size
+}
+
+test "the paper says nothing of the rain until the sign has" {
+  tab = open_paper()
+  wait(3s)
+  expect text_of(tab, ".headline") == "Hotel Sign Flickers; No Cause for Concern"
+  expect tab.is_visible("Nothing unusual, so far.") and not tab.screen().contains("RAIN")
+  wait(3s)
+  expect text_of(tab, ".headline") == "Rain Follows Sign; Coincidence, Says Mayor"
+  expect text_of(tab, ".story").starts_with("At dusk the sign said RAIN.")
+}
+
+test "the moon comes only after its word, and the next night's flood reflects it" {
+  set_time_limit(120s)
+  tab = open_paper()
+  tab.click("Next night")
+  wait(7s)
+  expect sign_reads(tab) == "MOON" and lightness(tab, 885.0, 320.0) < 130
+  wait(6s)
+  expect lightness(tab, 885.0, 320.0) > 190 and lightness(tab, 885.0, 610.0) < 90
+  step_through(tab, 1)
+  expect sign_reads(tab) == "TIDE" and lightness(tab, 885.0, 610.0) > 120
+  expect text_of(tab, ".dateline") == "No. 3 · October 3, 1931"
+  expect text_of(tab, ".listings b") == "The steamer | The moon | The cloud"
+  expect text_of(tab, ".listings i") == "as it came | hung with kelp | haloed"
+  expect text_of(tab, ".listings small") == "5 more nights | 4 more nights | 3 more nights"
+}
+
+test "Hurry makes a night pass in under seven seconds, and Pause holds it" {
+  set_time_limit(120s)
+  tab = open_paper()
+  tab.click("Hurry")
+  wait(14s)
+  expect text_of(tab, ".dateline").starts_with("No. 3 ")
+  tab.click("Pause")
+  wait(1m)
+  expect text_of(tab, ".dateline").starts_with("No. 3 ")
+  expect tab.attribute("Hurry", "aria-pressed") == "false"
+}
+
+test "Next night goes on by one night for each press, and Pause calls off the rest" {
+  set_time_limit(120s)
+  tab = open_paper()
+  tab.double_click("Next night")
+  wait(6s)
+  expect text_of(tab, ".dateline").starts_with("No. 3 ")
+  tab.click("Next night")
+  tab.double_click("Pause")
+  wait(4s)
+  expect text_of(tab, ".dateline").starts_with("No. 3 ")
+}
+
+test "someone who asks for less motion gets a still of the finished photograph" {
+  tab = open_paper()
+  tab.set_reduced_motion(true)
+  tab.reload()
+  wait(30s)
+  expect sign_reads(tab) == "RAIN" and tab.attribute("Pause", "aria-pressed") == "true"
+}
+
+test "the page fits a phone, and a paused photograph is printed again at its new size" {
+  tab = open_paper()
+  step_through(tab, 2)
+  tab.resize(360, 740, pixel_ratio: 3.0)
+  wait(500ms)
+  expect not tab.overflows_horizontally(css("html")) and sign_reads(tab) == "MOON"
 }

@@ -1,21 +1,62 @@
-// The page's state: one city's chronicle, and the hour.
+// The page's state: one city's chronicle, the hour, and how fast the hours go by.
+import ./news/edition { Edition }
 import ./picture/scene { Scene }
 import ./rules/chronicle { Chronicle }
 import ./rules/signs { first_seed }
-import ./rules/timetable { Instant, night_length }
+import ./rules/timetable { Instant, night_length, photograph_is_taken }
 
 // A hidden tab gets no frames, and the city waits for it.
 const longest_frame_ms = 250
 
+// "Next night" runs the clock this fast rather than jumping, so no word goes unseen.
+const rush_speed = 16
+
+pub table Pace | speed: Int {
+  paused       | 0
+  steady       | 1
+  hurried      | 4
+}
+
 pub var chronicle = Chronicle(first_seed)
-var ms = 0
+pub var pace = if prefers_stillness() { Pace.paused } else { Pace.steady }
+var ms = if prefers_stillness() { photograph_is_taken } else { 0 }
+var nights_to_rush = 0
 var seconds = 0.0
 
 pub live now = Instant { night: @chronicle.tonight(), ms: @ms }
 
+// The words on the page change just twice a night, so they follow this and not every frame.
+pub live press_time = Instant {
+  night: @now.night,
+  ms: if @now.is_spelled() { photograph_is_taken } else { 0 },
+}
+
+pub live front_page = Edition(@chronicle.issues, @press_time)
+
+fn prefers_stillness() -> Bool { Window.matches_media("(prefers-reduced-motion: reduce)") }
+
 pub fn scene() -> Scene { Scene(@chronicle, @now, @seconds) }
 
+// Changes to this pace, or back to a steady one if it's already chosen.
+pub fn toggle_pace(chosen: Pace) {
+  @pace = if @pace == chosen { :steady } else { chosen }
+  @nights_to_rush = 0
+}
+
+// While paused, this turns to the next finished photograph, which may be tonight's.
+pub fn next_night() {
+  if @pace != :paused {
+    @nights_to_rush += 1
+    return
+  }
+
+  if @now.is_spelled() { begin_next_night() }
+  @ms = photograph_is_taken
+}
+
 task keep_time {
+  run while @pace != :paused
+
   var last_frame = (await Window.next_frame()).round()
   loop {
     frame = (await Window.next_frame()).round()
@@ -26,6 +67,12 @@ task keep_time {
 
 fn pass(elapsed_ms: Int) {
   @seconds += F64(elapsed_ms) / 1000.0
-  if @ms + elapsed_ms >= night_length { @chronicle.begin_next_night() }
-  @ms = (@ms + elapsed_ms) % night_length
+  later = @ms + elapsed_ms * (if @nights_to_rush > 0 { rush_speed } else { @pace.speed })
+  if later < night_length { @ms = later } else { begin_next_night() }
+}
+
+fn begin_next_night() {
+  @chronicle.begin_next_night()
+  @ms = 0
+  @nights_to_rush = max(@nights_to_rush - 1, 0)
 }

@@ -1,16 +1,30 @@
+// The living photograph.
 import browser
 import ./newsroom
 import ./picture/camera { Camera }
+import ./picture/scene { Scene }
 
 fn film(canvas: HTMLCanvasElement) {
-  var camera = Camera(canvas)
   loop {
-    if not camera.fits() { camera = Camera(canvas) }
-    camera.shoot(newsroom.scene())
-    _ = await Window.next_frame()
+    camera = Camera(canvas)
+    var printed: Scene? = none
+    while camera.fits() {
+      latest = newsroom.scene()
+      if printed != latest { camera.shoot(latest) }
+      printed = latest
+      _ = await Window.next_frame()
+    }
   }
 }
 
 pub view Photograph() {
-  <canvas id="photograph" role="img" aria-label="The sign" on.mount={await film(element)}></canvas>
+  <figure>
+    <canvas
+      id="photograph"
+      role="img"
+      aria-labelledby="caption"
+      on.mount={await film(element)}
+    ></canvas>
+    <figcaption id="caption">{newsroom.front_page.caption}</figcaption>
+  </figure>
 }

@@ -8,7 +8,8 @@ pub const letter_pitch = 44.0
 pub const row_pitch = 76.0
 pub const first_row_y = 58.0
 
-// A stuttering tube holds each state for this long, which keeps it under three flashes a second.
+// A stuttering tube holds each state for this long. At a steady pace, that is under three flashes a
+// second.
 const stutter_ms = 180
 
 // The whole sign comes back on over the last moments of the day.
