@@ -8,6 +8,7 @@
   --ink: #17151a;
   --faint-ink: #5d564c;
   --red-ink: #b3261a;
+  --pencil: #ffc94d;
   --radius: 0px;
   --font-sans: "Iowan Old Style", Georgia, "Liberation Serif", "Times New Roman", serif;
   --font-heading: var(--font-sans);
@@ -94,6 +95,23 @@ button[aria-pressed="true"]:enabled { background: var(--ink); color: var(--paper
 canvas { display: block; width: 100%; aspect-ratio: 5 / 3; background: var(--ink); }
 figcaption { padding: 3px 0 8px; font-size: 0.88rem; font-style: italic; }
 
+figure { position: relative; }
+.sign-buttons { position: absolute; top: 0; width: 100%; aspect-ratio: 5 / 3; }
+.sign-buttons button { position: absolute; min-width: 0; min-height: 0; padding: 0; border: 2px solid transparent; border-radius: 5px; font-size: 0; }
+.sign-buttons button:hover:enabled { border-color: var(--paper); background: #ffffff20; }
+.sign-buttons button:focus-visible { outline: 3px solid var(--paper); }
+.sign-buttons button.suggested { border-bottom-color: var(--pencil); border-radius: 0; }
+.sign-buttons button[aria-pressed="true"]:enabled { border-color: var(--pencil); background: #ffc94d38; box-shadow: 0 0 12px var(--pencil); }
+
+.notice { display: flex; gap: 12px; align-items: center; min-height: 46px; padding: 4px 10px; border: 2px solid var(--ink); line-height: 1.2; }
+.notice b { color: var(--red-ink); font-family: var(--font-banner); letter-spacing: 0.08em; text-transform: uppercase; }
+.notice p { flex: 1; }
+
+.tray { display: none; flex-wrap: wrap; gap: 4px 2px; justify-content: center; padding-top: 8px; }
+.tray span { width: 10px; }
+.tray button { width: 27px; padding: 0; font-size: 1.05rem; }
+.tray button.suggested { background: var(--pencil); }
+
 .story { min-height: 14rem; padding-bottom: 12px; line-height: 1.32; font-size: 1.03rem; }
 .story p + p { text-indent: 1.2em; }
 .story p:first-child::first-letter { float: left; padding-right: 4px; font-size: 3em; font-weight: 700; line-height: 0.85; }
@@ -110,5 +128,8 @@ figcaption { padding: 3px 0 8px; font-size: 0.88rem; font-style: italic; }
   .dateline { order: -1; width: 100%; text-align: center; }
   .headline { height: 2.4em; font-size: 6.6cqw; }
   .story { min-height: 0; }
+  .notice { min-height: 66px; }
+  .notice b { display: none; }
+  .tray { display: flex; }
   button { min-height: 36px; }
 }

@@ -1,5 +1,6 @@
 // The front page.
 import icons { Icon }
+import ./letters { Forecast, LetterTray }
 import ./news/edition { dateline }
 import ./newsroom
 import ./photograph { Photograph }
@@ -22,6 +23,8 @@ view Page() {
       <div class="spread">
         <div>
           <Photograph/>
+          <Forecast/>
+          <LetterTray/>
         </div>
         <div>
           <article class="story">

@@ -23,6 +23,9 @@ var ms = if prefers_stillness() { photograph_is_taken } else { 0 }
 var nights_to_rush = 0
 var seconds = 0.0
 
+// The letters that the latest tap put out, because no word had room for them.
+pub var dropped: List<Int> = []
+
 pub live now = Instant { night: @chronicle.tonight(), ms: @ms }
 
 // The words on the page change just twice a night, so they follow this and not every frame.
@@ -54,6 +57,16 @@ pub fn next_night() {
   @ms = photograph_is_taken
 }
 
+pub fn toggle_letter(place: Int) {
+  before = copy @chronicle.tomorrow.kept
+  if before.has(place) { @chronicle.let_go(place) } else { _ = @chronicle.keep(place) }
+  @dropped = before.filter(other => other != place and not @chronicle.tomorrow.kept.has(other))
+}
+
+pub fn let_all_go() {
+  for place in copy @chronicle.tomorrow.kept { toggle_letter(place) }
+}
+
 task keep_time {
   run while @pace != :paused
 
@@ -73,6 +86,7 @@ fn pass(elapsed_ms: Int) {
 
 fn begin_next_night() {
   @chronicle.begin_next_night()
+  @dropped = []
   @ms = 0
   @nights_to_rush = max(@nights_to_rush - 1, 0)
 }

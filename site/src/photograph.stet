@@ -1,5 +1,6 @@
 // The living photograph.
 import browser
+import ./letters { SignButtons }
 import ./newsroom
 import ./picture/camera { Camera }
 import ./picture/scene { Scene }
@@ -25,6 +26,7 @@ pub view Photograph() {
       aria-labelledby="caption"
       on.mount={await film(element)}
     ></canvas>
+    <SignButtons/>
     <figcaption id="caption">{newsroom.front_page.caption}</figcaption>
   </figure>
 }

@@ -1,0 +1,49 @@
+// What the paper can say about tomorrow, given the letters that are being kept.
+import ../rules/signs { Sign }
+import ../rules/spelling { ways_to_spell }
+
+pub fn forecast(sign: Sign, kept: [Int], dropped: [Int]) -> Text {
+  if kept.is_empty() {
+    return "Tap any letter of the sign to keep it burning tomorrow."
+  }
+
+  words = sign.words(kept: kept).map(word => "{word.text}")
+  regret = if dropped.is_empty() {
+    ""
+  } else {
+    " No word has them all, so we let go of {letters(sign, dropped)}."
+  }
+
+  "Keeping {letters(sign, kept)}, so tomorrow will be {series(words, "or")}.{regret}"
+}
+
+// Lists the places that could be kept as well, without letting any letter go.
+pub fn companions(sign: Sign, kept: [Int]) -> List<Int> {
+  ways = sign.words().flat_map(word => ways_to_spell(sign.text, word.text, kept))
+  Set.of(ways.flat_map(way => way)).keys().filter(place => not kept.has(place)).sorted()
+}
+
+// Names a letter for someone who can't see where it is, as in "O 2 of METROPOLITAN".
+pub fn letter_name(sign: Sign, place: Int) -> Text {
+  start = (sign.text.bytes[..place].find_last_where(byte => byte.is_space()) else -1) + 1
+  word = sign.text[start..].words().list()[0]
+  letter = sign.text[place]
+  if word.bytes.count(other => other == letter) == 1 { return "{Char(letter)} of {word}" }
+  "{Char(letter)} {sign.text.bytes[start..=place].count(other => other == letter)} of {word}"
+}
+
+fn letters(sign: Sign, places: [Int]) -> Text {
+  series(places.sorted().map(place => "{Char(sign.text[place])}"), "and")
+}
+
+fn series(items: [Text], conjunction: Str) -> Text {
+  if items.size < 2 { return items.join("") }
+  "{items[..items.size - 1].join(", ")} {conjunction} {items[items.size - 1]}"
+}
+
+expect letter_name(:metropolitan, 0) == "G of GRAND"
+expect letter_name(:metropolitan, 12) == "O 2 of METROPOLITAN"
+expect letter_name(:metropolitan, 25) == "A of AND"
+
+// With G and W kept, GROW can use either R of the top row, and any O there.
+expect companions(:metropolitan, [0, 29]) == [1, 9, 10, 12, 20]
