@@ -121,6 +121,11 @@ figure { position: relative; }
 .listings small { float: right; color: var(--faint-ink); }
 .listings i { display: block; }
 
+dialog.rack { width: min(1000px, 94vw); max-width: none; padding: 10px 20px 20px; background: var(--paper); color: var(--ink); }
+.covers { display: grid; grid-template-columns: repeat(auto-fill, minmax(250px, 1fr)); gap: 6px; }
+button.cover { display: flex; flex-direction: column; gap: 2px; justify-content: start; height: auto; padding: 6px; border: 0; font-size: 1rem; letter-spacing: 0; white-space: normal; }
+.cover small { color: var(--red-ink); }
+
 @media (max-width: 860px) {
   .masthead, .spread { grid-template-columns: minmax(0, 1fr); }
   .ear { display: none; }

@@ -1,18 +1,46 @@
 // The front page.
 import icons { Icon }
+import widgets/shortcuts { Command }
+import ./archive { BackIssueNotice, LeafButtons }
 import ./letters { Forecast, LetterTray }
 import ./news/edition { dateline }
 import ./newsroom
 import ./photograph { Photograph }
 
+type Shortcut = earlier | later | pause | hurry | next_night
+
+const commands: List<Command<Shortcut>> = [
+  Command { id: :earlier, label: "Earlier issue", keys: "left" },
+  Command { id: :later, label: "Later issue", keys: "right" },
+  Command { id: :pause, label: "Pause", keys: "p" },
+  Command { id: :hurry, label: "Hurry", keys: "h" },
+  Command { id: :next_night, label: "Next night", keys: "n" },
+]
+
+var listener = shortcuts.Listener()
+
+fn obey(shortcut: Shortcut) {
+  match shortcut {
+    :earlier => newsroom.leaf(-1)
+    :later => newsroom.leaf(1)
+    :pause => newsroom.toggle_pace(:paused)
+    :hurry => newsroom.toggle_pace(:hurried)
+    :next_night => newsroom.next_night()
+  }
+}
+
 view Page() {
-  <div class="paper light">
+  <div
+    class="paper light"
+    on.keydown={if @listener.press(event, commands) is some(id) { obey(id) }}
+  >
     <header class="masthead">
       <p class="ear">"“All the News That’s Fit to Spell”"</p>
       <h1>{newsroom.chronicle.sign.newspaper}</h1>
       <p class="ear">"Tonight’s weather:"<br/>"see sign."</p>
     </header>
     <div class="folio">
+      <LeafButtons/>
       <p class="dateline">
         "No. {newsroom.press_time.night + 1} · {dateline(newsroom.press_time.night)}"
       </p>
@@ -23,8 +51,12 @@ view Page() {
       <div class="spread">
         <div>
           <Photograph/>
-          <Forecast/>
-          <LetterTray/>
+          if newsroom.back_issue is none {
+            <Forecast/>
+            <LetterTray/>
+          } else {
+            <BackIssueNotice/>
+          }
         </div>
         <div>
           <article class="story">
@@ -45,7 +77,9 @@ view PaceButtons() {
     <button aria-pressed={newsroom.pace == :hurried} on.click={newsroom.toggle_pace(:hurried)}>
       <Icon name={icons.fast_forward}/>"Hurry"
     </button>
-    <button on.click={newsroom.next_night()}><Icon name={icons.skip_forward}/>"Next night"</button>
+    <button disabled={newsroom.back_issue is not none} on.click={newsroom.next_night()}>
+      <Icon name={icons.skip_forward}/>"Next night"
+    </button>
   </div>
 }
 

@@ -3,7 +3,7 @@ import ./news/edition { Edition }
 import ./picture/scene { Scene }
 import ./rules/chronicle { Chronicle }
 import ./rules/signs { first_seed }
-import ./rules/timetable { Instant, night_length, photograph_is_taken }
+import ./rules/timetable { Instant, night_length, photograph_is_taken, photographed }
 
 // A hidden tab gets no frames, and the city waits for it.
 const longest_frame_ms = 250
@@ -26,12 +26,16 @@ var seconds = 0.0
 // The letters that the latest tap put out, because no word had room for them.
 pub var dropped: List<Int> = []
 
-pub live now = Instant { night: @chronicle.tonight(), ms: @ms }
+// The night that's being read about, if it isn't tonight.
+pub var back_issue: Int? = none
+
+live now = @back_issue.map(photographed) else Instant { night: @chronicle.tonight(), ms: @ms }
 
 // The words on the page change just twice a night, so they follow this and not every frame.
-pub live press_time = Instant {
-  night: @now.night,
-  ms: if @now.is_spelled() { photograph_is_taken } else { 0 },
+pub live press_time = if @now.is_spelled() {
+  photographed(@now.night)
+} else {
+  Instant { ..@now, ms: 0 }
 }
 
 pub live front_page = Edition(@chronicle.issues, @press_time)
@@ -48,6 +52,7 @@ pub fn toggle_pace(chosen: Pace) {
 
 // While paused, this turns to the next finished photograph, which may be tonight's.
 pub fn next_night() {
+  if @back_issue is not none { return }
   if @pace != :paused {
     @nights_to_rush += 1
     return
@@ -56,6 +61,13 @@ pub fn next_night() {
   if @now.is_spelled() { begin_next_night() }
   @ms = photograph_is_taken
 }
+
+pub fn open_issue(night: Int) {
+  @back_issue = if night < @chronicle.tonight() { night } else { none }
+  @nights_to_rush = 0
+}
+
+pub fn leaf(nights: Int) { open_issue(max(@now.night + nights, 0)) }
 
 pub fn toggle_letter(place: Int) {
   before = copy @chronicle.tomorrow.kept
@@ -80,6 +92,7 @@ task keep_time {
 
 fn pass(elapsed_ms: Int) {
   @seconds += F64(elapsed_ms) / 1000.0
+  if @back_issue is not none { return }
   later = @ms + elapsed_ms * (if @nights_to_rush > 0 { rush_speed } else { @pace.speed })
   if later < night_length { @ms = later } else { begin_next_night() }
 }

@@ -26,7 +26,7 @@ pub view Photograph() {
       aria-labelledby="caption"
       on.mount={await film(element)}
     ></canvas>
-    <SignButtons/>
+    if newsroom.back_issue is none { <SignButtons/> }
     <figcaption id="caption">{newsroom.front_page.caption}</figcaption>
   </figure>
 }

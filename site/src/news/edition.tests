@@ -1,8 +1,8 @@
-import ../rules/timetable { word_is_spelled }
-import ../rules/traces { history, late_on }
+import ../rules/timetable { photographed, word_is_spelled }
+import ../rules/traces { history }
 import ../rules/words { Word }
 
-fn edition_after(words: [Word]) -> Edition { Edition(history(words), late_on(words.size - 1)) }
+fn edition_after(words: [Word]) -> Edition { Edition(history(words), photographed(words.size - 1)) }
 
 expect [dateline(0), dateline(31), dateline(151)]
   == ["October 1, 1931", "November 1, 1931", "February 29, 1932"]
@@ -21,7 +21,7 @@ test "a back issue isn't changed by what came after" (
   past: List<Word>,
   later: List<Word>,
 ) {
-  expect Edition(history([first] + past + later), late_on(past.size))
+  expect Edition(history([first] + past + later), photographed(past.size))
     == edition_after([first] + past)
 }
 

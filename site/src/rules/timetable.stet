@@ -12,6 +12,9 @@ pub const night_length = 26_000
 
 pub data Instant { night: Int, ms: Int } where night >= 0 and 0 <= ms < night_length
 
+// The moment that a night is remembered by, when its marvel has done all that it will.
+pub fn photographed(night: Int) -> Instant { Instant { night, ms: photograph_is_taken } }
+
 pub fn Instant.is_spelled(self) -> Bool { @ms >= word_is_spelled }
 
 // Counts the nights whose words have been seen on the sign.

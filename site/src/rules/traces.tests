@@ -1,13 +1,11 @@
-import ./timetable { photograph_is_taken }
+import ./timetable { photographed }
 
 pub fn history(words: [Word]) -> List<Issue> {
   words.map(word => Issue { word, lit: [], kept: [] })
 }
 
-pub fn late_on(night: Int) -> Instant { Instant { night, ms: photograph_is_taken } }
-
 fn marks_after(words: [Word]) -> List<List<Mark>> {
-  traces = standing(history(words), late_on(words.size - 1))
+  traces = standing(history(words), photographed(words.size - 1))
   traces.map(trace => trace.touches.map(touch => touch.mark))
 }
 
@@ -37,7 +35,9 @@ test "nothing gets a second hat" {
 
 test "a trace is cleared after six nights, and each word gets one statue" {
   issues = history([:moon, :moon, :owl, :tea, :cat, :fog, :net, :pear, :ants])
-  expect standing(issues, late_on(5))[0].night == 0 and statues(issues, late_on(5)).is_empty()
-  expect standing(issues, late_on(6))[0].night == 1 and statues(issues, late_on(6)) == [Word.moon]
-  expect statues(issues, late_on(8)) == [Word.moon, :owl]
+  expect standing(issues, photographed(5))[0].night == 0
+    and statues(issues, photographed(5)).is_empty()
+  expect standing(issues, photographed(6))[0].night == 1
+    and statues(issues, photographed(6)) == [Word.moon]
+  expect statues(issues, photographed(8)) == [Word.moon, :owl]
 }

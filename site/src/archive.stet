@@ -1,0 +1,90 @@
+// The back issues: buttons to leaf through them, and a rack to pick one from.
+import browser
+import icons { Icon }
+import widgets/dialog
+import ./news/edition { headline }
+import ./newsroom
+import ./picture/camera { Camera }
+import ./picture/scene { Scene }
+import ./rules/timetable { photographed }
+
+const issues_per_rack = 9
+
+pub view LeafButtons() {
+  var is_rack_open = false
+
+  <div class="buttons" role="group" aria-label="Leaf through the issues">
+    <button
+      aria-label="Earlier issue"
+      disabled={newsroom.press_time.night == 0}
+      on.click={newsroom.leaf(-1)}
+    >
+      <Icon name={icons.chevron_left}/>
+    </button>
+    <button on.click={@is_rack_open = true}><Icon name={icons.newspaper}/>"Back issues"</button>
+    <button
+      aria-label="Later issue"
+      disabled={newsroom.back_issue is none}
+      on.click={newsroom.leaf(1)}
+    >
+      <Icon name={icons.chevron_right}/>
+    </button>
+  </div>
+  if @is_rack_open { <Rack on.close={@is_rack_open = false}/> }
+}
+
+pub view BackIssueNotice() {
+  <div class="notice">
+    <b>"Back issue"</b>
+    <p>"The city is waiting until you have finished reading."</p>
+    <button on.click={newsroom.open_issue(newsroom.chronicle.tonight())}>"Back to tonight"</button>
+  </div>
+}
+
+view Rack(on.close) {
+  // Nights go by while it's open, and mustn't move the covers from under the pointer.
+  var printed = newsroom.chronicle.tonight()
+  var skipped = 0
+  live end = @printed - @skipped
+
+  <dialog.Dialog class="rack" aria-label="The rack of back issues" on.close={on.close()}>
+    <header class="folio">
+      <h2>"From the files"</h2>
+      <div class="buttons">
+        <button disabled={@skipped == 0} on.click={@skipped -= issues_per_rack}>"Newer"</button>
+        <button disabled={@end <= issues_per_rack} on.click={@skipped += issues_per_rack}>
+          "Older"
+        </button>
+        <button on.click={on.close()}>"Close"</button>
+      </div>
+    </header>
+    if @printed == 0 {
+      <p>"This is our first issue. It will be filed here in the morning."</p>
+    }
+    <div class="covers">
+      for night in reverse max(@end - issues_per_rack, 0)..@end {
+        <Cover
+          night={night}
+          on.click={
+            newsroom.open_issue(night)
+            on.close()
+          }
+        />
+      }
+    </div>
+  </dialog.Dialog>
+}
+
+view Cover(night: Int, ...button) {
+  <button class="cover" ...>
+    <canvas aria-hidden="true" on.mount={await develop(element, night)}></canvas>
+    <small>"No. {night + 1} · {newsroom.chronicle.issues[night].word.text}"</small>
+    <b>{headline(newsroom.chronicle.issues, night)}</b>
+  </button>
+}
+
+fn develop(canvas: HTMLCanvasElement, night: Int) {
+  // The canvas has no size until its dialog has opened.
+  _ = await Window.next_frame()
+  Camera(canvas).shoot(Scene(newsroom.chronicle, photographed(night), 0.0))
+}
