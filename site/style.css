@@ -121,13 +121,21 @@ figure { position: relative; }
 .listings small { float: right; color: var(--faint-ink); }
 .listings i { display: block; }
 
+.classifieds { display: grid; grid-template-columns: 3fr 2fr 26%; gap: 16px 22px; padding-top: 22px; }
+.vocabulary { columns: 4.6rem; padding: 0; list-style: none; color: var(--faint-ink); letter-spacing: 0.1em; }
+.vocabulary .seen { color: var(--red-ink); font-weight: 700; }
+.papers { margin: 0 0 8px; padding-left: 1.3em; }
+.papers a { color: inherit; }
+.classifieds form { flex-flow: row; }
+.classifieds input { min-width: 0; min-height: 30px; padding-block: 0; background: none; }
+
 dialog.rack { width: min(1000px, 94vw); max-width: none; padding: 10px 20px 20px; background: var(--paper); color: var(--ink); }
 .covers { display: grid; grid-template-columns: repeat(auto-fill, minmax(250px, 1fr)); gap: 6px; }
 button.cover { display: flex; flex-direction: column; gap: 2px; justify-content: start; height: auto; padding: 6px; border: 0; font-size: 1rem; letter-spacing: 0; white-space: normal; }
 .cover small { color: var(--red-ink); }
 
 @media (max-width: 860px) {
-  .masthead, .spread { grid-template-columns: minmax(0, 1fr); }
+  .masthead, .spread, .classifieds { grid-template-columns: minmax(0, 1fr); }
   .ear { display: none; }
   .folio { justify-content: center; }
   .dateline { order: -1; width: 100%; text-align: center; }

@@ -2,6 +2,7 @@
 import icons { Icon }
 import widgets/shortcuts { Command }
 import ./archive { BackIssueNotice, LeafButtons }
+import ./classifieds { OtherCities, Vocabulary }
 import ./letters { Forecast, LetterTray }
 import ./news/edition { dateline }
 import ./newsroom
@@ -34,13 +35,13 @@ view Page() {
     class="paper light"
     on.keydown={if @listener.press(event, commands) is some(id) { obey(id) }}
   >
-    <header class="masthead">
+    <header id="masthead" class="masthead">
       <p class="ear">"“All the News That’s Fit to Spell”"</p>
       <h1>{newsroom.chronicle.sign.newspaper}</h1>
       <p class="ear">"Tonight’s weather:"<br/>"see sign."</p>
     </header>
     <div class="folio">
-      <LeafButtons/>
+      <LeafButtons key={newsroom.chronicle.seed}/>
       <p class="dateline">
         "No. {newsroom.press_time.night + 1} · {dateline(newsroom.press_time.night)}"
       </p>
@@ -66,6 +67,11 @@ view Page() {
         </div>
       </div>
     </main>
+    <footer class="classifieds">
+      <Vocabulary/>
+      <OtherCities/>
+      <section><h3>"For typists"</h3><shortcuts.Sheet commands={commands}/></section>
+    </footer>
   </div>
 }
 

@@ -1,7 +1,9 @@
 // The page's state: one city's chronicle, the hour, and how fast the hours go by.
+import router
+import storage
 import ./news/edition { Edition }
 import ./picture/scene { Scene }
-import ./rules/chronicle { Chronicle }
+import ./rules/library { Library }
 import ./rules/signs { first_seed }
 import ./rules/timetable { Instant, night_length, photograph_is_taken, photographed }
 
@@ -17,7 +19,10 @@ pub table Pace | speed: Int {
   hurried      | 4
 }
 
-pub var chronicle = Chronicle(first_seed)
+live seed = u32.of(router.query("seed")?.to_int() else first_seed) else first_seed
+live saved = storage.slot("library", Library {}, on.outside_change: follow_other_tab())
+
+pub var chronicle = @saved.value.city(@seed)
 pub var pace = if prefers_stillness() { Pace.paused } else { Pace.steady }
 var ms = if prefers_stillness() { photograph_is_taken } else { 0 }
 var nights_to_rush = 0
@@ -58,8 +63,7 @@ pub fn next_night() {
     return
   }
 
-  if @now.is_spelled() { begin_next_night() }
-  @ms = photograph_is_taken
+  if @now.is_spelled() { begin_next_night() } else { @ms = photograph_is_taken }
 }
 
 pub fn open_issue(night: Int) {
@@ -73,6 +77,7 @@ pub fn toggle_letter(place: Int) {
   before = copy @chronicle.tomorrow.kept
   if before.has(place) { @chronicle.let_go(place) } else { _ = @chronicle.keep(place) }
   @dropped = before.filter(other => other != place and not @chronicle.tomorrow.kept.has(other))
+  save()
 }
 
 pub fn let_all_go() {
@@ -99,7 +104,37 @@ fn pass(elapsed_ms: Int) {
 
 fn begin_next_night() {
   @chronicle.begin_next_night()
+  start_night()
+  save()
+}
+
+fn start_night() {
   @dropped = []
-  @ms = 0
+  @ms = if @pace == :paused { photograph_is_taken } else { 0 }
   @nights_to_rush = max(@nights_to_rush - 1, 0)
+}
+
+fn save() {
+  latest = copy @chronicle
+  @saved.change(it => it.file(latest))
+}
+
+// Tabs on the same city share its history. Whichever reaches a night first begins it for them all.
+fn follow_other_tab() {
+  theirs = @saved.value.city(@chronicle.seed)
+  nights_ahead = theirs.tonight() - @chronicle.tonight()
+  if nights_ahead < 0 or theirs == @chronicle { return }
+  @chronicle = theirs
+  @dropped = []
+  if nights_ahead > 0 { start_night() }
+}
+
+task follow_address {
+  restart on @seed
+
+  if @seed == @chronicle.seed { return }
+  @chronicle = @saved.value.city(@seed)
+  open_issue(@chronicle.tonight())
+  start_night()
+  Window.scroll_to("masthead")
 }

@@ -1,5 +1,6 @@
 // The city's history, which is a list of the words that its sign has spelled. Everything that's
 // drawn or printed is worked out from it. Nights are counted from 0.
+import json { Json }
 import ./oracle
 import ./signs { Sign }
 import ./spelling { spells }
@@ -7,6 +8,7 @@ import ./words { Word }
 
 // `lit` has the places of the letters that survived, and `kept` those that the reader asked for.
 pub data Issue { word: Word, lit: List<Int>, kept: List<Int> }
+pub Issue is Json
 
 // Tomorrow's issue is set in advance, so a letter is only ever promised along with a word for it.
 pub type Chronicle {
@@ -20,10 +22,13 @@ pub type Chronicle {
   claim every issue in @issues { spells(@sign.text, issue.lit, issue.word.text) }
   claim spells(@sign.text, @tomorrow.lit, @tomorrow.word.text)
   // No letter that the reader kept goes dark.
+  // allow(slow-guard): An issue keeps no more letters than its word has.
   claim every issue in @issues {
     every place in issue.kept { issue.lit.has(place) }
   }
   claim every place in @tomorrow.kept { @tomorrow.lit.has(place) }
+
+pub Chronicle is Json
 
 // Asks the oracle for the issue after `past`, and accepts it only if it keeps the rules.
 fn plan(seed: u32, sign: Sign, past: [Issue], kept: [Int]) -> Issue? {

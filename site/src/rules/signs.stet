@@ -1,4 +1,5 @@
 // The signs that seeds raise.
+import json { Json }
 import ./spelling { ways_to_spell }
 import ./words { Word }
 
@@ -12,6 +13,8 @@ pub table Sign | text: Str                                        | newspaper: S
   flamingo     | "FLAMINGO WATERFRONT\nHOTEL AND WINTER GARDENS"  | "The Esplanade Nightly Post"
   dogwood      | "DOGWOOD CENTRAL HOTEL\nAND MINERAL WATERS"      | "The Ferry Point Observer"
 }
+
+pub Sign is Json
 
 pub fn raised_by(seed: u32) -> Sign { Sign.all[(Int(seed) - first_seed).floor_mod(Sign.all.size)] }
 

@@ -1,4 +1,5 @@
 // The words that can be staged, and what each one does to the things that it finds in the city.
+import json { Json }
 
 pub type Mark =
   | sheltered
@@ -73,5 +74,7 @@ pub table Word | text: Str | mark: Mark   | is_widespread: Bool {
   ants         | "ANTS"    | :nibbled     | false
   net          | "NET"     | :netted      | false
 }
+
+pub Word is Json
 
 expect Word.all.all(word => word.text == word.name.upper_ascii())

@@ -1,0 +1,81 @@
+import test_tabs { css, wait }
+import ./app { open_paper, sign_reads, step_through, text_of }
+import ./letters { notice }
+
+with test_tabs
+
+test "the history and the kept letter outlast a reload" {
+  tab = open_paper()
+  step_through(tab, 3)
+  tab.click("B of BALLROOMS")
+  tab.reload()
+  expect text_of(tab, ".dateline").starts_with("No. 3 ") and notice(tab).starts_with("Keeping B,")
+
+  // The night starts again from dusk, so TIDE has yet to be spelled.
+  expect text_of(tab, "#tally") == "Words on record: 2 of 31"
+    and text_of(tab, ".seen") == "MOON | RAIN"
+}
+
+test "another seed raises another sign, and each city keeps its own history" {
+  tab = open_paper()
+  step_through(tab, 3)
+  tab.click("Earlier issue")
+  tab.click("The Port Halcyon Sentinel")
+  expect text_of(tab, ".dateline").starts_with("No. 1 ")
+  tab.click("K of KINGFISHER")
+  tab.click("Next night")
+  wait(500ms)
+  expect sign_reads(tab, sign: :kingfisher) == "KITES"
+
+  tab.click("Back issues")
+  tab.back()
+  expect text_of(tab, "h1") == "The Harbor Evening Ledger" and tab.count(css(".cover")) == 0
+  expect text_of(tab, ".dateline").starts_with("No. 3 ")
+}
+
+test "a seed can be typed, and one that makes no sense leads to the first city" {
+  tab = open_paper(address: "/?seed={each("soon", "-4", "99999999999")}")
+  expect text_of(tab, "h1") == "The Harbor Evening Ledger"
+  tab.type("Seed", "-1")
+  expect tab.is_disabled("Visit")
+  tab.type("Seed", "1933")
+  tab.click("Visit")
+  expect text_of(tab, "h1") == "The Saltmarket Courier"
+}
+
+test "two tabs tell one history, and don't each add a night to it" {
+  set_time_limit(120s)
+  first = open_paper()
+  second = open_paper()
+  first.click("G of GRAND")
+  wait(250ms)
+  second.click("W of WINTER")
+  first.click("Next night")
+  second.click("Next night")
+  wait(7s)
+  for tab in [first, second] {
+    expect text_of(tab, ".dateline").starts_with("No. 2 ") and sign_reads(tab) == "GROW"
+  }
+}
+
+test "a saved word that the sign didn't spell is refused" {
+  tab = open_paper()
+  step_through(tab, 3)
+  text = tab.stored(:local, "library") else panic("nothing was saved")
+  expect text.contains("moon")
+  tab.store(:local, "library", text.replace("moon", "whale"))
+  tab.reload()
+  expect text_of(tab, ".dateline").starts_with("No. 1 ")
+}
+
+test "the nights go on when nothing can be saved" {
+  tab = open_paper()
+  tab.set_storage_full(true)
+  step_through(tab, 3)
+  expect sign_reads(tab) == "TIDE"
+}
+
+test "the page survives a reader who presses everything" {
+  set_time_limit(120s)
+  open_paper().run_random_steps(60)
+}
