@@ -42,9 +42,13 @@ pub fn Edition.new(issues: [Issue], now: Instant) -> Edition {
   }
 
   word = issues[now.night].word
-  aftermath = Set.of(standing.flat_map(trace => news_of(trace, now.night))).keys().join(" ")
+  aftermath = Set.of(standing.filter_map(trace => news_of(trace, now.night))).keys().join(" ")
   var paragraphs: List<Text> = ["At dusk the sign said {word.text}. {story(word).report}"]
   if not aftermath.is_empty() { paragraphs.push(aftermath) }
+  if nights_left(standing[0], now.night) == 0 {
+    paragraphs.push("Public Works will remove the {story(standing[0].word).relic} by morning.")
+  }
+
   Edition {
     headline: headline(issues, now.night),
     caption: "The city from the promenade, with the sign reading {word.text}.",
@@ -65,22 +69,11 @@ pub fn dateline(night: Int) -> Text {
   "{months.words().list()[date.month - 1]} {date.day}, {date.year}"
 }
 
-// Says what happens to a trace on this night.
-fn news_of(trace: Trace, night: Int) -> List<Text> {
-  relic = story(trace.word).relic
-  var news = List<Text>()
-  for touch in trace.touches {
-    if touch.night != night { continue }
-    news.push(
-      encounter(touch.word, trace.word)?.report else "The {relic} {wording(touch.mark).news}."
-    )
-  }
-
-  if nights_left(trace, night) == 0 {
-    news.push("Public Works will remove the {relic} by morning.")
-  }
-
-  news
+// Says what this night does to a trace, if anything.
+fn news_of(trace: Trace, night: Int) -> Text? {
+  touch = try trace.touches.first_where(it => it.night == night)
+  encounter(touch.word, trace.word)?.report
+    else "The {story(trace.word).relic} {wording(touch.mark).news}."
 }
 
 fn nights_left(trace: Trace, night: Int) -> Int { trace.night + nights_standing - 1 - night }

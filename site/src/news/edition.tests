@@ -32,7 +32,7 @@ test "the story tells what tonight did to earlier marvels, and nothing older" {
 
 test "a removal is announced on a relic's sixth night" {
   edition = edition_after([:pear, :owl, :lion, :door, :mail, :cat])
-  expect edition.paragraphs[1].starts_with("Public Works will remove the pear by morning.")
+  expect edition.paragraphs[2] == "Public Works will remove the pear by morning."
   expect edition.listings.map(it => it.stay)[3..]
     == ["2 more nights", "1 more night", "goes at dawn"]
 }

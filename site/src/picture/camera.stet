@@ -41,6 +41,7 @@ pub fn Camera.shoot(self, scene: Scene) {
 
   sky.draw_sky(@pen, scene)
   buildings.draw_row(@pen, scene, :far)
+  relics.draw_floodlights(@pen, scene)
   draw_relics(@pen, scene, :wedged)
   neon.draw_ironwork(@pen)
   for row in [Row.hotel, :tall, :lot, :waterfront] { buildings.draw_row(@pen, scene, row) }
@@ -53,5 +54,6 @@ pub fn Camera.shoot(self, scene: Scene) {
   weather.draw_weather(@pen, scene)
   promenade.draw_promenade(@pen, scene)
   halftone.print(@pen, @spare, @screen)
+  promenade.draw_statues(@pen, scene)
   neon.draw_burning_tubes(@pen, scene)
 }

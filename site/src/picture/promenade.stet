@@ -2,7 +2,7 @@
 import browser
 import ../art/sprite { Finish }
 import ./motion { frame_height, frame_width, scatter, wave }
-import ./paint { Pen, black, disc, gray }
+import ./paint { Pen, black, color, disc }
 import ./scene { Scene }
 import ./staging { staging }
 
@@ -12,7 +12,7 @@ const plinths = 31
 pub const plinth_y = 696.0
 pub const statue_size = 0.2
 
-const marble = Finish { tint: gray(0.95), amount: 0.8 }
+const marble = Finish { tint: color(0.84, 0.81, 0.73), amount: 0.75 }
 
 // Striding twelve plinths at a time spreads the statues out, and reaches each plinth once.
 pub fn plinth_x(index: Int) -> F64 {
@@ -23,8 +23,12 @@ pub fn draw_promenade(pen: Pen, scene: Scene) {
   pen.fill_style = black.css()
   pen.fill_rect(0, frame_height - 10.0, frame_width, 10)
   for onlooker in 0..34 { draw_onlooker(pen, onlooker, scene.seconds) }
+}
+
+// The statues are too small to survive the halftone screen, so a retoucher paints them over it.
+pub fn draw_statues(pen: Pen, scene: Scene) {
   for index, word in scene.statues {
-    pen.fill_style = gray(0.72).css()
+    pen.fill_style = color(0.52, 0.5, 0.46).css()
     pen.fill_rect(plinth_x(index) - 12.0, plinth_y, 24, 16)
     staging(word).relic.stand(pen, plinth_x(index), plinth_y, statue_size, 0.0, finish: marble)
   }

@@ -9,6 +9,18 @@ import ./poses { Pose }
 import ./scene { Scene }
 import ./staging { Perch, staging }
 
+// The newest relic is floodlit and tinted by hand, and the older ones fade back into the newsprint.
+fn staleness(scene: Scene, trace: Trace) -> F64 { ramp(scene.age(trace), 0.8, 2.2) }
+
+pub fn draw_floodlights(pen: Pen, scene: Scene) {
+  for trace in scene.traces {
+    pose = poses.pose(scene, trace)
+    middle_y = pose.y - staging(trace.word).relic.foot * pose.size
+    light = 0.55 * scene.arrival(trace) * (1.0 - staleness(scene, trace))
+    glow(pen, pose.x, middle_y, 220.0 * pose.size, white, light)
+  }
+}
+
 pub fn draw_relics(pen: Pen, scene: Scene, perch: Perch) {
   for trace in scene.traces {
     // One that's leaving comes to the front, on its way over the water.
@@ -33,13 +45,10 @@ fn draw_relic(pen: Pen, scene: Scene, trace: Trace) {
 
   pen.transform(pose.size, 0, 0, pose.size, pose.x, pose.y)
 
-  // The newest is floodlit and tinted by hand, and the older ones fade back into the newsprint.
-  staleness = ramp(scene.age(trace), 0.7, 3.5)
-  glow(pen, 0.0, -plan.relic.foot, 210.0, white, 0.55 - 0.35 * staleness)
   staying = 1.0 - scene.departure(trace)
   markings =
     trace.touches.map(touch => Marking { mark: touch.mark, depth: scene.depth(touch) * staying })
-  draw_marked(pen, plan.relic, markings, 0.4 + 0.45 * staleness, scene.seconds)
+  draw_marked(pen, plan.relic, markings, 0.4 + 0.4 * staleness(scene, trace), scene.seconds)
 }
 
 fn hide_below(pen: Pen, waterline: F64) {

@@ -8,7 +8,7 @@ pub fn draw_sky(pen: Pen, scene: Scene) {
   daylight = aftermath.daylight(scene)
   air = pen.create_linear_gradient(0, 0, 0, quay_y)
   air.add_color_stop(0, gray(0.14).toward(gray(0.36), daylight).css())
-  air.add_color_stop(0.45, color(0.32, 0.33, 0.36).toward(gray(0.56), daylight).css())
+  air.add_color_stop(0.45, color(0.3, 0.31, 0.33).toward(gray(0.56), daylight).css())
   air.add_color_stop(1, gray(0.62).toward(color(0.95, 0.86, 0.76), daylight).css())
   pen.fill_style = air
   pen.fill_rect(0, 0, frame_width, frame_height)

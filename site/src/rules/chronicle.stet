@@ -26,6 +26,7 @@ pub type Chronicle {
   claim every issue in @issues {
     every place in issue.kept { issue.lit.has(place) }
   }
+  // allow(slow-guard): Nor does tomorrow's.
   claim every place in @tomorrow.kept { @tomorrow.lit.has(place) }
 
 pub Chronicle is Json
