@@ -86,5 +86,6 @@ view Cover(night: Int, ...button) {
 fn develop(canvas: HTMLCanvasElement, night: Int) {
   // The canvas has no size until its dialog has opened.
   _ = await Window.next_frame()
-  Camera(canvas).shoot(Scene(newsroom.chronicle, photographed(night), 0.0))
+  var camera = Camera(canvas)
+  camera.shoot(Scene(newsroom.chronicle, photographed(night), 0.0))
 }

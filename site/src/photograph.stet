@@ -3,17 +3,23 @@ import browser
 import ./letters { SignButtons }
 import ./newsroom
 import ./picture/camera { Camera }
-import ./picture/scene { Scene }
+
+// The page may be left on for hours, so it prints about thirty frames a second on any display.
+const shortest_frame_ms = 28.0
 
 fn film(canvas: HTMLCanvasElement) {
+  var printed_at = -shortest_frame_ms
   loop {
-    camera = Camera(canvas)
-    var printed: Scene? = none
+    var camera = Camera(canvas)
+    var printed = newsroom.scene()
+    camera.shoot(printed)
     while camera.fits() {
+      frame = await Window.next_frame()
+      if frame - printed_at < shortest_frame_ms { continue }
+      printed_at = frame
       latest = newsroom.scene()
       if printed != latest { camera.shoot(latest) }
       printed = latest
-      _ = await Window.next_frame()
     }
   }
 }

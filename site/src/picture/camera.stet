@@ -1,5 +1,6 @@
-// Takes the photograph: draws a scene from back to front, and prints it in halftone.
+// Takes the photograph: draws a scene from back to front on a plate, and prints that in halftone.
 import browser
+import ../rules/words { Word }
 import ./buildings
 import ./halftone
 import ./harbor
@@ -15,15 +16,45 @@ import ./weather
 
 const most_pixels_across = 2400
 
-pub type Camera { pen: Pen, spare: Pen, screen: CanvasPattern }
+// The dots hide fine detail, so the plate needn't be as sharp as the display. The sky has none.
+const most_plate_pixels = 1000
+const sky_pixels = 200
+
+pub type Camera {
+  print: Pen,
+  screen: CanvasPattern,
+  plate: Pen,
+  backdrop: Pen,
+  mirror: Pen,
+
+  // The statues change once a night at most, so they're kept ready drawn.
+  retouching: Pen,
+  statues: List<Word> = [],
+}
 
 // Sizes the canvas to the display's own pixels.
 pub fn Camera.new(canvas: HTMLCanvasElement) -> Camera {
   width = pixels_across(canvas)
-  canvas.width = width
-  canvas.height = (F64(width) * frame_height / frame_width).round()
-  pen = canvas.get_context("2d", alpha: false) else panic("a canvas has a 2D context")
-  Camera { pen, spare: scratch_pen(width, canvas.height), screen: halftone.screen_for(pen, width) }
+  print =
+    framed(canvas.get_context("2d", alpha: false) else panic("a canvas has a 2D context"), width)
+  Camera {
+    print,
+    screen: halftone.screen_for(print, width),
+    plate: framed(scratch_pen(1, 1), min(width, most_plate_pixels)),
+    backdrop: framed(scratch_pen(1, 1), sky_pixels),
+    mirror: framed(scratch_pen(1, 1), min(width, most_plate_pixels)),
+    retouching: framed(scratch_pen(1, 1), width),
+  }
+}
+
+// Gives a canvas the photograph's shape, and has its pen draw in the photograph's units.
+fn framed(pen: Pen, width: Int) -> Pen {
+  pen.canvas.width = width
+  pen.canvas.height = (F64(width) * frame_height / frame_width).round()
+  pen.scale(F64(width) / frame_width, F64(pen.canvas.height) / frame_height)
+  pen.line_cap = :round
+  pen.line_join = :round
+  pen
 }
 
 fn pixels_across(canvas: HTMLCanvasElement) -> Int {
@@ -31,29 +62,41 @@ fn pixels_across(canvas: HTMLCanvasElement) -> Int {
   width.round().to_int_clamped(100, most_pixels_across)
 }
 
-pub fn Camera.fits(self) -> Bool { @pen.canvas.width == pixels_across(@pen.canvas) }
+pub fn Camera.fits(self) -> Bool { @print.canvas.width == pixels_across(@print.canvas) }
 
-pub fn Camera.shoot(self, scene: Scene) {
-  zoom = F64(@pen.canvas.width) / frame_width
-  @pen.set_transform(zoom, 0, 0, zoom, 0, 0)
-  @pen.line_cap = :round
-  @pen.line_join = :round
+pub fn Camera.shoot(edit self, scene: Scene) {
+  if @statues != scene.statues {
+    @statues = scene.statues
+    @retouching.clear_rect(0, 0, frame_width, frame_height)
+    promenade.draw_statues(@retouching, scene)
+  }
 
-  sky.draw_sky(@pen, scene)
-  buildings.draw_row(@pen, scene, :far)
-  relics.draw_floodlights(@pen, scene)
-  draw_relics(@pen, scene, :wedged)
-  neon.draw_ironwork(@pen)
-  for row in [Row.hotel, :tall, :lot, :waterfront] { buildings.draw_row(@pen, scene, row) }
-  draw_relics(@pen, scene, :sky)
-  draw_relics(@pen, scene, :roof)
-  draw_relics(@pen, scene, :street)
-  neon.draw_glass(@pen, scene)
-  harbor.draw_water(@pen, @spare, scene)
-  draw_relics(@pen, scene, :harbor)
-  weather.draw_weather(@pen, scene)
-  promenade.draw_promenade(@pen, scene)
-  halftone.print(@pen, @spare, @screen)
-  promenade.draw_statues(@pen, scene)
-  neon.draw_burning_tubes(@pen, scene)
+  @expose(scene)
+  halftone.print(@print, @plate.canvas, @screen)
+  lay(@retouching, @print)
+  neon.draw_burning_tubes(@print, scene)
+}
+
+fn Camera.expose(self, scene: Scene) {
+  sky.draw_sky(@backdrop, scene)
+  relics.draw_floodlights(@backdrop, scene)
+  lay(@backdrop, @plate)
+
+  sky.draw_stars(@plate, scene)
+  buildings.draw_row(@plate, scene, :far)
+  draw_relics(@plate, scene, :wedged)
+  neon.draw_ironwork(@plate)
+  for row in [Row.hotel, :tall, :lot, :waterfront] { buildings.draw_row(@plate, scene, row) }
+  draw_relics(@plate, scene, :sky)
+  draw_relics(@plate, scene, :roof)
+  draw_relics(@plate, scene, :street)
+  neon.draw_glass(@plate, scene)
+  harbor.draw_water(@plate, @mirror, scene)
+  draw_relics(@plate, scene, :harbor)
+  weather.draw_weather(@plate, scene)
+  promenade.draw_promenade(@plate, scene)
+}
+
+fn lay(sheet: Pen, onto: Pen) {
+  onto.draw_image(sheet.canvas, 0, 0, frame_width, frame_height)
 }

@@ -32,12 +32,11 @@ pub fn screen_for(pen: Pen, pixels_across: Int) -> CanvasPattern {
 // Each tile has two dots, which sets the rows at the traditional 45 degrees.
 fn spot(x: F64, y: F64) -> F64 { 0.5 + 0.5 * (tau * x).cos() * (tau * y).cos() }
 
-// `spare` is a canvas of the same size as the pen's.
-pub fn print(pen: Pen, spare: Pen, screen: CanvasPattern) {
+pub fn print(pen: Pen, plate: HTMLCanvasElement, screen: CanvasPattern) {
   darkest = 0.5 - softness
-  spare.draw_image(pen.canvas, 0, 0)
   aside(pen, () => {
     pen.reset_transform()
+    pen.draw_image(plate, 0, 0, pen.canvas.width, pen.canvas.height)
     pen.global_alpha = 0.5
     pen.fill_style = screen
     pen.fill_rect(0, 0, pen.canvas.width, pen.canvas.height)
@@ -48,7 +47,7 @@ pub fn print(pen: Pen, spare: Pen, screen: CanvasPattern) {
     wash(pen, :color_dodge, gray(1.0 - 2.0 * softness / (1.0 - darkest)).css())
     pen.global_composite_operation = :source_over
     pen.global_alpha = show_through
-    pen.draw_image(spare.canvas, 0, 0)
+    pen.draw_image(plate, 0, 0, pen.canvas.width, pen.canvas.height)
     pen.global_alpha = 1
 
     wash(pen, :screen, ink)

@@ -61,7 +61,7 @@ fn draw_skaters(pen: Pen, seconds: F64, opacity: F64) {
 
 fn draw_reflection(pen: Pen, mirror: Pen, level: F64, seconds: F64, choppiness: F64) {
   zoom = F64(pen.canvas.width) / frame_width
-  mirror.draw_image(pen.canvas, 0, 0)
+  mirror.draw_image(pen.canvas, 0, 0, frame_width, frame_height)
   for strip in 0..((frame_height - level) / strip_height).ceil().to_int_clamped() {
     depth = F64(strip) * strip_height
     ripple = wave(depth.sqrt() * 0.9 - seconds * 0.4) + 0.6 * wave(depth * 0.13 + seconds * 0.3)

@@ -12,14 +12,15 @@ pub fn draw_sky(pen: Pen, scene: Scene) {
   air.add_color_stop(1, gray(0.62).toward(color(0.95, 0.86, 0.76), daylight).css())
   pen.fill_style = air
   pen.fill_rect(0, 0, frame_width, frame_height)
+  draw_haze(pen, scene.seconds)
+}
 
-  pen.fill_style = white.css(1.0 - daylight)
+pub fn draw_stars(pen: Pen, scene: Scene) {
+  pen.fill_style = white.css(1.0 - aftermath.daylight(scene))
   for star in 0..46 {
     twinkle = wave(scene.seconds * 0.2 + scatter(star, 3))
     disc(pen, scatter(star, 1) * frame_width, scatter(star, 2) * 360.0, 1.5 + 0.6 * twinkle)
   }
-
-  draw_haze(pen, scene.seconds)
 }
 
 // Thin cloud drifts by all night, so the dots of the sky are never still.
