@@ -107,10 +107,11 @@ figure { position: relative; }
 .notice b { color: var(--red-ink); font-family: var(--font-banner); letter-spacing: 0.08em; text-transform: uppercase; }
 .notice p { flex: 1; }
 
-.tray { display: none; flex-wrap: wrap; gap: 4px 2px; justify-content: center; padding-top: 8px; }
-.tray span { width: 10px; }
+.tray { display: none; flex-wrap: wrap; gap: 4px 14px; justify-content: center; padding-top: 8px; }
+.tray span { display: flex; gap: 1px; }
 .tray button { width: 27px; padding: 0; font-size: 1.05rem; }
-.tray button.suggested { background: var(--pencil); }
+.tray button.suggested { box-shadow: inset 0 -5px var(--pencil); }
+.tray button[aria-pressed="true"]:enabled { background: var(--pencil); color: var(--ink); }
 
 .story { min-height: 14rem; padding-bottom: 12px; line-height: 1.32; font-size: 1.03rem; }
 .story p + p { text-indent: 1.2em; }
@@ -120,6 +121,11 @@ figure { position: relative; }
 .listings li { padding: 5px 0; border-top: 1px solid #17151a40; line-height: 1.25; }
 .listings small { float: right; color: var(--faint-ink); }
 .listings i { display: block; }
+
+.column { display: flex; flex-direction: column; }
+.column section { flex: 1; padding-bottom: 10px; }
+.advertisement { padding: 10px; border: 4px double var(--ink); text-align: center; }
+.advertisement b { display: block; font-family: var(--font-banner); letter-spacing: 0.1em; white-space: pre-line; }
 
 .classifieds { display: grid; grid-template-columns: 3fr 2fr 26%; gap: 16px 22px; padding-top: 22px; }
 .vocabulary { columns: 4.6rem; padding: 0; list-style: none; color: var(--faint-ink); letter-spacing: 0.1em; }

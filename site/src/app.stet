@@ -59,11 +59,13 @@ view Page() {
             <BackIssueNotice/>
           }
         </div>
-        <div>
+        <div class="column">
           <article class="story">
             for paragraph in newsroom.front_page.paragraphs { <p>{paragraph}</p> }
           </article>
           <StillStanding/>
+          // Like any paper, it fills a short column with an advertisement.
+          if newsroom.front_page.listings.size < 5 { <Advertisement/> }
         </div>
       </div>
     </main>
@@ -99,4 +101,11 @@ view StillStanding() {
       }
     </ul>
   </section>
+}
+
+view Advertisement() {
+  <aside class="advertisement">
+    <b>{newsroom.chronicle.sign.text}</b>
+    <i>"Rooms from $3, all with a view. The management is not responsible for the view."</i>
+  </aside>
 }

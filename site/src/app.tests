@@ -64,7 +64,7 @@ test "the paper says nothing of the rain until the sign has" {
   expect tab.is_visible("Nothing unusual, so far.") and not tab.screen().contains("RAIN")
   wait(3s)
   expect text_of(tab, ".headline") == "Rain Follows Sign; Coincidence, Says Mayor"
-  expect text_of(tab, ".story").starts_with("At dusk the sign said RAIN.")
+  expect text_of(tab, ".story").starts_with("Tonight the sign said RAIN.")
 }
 
 test "the moon comes only after its word, and the next night's flood reflects it" {

@@ -26,8 +26,10 @@ pub view SignButtons() {
 // On a phone the sign's letters are smaller than a finger, so they're set out again below it.
 pub view LetterTray() {
   <div class="tray" role="group" aria-label="The same letters, larger">
-    for place, letter in @sign.text.bytes key place {
-      if letter.is_space() { <span></span> } else { <LetterButton place={place}/> }
+    for index, places in @sign.places_by_word() key index {
+      <span>
+        for place in places { <LetterButton place={place}/> }
+      </span>
     }
   </div>
 }
@@ -48,6 +50,9 @@ pub view Forecast() {
   <div class="notice">
     <b>"Tomorrow"</b>
     <p role="status">{forecast.forecast(@sign, @kept, newsroom.dropped)}</p>
+    if not @suggested.is_empty() {
+      <small class="wide-only">"Underlined letters can join in."</small>
+    }
     if not @kept.is_empty() { <button on.click={newsroom.let_all_go()}>"Let go"</button> }
   </div>
 }

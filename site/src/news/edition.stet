@@ -35,7 +35,7 @@ pub fn Edition.new(issues: [Issue], now: Instant) -> Edition {
       headline: dusk_headlines[now.night % dusk_headlines.size],
       caption: "Dusk over the harbor. The sign is beginning to stutter.",
       paragraphs: [
-        "The hotel's sign was lit at the usual hour. Some of its letters appear to be failing, and a small crowd has gathered on the promenade to see which.",
+        "The hotel’s sign was lit at the usual hour. Some of its letters appear to be failing, and a small crowd has gathered on the promenade to see which.",
       ],
       listings,
     }
@@ -43,7 +43,7 @@ pub fn Edition.new(issues: [Issue], now: Instant) -> Edition {
 
   word = issues[now.night].word
   aftermath = Set.of(standing.filter_map(trace => news_of(trace, now.night))).keys().join(" ")
-  var paragraphs: List<Text> = ["At dusk the sign said {word.text}. {story(word).report}"]
+  var paragraphs: List<Text> = ["Tonight the sign said {word.text}. {story(word).report}"]
   if not aftermath.is_empty() { paragraphs.push(aftermath) }
   if nights_left(standing[0], now.night) == 0 {
     paragraphs.push("Public Works will remove the {story(standing[0].word).relic} by morning.")

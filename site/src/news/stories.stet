@@ -13,7 +13,7 @@ pub table story(word: Word) -> Story {
   :moon   => filed("moon", "Moon Somewhat Closer Than Usual", "Moon Is Back; Towers Asked to Breathe In", "The moon has settled between two office towers and cannot be shifted. Tenants of the upper floors are asked not to touch it.")
   :tide   => filed("steamer", "Avenues Navigable, Officials Stress", "Sea Pays Another Call Downtown", "The tide came in and kept coming. An ocean steamer is now serving the crosstown route, and is reported to be on time.")
   :gale   => filed("pinwheel", "Breeze Noted; Skyline Now in Italics", "Fresh Air Returns in Quantity", "A wind has bent every tall building but the hotel. It appears to come from a pinwheel, which experts say is the wrong way round.")
-  :winter => filed("snowman", "Winter Arrives All at Once, Saving Time", "Another Winter; Calendar Not to Blame", "The entire season fell between nine and ten o'clock. Nobody admits to building the snowman, who is thirty stories tall.")
+  :winter => filed("snowman", "Winter Arrives All at Once, Saving Time", "Another Winter; Calendar Not to Blame", "The entire season fell between nine and ten o’clock. Nobody admits to building the snowman, who is thirty stories tall.")
   :melt   => filed("candle", "Buildings Described as Relaxed", "Architecture Softens Its Position", "A candle was lit downtown, and the towers have gone soft. Elevators are running, as are the walls.")
   :gold   => filed("crown", "City Turns to Gold; Rents Unaffected, Nearly", "More Gold; Public Urged to Bear It", "Every wall in town has been assayed at 24 karats. A crown was also found, and may be claimed at the precinct by anyone it fits.")
   :bloom  => filed("flower", "Roofs in Flower; Pollen Count Withheld", "Second Flowering Called Premature", "The rooftops came into blossom without a permit. The largest specimen turns to face the sign, which botanists call rude.")

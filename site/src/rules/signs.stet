@@ -22,3 +22,14 @@ pub fn raised_by(seed: u32) -> Sign { Sign.all[(Int(seed) - first_seed).floor_mo
 pub fn Sign.words(self, kept: [Int] = []) -> List<Word> {
   Word.all.filter(word => not ways_to_spell(@text, word.text, kept).is_empty())
 }
+
+// Lists the places of the letters in each of the sign's own words.
+pub fn Sign.places_by_word(self) -> List<List<Int>> {
+  var groups = List<List<Int>>(), start = 0
+  for word in @text.words() {
+    groups.push(List.filled_by(word.size, index => start + index))
+    start += word.size + 1
+  }
+
+  groups
+}

@@ -1,7 +1,9 @@
 expect raised_by(1).text.replace("\n", " ") == "GRAND METROPOLITAN HOTEL AND WINTER BALLROOMS"
 expect [raised_by(0), raised_by(2), raised_by(6)] == [Sign.dogwood, :kingfisher, :metropolitan]
 
-// Only one word begins with the N of GRAND, and the sign has no C at all.
+expect Sign.metropolitan.places_by_word()[3] == [25, 26, 27]
+
+// Only one word has the N of GRAND and then an O, and the sign has no C at all.
 expect Sign.metropolitan.words(kept: [3, 10]) == [Word.noon]
 expect not Sign.metropolitan.words().has(:cat)
 
