@@ -38,18 +38,25 @@ table multiplier(mark: Mark) -> F64 {
   else                 => 1.0
 }
 
-// How far the flood has taken on a mark, such as by freezing. That lasts until the flood is
-// cleared.
+// How far the water has taken on a mark, such as by freezing.
 pub fn flood_mark(scene: Scene, mark: Mark) -> F64 {
   var most = 0.0
   for trace in scene.traces {
-    if trace.word == :tide
-        and trace.touches.first_where(touch => touch.mark == mark) is some(made) {
-      most = max(most, scene.depth(made) * (1.0 - scene.departure(trace)))
-    }
+    if trace.word == :tide { most = max(most, stain(scene, trace, mark)) }
   }
 
   most
+}
+
+// A mark stays in the water until the flood is melted, drained or cleared away.
+fn stain(scene: Scene, flood: Trace, mark: Mark) -> F64 {
+  var depth = 0.0
+  for touch in flood.touches {
+    if touch.mark == mark { depth = scene.depth(touch) }
+    if touch.mark is :melted | :shrunken { depth *= 1.0 - scene.depth(touch) }
+  }
+
+  depth * (1.0 - scene.departure(flood))
 }
 
 pub fn water_level(scene: Scene) -> F64 {

@@ -30,3 +30,7 @@ test "the towers bend in a gale, and stand straight again a week later" {
   later = scene_after([Word.gale] + List.filled(6, Word.owl))
   expect later.towers.all(tower => warped(later, tower) == tower)
 }
+
+test "the ice goes when the flood is melted or drained" {
+  expect flood_mark(scene_after([:tide, :winter, each(Word.melt, :drain, :noon)]), :frozen) == 0.0
+}
