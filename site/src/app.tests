@@ -48,7 +48,7 @@ pub fn step_through(tab: BrowserTab, nights: Int) {
 }
 
 // Averages a small patch of the photograph, so that the dots even out. It runs from 0 to 255.
-fn lightness(tab: BrowserTab, x: F64, y: F64) -> Int {
+pub fn lightness(tab: BrowserTab, x: F64, y: F64) -> Int {
   zoom = tab.bounding_box(css("#photograph")).width / 1200.0
   samples = List.filled_by(
     18,
