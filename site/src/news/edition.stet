@@ -5,6 +5,7 @@ import ../rules/chronicle { Issue }
 import ../rules/encounters { encounter }
 import ../rules/timetable { Instant }
 import ../rules/traces { Trace, nights_standing }
+import ./prose { series }
 import ./stories { story, wording }
 
 const dusk_headlines: List<Text> = [
@@ -42,7 +43,7 @@ pub fn Edition.new(issues: [Issue], now: Instant) -> Edition {
   }
 
   word = issues[now.night].word
-  aftermath = Set.of(standing.filter_map(trace => news_of(trace, now.night))).keys().join(" ")
+  aftermath = news_of(standing, now.night)
   var paragraphs: List<Text> = ["Tonight the sign said {word.text}. {story(word).report}"]
   if not aftermath.is_empty() { paragraphs.push(aftermath) }
   if nights_left(standing[0], now.night) == 0 {
@@ -69,11 +70,27 @@ pub fn dateline(night: Int) -> Text {
   "{months.words().list()[date.month - 1]} {date.day}, {date.year}"
 }
 
-// Says what this night does to a trace, if anything.
-fn news_of(trace: Trace, night: Int) -> Text? {
-  touch = try trace.touches.first_where(it => it.night == night)
-  encounter(touch.word, trace.word)?.report
-    else "The {story(trace.word).relic} {wording(touch.mark).news}."
+// Says what this night does to the older traces. Encounters come first, and the rest share a line.
+fn news_of(standing: [Trace], night: Int) -> Text {
+  var reports = Set<Text>(), alike = List<Text>()
+  for trace in reverse standing {
+    touch = trace.touches.first_where(it => it.night == night) else continue
+    match encounter(touch.word, trace.word) {
+      some(meeting) => _ = reports.add(meeting.report)
+      none => alike.push(story(trace.word).relic)
+    }
+  }
+
+  var sentences = reports.keys()
+  if alike.first() is some(relic) {
+    sentences.push("The {relic} {wording(standing[standing.size - 1].word.mark).news}.")
+  }
+
+  if alike.size > 1 {
+    sentences.push("The same goes for {series(alike[1..].map(relic => "the {relic}"), "and")}.")
+  }
+
+  sentences.join(" ")
 }
 
 fn nights_left(trace: Trace, night: Int) -> Int { trace.night + nights_standing - 1 - night }

@@ -30,6 +30,11 @@ test "the story tells what tonight did to earlier marvels, and nothing older" {
     == "The flood has frozen solid. Commuters are skating to work. The owl has frozen over."
 }
 
+test "things that got the same mark share a sentence" {
+  expect edition_after([:pear, :owl, :lion, :hats]).paragraphs[1]
+    == "The lion is wearing a hat. The same goes for the owl and the pear."
+}
+
 test "a removal is announced on a relic's sixth night" {
   edition = edition_after([:pear, :owl, :lion, :door, :mail, :cat])
   expect edition.paragraphs[2] == "Public Works will remove the pear by morning."

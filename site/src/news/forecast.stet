@@ -1,6 +1,7 @@
 // What the paper can say about tomorrow, given the letters that are being kept.
 import ../rules/signs { Sign }
 import ../rules/spelling { ways_to_spell }
+import ./prose { series }
 
 pub fn forecast(sign: Sign, kept: [Int], dropped: [Int]) -> Text {
   if kept.is_empty() {
@@ -34,11 +35,6 @@ pub fn letter_name(sign: Sign, place: Int) -> Text {
 
 fn letters(sign: Sign, places: [Int]) -> Text {
   series(places.sorted().map(place => "{Char(sign.text[place])}"), "and")
-}
-
-fn series(items: [Text], conjunction: Str) -> Text {
-  if items.size < 2 { return items.join("") }
-  "{items[..items.size - 1].join(", ")} {conjunction} {items[items.size - 1]}"
 }
 
 expect letter_name(:metropolitan, 0) == "G of GRAND"
