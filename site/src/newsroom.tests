@@ -1,6 +1,8 @@
+import json
 import test_tabs { css, wait }
 import ./app { open_paper, sign_reads, step_through, text_of }
 import ./letters { notice }
+import ./rules/chronicle { after_nights }
 
 with test_tabs
 
@@ -73,6 +75,16 @@ test "the nights go on when nothing can be saved" {
   tab.set_storage_full(true)
   step_through(tab, 3)
   expect sign_reads(tab) == "TIDE"
+}
+
+test "a city that has been watched for a whole day opens and goes on" {
+  set_time_limit(240s)
+  tab = open_paper()
+  tab.store(:local, "library", json.encode(Library { cities: [after_nights(1, 3300)] }))
+  tab.reload()
+  step_through(tab, 2)
+  expect text_of(tab, ".dateline") == "No. 3301 · October 13, 1940"
+  expect text_of(tab, "#caption").ends_with("reading {sign_reads(tab)}.")
 }
 
 test "the page survives a reader who presses everything" {
