@@ -116,7 +116,7 @@ fn start_night() {
 
 fn save() {
   latest = copy @chronicle
-  @saved.change(it => it.file(latest))
+  if not @saved.change(it => it.file(latest)) { follow_other_tab() }
 }
 
 // Tabs on the same city share its history. Whichever reaches a night first begins it for them all.
