@@ -65,7 +65,13 @@ button[aria-pressed="true"]:enabled { background: var(--ink); color: var(--paper
   font-variant: small-caps;
   letter-spacing: 0;
 }
-.ear { padding: 4px 8px; border: 1px solid var(--ink); font-size: 0.8rem; font-style: italic; line-height: 1.2; }
+.ear {
+  padding: 4px 8px;
+  border: 1px solid var(--ink);
+  font-size: 0.8rem;
+  font-style: italic;
+  line-height: 1.2;
+}
 
 .folio {
   display: flex;
@@ -97,14 +103,39 @@ figcaption { padding: 3px 0 8px; font-size: 0.88rem; font-style: italic; }
 
 figure { position: relative; }
 .sign-buttons { position: absolute; top: 0; width: 100%; aspect-ratio: 5 / 3; }
-.sign-buttons button { position: absolute; min-width: 0; min-height: 0; padding: 0; border: 2px solid transparent; border-radius: 5px; font-size: 0; }
+.sign-buttons button {
+  position: absolute;
+  min-width: 0;
+  min-height: 0;
+  padding: 0;
+  border: 2px solid transparent;
+  border-radius: 5px;
+  font-size: 0;
+}
 .sign-buttons button:hover:enabled { border-color: var(--paper); background: #ffffff20; }
 .sign-buttons button:focus-visible { outline: 3px solid var(--paper); }
 .sign-buttons button.suggested { border-bottom-color: var(--pencil); border-radius: 0; }
-.sign-buttons button[aria-pressed="true"]:enabled { border-color: var(--pencil); background: #ffc94d38; box-shadow: 0 0 12px var(--pencil); }
+.sign-buttons button[aria-pressed="true"]:enabled {
+  border-color: var(--pencil);
+  background: #ffc94d38;
+  box-shadow: 0 0 12px var(--pencil);
+}
 
-.notice { display: flex; gap: 12px; align-items: center; min-height: 46px; padding: 4px 10px; border: 2px solid var(--ink); line-height: 1.2; }
-.notice b { color: var(--red-ink); font-family: var(--font-banner); letter-spacing: 0.08em; text-transform: uppercase; }
+.notice {
+  display: flex;
+  gap: 12px;
+  align-items: center;
+  min-height: 46px;
+  padding: 4px 10px;
+  border: 2px solid var(--ink);
+  line-height: 1.2;
+}
+.notice b {
+  color: var(--red-ink);
+  font-family: var(--font-banner);
+  letter-spacing: 0.08em;
+  text-transform: uppercase;
+}
 .notice p { flex: 1; }
 
 .tray { display: none; flex-wrap: wrap; gap: 4px 14px; justify-content: center; padding-top: 8px; }
@@ -115,7 +146,13 @@ figure { position: relative; }
 
 .story { min-height: 14rem; padding-bottom: 12px; line-height: 1.32; font-size: 1.03rem; }
 .story p + p { text-indent: 1.2em; }
-.story p:first-child::first-letter { float: left; padding-right: 4px; font-size: 3em; font-weight: 700; line-height: 0.85; }
+.story p:first-child::first-letter {
+  float: left;
+  padding-right: 4px;
+  font-size: 3em;
+  font-weight: 700;
+  line-height: 0.85;
+}
 
 .listings { padding: 0; list-style: none; }
 .listings li { padding: 5px 0; border-top: 1px solid #17151a40; line-height: 1.25; }
@@ -125,19 +162,52 @@ figure { position: relative; }
 .column { display: flex; flex-direction: column; }
 .column section { flex: 1; padding-bottom: 10px; }
 .advertisement { padding: 10px; border: 4px double var(--ink); text-align: center; }
-.advertisement b { display: block; font-family: var(--font-banner); letter-spacing: 0.1em; white-space: pre-line; }
+.advertisement b {
+  display: block;
+  font-family: var(--font-banner);
+  letter-spacing: 0.1em;
+  white-space: pre-line;
+}
 
-.classifieds { display: grid; grid-template-columns: 3fr 2fr 26%; gap: 16px 22px; padding-top: 22px; }
-.vocabulary { columns: 4.6rem; padding: 0; list-style: none; color: var(--faint-ink); letter-spacing: 0.1em; }
+.classifieds {
+  display: grid;
+  grid-template-columns: 3fr 2fr 26%;
+  gap: 16px 22px;
+  padding-top: 22px;
+}
+.vocabulary {
+  columns: 4.6rem;
+  padding: 0;
+  list-style: none;
+  color: var(--faint-ink);
+  letter-spacing: 0.1em;
+}
 .vocabulary .seen { color: var(--red-ink); font-weight: 700; }
 .papers { margin: 0 0 8px; padding-left: 1.3em; }
 .papers a { color: inherit; }
 .classifieds form { flex-flow: row; }
 .classifieds input { min-width: 0; min-height: 30px; padding-block: 0; background: none; }
 
-dialog.rack { width: min(1000px, 94vw); max-width: none; padding: 10px 20px 20px; background: var(--paper); color: var(--ink); }
+dialog.rack {
+  width: min(1000px, 94vw);
+  max-width: none;
+  padding: 10px 20px 20px;
+  background: var(--paper);
+  color: var(--ink);
+}
 .covers { display: grid; grid-template-columns: repeat(auto-fill, minmax(250px, 1fr)); gap: 6px; }
-button.cover { display: flex; flex-direction: column; gap: 2px; justify-content: start; height: auto; padding: 6px; border: 0; font-size: 1rem; letter-spacing: 0; white-space: normal; }
+button.cover {
+  display: flex;
+  flex-direction: column;
+  gap: 2px;
+  justify-content: start;
+  height: auto;
+  padding: 6px;
+  border: 0;
+  font-size: 1rem;
+  letter-spacing: 0;
+  white-space: normal;
+}
 .cover small { color: var(--red-ink); }
 
 @media (max-width: 860px) {

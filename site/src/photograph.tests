@@ -18,6 +18,29 @@ test "the sky is made of dots, which swell as the light goes" {
   expect 0 < at_dusk < inked(tab, 6, 60) < 36
 }
 
+// Adds up the light along the hotel's dark parapet.
+fn light_on_parapet(tab: BrowserTab) -> Int {
+  List.filled_by(56, i => tab.color_at(css("#photograph"), F64(396 + i), 205.0).g).sum()
+}
+
+test "rain falls in the photograph, once the sign has said so" {
+  set_time_limit(120s)
+  tab = open_paper()
+  wait(5s)
+  dry = light_on_parapet(tab)
+  wait(250ms)
+  expect sign_reads(tab) == "RAIN" and light_on_parapet(tab) == dry
+
+  // The cloud is still some way off, so only a raindrop can brighten the parapet.
+  var wet_frames = 0
+  for _ in 0..8 {
+    wait(250ms)
+    if light_on_parapet(tab) > dry { wet_frames += 1 }
+  }
+
+  expect wet_frames > 0
+}
+
 test "the moon's night puts a halo round the cloud that the rain left" {
   tab = open_paper()
   step_through(tab, 1)
