@@ -20,7 +20,13 @@ pub table Pace | speed: Int {
 }
 
 live seed = u32.of(router.query("seed")?.to_int() else first_seed) else first_seed
-live saved = storage.slot("library", Library {}, on.outside_change: follow_other_tab())
+
+live saved = storage.slot(
+  "library",
+  Library {},
+  from_text: library.from_saved,
+  on.outside_change: follow_other_tab(),
+)
 
 pub var chronicle = @saved.value.city(@seed)
 pub var pace = if prefers_stillness() { Pace.paused } else { Pace.steady }

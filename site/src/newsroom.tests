@@ -1,10 +1,15 @@
 import json
-import test_tabs { css, wait }
+import test_tabs { BrowserTab, css, wait }
 import ./app { open_paper, sign_reads, step_through, text_of }
 import ./letters { notice }
-import ./rules/chronicle { after_nights }
+import ./rules/chronicle { Chronicle, after_nights }
+import ./rules/library { with_a_wrong_letter }
 
 with test_tabs
+
+fn saved_cities(tab: BrowserTab) -> List<Chronicle> {
+  json.decode<Library>(tab.stored(:local, "library") else panic("nothing was saved")).cities
+}
 
 test "the history and the kept letter outlast a reload" {
   tab = open_paper()
@@ -68,6 +73,19 @@ test "a saved word that the sign didn't spell is refused" {
   tab.store(:local, "library", text.replace("moon", "whale"))
   tab.reload()
   expect text_of(tab, ".dateline").starts_with("No. 1 ")
+}
+
+test "a damaged history costs no other city its own, and its text is set aside" {
+  other_city = after_nights(2, 10)
+  text = with_a_wrong_letter(json.encode(Library { cities: [after_nights(1, 3), other_city] }))
+  tab = open_paper(address: "/?seed=2")
+  tab.store(:local, "library", text, is_heard: false)
+  tab.reload()
+  expect text_of(tab, ".dateline").starts_with("No. 10 ")
+
+  step_through(tab, 2)
+  expect saved_cities(tab) == [after_nights(2, 11)]
+  expect tab.stored(:local, "library.replaced") == text
 }
 
 test "the nights go on when nothing can be saved" {

@@ -5,8 +5,38 @@ import ./chronicle { Chronicle }
 pub data Library { cities: List<Chronicle> = [] }
 pub Library is Json
 
+// A saved library whose cities have yet to be checked.
+data Unchecked is Json { cities: List<json.RawJson> }
+
+// Reads a saved library, leaving out any city whose history is damaged. Returns none if the text
+// isn't even a list of cities.
+pub fn from_saved(text: Str) -> Library? {
+  claim if json.try_decode<Library>(text) is some(whole) { result == whole }
+
+  json.try_decode<Library>(text) else salvage((try json.try_decode<Unchecked>(text)).cities)
+}
+
+fn salvage(entries: [json.RawJson]) -> Library {
+  // Whether a city is kept doesn't depend on any other.
+  claim every entry in entries {
+    if json.try_decode<Chronicle>(entry.text()) is some(city) { result.cities.has(city) }
+  }
+
+  Library { cities: entries.filter_map(entry => json.try_decode<Chronicle>(entry.text())) }
+}
+
+pub proof fn reads_back(library: Library) { claim from_saved(json.encode(library)) == library }
+
+// Finds a city's history, or begins one. A damaged seed can put a second history under its name.
 pub fn Library.city(self, seed: u32) -> Chronicle {
-  @cities.first_where(city => city.seed == seed) else Chronicle(seed)
+  claim result.seed == seed
+  claim every city in @cities {
+    if city.seed == seed {
+      @cities.has(result) and city.issues.size <= result.issues.size
+    }
+  }
+
+  @cities.filter(city => city.seed == seed).max_by(city => city.issues.size) else Chronicle(seed)
 }
 
 // Returns false if a longer history of that city is on file, as when this tab has been asleep.

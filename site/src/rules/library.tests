@@ -7,3 +7,31 @@ test "a tab that has fallen behind can't save over a longer history" {
   expect library.file(after_nights(1, 6))
   expect library.cities == [after_nights(2, 1), after_nights(1, 6)]
 }
+
+// Moves the first lit place in some saved text off the sign.
+pub fn with_a_wrong_letter(text: Str) -> Text {
+  (before, some(after)) = text.cut_text(`"lit":[`) else panic("the text has no issue")
+  before + `"lit":[99` + after
+}
+
+test "a damaged city is left out, and those on either side of it are read" {
+  (first, last) = (after_nights(2, 10), after_nights(3, 2))
+  sound = json.encode(after_nights(1, 3))
+  damaged = each(
+    with_a_wrong_letter(sound),
+    sound.replace("moon", "whale"),
+    sound.replace("moon", "zeppelin"),
+    sound.replace(`"kept":[]`, `"kept":[5]`),
+    sound.replace("tomorrow", "someday"),
+    "null",
+  )
+  text = `{"cities":[` + [json.encode(first), damaged, json.encode(last)].join(",") + "]}"
+  expect from_saved(text) == Library { cities: [first, last] }
+}
+
+expect from_saved(each("", "[]", `{"cities":7}`, `{"cities":[`)) is none
+
+test "a short history that has been given another city's seed doesn't hide that city's own" {
+  library = Library { cities: [after_nights(2, 3), after_nights(2, 10), after_nights(2, 4)] }
+  expect library.city(2) == after_nights(2, 10) and library.city(1) == Chronicle(1)
+}
