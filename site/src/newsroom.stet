@@ -87,7 +87,9 @@ pub fn toggle_letter(place: Int) {
 }
 
 pub fn let_all_go() {
-  for place in copy @chronicle.tomorrow.kept { toggle_letter(place) }
+  for place in copy @chronicle.tomorrow.kept { @chronicle.let_go(place) }
+  @dropped = []
+  save()
 }
 
 task keep_time {
@@ -128,11 +130,11 @@ fn save() {
 // Tabs on the same city share its history. Whichever reaches a night first begins it for them all.
 fn follow_other_tab() {
   theirs = @saved.value.city(@chronicle.seed)
-  nights_ahead = theirs.tonight() - @chronicle.tonight()
-  if nights_ahead < 0 or theirs == @chronicle { return }
+  if theirs.tonight() < @chronicle.tonight() or theirs == @chronicle { return }
+  is_another_night = theirs.issues != @chronicle.issues
   @chronicle = theirs
   @dropped = []
-  if nights_ahead > 0 { start_night() }
+  if is_another_night { start_night() }
 }
 
 task follow_address {

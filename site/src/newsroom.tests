@@ -1,8 +1,8 @@
 import json
 import test_tabs { BrowserTab, css, wait }
 import ./app { open_paper, sign_reads, step_through, text_of }
-import ./letters { notice }
-import ./rules/chronicle { Chronicle, after_nights }
+import ./letters { invitation, notice }
+import ./rules/chronicle { Chronicle, after_nights, spelling_out }
 import ./rules/library { with_a_wrong_letter }
 
 with test_tabs
@@ -63,6 +63,38 @@ test "two tabs tell one history, and don't each add a night to it" {
   for tab in [first, second] {
     expect text_of(tab, ".dateline").starts_with("No. 2 ") and sign_reads(tab) == "GROW"
   }
+}
+
+// Saves a history as another tab would while this one was asleep.
+fn save_unheard(tab: BrowserTab, theirs: Chronicle) {
+  tab.store(:local, "library", json.encode(Library { cities: [theirs] }), is_heard: false)
+}
+
+test "a tab that slept through a night doesn't print another word in its place" {
+  theirs = spelling_out([:rain, :grow])
+  tab = open_paper()
+  save_unheard(tab, theirs)
+  step_through(tab, 2)
+  expect saved_cities(tab) == [theirs] and sign_reads(tab) == "GROW"
+}
+
+test "a word that another tab got in first is spelled from dusk here too" {
+  tab = open_paper()
+  step_through(tab, 2)
+  tab.click("Pause")
+  tab.store(:local, "library", json.encode(Library { cities: [spelling_out([:rain, :grow])] }))
+  expect text_of(tab, ".listings b") == "The cloud"
+  wait(5s)
+  expect text_of(tab, ".listings b") == "The watering can | The cloud"
+}
+
+test "Let go keeps no letter, even in a tab that has fallen behind" {
+  tab = open_paper()
+  tab.click("G of GRAND")
+  tab.click("W of WINTER")
+  save_unheard(tab, after_nights(1, 5))
+  tab.click("Let go")
+  expect notice(tab) == invitation and saved_cities(tab) == [after_nights(1, 5)]
 }
 
 test "a saved word that the sign didn't spell is refused" {

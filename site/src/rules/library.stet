@@ -39,20 +39,36 @@ pub fn Library.city(self, seed: u32) -> Chronicle {
   @cities.filter(city => city.seed == seed).max_by(city => city.issues.size) else Chronicle(seed)
 }
 
-// Returns false if a longer history of that city is on file, as when this tab has been asleep.
+// Returns false if another tab got to this night first, as when this one has been asleep.
 pub fn Library.file(edit self, chronicle: Chronicle) -> Bool {
   claim if result { @cities.has(chronicle) } else { identical(self, old self) }
 
-  // Saving one city never loses another, or shortens its own history.
+  // Saving one city never loses another, and its own issues give way only to a longer history.
   claim every city in old @cities {
-    @cities.has(city) or (city.seed == chronicle.seed and city.issues.size <= chronicle.issues.size)
+    @cities.has(city)
+      or (city.seed == chronicle.seed
+        and (city.issues == chronicle.issues or city.issues.size < chronicle.issues.size))
   }
 
-  if @cities.any(city => city.seed == chronicle.seed and city.tonight() > chronicle.tonight()) {
+  // A history that carries on from what's on file is always accepted, and is then the only one.
+  claim result or any city in old @cities {
+    city.seed == chronicle.seed and not chronicle.issues.starts_with(city.issues)
+  }
+
+  claim if result {
+    every city in @cities { city.seed != chronicle.seed or city == chronicle }
+  }
+
+  if @cities.any(city => city.seed == chronicle.seed and not may_replace(chronicle, city)) {
     return false
   }
 
   @cities.retain(city => city.seed != chronicle.seed)
   @cities.push(chronicle)
   true
+}
+
+// Two tabs can each print a word for the same night, and then the one that was filed first stands.
+fn may_replace(chronicle: Chronicle, filed: Chronicle) -> Bool {
+  chronicle.tonight() > filed.tonight() or chronicle.issues == filed.issues
 }

@@ -1,4 +1,4 @@
-import ./chronicle { after_nights }
+import ./chronicle { after_nights, spelling_out }
 
 test "a tab that has fallen behind can't save over a longer history" {
   var library = Library {}
@@ -34,4 +34,11 @@ expect from_saved(each("", "[]", `{"cities":7}`, `{"cities":[`)) is none
 test "a short history that has been given another city's seed doesn't hide that city's own" {
   library = Library { cities: [after_nights(2, 3), after_nights(2, 10), after_nights(2, 4)] }
   expect library.city(2) == after_nights(2, 10) and library.city(1) == Chronicle(1)
+}
+
+test "of two words for one night, the first that's filed stands, though its letters can be kept" {
+  var first = spelling_out([:rain, :grow]), library = Library {}
+  expect library.file(first) and not library.file(spelling_out([:rain, :moon]))
+  expect first.keep(0) and library.file(first)
+  expect library.cities == [first]
 }
