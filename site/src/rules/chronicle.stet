@@ -3,7 +3,7 @@
 import json { Json }
 import ./oracle
 import ./signs { Sign }
-import ./spelling { spells }
+import ./spelling { can_spell, spells, spells_keeping }
 import ./words { Word }
 
 // `lit` has the places of the letters that survived, and `kept` those that the reader asked for.
@@ -33,6 +33,7 @@ pub Chronicle is Json
 
 // Asks the oracle for the issue after `past`, and accepts it only if it keeps the rules.
 fn plan(seed: u32, sign: Sign, past: [Issue], kept: [Int]) -> Issue? {
+  claim (result is not none) == sign.can_keep(kept)
   claim if result is some(issue) {
     issue.kept == kept
       and spells(sign.text, issue.lit, issue.word.text)
@@ -68,10 +69,34 @@ pub fn Chronicle.begin_next_night(edit self) {
 pub fn Chronicle.keep(edit self, place: Int) -> Bool {
   claim @issues == old @issues
   claim if result { @tomorrow.kept.has(place) } else { @tomorrow == old @tomorrow }
+  claim result == @sign.can_keep([place])
+
+  // The newest of the other letters stay, and no more of them could have.
+  spec earlier = (old @tomorrow.kept).filter(other => other != place)
+  claim if result {
+    any gone in 0..=earlier.size {
+      @tomorrow.kept == earlier[gone..] + [place]
+        and every fewer in 0..gone { not @sign.can_keep(earlier[fewer..] + [place]) }
+    }
+  }
+
+  // A letter that tomorrow's word already has costs the reader none of the others.
+  claim if (old @tomorrow.lit).has(place) {
+    result and every other in old @tomorrow.kept { @tomorrow.kept.has(other) }
+  }
 
   others = @tomorrow.kept.filter(other => other != place)
   for dropped in 0..=others.size {
-    if plan(@seed, @sign, @issues, others[dropped..] + [place]) is some(issue) {
+    invariant every fewer in 0..dropped { not @sign.can_keep(others[fewer..] + [place]) }
+    invariant dropped == 0 or not @tomorrow.lit.has(place)
+
+    wanted = others[dropped..] + [place]
+    prove if @tomorrow.lit.has(place) {
+      spells_keeping(@sign.text, @tomorrow.lit, @tomorrow.word.text, wanted)
+    }
+
+    prove if @tomorrow.lit.has(place) { can_spell(@sign.text, @tomorrow.word.text, wanted) }
+    if plan(@seed, @sign, @issues, wanted) is some(issue) {
       @tomorrow = issue
       return true
     }

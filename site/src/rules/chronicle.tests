@@ -13,7 +13,12 @@ pub fn after_nights(seed: u32, nights: Int) -> Chronicle {
 // Makes a history of the first city in which the sign said these words.
 pub fn spelling_out(words: [Word]) -> Chronicle {
   sign = Sign.metropolitan
-  issues = words.map(word => Issue { word, lit: spelling.ways_to_spell(sign.text, word.text, [])[0], kept: [] })
+  issues = words.map(word => Issue {
+    word,
+    lit: spelling.ways_to_spell(sign.text, word.text, [])[0],
+    kept: [],
+  })
+
   Chronicle { seed: 1, sign, issues, tomorrow: issues[0] }
 }
 

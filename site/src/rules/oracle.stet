@@ -2,7 +2,7 @@
 import random
 import ./encounters { encounter }
 import ./signs { Sign, first_seed }
-import ./spelling { ways_to_spell }
+import ./spelling { spells_keeping, ways_to_spell }
 import ./traces { nights_standing }
 import ./words { Word }
 
@@ -16,13 +16,21 @@ const longest_absence = 60
 
 // Picks the next word and the letters that spell it. The same arguments give the same answer.
 pub fn propose(seed: u32, sign: Sign, past: [Word], kept: [Int]) -> (Word, List<Int>)? {
+  claim (result is not none) == sign.can_keep(kept)
+  claim if result is some((word, lit)) { spells_keeping(sign.text, lit, word.text, kept) }
+
   var rng = random.stream(seed, past.size)
   choices = shortlist(seed, sign.words(kept: kept), past)
-  word = choices[try rng.weighted(choices.map(choice => appeal(choice, past)))]
+  if choices.is_empty() { return none }
+  appeals = choices.map(choice => appeal(choice, past))
+  word = choices[rng.weighted(appeals) else panic("every word has some appeal")]
   (word, try rng.choice(ways_to_spell(sign.text, word.text, kept)))
 }
 
 fn shortlist(seed: u32, possible: [Word], past: [Word]) -> List<Word> {
+  claim result.is_empty() == possible.is_empty()
+  claim every word in result { possible.has(word) }
+
   if seed == first_seed and opening.get(past.size) is some(word) and possible.has(word) {
     return [word]
   }

@@ -1,6 +1,6 @@
 // The signs that seeds raise.
 import json { Json }
-import ./spelling { ways_to_spell }
+import ./spelling { can_spell, ways_to_spell }
 import ./words { Word }
 
 pub const first_seed = 1
@@ -18,8 +18,15 @@ pub Sign is Json
 
 pub fn raised_by(seed: u32) -> Sign { Sign.all[(Int(seed) - first_seed).floor_mod(Sign.all.size)] }
 
+// Whether some word has all of these letters, however it might be found.
+pub spec fn Sign.can_keep(self, kept: [Int]) -> Bool {
+  any word: Word { can_spell(@text, word.text, kept) }
+}
+
 // Lists the words that the sign can spell with all of the `kept` letters burning.
 pub fn Sign.words(self, kept: [Int] = []) -> List<Word> {
+  claim every word: Word { result.has(word) == can_spell(@text, word.text, kept) }
+
   Word.all.filter(word => not ways_to_spell(@text, word.text, kept).is_empty())
 }
 
