@@ -7,6 +7,27 @@ import ./letters { Forecast, LetterTray }
 import ./news/edition { dateline }
 import ./newsroom
 import ./photograph { Photograph }
+import ./rules/chronicle { Chronicle }
+import ./rules/library { Library }
+
+// These cover every handler and task. Only the clock and "Next night" add to a history, and only
+// the letters' own controls choose what's kept.
+claim never uses Chronicle.begin_next_night except [newsroom.keep_time, newsroom.next_night]
+claim never uses Chronicle.keep except [newsroom.toggle_letter]
+claim never uses Chronicle.let_go except [newsroom.toggle_letter, newsroom.let_all_go]
+
+// A city starts afresh only if it has no history on file, and one is taken from the file only on
+// arriving in its city, or to follow another tab.
+claim never uses Chronicle.new except [Library.city]
+
+claim never uses Library.city except [
+  newsroom.opening_city,
+  newsroom.follow_address,
+  newsroom.follow_other_tab,
+]
+
+// Nothing is saved but by filing the city that's open.
+claim never uses Storage.set except [newsroom.save]
 
 type Shortcut = earlier | later | pause | hurry | next_night
 

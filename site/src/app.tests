@@ -1,5 +1,6 @@
-import test_tabs { BrowserTab, css, open_tab, wait }
+import test_tabs { BrowserTab, css, open_blank_tab, open_tab, wait }
 import ./picture/tubes { tubes }
+import ./rules/library { saved_text }
 import ./rules/signs { Sign }
 
 with test_tabs
@@ -7,6 +8,16 @@ with test_tabs
 pub fn open_paper(address: Str = "/") -> BrowserTab {
   tab = open_tab(address)
   tab.set_frame_rate(4)
+  tab
+}
+
+// Opens the page on these saved cities, paused at the first one's finished photograph.
+pub fn open_still(cities: [Chronicle]) -> BrowserTab {
+  tab = open_blank_tab()
+  tab.set_frame_rate(4)
+  tab.set_reduced_motion(true)
+  tab.store(:local, "library", saved_text(cities))
+  tab.visit("/?seed={cities[0].seed}")
   tab
 }
 

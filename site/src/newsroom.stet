@@ -3,6 +3,7 @@ import router
 import storage
 import ./news/edition { Edition }
 import ./picture/scene { Scene }
+import ./rules/chronicle { Chronicle }
 import ./rules/library { Library }
 import ./rules/signs { first_seed }
 import ./rules/timetable { Instant, night_length, photograph_is_taken, photographed }
@@ -23,12 +24,12 @@ live seed = u32.of(router.query("seed")?.to_int() else first_seed) else first_se
 
 live saved = storage.slot(
   "library",
-  Library {},
+  Library(),
   from_text: library.from_saved,
   on.outside_change: follow_other_tab(),
 )
 
-pub var chronicle = @saved.value.city(@seed)
+pub var chronicle = opening_city()
 pub var pace = if prefers_stillness() { Pace.paused } else { Pace.steady }
 var ms = if prefers_stillness() { photograph_is_taken } else { 0 }
 var nights_to_rush = 0
@@ -50,6 +51,8 @@ pub live press_time = if @now.is_spelled() {
 }
 
 pub live front_page = Edition(@chronicle.issues, @press_time)
+
+fn opening_city() -> Chronicle { @saved.value.city(@seed) }
 
 fn prefers_stillness() -> Bool { Window.matches_media("(prefers-reduced-motion: reduce)") }
 
@@ -123,18 +126,19 @@ fn start_night() {
 }
 
 fn save() {
+  claim Library.file called
+
   latest = copy @chronicle
   if not @saved.change(it => it.file(latest)) { follow_other_tab() }
 }
 
 // Tabs on the same city share its history. Whichever reaches a night first begins it for them all.
 fn follow_other_tab() {
-  theirs = @saved.value.city(@chronicle.seed)
-  if theirs.tonight() < @chronicle.tonight() or theirs == @chronicle { return }
-  is_another_night = theirs.issues != @chronicle.issues
-  @chronicle = theirs
-  @dropped = []
-  if is_another_night { start_night() }
+  claim after Chronicle.catch_up returned true { start_night called }
+
+  promised = copy @chronicle.tomorrow
+  if @chronicle.catch_up(@saved.value.city(@chronicle.seed)) { start_night() }
+  if @chronicle.tomorrow != promised { @dropped = [] }
 }
 
 task follow_address {

@@ -1,9 +1,10 @@
 import json
+import random
 import test_tabs { BrowserTab, css, wait }
-import ./app { open_paper, sign_reads, step_through, text_of }
+import ./app { open_paper, open_still, sign_reads, step_through, text_of }
 import ./letters { invitation, notice }
-import ./rules/chronicle { Chronicle, after_nights, spelling_out }
-import ./rules/library { with_a_wrong_letter }
+import ./rules/chronicle { Chronicle, Issue, after_nights, spelling_out }
+import ./rules/library { saved_text, with_a_wrong_letter }
 
 with test_tabs
 
@@ -67,7 +68,7 @@ test "two tabs tell one history, and don't each add a night to it" {
 
 // Saves a history as another tab would while this one was asleep.
 fn save_unheard(tab: BrowserTab, theirs: Chronicle) {
-  tab.store(:local, "library", json.encode(Library { cities: [theirs] }), is_heard: false)
+  tab.store(:local, "library", saved_text([theirs]), is_heard: false)
 }
 
 test "a tab that slept through a night doesn't print another word in its place" {
@@ -82,7 +83,7 @@ test "a word that another tab got in first is spelled from dusk here too" {
   tab = open_paper()
   step_through(tab, 2)
   tab.click("Pause")
-  tab.store(:local, "library", json.encode(Library { cities: [spelling_out([:rain, :grow])] }))
+  tab.store(:local, "library", saved_text([spelling_out([:rain, :grow])]))
   expect text_of(tab, ".listings b") == "The cloud"
   wait(5s)
   expect text_of(tab, ".listings b") == "The watering can | The cloud"
@@ -109,7 +110,7 @@ test "a saved word that the sign didn't spell is refused" {
 
 test "a damaged history costs no other city its own, and its text is set aside" {
   other_city = after_nights(2, 10)
-  text = with_a_wrong_letter(json.encode(Library { cities: [after_nights(1, 3), other_city] }))
+  text = with_a_wrong_letter(saved_text([after_nights(1, 3), other_city]))
   tab = open_paper(address: "/?seed=2")
   tab.store(:local, "library", text, is_heard: false)
   tab.reload()
@@ -130,11 +131,51 @@ test "the nights go on when nothing can be saved" {
 test "a city that has been watched for a whole day opens and goes on" {
   set_time_limit(240s)
   tab = open_paper()
-  tab.store(:local, "library", json.encode(Library { cities: [after_nights(1, 3300)] }))
+  tab.store(:local, "library", saved_text([after_nights(1, 3300)]))
   tab.reload()
   step_through(tab, 2)
   expect text_of(tab, ".dateline") == "No. 3301 · October 13, 1940"
   expect text_of(tab, "#caption").ends_with("reading {sign_reads(tab)}.")
+}
+
+type Move = tap_letter | next_night | leaf_back | change_city | reload
+
+fn make_move(tab: BrowserTab, move: Move, letter: Int, other_city: Chronicle) {
+  match move {
+    :tap_letter => tab.click(css(".sign-buttons button:nth-child({letter + 1})"))
+    :next_night => tab.click("Next night")
+    :leaf_back => for key in ["left", "left", "right", "right"] { tab.press(key) }
+    :change_city => tab.click(other_city.sign.newspaper)
+    :reload => tab.reload()
+  }
+}
+
+test "whatever two paused tabs do, only Next night adds an issue, and only to its own city" {
+  set_time_limit(240s)
+  var rng = random.new(each(1, 2)), open_city = [0, 0]
+  tabs = [
+    open_still([after_nights(1, 2), after_nights(2, 4)]),
+    open_still([after_nights(1, 2), after_nights(2, 4)]),
+  ]
+  for _ in 0..40 {
+    before = saved_cities(tabs[0]).sorted_by(city => city.seed)
+    (reader, move) = (rng.below(2), Move.all[rng.below(Move.all.size)])
+    (here, there) = (open_city[reader], 1 - open_city[reader])
+    make_move(tabs[reader], move, rng.below(30), before[there])
+    if move == :change_city { open_city[reader] = there }
+    wait(250ms)
+
+    after = saved_cities(tabs[0]).sorted_by(city => city.seed)
+    printed: List<Issue> = if move == :next_night { [before[here].tomorrow] } else { [] }
+    expect after.size == 2 and after[there] == before[there]
+    expect after[here].issues == before[here].issues + printed
+    expect (after[here] != before[here]) == (move is :tap_letter | :next_night)
+    for index, tab in tabs {
+      city = after[open_city[index]]
+      expect text_of(tab, ".dateline").starts_with("No. {city.issues.size} ")
+      expect tab.count(css(".sign-buttons [aria-pressed=true]")) == city.tomorrow.kept.size
+    }
+  }
 }
 
 test "the page survives a reader who presses everything" {

@@ -28,6 +28,10 @@ pub type Chronicle {
   }
   // allow(slow-guard): Nor does tomorrow's.
   claim every place in @tomorrow.kept { @tomorrow.lit.has(place) }
+  // A history stays its own city's, and no issue changes once it's printed.
+  claim every method except [catch_up] {
+    @seed == old @seed and @sign == old @sign and @issues.starts_with(old @issues)
+  }
 
 pub Chronicle is Json
 
@@ -111,4 +115,22 @@ pub fn Chronicle.let_go(edit self, place: Int) {
 
   others = @tomorrow.kept.filter(other => other != place)
   @tomorrow = plan(@seed, @sign, @issues, others) else panic("tomorrow's word has these letters")
+}
+
+// Takes up the history that another tab has saved, unless this one is further on. Returns whether
+// that brings a different night, which has yet to be spelled here.
+pub fn Chronicle.catch_up(edit self, saved: Chronicle) -> Bool {
+  claim @seed == old @seed and @issues.size >= old @issues.size
+  claim if saved.seed == old @seed and saved.issues.size >= old @issues.size {
+    self == saved
+  } else {
+    self == old self
+  }
+
+  claim result == (@issues != old @issues)
+
+  if saved.seed != @seed or saved.tonight() < @tonight() { return false }
+  is_another_night = saved.issues != @issues
+  self = saved
+  is_another_night
 }

@@ -2,8 +2,19 @@
 import json { Json }
 import ./chronicle { Chronicle }
 
-pub data Library { cities: List<Chronicle> = [] }
+pub type Library { pub readonly cities: List<Chronicle> = [] }
+  // Nothing that's done to it loses a city, or a night of one.
+  claim every method {
+    every city in old @cities {
+      any later in @cities {
+        later.seed == city.seed and later.issues.size >= city.issues.size
+      }
+    }
+  }
+
 pub Library is Json
+
+pub fn Library.new() -> Library { Library {} }
 
 // A saved library whose cities have yet to be checked.
 data Unchecked is Json { cities: List<json.RawJson> }

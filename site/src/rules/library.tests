@@ -8,6 +8,8 @@ test "a tab that has fallen behind can't save over a longer history" {
   expect library.cities == [after_nights(2, 1), after_nights(1, 6)]
 }
 
+pub fn saved_text(cities: [Chronicle]) -> Text { json.encode(Library { cities }) }
+
 // Moves the first lit place in some saved text off the sign.
 pub fn with_a_wrong_letter(text: Str) -> Text {
   (before, some(after)) = text.cut_text(`"lit":[`) else panic("the text has no issue")
