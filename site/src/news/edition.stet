@@ -58,6 +58,22 @@ pub fn Edition.new(issues: [Issue], now: Instant) -> Edition {
   }
 }
 
+// So no word is given away early, and no back issue is changed by what came after it.
+pub proof fn reports_only_what_was_spelled(one: [Issue], other: [Issue], now: Instant) {
+  require now.night < one.size and now.night < other.size
+  require one[..now.nights_spelled()] == other[..now.nights_spelled()]
+  claim if Edition(one, now) returns page {
+    if Edition(other, now) returns other_page { page == other_page }
+  }
+
+  prove identical(traces.standing(one, now), traces.standing(other, now))
+  prove identical(one[..now.night], other[..now.night])
+  prove if now.is_spelled() {
+    one[now.night].word == other[now.night].word
+      and headline(one, now.night) == headline(other, now.night)
+  }
+}
+
 // A word that keeps coming back takes its two headlines in turn.
 pub fn headline(issues: [Issue], night: Int) -> Text {
   word = issues[night].word

@@ -1,5 +1,6 @@
 // Draws the sign. Its letters are bent from tubes, so they look the same whatever fonts there are.
 import browser
+import ../rules/signs { Sign }
 import ./motion { frame_width, wave }
 import ./paint { Pen, aside, black, color, glow, gray, segment, stroke }
 import ./scene { Scene }
@@ -8,6 +9,11 @@ import ./tubes { Tube, brightness, first_row_y, letter_pitch, row_pitch, tubes }
 
 const neon = color(1.0, 0.3, 0.24)
 const hot_core = color(1.0, 0.94, 0.86)
+
+// The letters that will survive tonight. They'd give the word away, so no other file can read them.
+pub type Neon { sign: Sign, lit: List<Int> }
+
+pub fn Neon.new(sign: Sign, lit: [Int]) -> Neon { Neon { sign, lit } }
 
 // Each letter is 28 wide and 52 tall, about its center. Only those on the signs are here.
 table bends(letter: u8) -> Str {
@@ -35,17 +41,17 @@ table bends(letter: u8) -> Str {
 
 // Draws the glow and the dead glass, which go through the halftone screen.
 pub fn draw_glass(pen: Pen, scene: Scene) {
-  all = tubes(scene.sign)
+  all = tubes(scene.neon.sign)
   for tube in all {
     hum = 0.06 * wave(scene.seconds * 0.4 + F64(tube.place) * 0.37)
-    radius = if scene.issue.lit.has(tube.place) { 62.0 + 50.0 * scene.darkness() } else { 62.0 }
+    radius = if scene.neon.lit.has(tube.place) { 62.0 + 50.0 * scene.darkness() } else { 62.0 }
     glow(
       pen,
       tube.x,
       tube.y,
       radius,
       neon,
-      brightness(scene.issue, scene.now, tube.place) * (0.66 + hum),
+      brightness(scene.neon.lit, scene.now, tube.place) * (0.66 + hum),
     )
   }
 
@@ -58,8 +64,8 @@ pub fn draw_glass(pen: Pen, scene: Scene) {
 // Draws the burning tubes. They're printed over the dots, as a second color, so that they read
 // well.
 pub fn draw_burning_tubes(pen: Pen, scene: Scene) {
-  for tube in tubes(scene.sign) {
-    light = brightness(scene.issue, scene.now, tube.place)
+  for tube in tubes(scene.neon.sign) {
+    light = brightness(scene.neon.lit, scene.now, tube.place)
     if light <= 0.0 { continue }
     trace_tube(pen, tube, neon.css(light), 10.0)
     trace_tube(pen, tube, hot_core.css(light), 4.0)

@@ -8,13 +8,13 @@ import ../rules/timetable {
 import ../rules/traces { Touch, Trace, nights_standing }
 import ../rules/words { Word }
 import ./motion { quay_y, ramp }
+import ./neon { Neon }
 import ./skyline { Tower }
 
 // `seconds` drives ripples and flutters, which go on in a back issue while its `now` stands still.
 pub data Scene {
   towers: List<Tower>,
-  sign: Sign,
-  issue: Issue,
+  neon: Neon,
   now: Instant,
   seconds: F64,
   traces: List<Trace>,
@@ -22,19 +22,32 @@ pub data Scene {
 }
 
 pub fn Scene.new(chronicle: Chronicle, now: Instant, seconds: F64) -> Scene {
+  require now.night < chronicle.issues.size
+  claim result.now == now and result.neon == Neon(chronicle.sign, chronicle.issues[now.night].lit)
+  claim result.traces == traces.standing(chronicle.issues, now)
+  claim result.statues == traces.statues(chronicle.issues, now)
+
   staged(chronicle.seed, chronicle.sign, chronicle.issues, now, seconds)
 }
 
 fn staged(seed: u32, sign: Sign, issues: [Issue], now: Instant, seconds: F64) -> Scene {
   Scene {
     towers: skyline.towers(seed),
-    sign,
-    issue: issues[now.night],
+    neon: Neon(sign, issues[now.night].lit),
     now,
     seconds,
     traces: traces.standing(issues, now),
     statues: traces.statues(issues, now),
   }
+}
+
+// Apart from the sign itself, nothing in a scene depends on a word that has yet to be spelled.
+pub proof fn gives_nothing_away(one: Chronicle, other: Chronicle, now: Instant, seconds: F64) {
+  require one.seed == other.seed and now.night < one.issues.size and now.night < other.issues.size
+  require one.issues[..now.nights_spelled()] == other.issues[..now.nights_spelled()]
+
+  spec seen = Scene(one, now, seconds)
+  claim identical(seen, Scene { ..Scene(other, now, seconds), neon: seen.neon })
 }
 
 // Eases from 0 to 1 between two of tonight's hours.

@@ -1,7 +1,6 @@
 // Where each letter of the sign hangs, and how brightly it burns.
-import ../rules/chronicle { Issue }
 import ../rules/signs { Sign }
-import ../rules/timetable { Instant, night_length, stutter_begins, word_is_spelled }
+import ../rules/timetable { Instant, morning_begins, night_length, stutter_begins, word_is_spelled }
 import ./motion { blend, frame_width, ramp, scatter }
 
 pub const letter_pitch = 44.0
@@ -34,8 +33,13 @@ pub fn tubes(sign: Sign) -> List<Tube> {
 }
 
 // Runs from 0 for a dead tube to 1 for one that's fully lit.
-pub fn brightness(issue: Issue, now: Instant, place: Int) -> F64 {
-  if issue.lit.has(place) { return 1.0 }
+pub fn brightness(lit: [Int], now: Instant, place: Int) -> F64 {
+  // From the moment that the word is spelled until morning, its letters burn and no others do.
+  claim if word_is_spelled <= now.ms <= morning_begins {
+    result == (if lit.has(place) { 1.0 } else { 0.0 })
+  }
+
+  if lit.has(place) { return 1.0 }
   if now.is_spelled() {
     return ramp(F64(now.ms), F64(night_length - warm_up_ms), F64(night_length))
   }

@@ -1,8 +1,7 @@
-import ../rules/chronicle { after_nights }
-import ../rules/timetable { morning_begins }
+import ../rules/chronicle { Issue, after_nights }
 
 fn burning(sign: Sign, issue: Issue, now: Instant) -> Text {
-  lit = tubes(sign).filter(tube => brightness(issue, now, tube.place) > 0.0)
+  lit = tubes(sign).filter(tube => brightness(issue.lit, now, tube.place) > 0.0)
   lit
     .sorted_by(tube => (tube.y.to_int_clamped(), tube.x.to_int_clamped()))
     .map(tube => "{Char(tube.letter)}")

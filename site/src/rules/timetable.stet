@@ -19,5 +19,7 @@ pub fn Instant.is_spelled(self) -> Bool { @ms >= word_is_spelled }
 
 // Counts the nights whose words have been seen on the sign.
 pub fn Instant.nights_spelled(self) -> Int {
+  claim result == @night + (if @ms >= word_is_spelled { 1 } else { 0 })
+
   if @is_spelled() { @night + 1 } else { @night }
 }

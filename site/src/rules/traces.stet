@@ -41,6 +41,11 @@ pub fn standing(issues: [Issue], now: Instant) -> List<Trace> {
     result[i].touches.size > 0 and result[i].touches[0].night == result[i].night + 1
   }
 
+  // Nor does any mark depend on a word that's still to come.
+  claim every trace in result {
+    trace.touches == touches(issues[..now.nights_spelled()], trace.night)
+  }
+
   spelled = issues[..now.nights_spelled()]
   var traces = List<Trace>()
   for night in nights_cleared(now)..spelled.size {
@@ -57,9 +62,17 @@ pub fn statues(issues: [Issue], now: Instant) -> List<Word> {
     result.has(word) == (any night in 0..now.night - 5 { issues[night].word == word })
   }
 
+  distinct_words(issues[..nights_cleared(now)])
+}
+
+fn distinct_words(issues: [Issue]) -> List<Word> {
+  claim every word: Word {
+    result.has(word) == (any issue in issues { issue.word == word })
+  }
+
   var words = List<Word>()
-  for night in 0..nights_cleared(now) {
-    if not words.has(issues[night].word) { words.push(issues[night].word) }
+  for issue in issues {
+    if not words.has(issue.word) { words.push(issue.word) }
   }
 
   words
