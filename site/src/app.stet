@@ -3,12 +3,15 @@ import icons { Icon }
 import widgets/shortcuts { Command }
 import ./archive { BackIssueNotice, LeafButtons }
 import ./classifieds { OtherCities, Vocabulary }
+import ./darkroom { Darkroom }
 import ./letters { Forecast, LetterTray }
 import ./news/edition { dateline }
 import ./newsroom
 import ./photograph { Photograph }
 import ./rules/chronicle { Chronicle }
 import ./rules/library { Library }
+
+with Darkroom = darkroom.Closed {}
 
 // These cover every handler and task. Only the clock and "Next night" add to a history, and only
 // the letters' own controls choose what's kept.

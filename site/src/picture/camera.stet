@@ -33,8 +33,9 @@ pub type Camera {
 }
 
 // Sizes the canvas to the display's own pixels.
-pub fn Camera.new(canvas: HTMLCanvasElement) -> Camera {
-  width = pixels_across(canvas)
+pub fn Camera.new(canvas: HTMLCanvasElement) -> Camera { Camera.sized(canvas, pixels_across(canvas)) }
+
+pub fn Camera.sized(canvas: HTMLCanvasElement, width: Int) -> Camera {
   print =
     framed(canvas.get_context("2d", alpha: false) else panic("a canvas has a 2D context"), width)
   Camera {

@@ -30,7 +30,7 @@ pub fn Scene.new(chronicle: Chronicle, now: Instant, seconds: F64) -> Scene {
   staged(chronicle.seed, chronicle.sign, chronicle.issues, now, seconds)
 }
 
-fn staged(seed: u32, sign: Sign, issues: [Issue], now: Instant, seconds: F64) -> Scene {
+pub fn staged(seed: u32, sign: Sign, issues: [Issue], now: Instant, seconds: F64) -> Scene {
   Scene {
     towers: skyline.towers(seed),
     neon: Neon(sign, issues[now.night].lit),

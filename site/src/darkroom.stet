@@ -1,0 +1,38 @@
+// Prints whole photographs for the tests, which can otherwise only read a canvas a pixel at a time.
+// They're made by the page's own camera, and never shown.
+import browser
+import ./picture/camera { Camera }
+import ./picture/scene { Scene, staged }
+import ./rules/chronicle { Issue }
+import ./rules/signs { first_seed, raised_by }
+import ./rules/timetable { Instant }
+import ./rules/traces { Trace }
+
+// A moment in the first city. `traces` are given apart, so that a test can leave something out.
+pub data Negative { issues: List<Issue>, now: Instant, traces: List<Trace>, width: Int }
+
+pub port Darkroom {
+  next_negative() -> Negative?
+
+  // Each pixel has four bytes: red, green, blue and alpha.
+  hang_up(pixels: [u8])
+}
+
+// A reader's page has nothing to print.
+pub data Closed {}
+
+pub Closed is Darkroom {
+  fn next_negative(self) -> Negative? { none }
+  fn hang_up(self, _pixels: [u8]) {}
+}
+
+task print_negatives {
+  while Darkroom.next_negative() is some(negative) {
+    canvas = document.create_element("canvas")
+    var camera = Camera.sized(canvas, negative.width)
+    whole = staged(first_seed, raised_by(first_seed), negative.issues, negative.now, 0.0)
+    camera.shoot(Scene { ..whole, traces: negative.traces })
+    print = canvas.get_context("2d") else panic("a canvas has a 2D context")
+    Darkroom.hang_up(print.get_image_data(0, 0, canvas.width, canvas.height).data.list())
+  }
+}
