@@ -84,6 +84,8 @@ view Cover(night: Int, ...button) {
 }
 
 fn develop(canvas: HTMLCanvasElement, night: Int) {
+  claim before Scene.new(_, now, _) { now.night == night }
+
   // The canvas has no size until its dialog has opened.
   _ = await Window.next_frame()
   var camera = Camera(canvas)

@@ -1,8 +1,11 @@
 import test_tabs { css, wait }
-import ./app { open_paper, sign_reads, step_through, text_of }
+import ./app { open_paper, open_still, sign_reads, step_through, text_of }
+import ./darkroom { Closed, Darkroom, print_for }
 import ./letters { notice }
+import ./rules/chronicle { after_nights }
+import ./rules/timetable { Instant, photograph_is_taken }
 
-with test_tabs
+with test_tabs, Darkroom = Closed {}
 
 test "a back issue shows the city as it was, and tonight waits with its kept letter" {
   set_time_limit(120s)
@@ -41,6 +44,44 @@ test "the rack has every past issue, newest first, and opens the one that's pick
   tab.click(css(".cover b", text: "Moon Somewhat Closer Than Usual"))
   wait(500ms)
   expect sign_reads(tab) == "MOON" and tab.count(css(".cover")) == 0
+}
+
+test "each cover has its own night's photograph and headline, even at dusk" {
+  set_time_limit(240s)
+  city = after_nights(1, 4)
+  tab = open_still([city])
+  tab.set_reduced_motion(false)
+  tab.reload()
+  tab.click("Pause")
+  tab.click("Back issues")
+  wait(500ms)
+  expect tab.texts(css(".cover b")) == [
+    "Avenues Navigable, Officials Stress",
+    "Moon Somewhat Closer Than Usual",
+    "Rain Follows Sign; Coincidence, Says Mayor",
+  ]
+  for night in 0..3 {
+    cover = css(".cover:nth-child({3 - night}) canvas")
+    print = print_for(tab, cover, city.issues[..=night], Instant { night, ms: photograph_is_taken })
+    expect print.is_shown(tab, cover)
+    if night > 0 {
+      expect not print.is_shown(tab, css(".cover:last-child canvas"))
+    }
+  }
+}
+
+test "the front page shows tonight's photograph, and a back issue shows its own" {
+  set_time_limit(240s)
+  city = after_nights(1, 8)
+  tab = open_still([city])
+  canvas = css("#photograph")
+  for night in reverse 5..8 {
+    wait(500ms)
+    print =
+      print_for(tab, canvas, city.issues[..=night], Instant { night, ms: photograph_is_taken })
+    expect print.is_shown(tab, canvas)
+    tab.click("Earlier issue")
+  }
 }
 
 test "the keys pause, step and leaf, and stop at either end" {

@@ -1,7 +1,9 @@
 // Each of these compares photographs that differ in just one thing, so any change is that thing's.
-import test_tabs { open_tab }
+import test_tabs { BrowserTab, open_tab }
 import ./picture/motion { frame_width }
+import ./picture/promenade { plinth_x, plinth_y }
 import ./picture/skyline { lot_x }
+import ./picture/staging { Perch, staging }
 import ./rules/timetable { photograph_is_taken, word_is_spelled }
 import ./rules/traces { Touch, history, standing }
 import ./rules/words { Mark, Word }
@@ -13,7 +15,9 @@ const small_print = 300
 // A pixel has plainly changed if its red, green or blue has moved by more than this, out of 255.
 const plain_change = 40
 
+// Something is in sight if it covers this many pixels of a small print, which has 54,000.
 const least_relic_pixels = 100
+const least_mark_pixels = 50
 
 pub data Print { width: Int, pixels: List<u8> }
 
@@ -40,6 +44,24 @@ fn Print.changes_from(self, other: Print) -> List<Spot> {
   }
 
   spots
+}
+
+// Prints what a canvas ought to show at a moment of the first city.
+pub fn print_for(tab: BrowserTab, canvas: Str, issues: [Issue], now: Instant) -> Print {
+  width = tab.attribute(canvas, "width")?.to_int() else panic("the canvas has been sized")
+  print_all([Negative { issues, now, traces: standing(issues, now), width }])[0]
+}
+
+// Compares the print with a canvas at 150 points, spread all over it.
+pub fn Print.is_shown(self, tab: BrowserTab, canvas: Str) -> Bool {
+  height = @pixels.size / 4 / @width
+  for point in 1..=150 {
+    (x, y) = (point * 37 % 151 * @width / 151, point * height / 151)
+    shown = tab.color_at(canvas, F64(x) + 0.5, F64(y) + 0.5)
+    if shown.r != @pixels[4 * (y * @width + x)] { return false }
+  }
+
+  true
 }
 
 // The city at some hour of the last of these nights.
@@ -81,4 +103,60 @@ test "every word's relic is in sight on each of its six nights, among five other
   }
 
   expect hidden == []
+}
+
+// Leaves out what tonight has done to the oldest relic.
+fn Negative.untouched(self) -> Negative {
+  var spared = copy self
+  spared.traces[0].touches.retain(touch => touch.night != @now.night)
+  spared
+}
+
+// For each history, lists the pixels that its last night changes by marking its first night's
+// relic.
+fn last_marks(histories: [List<Word>]) -> List<List<Spot>> {
+  touched = print_all(histories.map(words => city_after(words)))
+  untouched = print_all(histories.map(words => city_after(words).untouched()))
+  List.filled_by(histories.size, i => touched[i].changes_from(untouched[i]))
+}
+
+// These have a relic on each kind of perch. All but the moon leave the rest of the city alone.
+const sitters: List<Word> = [:moon, :door, :train, :lion, :whale]
+
+expect sitters.map(word => staging(word).perch) == Perch.all
+
+test "every word visibly marks last night's relic, wherever that stands" {
+  set_time_limit(480s)
+  sitter = sitters[each(0..sitters.size)]
+  marks = last_marks(Word.all.map(word => [sitter, word].list()))
+  expect Word.all.filter(word => marks[Int(word)].size < least_mark_pixels) == []
+}
+
+test "an umbrella, a hat, a nightcap, a tune and balloons all go over a relic's head" {
+  set_time_limit(240s)
+
+  // The door's top is at about 180, or 130 once the balloons have lifted it.
+  heights = [(Word.rain, 170.0), (:hats, 170.0), (:dream, 170.0), (:piano, 170.0), (:hand, 100.0)]
+  marks = last_marks(heights.map(((word, _)) => [Word.door, word].list()))
+  for i, (_, height) in heights {
+    expect marks[i].count(spot => spot.y < height and (spot.x - lot_x(0)).abs() < 80.0) >= 10
+  }
+}
+
+test "a relic that's upside down wears its hat where it can be seen" {
+  set_time_limit(120s)
+  for hat in last_marks(sitters.map(sitter => [sitter, :giant, :hats].list())) {
+    expect hat.size >= least_mark_pixels
+  }
+}
+
+test "every statue stands on its plinth" {
+  set_time_limit(120s)
+  words = raised_by(first_seed).words()
+  full = Negative { ..city_after(words + words[..6]), traces: [] }
+  prints = print_all([full, Negative { ..city_after([:rain]), traces: [] }])
+  spots = prints[0].changes_from(prints[1]).filter(spot => spot.y < plinth_y - 4.0)
+  for index, _ in words {
+    expect spots.count(spot => (spot.x - plinth_x(index)).abs() < 16.0) >= 10
+  }
 }

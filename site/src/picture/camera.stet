@@ -33,7 +33,9 @@ pub type Camera {
 }
 
 // Sizes the canvas to the display's own pixels.
-pub fn Camera.new(canvas: HTMLCanvasElement) -> Camera { Camera.sized(canvas, pixels_across(canvas)) }
+pub fn Camera.new(canvas: HTMLCanvasElement) -> Camera {
+  Camera.sized(canvas, pixels_across(canvas))
+}
 
 pub fn Camera.sized(canvas: HTMLCanvasElement, width: Int) -> Camera {
   print =

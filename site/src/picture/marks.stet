@@ -16,6 +16,7 @@ type Change =
   | underfoot(Sprite)
   | stretch(across: F64, up: F64)
   | turn(degrees: F64)
+  | upend
   | lift
   | dance
   | fade
@@ -33,7 +34,7 @@ table changes(mark: Mark) -> List<Change> {
   :flowering   => [:in_front(trimmings.posies)]
   :overgrown   => [:in_front(trimmings.ivy)]
   :swollen     => [:stretch(1.45, 1.3)]
-  :upended     => [:turn(180.0)]
+  :upended     => [:upend]
   :nibbled     => [:bite]
   :hatted      => [:on_top(objects.top_hat)]
   :dancing     => [:dance, :on_top(trimmings.tune)]
@@ -77,6 +78,7 @@ pub fn draw_marked(pen: Pen, relic: Sprite, markings: [Marking], grayness: F64, 
         if change is :turn(degrees) { turn(pen, relic, degrees * depth) }
       }
 
+      turn(pen, relic, upending(outfit))
       draw_dressed(pen, relic, outfit, finish_of(outfit, grayness), seconds)
     })
   }
@@ -104,6 +106,11 @@ fn turn(pen: Pen, relic: Sprite, degrees: F64) {
   pen.translate(0, middle)
   pen.rotate(degrees.to_radians())
   pen.translate(0, -middle)
+}
+
+// How many degrees it has gone toward being upside down.
+fn upending(outfit: Outfit) -> F64 {
+  180.0 * (outfit.first_where(((change, _)) => change is :upend)?.1 else 0.0)
 }
 
 fn finish_of(outfit: Outfit, grayness: F64) -> Finish {
@@ -135,14 +142,18 @@ fn draw_dressed(pen: Pen, relic: Sprite, outfit: Outfit, finish: Finish, seconds
     relic.draw(pen, seconds, finish: finish)
   })
 
-  // Hats go one on top of another.
+  // Hats go one on top of another, at whichever end is up, since the other may be under water.
   var pile_y = relic.crown.1
   for (change, depth) in outfit {
     match change {
       :in_front(sprite) => sprite.stand(pen, 0.0, sprite.foot * depth, depth, seconds)
       :underfoot(sprite) => sprite.stand(pen, 0.0, relic.foot, depth, seconds)
       :on_top(sprite) => {
-        sprite.stand(pen, relic.crown.0, pile_y, hat_size * depth, seconds)
+        aside(pen, () => {
+          turn(pen, relic, -upending(outfit))
+          sprite.stand(pen, relic.crown.0, pile_y, hat_size * depth, seconds)
+        })
+
         pile_y -= 24.0
       }
       else => {}
