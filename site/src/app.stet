@@ -29,7 +29,7 @@ claim never uses Library.city except [
   newsroom.follow_other_tab,
 ]
 
-// Nothing is saved but by filing the city that's open.
+// Everything that's saved goes through one function, which files the city that's open.
 claim never uses Storage.set except [newsroom.save]
 
 type Shortcut = earlier | later | pause | hurry | next_night

@@ -1,15 +1,14 @@
-import json
 import random
 import test_tabs { BrowserTab, css, wait }
 import ./app { open_paper, open_still, sign_reads, step_through, text_of }
 import ./letters { invitation, notice }
 import ./rules/chronicle { Chronicle, Issue, after_nights, spelling_out }
-import ./rules/library { saved_text, with_a_wrong_letter }
+import ./rules/library { cities_in, saved_text, with_a_wrong_letter }
 
 with test_tabs
 
 fn saved_cities(tab: BrowserTab) -> List<Chronicle> {
-  json.decode<Library>(tab.stored(:local, "library") else panic("nothing was saved")).cities
+  cities_in(tab.stored(:local, "library") else panic("nothing was saved"))
 }
 
 test "the history and the kept letter outlast a reload" {
@@ -119,6 +118,15 @@ test "a damaged history costs no other city its own, and its text is set aside" 
   step_through(tab, 2)
   expect saved_cities(tab) == [after_nights(2, 11)]
   expect tab.stored(:local, "library.replaced") == text
+}
+
+test "saved text that isn't a library at all is set aside too" {
+  tab = open_paper()
+  tab.store(:local, "library", `{"cities":[`, is_heard: false)
+  tab.reload()
+  step_through(tab, 3)
+  expect saved_cities(tab) == [after_nights(1, 3)]
+  expect tab.stored(:local, "library.unread") == `{"cities":[`
 }
 
 test "the nights go on when nothing can be saved" {

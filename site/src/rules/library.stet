@@ -2,7 +2,7 @@
 import json { Json }
 import ./chronicle { Chronicle }
 
-pub type Library { pub readonly cities: List<Chronicle> = [] }
+pub type Library { cities: List<Chronicle> = [] }
   // Nothing that's done to it loses a city, or a night of one.
   claim every method {
     every city in old @cities {

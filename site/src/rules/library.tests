@@ -10,6 +10,8 @@ test "a tab that has fallen behind can't save over a longer history" {
 
 pub fn saved_text(cities: [Chronicle]) -> Text { json.encode(Library { cities }) }
 
+pub fn cities_in(text: Str) -> List<Chronicle> { json.decode<Library>(text).cities }
+
 // Moves the first lit place in some saved text off the sign.
 pub fn with_a_wrong_letter(text: Str) -> Text {
   (before, some(after)) = text.cut_text(`"lit":[`) else panic("the text has no issue")
