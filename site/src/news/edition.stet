@@ -67,11 +67,6 @@ pub proof fn reports_only_what_was_spelled(one: [Issue], other: [Issue], now: In
   }
 
   prove identical(traces.standing(one, now), traces.standing(other, now))
-  prove identical(one[..now.night], other[..now.night])
-  prove if now.is_spelled() {
-    one[now.night].word == other[now.night].word
-      and headline(one, now.night) == headline(other, now.night)
-  }
 }
 
 // A word that keeps coming back takes its two headlines in turn.

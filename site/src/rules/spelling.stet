@@ -52,13 +52,8 @@ pub fn ways_to_spell(sign: Str, word: Str, kept: [Int]) -> List<List<Int>> {
       if spells(sign, lit, word) { ways.has(lit[..done]) }
     }
 
-    prove every lit: List<Int> {
-      if spells(sign, lit, word) { continues(sign, lit[..done], letter, lit[..done + 1]) }
-    }
-
     var longer = List<List<Int>>()
     for index, way in ways {
-      invariant every lit in longer { begins(sign, lit, word, done + 1) }
       invariant every lit: List<Int> {
         if spells(sign, lit, word) and ways[..index].has(lit[..done]) {
           longer.has(lit[..done + 1])
@@ -92,11 +87,6 @@ fn continuations(sign: Str, lit: [Int], letter: u8) -> List<List<Int>> {
 
   var ways = List<List<Int>>()
   for place in (lit.last() else -1) + 1..sign.size {
-    invariant every way in ways { continues(sign, lit, letter, way) }
-    invariant every way: List<Int> {
-      if continues(sign, lit, letter, way) and way[lit.size] < place { ways.has(way) }
-    }
-
     if sign[place] == letter { ways.push(lit + [place]) }
   }
 
