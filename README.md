@@ -34,34 +34,77 @@ The damage wears away over six nights, and then the relic becomes a statue on th
 
 ## The rules
 
-These are proved, about the history that the picture and the stories are made from:
+No proof reaches the canvas or the markup, and none covers a call that panics.
 
-- **Every word is spelled by the sign's own letters, in their order.** A search proposes each word,
-  and a proved check accepts it or not. A saved history is checked as it's read.
-- **A letter that's being kept is part of tomorrow's word,** and the next night is that word.
-- **No relic stands, and no mark is on one, unless its word has been spelled by that moment.** A word
-  has a statue exactly when it was spelled six or more nights ago.
-- **Each of the last six nights has left one relic** once its word is spelled, and each but the newest
-  has a mark from the night after it.
-- **Keeping a letter or starting a night changes no back issue.** Filing a city to be saved never
-  drops another, or replaces its own history with a shorter one.
+**Every word is spelled by the sign's own letters, in their order.**
 
-These are only tested:
+- Proved of every history, and checked at run time as a saved one is read. From the moment that a
+  word is spelled until morning, its letters are at full brightness and the rest at none.
+- Only tested: where the tubes hang, and that the canvas shows them.
 
-- The search always finds a word, any letter of any sign can be kept, and the other kept letters
-  stay when they can.
-- The canvas shows what the history says. Page tests read back the neon, the dots, the rain, the
-  moon, its reflection, a mark and a statue. The other drawings were checked by eye, and tests only
-  see that each word is drawn without a panic.
-- Which mark a word makes, how the flood and the towers recover, and what the paper prints, which
-  gives no word away early.
-- The buttons, the keys, saving, two tabs at once, and a phone's layout.
+**Nothing happens unless it was spelled first.**
+
+- Proved: no relic stands, and no mark is on one, unless its word has been spelled by that moment.
+  The stories don't depend on a word that's still to come. Nor does anything that the camera is
+  told, apart from the sign's surviving letters, which only the sign's own drawing can read.
+- Only tested: a millisecond before the word is spelled, the city's pixels are the same for all 38
+  words. The list of words on record waits for the sign too.
+
+**Each marvel leaves a trace, and later nights visibly act on it.**
+
+- Proved: each of the last six nights has left one relic once its word is spelled, and each but the
+  newest has a mark from the night after it. A word has a statue exactly when it was spelled six or
+  more nights ago. The camera is given just those relics and statues.
+- Only tested, on the first city's skyline: every word's relic is in sight on each of its six nights,
+  every word's mark shows on a relic of each kind of perch, and all 31 statues show. Also which mark
+  a word makes, and how the flood, the towers and the snow recover.
+- Only checked by eye: what the drawings look like, and that the litter, the bent towers and any
+  weather but rain are drawn. In a crowd, a newer relic can stand in front of an older one's mark.
+
+**A letter that's being kept burns tomorrow.**
+
+- Proved: it's part of tomorrow's word, and the next night is that word. The search misses no word,
+  so a letter is refused only if no word has it. Other letters are let go oldest first, and only
+  until some word has all that are left.
+- Only tested, though for every case: each letter of each sign is in some word.
+- A tab that hasn't yet heard of a letter kept in another can begin the night without it.
+
+**A back issue shows its own night.**
+
+- Proved: later nights change neither its stories nor the city that the camera is told of, and the
+  rack asks for each cover's own night.
+- Only tested: the covers and the front page show that photograph, at 150 points of each.
+
+**A history only grows.**
+
+- Proved: a new night adds one issue, and nothing changes a printed one except taking up another
+  tab's history. That one is never shorter, and if its issues differ, the night starts again.
+- Checked by the compiler, for every handler: only the clock and Next night begin a night, and only
+  the letters' controls keep or let go. A history is read from the file only on arriving in a city or
+  to follow another tab, and is only begun by looking for it there.
+- No claim can stop newsroom.stet from putting back an old copy of its own variable. A test of two
+  tabs making random moves looks at the history after each one.
+
+**Saving one city never drops another.**
+
+- Proved: filing a city keeps all the others, and is accepted if it carries on from what's on file.
+  Its own saved issues give way only to a longer history. What's saved reads back the same, and a
+  city opens on its longest history. Once a damaged library has been split into cities, each that's
+  sound is kept.
+- Only tested: that splitting, and that `save`, the one function that may write, does nothing but file.
+- A damaged city starts again, and the next save sets the old text aside as `library.replaced`. If
+  the text isn't a list of cities at all, they all start again, and it's kept as `library.unread`.
+- If two tabs print different words for one night, the first that's saved stands. If they drift
+  further apart, as when storage is full, the longer history wins.
+
+The buttons, the keys and a phone's layout are only tested.
 
 ## The code
 
 In site/src, `rules/` has the history and its claims, `news/` writes the stories, `art/` has the
 sprites, and `picture/` stages and prints them, starting from camera.stet. newsroom.stet holds the
-state, and the files beside it are the views.
+state, and the files beside it are the views. The claims about every handler are in app.stet.
+darkroom.stet prints whole photographs for the tests to compare, and does nothing for a reader.
 
 The page uses Stet's look, icons, dialog and shortcuts. It leaves out three parts that might have fit:
 
