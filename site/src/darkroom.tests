@@ -12,6 +12,9 @@ with test_tabs, Darkroom = Closed {}
 
 const small_print = 300
 
+// The prints are made while the page loads, which a test gives only thirty seconds.
+const prints_per_load = 13
+
 // A pixel has plainly changed if its red, green or blue has moved by more than this, out of 255.
 const plain_change = 40
 
@@ -26,8 +29,11 @@ data Spot { x: F64, y: F64 }
 
 pub fn print_all(negatives: [Negative]) -> List<Print> {
   done = Darkroom.hang_up.calls.size
-  for negative in negatives { Darkroom.next_negative.answer_next(negative) }
-  open_tab("/", browser: "darkroom").close()
+  for batch in negatives.chunks(prints_per_load) {
+    for negative in batch { Darkroom.next_negative.answer_next(negative) }
+    open_tab("/", browser: "darkroom").close()
+  }
+
   hung = Darkroom.hang_up.calls[done..].map(call => call.args.pixels)
   List.filled_by(negatives.size, i => Print { width: negatives[i].width, pixels: hung[i] })
 }
