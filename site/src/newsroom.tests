@@ -2,7 +2,7 @@ import random
 import test_tabs { BrowserTab, css, wait }
 import ./app { open_paper, open_still, sign_reads, step_through, text_of }
 import ./letters { invitation, notice }
-import ./rules/chronicle { Chronicle, Issue, after_nights, spelling_out }
+import ./rules/chronicle { Chronicle, Issue, after_nights, g_of_grand, spelling_out, w_of_winter }
 import ./rules/library { cities_in, saved_text, with_a_wrong_letter }
 
 with test_tabs
@@ -95,6 +95,22 @@ test "Let go keeps no letter, even in a tab that has fallen behind" {
   save_unheard(tab, after_nights(1, 5))
   tab.click("Let go")
   expect notice(tab) == invitation and saved_cities(tab) == [after_nights(1, 5)]
+}
+
+test "a letter that another tab kept while this one slept still burns" {
+  var theirs = after_nights(1, 1)
+  expect theirs.keep(g_of_grand) and theirs.keep(w_of_winter)
+  tab = open_paper()
+  save_unheard(tab, theirs)
+  step_through(tab, 2)
+  expect sign_reads(tab) == "GROW"
+}
+
+test "a letter that's tapped in a tab that has fallen behind is kept" {
+  tab = open_paper()
+  save_unheard(tab, after_nights(1, 5))
+  tab.click("G of GRAND")
+  expect text_of(tab, ".dateline").starts_with("No. 5 ") and notice(tab).starts_with("Keeping G,")
 }
 
 test "a saved word that the sign didn't spell is refused" {

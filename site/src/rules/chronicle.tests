@@ -1,8 +1,8 @@
 // Places in GRAND METROPOLITAN HOTEL AND WINTER BALLROOMS.
-const g_of_grand = 0
+pub const g_of_grand = 0
 const n_of_grand = 3
 const first_space = 5
-const w_of_winter = 29
+pub const w_of_winter = 29
 
 pub fn after_nights(seed: u32, nights: Int) -> Chronicle {
   var chronicle = Chronicle(seed)
