@@ -2,6 +2,7 @@ import random
 import test_tabs { BrowserTab, css, wait }
 import ./app { open_paper, open_still, sign_reads, step_through, text_of }
 import ./letters { invitation, notice }
+import ./picture/tubes { tubes }
 import ./rules/chronicle { Chronicle, Issue, after_nights, g_of_grand, spelling_out, w_of_winter }
 import ./rules/library { cities_in, saved_text, with_a_wrong_letter }
 
@@ -199,6 +200,51 @@ test "whatever two paused tabs do, only Next night adds an issue, and only to it
       expect text_of(tab, ".dateline").starts_with("No. {city.issues.size} ")
       expect tab.count(css(".sign-buttons [aria-pressed=true]")) == city.tomorrow.kept.size
     }
+  }
+}
+
+test "whatever a tab has slept through, its next move carries on from what's on file" {
+  set_time_limit(240s)
+  var rng = random.new(each(1, 2)), city = after_nights(1, 2)
+  places = tubes(city.sign).map(tube => tube.place)
+  tab = open_still([city])
+  for _ in 0..30 {
+    match rng.below(4) {
+      0 => city.begin_next_night()
+      1 => if city.tomorrow.kept.first() is some(place) { city.let_go(place) }
+      else => expect city.keep(places[rng.below(places.size)])
+    }
+
+    save_unheard(tab, city)
+    match rng.below(4) {
+      0 => {
+        // If the other tab has begun the next night already, that's the one to turn to.
+        if text_of(tab, ".dateline").starts_with("No. {city.issues.size} ") {
+          city.begin_next_night()
+        }
+
+        tab.click("Next night")
+      }
+      1 if notice(tab) != invitation => {
+        for place in places { city.let_go(place) }
+        tab.click("Let go")
+      }
+      else => {
+        letter = rng.below(places.size)
+        button = css(".sign-buttons button:nth-child({letter + 1})")
+        if tab.attribute(button, "aria-pressed") == "true" {
+          city.let_go(places[letter])
+        } else {
+          expect city.keep(places[letter])
+        }
+
+        tab.click(button)
+      }
+    }
+
+    expect saved_cities(tab) == [city]
+    expect text_of(tab, ".dateline").starts_with("No. {city.issues.size} ")
+    expect tab.count(css(".sign-buttons [aria-pressed=true]")) == city.tomorrow.kept.size
   }
 }
 
