@@ -67,7 +67,7 @@ No proof reaches the canvas or the markup, and none covers a call that panics.
   so a letter is refused only if no word has it. Other letters are let go oldest first, and only
   until some word has all that are left.
 - Only tested, though for every case: each letter of each sign is in some word.
-- A tab that hasn't yet heard of a letter kept in another can begin the night without it.
+- Only tested: a tab that has slept reads the file before it keeps a letter or begins a night.
 
 **A back issue shows its own night.**
 

@@ -83,13 +83,17 @@ pub fn open_issue(night: Int) {
 pub fn leaf(nights: Int) { open_issue(max(@now.night + nights, 0)) }
 
 pub fn toggle_letter(place: Int) {
+  // A tap means what it looked like to the reader, whatever another tab has done since.
+  looked_kept = @chronicle.tomorrow.kept.has(place)
+  check_the_file()
   before = copy @chronicle.tomorrow.kept
-  if before.has(place) { @chronicle.let_go(place) } else { _ = @chronicle.keep(place) }
+  if looked_kept { @chronicle.let_go(place) } else { _ = @chronicle.keep(place) }
   @dropped = before.filter(other => other != place and not @chronicle.tomorrow.kept.has(other))
   save()
 }
 
 pub fn let_all_go() {
+  check_the_file()
   for place in copy @chronicle.tomorrow.kept { @chronicle.let_go(place) }
   @dropped = []
   save()
@@ -114,6 +118,9 @@ fn pass(elapsed_ms: Int) {
 }
 
 fn begin_next_night() {
+  ending = copy @chronicle.issues
+  check_the_file()
+  if @chronicle.issues != ending { return }  // Another tab's night has begun instead.
   @chronicle.begin_next_night()
   start_night()
   save()
@@ -130,6 +137,12 @@ fn save() {
 
   latest = copy @chronicle
   if not @saved.change(it => it.file(latest)) { follow_other_tab() }
+}
+
+// A tab that has been frozen wasn't told what the others saved, so it looks before each change.
+fn check_the_file() {
+  @saved.read_again()
+  follow_other_tab()
 }
 
 // Tabs on the same city share its history. Whichever reaches a night first begins it for them all.

@@ -153,6 +153,18 @@ test "the nights go on when nothing can be saved" {
   expect sign_reads(tab) == "TIDE"
 }
 
+test "while nothing can be saved, letters are still kept, and a city outlasts a trip to another" {
+  tab = open_still([after_nights(1, 1)])
+  if each(false, true) { tab.store(:local, "library", none) }
+  tab.set_storage_full(true)
+  for control in ["G of GRAND", "W of WINTER", "Next night"] { tab.click(control) }
+  tab.click("The Port Halcyon Sentinel")
+  tab.click("Next night")
+  tab.click("The Harbor Evening Ledger")
+  expect text_of(tab, ".dateline").starts_with("No. 2 ")
+  expect text_of(tab, "#caption").ends_with("reading GROW.")
+}
+
 test "a city that has been watched for a whole day opens and goes on" {
   set_time_limit(240s)
   tab = open_paper()
