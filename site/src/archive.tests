@@ -26,6 +26,15 @@ test "a back issue shows the city as it was, and tonight waits with its kept let
   expect tab.is_disabled("Later issue") and tab.count(css(".sign-buttons")) == 1
 }
 
+test "a kept letter's night doesn't go by behind the rack" {
+  set_time_limit(120s)
+  tab = open_paper()
+  for control in ["B of BALLROOMS", "Hurry", "Back issues"] { tab.click(control) }
+  wait(8s)
+  tab.click("Close")
+  expect text_of(tab, ".dateline").starts_with("No. 1 ") and notice(tab).starts_with("Keeping B,")
+}
+
 test "the rack is empty on the first night" {
   tab = open_paper()
   tab.click("Back issues")
