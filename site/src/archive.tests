@@ -1,8 +1,9 @@
-import test_tabs { css, wait }
+import test_tabs { becomes_true, css, wait }
 import ./app { open_paper, open_still, sign_reads, step_through, text_of }
 import ./darkroom { Closed, Darkroom, print_for }
 import ./letters { notice }
 import ./rules/chronicle { after_nights }
+import ./rules/library { saved_text }
 import ./rules/timetable { Instant, photograph_is_taken }
 
 with test_tabs, Darkroom = Closed {}
@@ -33,6 +34,31 @@ test "a kept letter's night doesn't go by behind the rack" {
   wait(8s)
   tab.click("Close")
   expect text_of(tab, ".dateline").starts_with("No. 1 ") and notice(tab).starts_with("Keeping B,")
+}
+
+type Distraction = back_issue | rack | another_tab
+
+test "the night waits while it's out of sight, at any pace, and then goes on" {
+  set_time_limit(240s)
+  distraction = each(Distraction.back_issue, :rack, :another_tab)
+  tab = open_paper()
+  tab.store(:local, "library", saved_text([after_nights(1, 2)]))
+  if each(none, "Hurry", "Next night") is some(button) { tab.click(button) }
+  match distraction {
+    :back_issue => tab.click("Earlier issue")
+    :rack => tab.click("Back issues")
+    :another_tab => tab.hide()
+  }
+
+  wait(5s)
+  match distraction {
+    :back_issue => tab.click("Back to tonight")
+    :rack => tab.press("escape")
+    :another_tab => tab.show()
+  }
+
+  expect text_of(tab, ".seen") == "RAIN"
+  expect becomes_true(6s, () => text_of(tab, "#caption").ends_with("reading MOON."))
 }
 
 test "the rack is empty on the first night" {
