@@ -65,7 +65,7 @@ view Page() {
       <p class="ear">"Tonight’s weather:"<br/>"see sign."</p>
     </header>
     <div class="folio">
-      <LeafButtons key={newsroom.chronicle.seed}/>
+      <LeafButtons/>
       <p class="dateline">
         "No. {newsroom.press_time.night + 1} · {dateline(newsroom.press_time.night)}"
       </p>

@@ -11,8 +11,6 @@ import ./rules/timetable { photographed }
 const issues_per_rack = 9
 
 pub view LeafButtons() {
-  var is_rack_open = false
-
   <div class="buttons" role="group" aria-label="Leaf through the issues">
     <button
       aria-label="Earlier issue"
@@ -21,7 +19,7 @@ pub view LeafButtons() {
     >
       <Icon name={icons.chevron_left}/>
     </button>
-    <button on.click={@is_rack_open = true}><Icon name={icons.newspaper}/>"Back issues"</button>
+    <button on.click={newsroom.open_rack()}><Icon name={icons.newspaper}/>"Back issues"</button>
     <button
       aria-label="Later issue"
       disabled={newsroom.back_issue is none}
@@ -30,7 +28,7 @@ pub view LeafButtons() {
       <Icon name={icons.chevron_right}/>
     </button>
   </div>
-  if @is_rack_open { <Rack on.close={@is_rack_open = false}/> }
+  if newsroom.is_rack_open { <Rack on.close={newsroom.close_rack()}/> }
 }
 
 pub view BackIssueNotice() {
@@ -42,7 +40,7 @@ pub view BackIssueNotice() {
 }
 
 view Rack(on.close) {
-  // Nights go by while it's open, and mustn't move the covers from under the pointer.
+  // A night that another tab begins mustn't move the covers from under the pointer.
   var printed = newsroom.chronicle.tonight()
   var skipped = 0
   live end = @printed - @skipped
@@ -63,13 +61,7 @@ view Rack(on.close) {
     }
     <div class="covers">
       for night in reverse max(@end - issues_per_rack, 0)..@end {
-        <Cover
-          night={night}
-          on.click={
-            newsroom.open_issue(night)
-            on.close()
-          }
-        />
+        <Cover night={night} on.click={newsroom.open_issue(night)}/>
       }
     </div>
   </dialog.Dialog>

@@ -40,6 +40,7 @@ pub var dropped: List<Int> = []
 
 // The night that's being read about, if it isn't tonight.
 pub var back_issue: Int? = none
+pub var is_rack_open = false
 
 live now = @back_issue.map(photographed) else Instant { night: @chronicle.tonight(), ms: @ms }
 
@@ -78,7 +79,11 @@ pub fn next_night() {
 pub fn open_issue(night: Int) {
   @back_issue = if night < @chronicle.tonight() { night } else { none }
   @nights_to_rush = 0
+  close_rack()
 }
+
+pub fn open_rack() { @is_rack_open = true }
+pub fn close_rack() { @is_rack_open = false }
 
 pub fn leaf(nights: Int) { open_issue(max(@now.night + nights, 0)) }
 
@@ -112,7 +117,7 @@ task keep_time {
 
 fn pass(elapsed_ms: Int) {
   @seconds += F64(elapsed_ms) / 1000.0
-  if @back_issue is not none { return }
+  if @back_issue is not none or @is_rack_open { return }
   later = @ms + elapsed_ms * (if @nights_to_rush > 0 { rush_speed } else { @pace.speed })
   if later < night_length { @ms = later } else { begin_next_night() }
 }
