@@ -118,6 +118,21 @@ test "Next night goes on by one night for each press, and Pause calls off the re
   expect text_of(tab, ".dateline").starts_with("No. 3 ")
 }
 
+// Holds a key down for long enough that it repeats this many times.
+fn hold(tab: BrowserTab, key: Str, repeats: Int) {
+  tab.key_down(key)
+  for _ in 0..repeats { tab.key_repeat(key) }
+  tab.key_up(key)
+}
+
+test "leaning on N goes on by just one night" {
+  set_time_limit(120s)
+  tab = open_paper()
+  hold(tab, "n", 15)
+  wait(5s)
+  expect text_of(tab, ".dateline").starts_with("No. 2 ")
+}
+
 test "someone who asks for less motion gets a still of the finished photograph" {
   tab = open_paper()
   tab.set_reduced_motion(true)
