@@ -1,5 +1,6 @@
 import test_tabs { BrowserTab, css, open_blank_tab, open_tab, wait }
 import ./picture/tubes { tubes }
+import ./rules/chronicle { after_nights }
 import ./rules/library { saved_text }
 import ./rules/signs { Sign }
 
@@ -131,6 +132,30 @@ test "leaning on N goes on by just one night" {
   hold(tab, "n", 15)
   wait(5s)
   expect text_of(tab, ".dateline").starts_with("No. 2 ")
+}
+
+test "holding any key that sets the pace does just what pressing it does" {
+  set_time_limit(480s)
+  (button, shortcut) = each(("Pause", "p"), ("Hurry", "h"), ("Next night", "n"))
+  key = each(shortcut, "enter")
+  (pressed, held) = (open_tab("/", browser: "pressed"), open_tab("/", browser: "held"))
+  for (tab, repeats) in [(pressed, 0), (held, 3)] {
+    tab.set_frame_rate(4)
+    tab.focus(button)
+    hold(tab, key, repeats)
+  }
+
+  wait(4s)
+  for part in [".dateline", "[aria-pressed=true]"] {
+    expect text_of(held, part) == text_of(pressed, part)
+  }
+}
+
+test "holding an arrow leafs through the issues" {
+  tab = open_still([after_nights(1, 9)])
+  hold(tab, "left", 4)
+  hold(tab, "right", 1)
+  expect text_of(tab, ".dateline").starts_with("No. 6 ")
 }
 
 test "someone who asks for less motion gets a still of the finished photograph" {
