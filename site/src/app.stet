@@ -44,7 +44,9 @@ const commands: List<Command<Shortcut>> = [
 
 var listener = shortcuts.Listener()
 
-fn obey(shortcut: Shortcut) {
+fn obey(key: KeyEvent) {
+  shortcut = @listener.press(key, commands) else return
+  if key.repeat and shortcut is not :earlier | :later { return }
   match shortcut {
     :earlier => newsroom.leaf(-1)
     :later => newsroom.leaf(1)
@@ -55,10 +57,7 @@ fn obey(shortcut: Shortcut) {
 }
 
 view Page() {
-  <div
-    class="paper light"
-    on.keydown={if @listener.press(event, commands) is some(id) { obey(id) }}
-  >
+  <div class="paper light" on.keydown={obey(event)}>
     <header id="masthead" class="masthead">
       <p class="ear">"“All the News That’s Fit to Spell”"</p>
       <h1>{newsroom.chronicle.sign.newspaper}</h1>
