@@ -1,5 +1,6 @@
 // Prints whole photographs for the tests, which can otherwise only read a canvas a pixel at a time.
-// They're made by the page's own camera, and never shown.
+// They're made by the page's own camera, and never shown. It also stages the mishaps that a test has
+// no step for.
 import browser
 import ./picture/camera { Camera }
 import ./picture/scene { Scene, staged }
@@ -11,7 +12,11 @@ import ./rules/traces { Trace }
 // A moment in the first city. `traces` are given apart, so that a test can leave something out.
 pub data Negative { issues: List<Issue>, now: Instant, traces: List<Trace>, width: Int }
 
+// A browser wipes every canvas, and resets its pen, when the graphics driver restarts.
+pub type Mishap = wiped_canvases
+
 pub port Darkroom {
+  next_mishap() -> Mishap?
   next_negative() -> Negative?
 
   // Each pixel has four bytes: red, green, blue and alpha.
@@ -22,6 +27,7 @@ pub port Darkroom {
 pub data Closed {}
 
 pub Closed is Darkroom {
+  fn next_mishap(self) -> Mishap? { none }
   fn next_negative(self) -> Negative? { none }
   fn hang_up(self, _pixels: [u8]) {}
 }
@@ -34,5 +40,15 @@ task print_negatives {
     camera.shoot(Scene { ..whole, traces: negative.traces })
     print = canvas.get_context("2d") else panic("a canvas has a 2D context")
     Darkroom.hang_up(print.get_image_data(0, 0, canvas.width, canvas.height).data.list())
+  }
+}
+
+// They come a second apart, counting from when the page loads.
+task stage_mishaps {
+  while Darkroom.next_mishap() is some(mishap) {
+    await sleep(1s)
+    match mishap {
+      :wiped_canvases => for canvas in document.query_selector_all("canvas") { canvas.width = canvas.width }
+    }
   }
 }

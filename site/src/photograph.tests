@@ -1,8 +1,9 @@
 import test_tabs { BrowserTab, css, wait }
 import ./app { lightness, open_paper, sign_reads, step_through, text_of }
+import ./darkroom { Closed, Darkroom }
 import ./rules/signs { raised_by }
 
-with test_tabs
+with test_tabs, Darkroom = Closed {}
 
 // Counts the dark pixels in one tile of the halftone screen, which is six pixels square here.
 fn inked(tab: BrowserTab, x: Int, y: Int) -> Int {
@@ -76,4 +77,12 @@ test "the camera is still working after it has drawn every word" {
 
   expect text_of(tab, "#tally") == all_seen
   expect text_of(tab, "#caption").ends_with("reading {sign_reads(tab, sign: raised_by(seed))}.")
+}
+
+test "the sign can still be read after the browser has wiped the canvas" {
+  set_time_limit(120s)
+  Darkroom.next_mishap.answer_next(:wiped_canvases)
+  tab = open_paper()
+  wait(5s)
+  expect sign_reads(tab) == "RAIN"
 }
