@@ -119,6 +119,20 @@ test "the front page shows tonight's photograph, and a back issue shows its own"
   }
 }
 
+test "each time that the browser wipes the canvases, they get their own photographs back" {
+  set_time_limit(240s)
+  city = after_nights(1, 8)
+  for _ in 0..2 { Darkroom.next_mishap.answer_next(:wiped_canvases) }
+  tab = open_still([city])
+  tab.click("Back issues")
+  wait(3s)
+  for (canvas, night) in [(css("#photograph"), 7), (css(".cover:first-child canvas"), 6)] {
+    print =
+      print_for(tab, canvas, city.issues[..=night], Instant { night, ms: photograph_is_taken })
+    expect print.is_shown(tab, canvas)
+  }
+}
+
 test "the keys pause, step and leaf, and stop at either end" {
   tab = open_paper()
   for key in ["p", "n", "n", "left", "left", "left", "n"] { tab.press(key) }
