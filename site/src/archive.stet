@@ -80,6 +80,13 @@ fn develop(canvas: HTMLCanvasElement, night: Int) {
 
   // The canvas has no size until its dialog has opened.
   _ = await Window.next_frame()
-  var camera = Camera(canvas)
-  camera.shoot(Scene(newsroom.chronicle, photographed(night), 0.0))
+  scene = Scene(newsroom.chronicle, photographed(night), 0.0)
+  loop {
+    var camera = Camera(canvas)
+    camera.shoot(scene)
+    loop {
+      _ = await Window.next_frame()
+      if not camera.is_usable() { break }
+    }
+  }
 }

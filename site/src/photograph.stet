@@ -13,8 +13,9 @@ fn film(canvas: HTMLCanvasElement) {
     var camera = Camera(canvas)
     var printed = newsroom.scene()
     camera.shoot(printed)
-    while camera.fits() {
+    loop {
       frame = await Window.next_frame()
+      if not camera.is_usable() { break }
       if frame - printed_at < shortest_frame_ms { continue }
       printed_at = frame
       latest = newsroom.scene()

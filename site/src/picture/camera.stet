@@ -65,7 +65,12 @@ fn pixels_across(canvas: HTMLCanvasElement) -> Int {
   width.round().to_int_clamped(100, most_pixels_across)
 }
 
-pub fn Camera.fits(self) -> Bool { @print.canvas.width == pixels_across(@print.canvas) }
+// A camera has to be replaced once its canvas is resized, or the browser has wiped any of its
+// sheets, as it does when the graphics driver restarts. That undoes what `framed` did to the pen.
+pub fn Camera.is_usable(self) -> Bool {
+  @print.canvas.width == pixels_across(@print.canvas)
+    and [@print, @plate, @backdrop, @mirror, @retouching].all(pen => pen.line_cap == :round)
+}
 
 pub fn Camera.shoot(edit self, scene: Scene) {
   if @statues != scene.statues {
