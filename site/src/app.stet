@@ -71,7 +71,7 @@ view Page() {
       <PaceButtons/>
     </div>
     <main>
-      <h2 class="headline" aria-live="polite">{newsroom.front_page.headline}</h2>
+      <h2 class="headline" aria-live="polite"><span>{newsroom.front_page.headline}</span></h2>
       <div class="spread">
         <div>
           <Photograph/>

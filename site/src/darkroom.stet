@@ -12,8 +12,9 @@ import ./rules/traces { Trace }
 // A moment in the first city. `traces` are given apart, so that a test can leave something out.
 pub data Negative { issues: List<Issue>, now: Instant, traces: List<Trace>, width: Int }
 
-// A browser wipes every canvas, and resets its pen, when the graphics driver restarts.
-pub type Mishap = wiped_canvases
+// A browser wipes every canvas, and resets its pen, when the graphics driver restarts. And a device
+// that has none of the banner's narrow fonts falls back on one of its own.
+pub type Mishap = wiped_canvases | fallback_font(Text)
 
 pub port Darkroom {
   next_mishap() -> Mishap?
@@ -49,6 +50,7 @@ task stage_mishaps {
     await sleep(1s)
     match mishap {
       :wiped_canvases => for canvas in document.query_selector_all("canvas") { canvas.width = canvas.width }
+      :fallback_font(name) => document.element("body").style.set_property("--font-banner", name)
     }
   }
 }
