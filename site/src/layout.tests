@@ -1,7 +1,10 @@
 import test_tabs { BrowserTab, css, wait }
-import ./app { open_still, text_of }
+import ./app { open_paper, open_still, text_of }
 import ./darkroom { Closed, Darkroom }
-import ./rules/chronicle { spelling_out }
+import ./rules/chronicle { after_nights, spelling_out }
+import ./rules/library { saved_text }
+import ./rules/signs { raised_by }
+import ./rules/words { Word }
 
 with test_tabs, Darkroom = Closed {}
 
@@ -14,4 +17,42 @@ test "a long headline isn't cut off on a device that has no narrow font" {
   tab = open_still([spelling_out([:gold])])
   wait(2s)
   expect text_of(tab, ".headline").starts_with("City Turns to Gold") and headline_fits(tab)
+}
+
+test "each word's two headlines fit the banner, in three fonts, on a desktop and on a phone" {
+  set_time_limit(480s)
+  font = each("Liberation Sans Narrow", "Arial", "DejaVu Sans")
+
+  // Between them, these three signs spell all of the words.
+  var cut_off = List<Text>(), done = List<Word>()
+  for seed in [u32(1), 2, 3] {
+    words = raised_by(seed).words().filter(word => not done.has(word))
+    done.extend(words)
+    Darkroom.next_mishap.answer_next(:fallback_font(font))
+    tab = open_still([spelling_out(words + words, seed: seed)])
+    wait(2s)
+    for (width, arrow) in [(1280, "left"), (320, "right")] {
+      tab.resize(width, 800)
+      for _ in words + words {
+        if not headline_fits(tab) { cut_off.push(text_of(tab, ".headline")) }
+        tab.press(arrow)
+      }
+    }
+
+    tab.close()
+  }
+
+  expect cut_off == [] and done.size == Word.all.size
+}
+
+test "a week of dusks' headlines fit the banner too" {
+  set_time_limit(120s)
+  Darkroom.next_mishap.answer_next(:fallback_font("Arial"))
+  tab = open_paper()
+  wait(2s)
+  for nights in 1..=7 {
+    tab.store(:local, "library", saved_text([after_nights(1, nights)]))
+    expect text_of(tab, ".dateline").starts_with("No. {nights} ")
+    expect text_of(tab, "#caption").starts_with("Dusk") and headline_fits(tab)
+  }
 }

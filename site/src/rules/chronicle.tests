@@ -10,16 +10,16 @@ pub fn after_nights(seed: u32, nights: Int) -> Chronicle {
   chronicle
 }
 
-// Makes a history of the first city in which the sign said these words.
-pub fn spelling_out(words: [Word]) -> Chronicle {
-  sign = Sign.metropolitan
+// Makes a history in which the sign said these words.
+pub fn spelling_out(words: [Word], seed: u32 = 1) -> Chronicle {
+  sign = signs.raised_by(seed)
   issues = words.map(word => Issue {
     word,
     lit: spelling.ways_to_spell(sign.text, word.text, [])[0],
     kept: [],
   })
 
-  Chronicle { seed: 1, sign, issues, tomorrow: issues[0] }
+  Chronicle { seed, sign, issues, tomorrow: issues[0] }
 }
 
 fn Chronicle.words(self) -> List<Word> { @issues.map(issue => issue.word) }
