@@ -91,6 +91,8 @@ button[aria-pressed="true"]:enabled { background: var(--ink); color: var(--paper
   place-content: center;
   height: 1.4em;
   font: 700 4.05cqw / 1 var(--font-banner);
+  /* Whichever font the device has is scaled to the width of Arial Narrow. */
+  font-size-adjust: ch-width 0.456;
   letter-spacing: -0.01em;
   text-align: center;
   text-transform: uppercase;
