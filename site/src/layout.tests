@@ -56,3 +56,9 @@ test "a week of dusks' headlines fit the banner too" {
     expect text_of(tab, "#caption").starts_with("Dusk") and headline_fits(tab)
   }
 }
+
+test "METROPOLITAN fits the tray of a narrow phone" {
+  tab = open_paper()
+  tab.resize(320, 640)
+  expect not tab.overflows_horizontally(css(".tray"))
+}
