@@ -3,7 +3,7 @@ import ./app { open_paper, open_still, text_of }
 import ./darkroom { Closed, Darkroom }
 import ./rules/chronicle { after_nights, spelling_out }
 import ./rules/library { saved_text }
-import ./rules/signs { raised_by }
+import ./rules/signs { Sign, raised_by }
 import ./rules/words { Word }
 
 with test_tabs, Darkroom = Closed {}
@@ -61,4 +61,19 @@ test "METROPOLITAN fits the tray of a narrow phone" {
   tab = open_paper()
   tab.resize(320, 640)
   expect not tab.overflows_horizontally(css(".tray"))
+}
+
+test "in every city and at every width, each button is on the screen, and a letter can be hit" {
+  set_time_limit(240s)
+  tab = open_still([after_nights(1, 1)])
+  for sign in Sign.all {
+    tab.click(sign.newspaper)
+    for width in [320, 360, 600, 860, 861, 1280] {
+      tab.resize(width, 800)
+      expect not tab.overflows_horizontally(css("html"))
+      expect tab.bounding_boxes(css("button")).all(box => 0.0 <= box.x <= F64(width) - box.width)
+      letters = css(if width <= 860 { ".tray button" } else { ".sign-buttons button" })
+      expect tab.bounding_boxes(letters).all(box => box.width >= 20.0)
+    }
+  }
 }
