@@ -141,8 +141,8 @@ figure { position: relative; }
 .notice p { flex: 1; }
 
 .tray { display: none; flex-wrap: wrap; gap: 4px 14px; justify-content: center; padding-top: 8px; }
-.tray span { display: flex; gap: 1px; }
-.tray button { width: 27px; padding: 0; font-size: 1.05rem; }
+.tray span { display: flex; gap: 1px; max-width: 100%; }
+.tray button { flex-shrink: 1; width: 27px; min-width: 0; padding: 0; font-size: 1.05rem; }
 .tray button.suggested { box-shadow: inset 0 -5px var(--pencil); }
 .tray button[aria-pressed="true"]:enabled { background: var(--pencil); color: var(--ink); }
 
