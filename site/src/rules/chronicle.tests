@@ -2,6 +2,7 @@
 pub const g_of_grand = 0
 const n_of_grand = 3
 const first_space = 5
+const d_of_and = 27
 pub const w_of_winter = 29
 
 pub fn after_nights(seed: u32, nights: Int) -> Chronicle {
@@ -41,6 +42,13 @@ test "kept letters choose the word, for one night" {
   chronicle.begin_next_night()
   expect chronicle.words() == [Word.rain, :grow]
   expect chronicle.tomorrow.kept.is_empty()
+}
+
+test "a TIDE that a kept letter brings early doesn't come again the next night" {
+  var chronicle = Chronicle(1)
+  expect chronicle.keep(d_of_and)
+  chronicle.begin_next_night()
+  expect chronicle.words() == [Word.rain, :tide] and chronicle.tomorrow.word != :tide
 }
 
 test "a letter that shares no word with the others takes over from them" {
