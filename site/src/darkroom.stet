@@ -1,6 +1,6 @@
 // Prints whole photographs for the tests, which can otherwise only read a canvas a pixel at a time.
-// They're made by the page's own camera, and never shown. It also stages the mishaps that a test has
-// no step for.
+// They're made by the page's own camera, and never shown. It also stages the mishaps that a test
+// has no step for.
 import browser
 import ./picture/camera { Camera }
 import ./picture/scene { Scene, staged }
@@ -49,7 +49,9 @@ task stage_mishaps {
   while Darkroom.next_mishap() is some(mishap) {
     await sleep(1s)
     match mishap {
-      :wiped_canvases => for canvas in document.query_selector_all("canvas") { canvas.width = canvas.width }
+      :wiped_canvases => for canvas in document.query_selector_all("canvas") {
+        canvas.width = canvas.width
+      }
       :fallback_font(name) => document.element("body").style.set_property("--font-banner", name)
     }
   }

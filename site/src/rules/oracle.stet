@@ -14,10 +14,17 @@ const nights_of_rest = 12
 // A word grows likelier with each night that it's away, up to this many.
 const longest_absence = 60
 
+spec fn is_recent(word: Word, past: [Word]) -> Bool {
+  any night, said in past { said == word and past.size - night <= 12 }
+}
+
 // Picks the next word and the letters that spell it. The same arguments give the same answer.
 pub fn propose(seed: u32, sign: Sign, past: [Word], kept: [Int]) -> (Word, List<Int>)? {
   claim (result is not none) == sign.can_keep(kept)
   claim if result is some((word, lit)) { spells_keeping(sign.text, lit, word.text, kept) }
+  claim if result is some((word, _)) and is_recent(word, past) {
+    every other in sign.words(kept: kept) { is_recent(other, past) }
+  }
 
   var rng = random.stream(seed, past.size)
   choices = shortlist(seed, sign.words(kept: kept), past)
@@ -30,6 +37,9 @@ pub fn propose(seed: u32, sign: Sign, past: [Word], kept: [Int]) -> (Word, List<
 fn shortlist(seed: u32, possible: [Word], past: [Word]) -> List<Word> {
   claim result.is_empty() == possible.is_empty()
   claim every word in result { possible.has(word) }
+  claim if any word in possible { not is_recent(word, past) } {
+    every word in result { not is_recent(word, past) }
+  }
 
   if seed == first_seed and opening.get(past.size) is some(word) and possible.has(word) {
     return [word]
