@@ -41,11 +41,11 @@ fn shortlist(seed: u32, possible: [Word], past: [Word]) -> List<Word> {
     every word in result { not is_recent(word, past) }
   }
 
-  if seed == first_seed and opening.get(past.size) is some(word) and possible.has(word) {
+  rested = possible.filter(word => nights_away(word, past) > nights_of_rest)
+  if seed == first_seed and opening.get(past.size) is some(word) and rested.has(word) {
     return [word]
   }
 
-  rested = possible.filter(word => nights_away(word, past) > nights_of_rest)
   if rested.is_empty() { possible } else { rested }
 }
 
