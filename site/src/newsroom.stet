@@ -6,7 +6,9 @@ import ./picture/scene { Scene }
 import ./rules/chronicle { Chronicle }
 import ./rules/library { Library }
 import ./rules/signs { first_seed }
-import ./rules/timetable { Instant, night_length, photograph_is_taken, photographed }
+import ./rules/timetable {
+  Instant, morning_begins, night_length, photograph_is_taken, photographed, word_is_spelled,
+}
 
 // A hidden tab gets no frames, and the city waits for it.
 const longest_frame_ms = 250
@@ -65,7 +67,7 @@ pub fn toggle_pace(chosen: Pace) {
   @nights_to_rush = 0
 }
 
-// While paused, this turns to the next finished photograph, which may be tonight's.
+// While paused, this turns to a finished photograph: tonight's, if its word has yet to be spelled.
 pub fn next_night() {
   if @back_issue is not none { return }
   if @pace != :paused {
@@ -123,6 +125,7 @@ fn pass(elapsed_ms: Int) {
 }
 
 fn begin_next_night() {
+  if not @now.is_spelled() { panic("a night ends only after its word has been spelled") }
   ending = copy @chronicle.issues
   check_the_file()
   if @chronicle.issues != ending { return }  // Another tab's night has begun instead.
@@ -132,6 +135,9 @@ fn begin_next_night() {
 }
 
 fn start_night() {
+  // The word is still to be spelled, or else it's burning in a still photograph.
+  claim @ms < word_is_spelled or (@pace == :paused and @ms <= morning_begins)
+
   @dropped = []
   @ms = if @pace == :paused { photograph_is_taken } else { 0 }
   @nights_to_rush = max(@nights_to_rush - 1, 0)

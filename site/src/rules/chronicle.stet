@@ -51,6 +51,8 @@ fn plan(seed: u32, sign: Sign, past: [Issue], kept: [Int]) -> Issue? {
 }
 
 pub fn Chronicle.new(seed: u32) -> Chronicle {
+  claim result.seed == seed and result.issues.size == 1 and result.tomorrow.kept.is_empty()
+
   sign = signs.raised_by(seed)
   first = plan(seed, sign, [], []) else panic("every sign spells something")
   tomorrow = plan(seed, sign, [first], []) else panic("every sign spells something")

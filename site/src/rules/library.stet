@@ -41,6 +41,7 @@ pub proof fn reads_back(library: Library) { claim from_saved(json.encode(library
 // Finds a city's history, or begins one. A damaged seed can put a second history under its name.
 pub fn Library.city(self, seed: u32) -> Chronicle {
   claim result.seed == seed
+  claim @cities.has(result) or result.issues.size == 1
   claim every city in @cities {
     if city.seed == seed {
       @cities.has(result) and city.issues.size <= result.issues.size

@@ -62,6 +62,8 @@ pub fn statues(issues: [Issue], now: Instant) -> List<Word> {
     result.has(word) == (any night in 0..now.night - 5 { issues[night].word == word })
   }
 
+  claim every i, word in result { not result[..i].has(word) }
+
   distinct_words(issues[..nights_cleared(now)])
 }
 
@@ -69,6 +71,8 @@ fn distinct_words(issues: [Issue]) -> List<Word> {
   claim every word: Word {
     result.has(word) == (any issue in issues { issue.word == word })
   }
+
+  claim every i, word in result { not result[..i].has(word) }
 
   var words = List<Word>()
   for issue in issues {
