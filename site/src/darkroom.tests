@@ -156,6 +156,37 @@ test "a relic that's upside down wears its hat where it can be seen" {
   }
 }
 
+// The city that a word leaves, once the next night is dark and before that has done anything.
+fn night_after(word: Word) -> Negative { city_after([word, :door], ms: word_is_spelled - 1) }
+
+// Whether there's a difference to be seen well clear of the first night's relic.
+fn Print.differs_elsewhere(self, other: Print) -> Bool {
+  @changes_from(other).count(spot => (spot.x - lot_x(0)).abs() > 230.0) >= least_mark_pixels
+}
+
+test "every word but three has weather on its own night" {
+  set_time_limit(480s)
+  during = print_all(Word.all.map(word => city_after([word])))
+  after = print_all(Word.all.map(night_after))
+  calm = Word.all.filter(word => not during[Int(word)].differs_elsewhere(after[Int(word)]))
+  expect calm == [Word.tide, :twin, :fog]
+}
+
+test "litter, bent towers and the rest of the damage are still in sight the next night" {
+  set_time_limit(240s)
+  littering: List<Word> = [
+    :winter, :hats, :trees, :bloom, :rain, :mail, :tea, :owl, :cat, :pear, :wool, :ants,
+  ]
+  damaging: List<Word> = [
+    :gale, :melt, :grow, :twin, :gold, :eels, :dream, :tide, :drain, :noon, :fog,
+  ]
+  whole = print_all([Negative { ..night_after(:door), traces: [] }])[0]
+  after = print_all(Word.all.map(night_after))
+  for word in Word.all {
+    expect after[Int(word)].differs_elsewhere(whole) == (littering + damaging).has(word)
+  }
+}
+
 test "every statue stands on its plinth" {
   set_time_limit(120s)
   words = raised_by(first_seed).words()
