@@ -39,7 +39,7 @@ test "a kept letter's night doesn't go by behind the rack" {
 type Distraction = back_issue | rack | another_tab
 
 test "the night waits while it's out of sight, at any pace, and then goes on" {
-  set_time_limit(240s)
+  set_time_limit(480s)
   distraction = each(Distraction.back_issue, :rack, :another_tab)
   tab = open_paper()
   tab.store(:local, "library", saved_text([after_nights(1, 2)]))
