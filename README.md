@@ -12,6 +12,25 @@ one has only been tried in Chromium.
     stet prove
     stet release        # writes the site to site/dist
 
+## Questions for the owner
+
+The spec doesn't settle these. Each says what happens today, and then the alternative.
+
+1. **Should one window be able to hold up another?** If two show the same city at once, either can
+   begin a night for both, even while the other is paused or in the back issues. That one can then
+   miss a word. They could share Pause too, or each have a history of its own.
+2. **Must every mark show in a crowd?** A late mark on a small or half-hidden relic can be too faint
+   to notice, as about one in sixty is. A relic could come to the front on the night that it's marked.
+3. **What should give way when storage fills?** That takes about 110,000 nights, or a month of
+   watching, and by then each save stalls the page for most of a second. The nights go on unsaved,
+   with a notice. If another tab saves meanwhile, this one can't until it's reloaded, which loses
+   them. The oldest issues could be dropped instead, or the histories moved to `storage.records`.
+4. **Is it worth guarding against saved text that's been edited?** If it's no longer JSON, every
+   city starts again. If a history is given another city's seed, and is the longer, it takes that
+   city's place and no copy is kept. Saving each city under its own key would contain both.
+5. **Should the sign stutter more gently in a hurry?** At a steady pace a tube flashes under three
+   times a second. With Hurry or Next night, a letter or two can exceed that. It could fade instead.
+
 ## Using it
 
 - **Watch.** A night lasts 26 seconds. The first city begins with RAIN, MOON and TIDE.
@@ -47,19 +66,25 @@ No proof reaches the canvas or the markup, and none covers a call that panics.
 - Proved: no relic stands, and no mark is on one, unless its word has been spelled by that moment.
   The stories don't depend on a word that's still to come. Nor does anything that the camera is
   told, apart from the sign's surviving letters, which only the sign's own drawing can read.
+- Checked each time that a tab ends a night: its word has been spelled.
 - Only tested: a millisecond before the word is spelled, the city's pixels are the same for all 38
-  words. The list of words on record waits for the sign too.
+  words. The list of words on record waits for the sign too, and the night waits while it's out of
+  sight.
+
+**A word rests for twelve nights,** unless the kept letters leave no other.
+
+- Proved of the function that picks the word. That it's given the right history is only tested.
 
 **Each marvel leaves a trace, and later nights visibly act on it.**
 
 - Proved: each of the last six nights has left one relic once its word is spelled, and each but the
-  newest has a mark from the night after it. A word has a statue exactly when it was spelled six or
-  more nights ago. The camera is given just those relics and statues.
+  newest has a mark from the night after it. A word has one statue if it was spelled six or more
+  nights ago, and otherwise none. The camera is given just those relics and statues.
 - Only tested, on the first city's skyline: every word's relic is in sight on each of its six nights,
-  every word's mark shows on a relic of each kind of perch, and all 31 statues show. Also which mark
-  a word makes, and how the flood, the towers and the snow recover.
-- Only checked by eye: what the drawings look like, and that the litter, the bent towers and any
-  weather but rain are drawn. In a crowd, a newer relic can stand in front of an older one's mark.
+  every word's mark shows on a relic of each kind of perch, and all 31 statues show. So do each word's
+  weather, litter and damage. Also which mark a word makes, and how the flood, the towers and the
+  snow recover.
+- Only checked by eye: what the drawings look like, and how they move.
 
 **A letter that's being kept burns tomorrow.**
 
@@ -71,17 +96,19 @@ No proof reaches the canvas or the markup, and none covers a call that panics.
 
 **A back issue shows its own night.**
 
-- Proved: later nights change neither its stories nor the city that the camera is told of, and the
-  rack asks for each cover's own night.
-- Only tested: the covers and the front page show that photograph, at 150 points of each.
+- Proved: later nights change neither its stories nor the city that the camera is told of, and a
+  cover's camera is told of the night that the cover was given.
+- Only tested: the covers and the front page show that photograph, at 150 points of each, and get
+  it back if the browser wipes their canvases.
 
 **A history only grows.**
 
 - Proved: a new night adds one issue, and nothing changes a printed one except taking up another
   tab's history. That one is never shorter, and if its issues differ, the night starts again.
-- Checked by the compiler, for every handler: only the clock and Next night begin a night, and only
-  the letters' controls keep or let go. A history is read from the file only on arriving in a city or
-  to follow another tab, and is only begun by looking for it there.
+- Checked by the compiler: only the clock and `next_night` begin a night, and only `toggle_letter`
+  and `let_all_go` keep or let go. Which controls call those is only tested. A history is read from
+  the file only on arriving in a city or to follow another tab, and is only begun by looking for it
+  there.
 - No claim can stop newsroom.stet from putting back an old copy of its own variable. A test of two
   tabs making random moves looks at the history after each one.
 
@@ -94,17 +121,19 @@ No proof reaches the canvas or the markup, and none covers a call that panics.
 - Only tested: that splitting, and that `save`, the one function that may write, does nothing but file.
 - A damaged city starts again, and the next save sets the old text aside as `library.replaced`. If
   the text isn't a list of cities at all, they all start again, and it's kept as `library.unread`.
-- If two tabs print different words for one night, the first that's saved stands. If they drift
-  further apart, as when storage is full, the longer history wins.
+- If two tabs print different words for one night, the first that's saved stands.
+- A browser has no lock on its storage, so of two saves within a few milliseconds, one can be lost.
+  Its night is saved again with the next, but a letter that it kept is let go.
 
-The buttons, the keys and a phone's layout are only tested.
+The buttons, the keys and the layout are only tested.
 
 ## The code
 
 In site/src, `rules/` has the history and its claims, `news/` writes the stories, `art/` has the
 sprites, and `picture/` stages and prints them, starting from camera.stet. newsroom.stet holds the
 state, and the files beside it are the views. The claims about every handler are in app.stet.
-darkroom.stet prints whole photographs for the tests to compare, and does nothing for a reader.
+darkroom.stet prints whole photographs and stages mishaps for the tests, and does nothing for a
+reader.
 
 The page uses Stet's look, icons, dialog and shortcuts. It leaves out three parts that might have fit:
 
