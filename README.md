@@ -16,19 +16,9 @@ one has only been tried in Chromium.
 
 The spec doesn't settle these. Each says what happens today, and then the alternative.
 
-1. **Should one window be able to hold up another?** If two show the same city at once, either can
-   begin a night for both, even while the other is paused or in the back issues. That one can then
-   miss a word. They could share Pause too, or each have a history of its own.
-2. **Must every mark show in a crowd?** A late mark on a small or half-hidden relic can be too faint
+1. **Must every mark show in a crowd?** A late mark on a small or half-hidden relic can be too faint
    to notice, as about one in sixty is. A relic could come to the front on the night that it's marked.
-3. **What should give way when storage fills?** That takes about 110,000 nights, or a month of
-   watching, and by then each save stalls the page for most of a second. The nights go on unsaved,
-   with a notice. If another tab saves meanwhile, this one can't until it's reloaded, which loses
-   them. The oldest issues could be dropped instead, or the histories moved to `storage.records`.
-4. **Is it worth guarding against saved text that's been edited?** If it's no longer JSON, every
-   city starts again. If a history is given another city's seed, and is the longer, it takes that
-   city's place and no copy is kept. Saving each city under its own key would contain both.
-5. **Should the sign stutter more gently in a hurry?** At a steady pace a tube flashes under three
+2. **Should the sign stutter more gently in a hurry?** At a steady pace a tube flashes under three
    times a second. With Hurry or Next night, a letter or two can exceed that. It could fade instead.
 
 ## Using it
@@ -111,6 +101,12 @@ No proof reaches the canvas or the markup, and none covers a call that panics.
   there.
 - No claim can stop newsroom.stet from putting back an old copy of its own variable. A test of two
   tabs making random moves looks at the history after each one.
+- Limit: windows on one city share its history, and any of them may begin a night, even while
+  another is paused or in the back issues. That one can then miss a word.
+- Limit: no issue is ever dropped to make room. Storage fills after about 110,000 nights, or a month
+  of watching, and by then each save stalls the page for most of a second. The nights then go on
+  unsaved, with a notice. If another tab saves meanwhile, this one can't until it's reloaded, which
+  loses them.
 
 **Saving one city never drops another.**
 
@@ -121,6 +117,8 @@ No proof reaches the canvas or the markup, and none covers a call that panics.
 - Only tested: that splitting, and that `save`, the one function that may write, does nothing but file.
 - A damaged city starts again, and the next save sets the old text aside as `library.replaced`. If
   the text isn't a list of cities at all, they all start again, and it's kept as `library.unread`.
+- Limit: saved text that's been edited has no further guard. If a history is given another city's
+  seed, and is the longer, it takes that city's place and no copy is kept.
 - If two tabs print different words for one night, the first that's saved stands.
 - A browser has no lock on its storage, so of two saves within a few milliseconds, one can be lost.
   Its night is saved again with the next, but a letter that it kept is let go.
