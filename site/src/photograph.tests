@@ -1,6 +1,9 @@
 import test_tabs { BrowserTab, css, wait }
-import ./app { lightness, open_paper, sign_reads, step_through, text_of }
+import ./app { lightness, open_paper, open_still, sign_reads, step_through, text_of }
 import ./darkroom { Closed, Darkroom }
+import ./picture/tubes { Glimpse, flashes_a_second, tubes }
+import ./rules/chronicle { after_nights }
+import ./rules/library { saved_text }
 import ./rules/signs { raised_by }
 
 with test_tabs, Darkroom = Closed {}
@@ -85,4 +88,58 @@ test "the sign can still be read after the browser has wiped the canvas" {
   tab = open_paper()
   wait(5s)
   expect sign_reads(tab) == "RAIN"
+}
+
+const glimpse_ms = 40
+
+// Opens the first city at the dusk of a night, with a frame for every glimpse.
+fn open_at_dusk(number: Int) -> BrowserTab {
+  tab = open_still([after_nights(1, number)])
+  tab.set_reduced_motion(false)
+  tab.set_frame_rate(1000 / glimpse_ms)
+  tab.reload()
+  tab
+}
+
+// Watches the sign's Ls and Ms on the canvas. A stem's edge is red while it burns, and else black.
+fn watch_stems(tab: BrowserTab, frames: Int, before_frame: fn(Int)) -> List<List<Glimpse>> {
+  zoom = tab.bounding_box(css("#photograph")).width / 1200.0
+  stems = tubes(:metropolitan).filter(tube => tube.letter is 'L' | 'M')
+  var glimpses = List.filled(stems.size, List<Glimpse>())
+  for frame in 0..frames {
+    before_frame(frame)
+    wait(Duration.from_ms(glimpse_ms))
+    for i, tube in stems {
+      edge_x = tube.x - (if tube.letter == 'L' { 13.5 } else { 18.5 })
+      red = tab.color_at(css("#photograph"), edge_x * zoom, tube.y * zoom).r
+      glimpses[i].push(Glimpse { watched_ms: frame * glimpse_ms, is_dark: red < 110 })
+    }
+  }
+
+  glimpses
+}
+
+test "on the page, the sign flashes gently at each pace, and then reads its word" {
+  set_time_limit(240s)
+  (number, button, frames, word) =
+    each((55, none, 115, "DRAIN"), (24, "Hurry", 30, "NOON"), (1, "Next night", 8, "RAIN"))
+  tab = open_at_dusk(number)
+  if button is some(label) { tab.click(label) }
+  flashes = watch_stems(tab, frames, _ => {}).map(flashes_a_second).max() else 0
+  expect (if button is none { 2 } else { 1 }) <= flashes <= 3
+  expect sign_reads(tab) == word
+}
+
+test "the sign flashes gently while another window keeps cutting a rushed night short" {
+  set_time_limit(240s)
+  tab = open_at_dusk(1)
+  for _ in 0..9 { tab.press("n") }
+  stems = watch_stems(tab, 42, frame => {
+    if frame % 6 == 0 {
+      tab.store(:local, "library", saved_text([after_nights(1, 2 + frame / 6)]))
+    }
+  })
+
+  expect 1 <= (stems.map(flashes_a_second).max() else 0) <= 3
+  expect text_of(tab, ".dateline").starts_with("No. 8 ")
 }
