@@ -18,8 +18,6 @@ The spec doesn't settle these. Each says what happens today, and then the altern
 
 1. **Must every mark show in a crowd?** A late mark on a small or half-hidden relic can be too faint
    to notice, as about one in sixty is. A relic could come to the front on the night that it's marked.
-2. **Should the sign stutter more gently in a hurry?** At a steady pace a tube flashes under three
-   times a second. With Hurry or Next night, a letter or two can exceed that. It could fade instead.
 
 ## Using it
 
@@ -50,6 +48,17 @@ No proof reaches the canvas or the markup, and none covers a call that panics.
 - Proved of every history, and checked at run time as a saved one is read. From the moment that a
   word is spelled until morning, its letters are at full brightness and the rest at none.
 - Only tested: where the tubes hang, and that the canvas shows them.
+
+**As the nights run, no letter goes dark more than three times in a second** of the reader's own time.
+
+A failing tube strikes on a beat that no pace speeds up. If another window cuts a night short, the
+new one goes at a steady pace until a second after the last flash. Leafing through photographs,
+while paused or in the back issues, is as quick as the reader makes it.
+
+- Proved, from dusk until morning, at any paces and frame rates: a tube takes over a second and a
+  quarter to drop below half brightness four times.
+- Only tested: the change from one night to the next, that the tubes are given the reader's time,
+  that the canvas shows them, and that the sign still stutters at a steady pace.
 
 **Nothing happens unless it was spelled first.**
 

@@ -7,7 +7,8 @@ import ./rules/chronicle { Chronicle }
 import ./rules/library { Library }
 import ./rules/signs { first_seed }
 import ./rules/timetable {
-  Instant, morning_begins, night_length, photograph_is_taken, photographed, word_is_spelled,
+  Instant, morning_begins, night_length, photograph_is_taken, photographed, stutter_begins,
+  word_is_spelled,
 }
 
 // A hidden tab gets no frames, and the city waits for it.
@@ -36,6 +37,7 @@ pub var pace = if prefers_stillness() { Pace.paused } else { Pace.steady }
 var ms = if prefers_stillness() { photograph_is_taken } else { 0 }
 var nights_to_rush = 0
 var seconds = 0.0
+var last_stutter: F64? = none
 
 // The letters that the latest tap put out, because no word had room for them.
 pub var dropped: List<Int> = []
@@ -120,8 +122,15 @@ task keep_time {
 fn pass(elapsed_ms: Int) {
   @seconds += F64(elapsed_ms) / 1000.0
   if @back_issue is not none or @is_rack_open { return }
-  later = @ms + elapsed_ms * (if @nights_to_rush > 0 { rush_speed } else { @pace.speed })
+  later = @ms + elapsed_ms * speed()
+  if @ms < word_is_spelled and later >= stutter_begins { @last_stutter = @seconds }
   if later < night_length { @ms = later } else { begin_next_night() }
+}
+
+fn speed() -> Int {
+  // Another tab can cut a night short. Two nights' flashes mustn't then fall in the same second.
+  if @ms < stutter_begins and @last_stutter is some(last) and @seconds - last < 1.0 { return 1 }
+  if @nights_to_rush > 0 { rush_speed } else { @pace.speed }
 }
 
 fn begin_next_night() {

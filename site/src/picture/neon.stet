@@ -39,20 +39,17 @@ table bends(letter: u8) -> Str {
   else => ""
 }
 
+fn light_of(scene: Scene, tube: Tube) -> F64 {
+  brightness(scene.neon.lit, scene.now, (scene.seconds * 1000.0).to_int_clamped(), tube.place)
+}
+
 // Draws the glow and the dead glass, which go through the halftone screen.
 pub fn draw_glass(pen: Pen, scene: Scene) {
   all = tubes(scene.neon.sign)
   for tube in all {
     hum = 0.06 * wave(scene.seconds * 0.4 + F64(tube.place) * 0.37)
     radius = if scene.neon.lit.has(tube.place) { 62.0 + 50.0 * scene.darkness() } else { 62.0 }
-    glow(
-      pen,
-      tube.x,
-      tube.y,
-      radius,
-      neon,
-      brightness(scene.neon.lit, scene.now, tube.place) * (0.66 + hum),
-    )
+    glow(pen, tube.x, tube.y, radius, neon, light_of(scene, tube) * (0.66 + hum))
   }
 
   for tube in all {
@@ -65,7 +62,7 @@ pub fn draw_glass(pen: Pen, scene: Scene) {
 // well.
 pub fn draw_burning_tubes(pen: Pen, scene: Scene) {
   for tube in tubes(scene.neon.sign) {
-    light = brightness(scene.neon.lit, scene.now, tube.place)
+    light = light_of(scene, tube)
     if light <= 0.0 { continue }
     trace_tube(pen, tube, neon.css(light), 10.0)
     trace_tube(pen, tube, hot_core.css(light), 4.0)

@@ -11,7 +11,8 @@ import ./motion { quay_y, ramp }
 import ./neon { Neon }
 import ./skyline { Tower }
 
-// `seconds` drives ripples and flutters, which go on in a back issue while its `now` stands still.
+// `seconds` is the reader's own time, which no pace speeds up. It drives the sign's stutter, and
+// the ripples and flutters, which go on in a back issue while its `now` stands still.
 pub data Scene {
   towers: List<Tower>,
   neon: Neon,

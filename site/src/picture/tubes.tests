@@ -9,7 +9,7 @@ pub const l_of_metropolitan = 13
 const nearly_dark = 0.4
 
 fn burning(sign: Sign, issue: Issue, now: Instant) -> Text {
-  lit = tubes(sign).filter(tube => brightness(issue.lit, now, tube.place) > 0.0)
+  lit = tubes(sign).filter(tube => brightness(issue.lit, now, 0, tube.place) > 0.0)
   lit
     .sorted_by(tube => (tube.y.to_int_clamped(), tube.x.to_int_clamped()))
     .map(tube => "{Char(tube.letter)}")
@@ -49,7 +49,8 @@ pub fn flashes_a_second(glimpses: [Glimpse]) -> Int {
 fn watch_dusk(issue: Issue, night: Int, place: Int, speed: Int) -> List<Glimpse> {
   List.filled_by(word_is_spelled / (16 * speed) + 2, frame => {
     now = Instant { night, ms: 16 * frame * speed }
-    Glimpse { watched_ms: 16 * frame, is_dark: brightness(issue.lit, now, place) < nearly_dark }
+    watched_ms = night * night_length / speed + 16 * frame
+    Glimpse { watched_ms, is_dark: brightness(issue.lit, now, watched_ms, place) < nearly_dark }
   })
 }
 
@@ -70,7 +71,7 @@ fn watch_restlessly(city: Chronicle, edit rng: random.Rng) -> List<List<Glimpse>
   patience = [2, 10, 200][rng.below(3)]
   loop {
     for i, tube in all {
-      light = brightness(city.issues[now.night].lit, now, tube.place)
+      light = brightness(city.issues[now.night].lit, now, watched_ms, tube.place)
       glimpses[i].push(Glimpse { watched_ms, is_dark: light < nearly_dark })
     }
 
