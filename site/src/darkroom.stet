@@ -9,8 +9,14 @@ import ./rules/signs { first_seed, raised_by }
 import ./rules/timetable { Instant }
 import ./rules/traces { Trace }
 
-// A moment in the first city. `traces` are given apart, so that a test can leave something out.
-pub data Negative { issues: List<Issue>, now: Instant, traces: List<Trace>, width: Int }
+// A moment in a city. `traces` are given apart, so that a test can leave something out.
+pub data Negative {
+  issues: List<Issue>,
+  now: Instant,
+  traces: List<Trace>,
+  width: Int,
+  seed: u32 = first_seed,
+}
 
 // A browser wipes every canvas, and resets its pen, when the graphics driver restarts. And a device
 // that has none of the banner's narrow fonts falls back on one of its own.
@@ -37,7 +43,7 @@ task print_negatives {
   while Darkroom.next_negative() is some(negative) {
     canvas = document.create_element("canvas")
     var camera = Camera.sized(canvas, negative.width)
-    whole = staged(first_seed, raised_by(first_seed), negative.issues, negative.now, 0.0)
+    whole = staged(negative.seed, raised_by(negative.seed), negative.issues, negative.now, 0.0)
     camera.shoot(Scene { ..whole, traces: negative.traces })
     print = canvas.get_context("2d") else panic("a canvas has a 2D context")
     Darkroom.hang_up(print.get_image_data(0, 0, canvas.width, canvas.height).data.list())

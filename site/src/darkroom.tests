@@ -1,10 +1,12 @@
 // Each of these compares photographs that differ in just one thing, so any change is that thing's.
 import test_tabs { BrowserTab, open_tab }
+import ./news/edition { Edition }
 import ./picture/motion { frame_width }
 import ./picture/promenade { plinth_x, plinth_y }
 import ./picture/skyline { lot_x }
 import ./picture/staging { Perch, staging }
-import ./rules/timetable { photograph_is_taken, word_is_spelled }
+import ./rules/chronicle { Chronicle, after_nights }
+import ./rules/timetable { photograph_is_taken, photographed, word_is_spelled }
 import ./rules/traces { Touch, history, standing }
 import ./rules/words { Mark, Word }
 
@@ -89,11 +91,13 @@ test "until it's spelled, the city looks the same whatever the word will be" {
   expect Word.all.filter(word => prints[Int(word)] != prints[0]) == []
 }
 
-test "every word's relic is in sight on each of its six nights, among five others" {
-  set_time_limit(240s)
-  words = Word.all.list() + Word.all[..5]
-  cities = List.filled_by(Word.all.size, first => city_after(words[..first + 6]))
+// The finished photograph of an issue of a city, by the number on its front page.
+fn Chronicle.negative(self, number: Int) -> Negative {
+  (issues, now) = (@issues[..number], photographed(number - 1))
+  Negative { issues, now, traces: standing(issues, now), width: small_print, seed: @seed }
+}
 
+fn hidden_relics(cities: [Negative]) -> List<Text> {
   // Soot changes only a relic's own pixels, so it shows how much of that relic can be seen.
   clean = print_all(cities.map(city => city.marked([])))
   sooty = print_all(cities.map(city => city.marked([:sooty])))
@@ -108,7 +112,38 @@ test "every word's relic is in sight on each of its six nights, among five other
     }
   }
 
-  expect hidden == []
+  hidden
+}
+
+test "every word's relic is in sight on each of its six nights, among five others" {
+  set_time_limit(240s)
+  words = Word.all.list() + Word.all[..5]
+  expect hidden_relics(List.filled_by(Word.all.size, first => city_after(words[..first + 6]))) == []
+}
+
+test "on other skylines too, a moon of any age is in sight on every lot" {
+  set_time_limit(240s)
+  seeds: List<u32> = [2, 3, 4, 5, 1933, 4_000_000_000]
+  cities = List.filled_by(seeds.size, i => Negative {
+    ..city_after(List.filled(6 + i, Word.moon)),
+    seed: seeds[i],
+  })
+
+  expect hidden_relics(cities) == []
+}
+
+test "in No. 7 of the fourth city, the moon is in sight at the right" {
+  set_time_limit(120s)
+  city = after_nights(4, 7).negative(7)
+  moon = city.traces.find_where(trace => trace.word == :moon) else panic("the moon is standing")
+  expect city.issues[6].word == :tide
+  expect Edition(city.issues, city.now).listings
+    .any(it => it.name == "The moon" and it.state == "nibbled, doubled, hung with kelp")
+
+  var sooty = copy city
+  sooty.traces[moon].touches.push(Touch { night: -1, word: :train, mark: :sooty })
+  prints = print_all([city, sooty])
+  expect prints[0].changes_from(prints[1]).count(spot => spot.x > 950.0) >= 4 * least_relic_pixels
 }
 
 // Leaves out what tonight has done to the oldest relic.
