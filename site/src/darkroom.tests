@@ -6,7 +6,7 @@ import ./picture/promenade { plinth_x, plinth_y }
 import ./picture/skyline { lot_x }
 import ./picture/staging { Perch, staging }
 import ./rules/chronicle { Chronicle, after_nights }
-import ./rules/timetable { photograph_is_taken, photographed, word_is_spelled }
+import ./rules/timetable { morning_begins, photograph_is_taken, photographed, word_is_spelled }
 import ./rules/traces { Touch, history, standing }
 import ./rules/words { Mark, Word }
 
@@ -231,4 +231,16 @@ test "every statue stands on its plinth" {
   for index, _ in words {
     expect spots.count(spot => (spot.x - plinth_x(index)).abs() < 16.0) >= 10
   }
+}
+
+// Counts the pixels that change in the millisecond after each of these hours of the last night.
+fn leaps(words: [Word], hours: [Int]) -> List<Int> {
+  before = print_all(hours.map(ms => city_after(words, ms: ms)))
+  after = print_all(hours.map(ms => city_after(words, ms: ms + 1)))
+  List.filled_by(hours.size, i => after[i].changes_from(before[i]).size)
+}
+
+test "the moon doesn't jump out from behind the towers on its last morning" {
+  set_time_limit(120s)
+  expect leaps([:moon, :door, :door, :door, :door, :door], [morning_begins]) == [0]
 }
