@@ -6,7 +6,10 @@ import ./picture/promenade { plinth_x, plinth_y }
 import ./picture/skyline { lot_x }
 import ./picture/staging { Perch, staging }
 import ./rules/chronicle { Chronicle, after_nights }
-import ./rules/timetable { morning_begins, photograph_is_taken, photographed, word_is_spelled }
+import ./rules/timetable {
+  marks_are_made, marks_begin, marvel_begins, morning_begins, photograph_is_taken, photographed,
+  word_is_spelled,
+}
 import ./rules/traces { Touch, history, standing }
 import ./rules/words { Mark, Word }
 
@@ -243,4 +246,18 @@ fn leaps(words: [Word], hours: [Int]) -> List<Int> {
 test "the moon doesn't jump out from behind the towers on its last morning" {
   set_time_limit(120s)
   expect leaps([:moon, :door, :door, :door, :door, :door], [morning_begins]) == [0]
+}
+
+test "nothing jumps as a relic's last night turns from one part to the next, marked or not" {
+  set_time_limit(240s)
+  words: List<Word> = [
+    sitters[each(0..sitters.size)],
+    :door,
+    :door,
+    :door,
+    :tide,
+    each(Word.door, :hats),
+  ]
+  hours = [word_is_spelled - 1, marvel_begins, marks_begin, marks_are_made, morning_begins]
+  expect leaps(words, hours).filter(pixels => pixels >= 10) == []
 }
