@@ -259,5 +259,7 @@ test "nothing jumps as a relic's last night turns from one part to the next, mar
     each(Word.door, :hats),
   ]
   hours = [word_is_spelled - 1, marvel_begins, marks_begin, marks_are_made, morning_begins]
-  expect leaps(words, hours).filter(pixels => pixels >= 10) == []
+
+  // A scaffold that's going up can tip one row of dots, but nothing as big as a mark may change.
+  expect leaps(words, hours).filter(pixels => pixels >= least_mark_pixels) == []
 }

@@ -93,7 +93,7 @@ fn strike_pose(pen: Pen, relic: Sprite, change: Change, depth: F64, seconds: F64
       pen.translate(0, -14.0 * depth * wave(seconds * 0.6).abs())
       pen.rotate(0.16 * depth * wave(seconds * 0.6))
     }
-    :fade => pen.global_alpha = 1.0 - 0.6 * depth
+    :fade => pen.global_alpha = pen.global_alpha * (1.0 - 0.6 * depth)
     else => {}
   }
 

@@ -41,6 +41,15 @@ pub fn aside(pen: Pen, draw: fn()) {
   pen.restore()
 }
 
+// Does the same, with all that's drawn thinned to this opacity.
+pub fn faintly(pen: Pen, opacity: F64, draw: fn()) {
+  if opacity <= 0.0 { return }
+  aside(pen, () => {
+    pen.global_alpha = pen.global_alpha * opacity
+    draw()
+  })
+}
+
 pub fn disc(pen: Pen, x: F64, y: F64, radius: F64) {
   pen.begin_path()
   pen.arc(x, y, radius, 0, tau)

@@ -3,9 +3,9 @@ import browser
 import ../rules/timetable { marvel_begins }
 import ../rules/traces { Trace }
 import ./marks { Marking, draw_marked }
-import ./motion { frame_width, ramp }
-import ./paint { Pen, aside, black, glow, segment, stroke, white }
-import ./poses { Pose }
+import ./motion { blend, frame_height, frame_width, ramp }
+import ./paint { Pen, aside, black, faintly, glow, segment, stroke, white }
+import ./poses
 import ./scene { Scene }
 import ./staging { Perch, staging }
 
@@ -23,24 +23,32 @@ pub fn draw_floodlights(pen: Pen, scene: Scene) {
 
 pub fn draw_relics(pen: Pen, scene: Scene, perch: Perch) {
   for trace in scene.traces {
-    // One that's leaving comes to the front, on its way over the water.
-    plane = if scene.departure(trace) > 0.0 { Perch.harbor } else { staging(trace.word).perch }
-    if plane != perch or scene.arrival(trace) == 0.0 { continue }
-    aside(pen, () => draw_relic(pen, scene, trace))
-    if scene.is_last_night(trace) {
-      raised = scene.progress(0, marvel_begins) * (1.0 - ramp(scene.departure(trace), 0.0, 0.2))
-      if raised > 0.0 {
-        aside(pen, () => draw_scaffold(pen, poses.at_rest(scene, trace), raised))
-      }
-    }
+    faintly(pen, presence(scene, trace, perch), () => {
+      aside(pen, () => draw_relic(pen, scene, trace))
+      draw_scaffold(pen, scene, trace)
+    })
   }
 }
+
+// How much of a relic is drawn on a perch's plane. One that's leaving comes to the front, on its
+// way over the water.
+fn presence(scene: Scene, trace: Trace, plane: Perch) -> F64 {
+  if scene.arrival(trace) == 0.0 { return 0.0 }
+  at_home = if plane == staging(trace.word).perch { 1.0 - casting_off(scene, trace) } else { 0.0 }
+  dissolve(if plane == :harbor { at_home + casting_off(scene, trace) } else { at_home })
+}
+
+// A relic changes planes by a dissolve. It's solid in the new one before it fades from the old.
+fn dissolve(share: F64) -> F64 { ramp(share, 0.0, 0.5) }
+
+// Runs from 0 to 1 over the first moments of a relic's departure.
+fn casting_off(scene: Scene, trace: Trace) -> F64 { ramp(scene.departure(trace), 0.0, 0.2) }
 
 fn draw_relic(pen: Pen, scene: Scene, trace: Trace) {
   plan = staging(trace.word)
   pose = poses.pose(scene, trace)
-  if plan.perch == :harbor and scene.departure(trace) == 0.0 {
-    hide_below(pen, poses.at_rest(scene, trace).y)
+  if plan.perch == :harbor {
+    hide_below(pen, blend(poses.at_rest(scene, trace).y, frame_height, casting_off(scene, trace)))
   }
 
   pen.transform(pose.size, 0, 0, pose.size, pose.x, pose.y)
@@ -58,7 +66,10 @@ fn hide_below(pen: Pen, waterline: F64) {
 }
 
 // The Public Works come on a relic's last night.
-fn draw_scaffold(pen: Pen, pose: Pose, raised: F64) {
+fn draw_scaffold(pen: Pen, scene: Scene, trace: Trace) {
+  raised = scene.progress(0, marvel_begins) * (1.0 - casting_off(scene, trace))
+  if not scene.is_last_night(trace) or raised == 0.0 { return }
+  pose = poses.at_rest(scene, trace)
   pen.transform(pose.size, 0, 0, pose.size * raised, pose.x, pose.y)
   pen.begin_path()
   for x in [-100.0, -60.0, 60.0, 100.0] { segment(pen, x, 0.0, x, -170.0) }
