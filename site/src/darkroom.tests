@@ -100,6 +100,13 @@ fn Chronicle.negative(self, number: Int) -> Negative {
   Negative { issues, now, traces: standing(issues, now), width: small_print, seed: @seed }
 }
 
+// Adds soot to one relic, counting from the oldest.
+fn Negative.blackened(self, relic: Int) -> Negative {
+  var sooty = copy self
+  sooty.traces[relic].touches.push(Touch { night: -1, word: :train, mark: :sooty })
+  sooty
+}
+
 fn hidden_relics(cities: [Negative]) -> List<Text> {
   // Soot changes only a relic's own pixels, so it shows how much of that relic can be seen.
   clean = print_all(cities.map(city => city.marked([])))
@@ -143,16 +150,14 @@ test "in No. 7 of the fourth city, the moon is in sight at the right" {
   expect Edition(city.issues, city.now).listings
     .any(it => it.name == "The moon" and it.state == "nibbled, doubled, hung with kelp")
 
-  var sooty = copy city
-  sooty.traces[moon].touches.push(Touch { night: -1, word: :train, mark: :sooty })
-  prints = print_all([city, sooty])
+  prints = print_all([city, city.blackened(moon)])
   expect prints[0].changes_from(prints[1]).count(spot => spot.x > 950.0) >= 4 * least_relic_pixels
 }
 
-// Leaves out what tonight has done to the oldest relic.
-fn Negative.untouched(self) -> Negative {
+// Leaves out what tonight has done to one relic, counting from the oldest.
+fn Negative.untouched(self, relic: Int = 0) -> Negative {
   var spared = copy self
-  spared.traces[0].touches.retain(touch => touch.night != @now.night)
+  spared.traces[relic].touches.retain(touch => touch.night != @now.night)
   spared
 }
 
@@ -192,6 +197,28 @@ test "a relic that's upside down wears its hat where it can be seen" {
   for hat in last_marks(sitters.map(sitter => [sitter, :giant, :hats].list())) {
     expect hat.size >= least_mark_pixels
   }
+}
+
+test "the moon's nightcap, kelp and umbrella, the oak's nest and the sun's dance all show" {
+  set_time_limit(120s)
+  (number, tonight, relic, mark, state) = each(
+    (80, Word.dream, Word.moon, Mark.asleep, "shrunken, faded, asleep"),
+    (81, :tide, :moon, :weedy, "shrunken, faded, asleep, hung with kelp"),
+    (82, :rain, :moon, :sheltered, "shrunken, faded, asleep, hung with kelp, under an umbrella"),
+    (150, :owl, :trees, :nested, "netted, in a nest"),
+    (29, :piano, :noon, :dancing, "overgrown, asleep, askew, dancing"),
+  )
+  city = after_nights(1, number).negative(number)
+  at = city.traces.find_where(trace => trace.word == relic) else panic("the relic is standing")
+  expect city.traces[at].touches.last() == Touch { night: number - 1, word: tonight, mark }
+  expect Edition(city.issues, city.now).listings.reversed()[at].state == state
+
+  // It's on the relic, and there's enough of the relic to tell it by.
+  prints = print_all([city, city.untouched(relic: at), city.blackened(at)])
+  x = lot_x(city.traces[at].night)
+  expect prints[0].changes_from(prints[1]).count(spot => (spot.x - x).abs() < 120.0)
+    >= least_mark_pixels
+  expect prints[0].changes_from(prints[2]).size >= least_relic_pixels
 }
 
 // The city that a word leaves, once the next night is dark and before that has done anything.
