@@ -1,6 +1,6 @@
 import test_tabs { becomes_true, css, wait }
 import ./app { open_paper, open_still, sign_reads, step_through, text_of }
-import ./darkroom { Closed, Darkroom, print_for }
+import ./darkroom { Closed, Darkroom, print_for, shows_last_mark }
 import ./letters { notice }
 import ./rules/chronicle { after_nights }
 import ./rules/library { saved_text }
@@ -117,6 +117,16 @@ test "the front page shows tonight's photograph, and a back issue shows its own"
     expect print.is_shown(tab, canvas)
     tab.click("Earlier issue")
   }
+}
+
+test "the oak still has its nest when No. 150 is opened as a back issue" {
+  set_time_limit(240s)
+  city = after_nights(1, 152)
+  tab = open_still([city])
+  tab.double_click("Earlier issue")
+  wait(500ms)
+  expect text_of(tab, ".dateline").starts_with("No. 150 ")
+  expect shows_last_mark(tab, css("#photograph"), city, 150)
 }
 
 test "each time that the browser wipes the canvases, they get their own photographs back" {

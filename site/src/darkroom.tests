@@ -75,6 +75,20 @@ pub fn Print.is_shown(self, tab: BrowserTab, canvas: Str) -> Bool {
   true
 }
 
+// Whether a canvas has the pixels that a back issue's last mark on its oldest relic should change.
+pub fn shows_last_mark(tab: BrowserTab, canvas: Str, city: Chronicle, number: Int) -> Bool {
+  width = tab.attribute(canvas, "width")?.to_int() else panic("the canvas has been sized")
+  negative = Negative { ..city.negative(number), width }
+  prints = print_all([negative, negative.untouched()])
+  zoom = F64(width) / frame_width
+  spots = prints[0].changes_from(prints[1])
+  spots.size >= least_mark_pixels and spots.chunks(spots.size / 40).all(run => {
+    (x, y) =
+      ((run[0].x * zoom).round().to_int_clamped(), (run[0].y * zoom).round().to_int_clamped())
+    tab.color_at(canvas, F64(x) + 0.5, F64(y) + 0.5).r == prints[0].pixels[4 * (y * width + x)]
+  })
+}
+
 // The city at some hour of the last of these nights.
 fn city_after(words: [Word], ms: Int = photograph_is_taken) -> Negative {
   (issues, now) = (history(words), Instant { night: words.size - 1, ms })
@@ -219,6 +233,87 @@ test "the moon's nightcap, kelp and umbrella, the oak's nest and the sun's dance
   expect prints[0].changes_from(prints[1]).count(spot => (spot.x - x).abs() < 120.0)
     >= least_mark_pixels
   expect prints[0].changes_from(prints[2]).size >= least_relic_pixels
+}
+
+// Lists the marks that each city's last night makes, and that can't be seen in its photograph.
+fn unseen_marks(cities: [Negative]) -> List<Text> {
+  var unseen = List<Text>(), marks = List<(Int, Int)>()
+  for i, city in cities {
+    for relic, trace in city.traces {
+      if trace.touches.any(touch => touch.night == city.now.night) { marks.push((i, relic)) }
+    }
+  }
+
+  expect marks.size >= cities.size
+  touched = print_all(cities)
+  untouched = print_all(marks.map(((i, relic)) => cities[i].untouched(relic: relic)))
+  for at, (i, relic) in marks {
+    seen = touched[i].changes_from(untouched[at]).size
+    if seen < least_mark_pixels {
+      unseen.push("No. {cities[i].now.night + 1}, {cities[i].traces[relic].word.text}: {seen}")
+    }
+  }
+
+  unseen
+}
+
+test "every mark of the first city's first 180 nights shows on its own night" {
+  set_time_limit(480s)
+  first = 30 * each(0..6) + 1
+  numbers = List.filled_by(30, i => first + i).filter(number => number > 1)
+  city = after_nights(1, 180)
+  expect unseen_marks(numbers.map(number => city.negative(number))) == []
+}
+
+test "so does every mark of a fortnight under each of the other signs" {
+  set_time_limit(240s)
+  city = after_nights(u32(each(2..=5)), 20)
+  expect unseen_marks(List.filled_by(14, i => city.negative(7 + i))) == []
+}
+
+// Gives the oldest relic these earlier marks, and then one of tonight's.
+fn Negative.dressed(self, earlier: [Mark], mark: Mark) -> Negative {
+  var city = copy self
+  city.traces[0].touches = earlier.map(other => Touch { night: -1, word: :hand, mark: other })
+  city.traces[0].touches.push(Touch { night: @now.night, word: :hand, mark })
+  city
+}
+
+test "every mark shows on a relic that's shrunken, faded, flooded and in scaffolding" {
+  set_time_limit(480s)
+  city = city_after([sitters[each(0..sitters.size)], :door, :door, :door, :tide, :rain])
+  worn = [Mark.shrunken, :faded]
+  marks = Mark.all.filter(mark => not worn.has(mark))
+  prints = print_all(marks.map(mark => city.dressed(worn, mark)))
+  bare = print_all([city.dressed(worn, marks[0]).untouched()])[0]
+  var unseen = List<Text>()
+  for i, mark in marks {
+    seen = prints[i].changes_from(bare).size
+    if seen < least_mark_pixels { unseen.push("{mark.name}: {seen}") }
+  }
+
+  expect unseen == []
+}
+
+test "the relics that tonight marks leave most of its marvel in sight" {
+  set_time_limit(240s)
+
+  // In each of these, the marvel has a marked relic on either side.
+  (seed, number) = each((1, 44), (2, 115), (3, 7), (4, 42))
+  crowd = after_nights(u32(seed), number).negative(number)
+  alone = Negative { ..crowd, traces: crowd.traces[5..] }
+  prints = print_all([crowd, crowd.blackened(5), alone, alone.blackened(0)])
+  expect 3 * prints[0].changes_from(prints[1]).size > 2 * prints[2].changes_from(prints[3]).size
+}
+
+test "a moon that's being marked is still behind the towers on either side" {
+  set_time_limit(120s)
+  city = city_after([:moon, :tea])
+  prints = print_all([city, city.blackened(0)])
+
+  // At this height, the moon reaches about 135 each way.
+  spots = prints[0].changes_from(prints[1]).filter(spot => (spot.y - 420.0).abs() < 10.0)
+  expect spots.size > 100 and spots.all(spot => (spot.x - lot_x(0)).abs() < 120.0)
 }
 
 // The city that a word leaves, once the next night is dark and before that has done anything.
