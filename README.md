@@ -12,13 +12,6 @@ one has only been tried in Chromium.
     stet prove
     stet release        # writes the site to site/dist
 
-## Questions for the owner
-
-The spec doesn't settle these. Each says what happens today, and then the alternative.
-
-1. **Must every mark show in a crowd?** A late mark on a small or half-hidden relic can be too faint
-   to notice, as about one in sixty is. A relic could come to the front on the night that it's marked.
-
 ## Using it
 
 - **Watch.** A night lasts 26 seconds. The first city begins with RAIN, MOON and TIDE.
@@ -83,7 +76,29 @@ while paused or in the back issues, is as quick as the reader makes it.
   every word's mark shows on a relic of each kind of perch, and all 31 statues show. So do each word's
   weather, litter and damage. Also which mark a word makes, and how the flood, the towers and the
   snow recover.
+- Only tested, on other skylines: the towers leave a gap above each lot, and in six of those cities
+  the moon is seen through it at every age.
 - Only checked by eye: what the drawings look like, and how they move.
+
+**A mark that the paper reports tonight can be seen in tonight's photograph.** That is, it changes at
+least 50 pixels of a print that's 300 wide. On later nights it may be covered again.
+
+As the marvel arrives, each relic that it will mark steps forward until morning. It comes in front
+of its neighbors and its scaffold, rises clear of the flood, and moves aside from the marvel. If it
+had shrunk, melted or faded, that partly lets up. Its new trimmings are solid and in full color, and
+a hat on a small relic is oversized. The moon and the sun stay wedged behind the towers, which lean
+away from them.
+
+- Proved: the camera is told to bring forward just the relics that tonight marks.
+- Only tested, by taking away the mark alone and leaving its relic in front: all 430 marks of the
+  first city's first 180 nights, a fortnight under each other sign, and each word's mark on eight
+  relics that are shrunken, faded, flooded and in scaffolding. Also that the moon stays wedged, that
+  four crowded marvels stay two thirds in sight, and that nothing jumps on the way.
+- Only checked by eye: that a reader can tell which relic wears the mark.
+- Limit: in a crowd, a hat can still be lost behind an older relic, or against another hat. In the
+  first 180 nights of seeds 1 to 50, that left 2 of 21,851 marks short, at 48 and 39 pixels: Nos. 16 and
+  160 of seed 43. Those prints were all made at one instant of the relics' swaying, and at another,
+  1 of 8,758 was short.
 
 **A letter that's being kept burns tomorrow.**
 

@@ -271,34 +271,26 @@ test "so does every mark of a fortnight under each of the other signs" {
   expect unseen_marks(List.filled_by(14, i => city.negative(7 + i))) == []
 }
 
-// Gives the oldest relic these earlier marks, and then one of tonight's.
-fn Negative.dressed(self, earlier: [Mark], mark: Mark) -> Negative {
-  var city = copy self
-  city.traces[0].touches = earlier.map(other => Touch { night: -1, word: :hand, mark: other })
-  city.traces[0].touches.push(Touch { night: @now.night, word: :hand, mark })
-  city
-}
-
 test "every mark shows on a relic that's shrunken, faded, flooded and in scaffolding" {
   set_time_limit(480s)
-  city = city_after([sitters[each(0..sitters.size)], :door, :door, :door, :tide, :rain])
-  worn = [Mark.shrunken, :faded]
-  marks = Mark.all.filter(mark => not worn.has(mark))
-  prints = print_all(marks.map(mark => city.dressed(worn, mark)))
-  bare = print_all([city.dressed(worn, marks[0]).untouched()])[0]
-  var unseen = List<Text>()
-  for i, mark in marks {
-    seen = prints[i].changes_from(bare).size
-    if seen < least_mark_pixels { unseen.push("{mark.name}: {seen}") }
-  }
 
-  expect unseen == []
+  // The last three have the least to put a mark on.
+  worn = sitters + [Word.kites, :fog, :gale]
+  sitter = worn[each(0..worn.size)]
+  histories = Word.all
+    .map(word => [sitter, :drain, :fog, :door, :tide, word].list())
+    .filter(words => city_after(words) != city_after(words).untouched())
+  marks = last_marks(histories)
+  expect histories.size >= 9
+  for i, words in histories {
+    expect (words[5], marks[i].size >= least_mark_pixels) == (words[5], true)
+  }
 }
 
 test "the relics that tonight marks leave most of its marvel in sight" {
   set_time_limit(240s)
 
-  // In each of these, the marvel has a marked relic on either side.
+  // In each of these, a big relic steps forward next door to the marvel.
   (seed, number) = each((1, 44), (2, 115), (3, 7), (4, 42))
   crowd = after_nights(u32(seed), number).negative(number)
   alone = Negative { ..crowd, traces: crowd.traces[5..] }

@@ -75,6 +75,12 @@ fn around(x: Int, y: Int, degrees: F64, radius: F64) -> Text {
   "{(F64(x) + radius * angle.cos()).to_fixed(1)} {(F64(y) + radius * angle.sin()).to_fixed(1)}"
 }
 
+// Makes a drawing of just its edges and lines, in white.
+pub fn Sprite.ghost(self) -> Sprite {
+  edged = @layers.filter(layer => layer.kind is not :patch)
+  Sprite { ..self, layers: edged.map(layer => Layer { ..layer, kind: :line(4.0), color: white }) }
+}
+
 pub fn Sprite.draw(self, pen: Pen, seconds: F64, finish: Finish = Finish {}) {
   for layer in @layers { aside(pen, () => layer.draw(pen, seconds, finish)) }
 }

@@ -37,9 +37,12 @@ pub const note = Sprite([
   ),
 ])
 
+const quavers = "M-118 92V-14L-40-34V76H-56V2L-102 14V92ZM104 84V-30Q160-4 150 40Q142 12 120 6V84Z"
+  + [(-132, 94), (-70, 78), (90, 86)].map(((x, y)) => oval(x, y, 30, 23)).join("")
+
 pub const tune = Sprite([
-  line(white, 9, "M-110 110V40l44-10V98M110 100V30l26 20").swinging(0, 100, 10, per_second: 0.6),
-  patch(white, dots(16, [(-122, 110), (-78, 98), (98, 100)])).swinging(0, 100, 10, per_second: 0.6),
+  line(black, 10, quavers).swinging(0, 100, 10, per_second: 0.6),
+  patch(white, quavers).swinging(0, 100, 10, per_second: 0.6),
 ])
 
 pub const puff = Sprite([body(white, rosette(0, 20, 8, 60, 82))])
@@ -156,6 +159,12 @@ pub const stripes: List<Layer> = [
   line(white, 17, "M-130 3H130M-130 37H130M-130 71H130"),
 ]
 
+// A kite has too little body to show a sweater, so each comes with a scarf.
+pub const scarf = Sprite([
+  line(red, 22, "M-44-18Q0 0 44-18L62 50"),
+  line(white, 9, "M-22-20v18M12-19v18M42 12l18-5M48 36l18-5"),
+])
+
 pub const smudges: List<Layer> = [
   (-44, -30), (30, -56), (44, 20), (-16, 62), (-4, -4), (84, 70), (-82, 50),
 ].map(((x, y)) => patch(black, rosette(x, y, 7, 12, 22)))
@@ -165,7 +174,7 @@ pub const ribbon: List<Layer> = [line(red, 13, "M0-120V120M-130 10H130")]
 pub const claw_marks: List<Layer> = [
   patch(
     black,
-    "M10-70Q-14-6-66 44Q-34-14 10-70M40-56Q16 14-40 70Q-6 6 40-56M68-36Q44 30-8 86Q22 22 68-36",
+    "M10-70Q-10-2-66 44Q-40-18 10-70M40-56Q20 18-40 70Q-12 2 40-56M68-36Q48 34-8 86Q16 18 68-36",
   ),
 ]
 

@@ -5,6 +5,7 @@ import ../rules/words { Mark, Word }
 import ./motion { blend, quay_y, ramp, scatter, wave }
 import ./scene { Scene }
 import ./skyline { Tower, lot_x }
+import ./staging { is_wedged }
 
 const flood_depth = 62.0
 
@@ -78,7 +79,27 @@ pub fn warped(scene: Scene, tower: Tower) -> Tower {
   lean = melt * (quirk - 0.5) * 0.9
     - lingering(scene, :gale) * (0.2 + 0.04 * wave(scene.seconds * 0.4 + quirk))
     + shouldered_aside(scene, tower)
-  Tower { ..tower, height: tower.height * stretch, width: tower.width * (1.0 + 0.2 * melt), lean }
+  Tower {
+    ..tower,
+    height: tower.height * stretch,
+    width: tower.width * (1.0 + 0.2 * melt),
+    lean: giving_way(scene, tower, lean),
+  }
+}
+
+// Whatever else has bent it, a tower leans clear of a wedged relic that's showing off a mark. One
+// that has the moon on one side and the sun on the other stands straight.
+fn giving_way(scene: Scene, tower: Tower, lean: F64) -> F64 {
+  var away = 0.0, need = 0.0
+  for trace in scene.traces {
+    gap = tower.x - lot_x(trace.night)
+    if is_wedged(trace.word) and tower.row == :tall and gap.abs() < 160.0 {
+      away += 0.25 * gap.sign()
+      need = max(need, scene.prominence(trace))
+    }
+  }
+
+  blend(lean, away, need)
 }
 
 // The moon is a tight fit.

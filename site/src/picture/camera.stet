@@ -93,14 +93,17 @@ fn Camera.expose(self, scene: Scene) {
   sky.draw_stars(@plate, scene)
   buildings.draw_row(@plate, scene, :far)
   draw_relics(@plate, scene, :wedged)
+  relics.draw_prominent(@plate, scene, [:wedged])
   neon.draw_ironwork(@plate)
   for row in [Row.hotel, :tall, :lot, :waterfront] { buildings.draw_row(@plate, scene, row) }
   draw_relics(@plate, scene, :sky)
   draw_relics(@plate, scene, :roof)
   draw_relics(@plate, scene, :street)
+  relics.draw_prominent(@plate, scene, [:sky, :roof, :street])
   neon.draw_glass(@plate, scene)
   harbor.draw_water(@plate, @mirror, scene)
   draw_relics(@plate, scene, :harbor)
+  relics.draw_prominent(@plate, scene, [:harbor])
   weather.draw_weather(@plate, scene)
   promenade.draw_promenade(@plate, scene)
 }

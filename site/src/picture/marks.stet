@@ -5,7 +5,7 @@ import ../art/sprite { Finish, Layer, Sprite, dots }
 import ../art/trimmings
 import ../rules/words { Mark }
 import ./motion { blend, wave }
-import ./paint { Color, Pen, aside, gold, gray, ice }
+import ./paint { Color, Pen, aside, faintly, gold, gray, ice }
 
 type Change =
   | tint(Color)
@@ -46,7 +46,7 @@ table changes(mark: Mark) -> List<Change> {
   :hoisted     => [:lift, :on_top(trimmings.balloons)]
   :tenanted    => [:in_front(trimmings.lodgings)]
   :parceled    => [:pattern(trimmings.ribbon), :in_front(trimmings.bow)]
-  :knitted     => [:pattern(trimmings.stripes)]
+  :knitted     => [:pattern(trimmings.stripes), :in_front(trimmings.scarf)]
   :ringed      => [:behind(trimmings.far_ring), :in_front(trimmings.near_ring)]
   :asleep      => [:on_top(trimmings.nightcap), :in_front(trimmings.snore)]
   :shrunken    => [:stretch(0.5, 0.5)]
@@ -57,31 +57,52 @@ table changes(mark: Mark) -> List<Change> {
 
 const hat_size = 0.42
 
-// `depth` runs from 0 to 1 while the mark is being made.
-pub data Marking { mark: Mark, depth: F64 }
+// A hat that's being shown off is at least this big in the photograph, however small its wearer.
+const least_new_hat = 0.55
 
-// The changes to make, each with its depth.
-type Outfit = List<(Change, F64)>
+// `depth` runs from 0 to 1 while the mark is being made, and `emphasis` while it's being shown off.
+pub data Marking { mark: Mark, depth: F64, emphasis: F64 }
 
-// Draws the relic with the middle of its foot at the origin.
-pub fn draw_marked(pen: Pen, relic: Sprite, markings: [Marking], grayness: F64, seconds: F64) {
+// The changes to make, each with its depth and its emphasis.
+type Outfit = List<(Change, F64, F64)>
+
+// Draws the relic at this size, with the middle of its foot at the origin.
+pub fn draw_marked(
+  pen: Pen,
+  relic: Sprite,
+  size: F64,
+  markings: [Marking],
+  grayness: F64,
+  seconds: F64,
+) {
   outfit: Outfit = markings
     .filter(marking => marking.depth > 0.0)
-    .flat_map(marking => changes(marking.mark).map(change => (change, marking.depth)))
-  parting = outfit.first_where(((change, _)) => change is :double)?.1 else 0.0
+    .flat_map(
+      marking => changes(marking.mark).map(change => (change, marking.depth, marking.emphasis))
+    )
+  parting = depth_of(outfit, :double)
   sides: List<F64> = if parting > 0.0 { [1.0, -1.0] } else { [0.0] }
   for side in sides {
     aside(pen, () => {
+      pen.scale(size, size)
       pen.translate(side * parting * 58.0, -relic.foot)
-      for (change, depth) in outfit { strike_pose(pen, relic, change, depth, seconds) }
-      for (change, depth) in outfit {
-        if change is :turn(degrees) { turn(pen, relic, degrees * depth) }
+      for (change, depth, _) in outfit { strike_pose(pen, relic, change, depth, seconds) }
+      for (change, depth, emphasis) in outfit {
+        :turn(degrees) = change else continue
+
+        // A round relic looks much the same when it's turned, so it reels from the knock as well.
+        pen.translate(0.7 * degrees * depth * emphasis, 0)
+        turn(pen, relic, degrees * depth)
       }
 
       turn(pen, relic, upending(outfit))
-      draw_dressed(pen, relic, outfit, finish_of(outfit, grayness), seconds)
+      draw_dressed(pen, relic, size, outfit, finish_of(outfit, grayness), seconds)
     })
   }
+}
+
+fn depth_of(outfit: Outfit, wanted: Change) -> F64 {
+  outfit.first_where(((change, _, _)) => change == wanted)?.1 else 0.0
 }
 
 fn strike_pose(pen: Pen, relic: Sprite, change: Change, depth: F64, seconds: F64) {
@@ -93,7 +114,6 @@ fn strike_pose(pen: Pen, relic: Sprite, change: Change, depth: F64, seconds: F64
       pen.translate(0, -14.0 * depth * wave(seconds * 0.6).abs())
       pen.rotate(0.16 * depth * wave(seconds * 0.6))
     }
-    :fade => pen.global_alpha = pen.global_alpha * (1.0 - 0.6 * depth)
     else => {}
   }
 
@@ -109,13 +129,11 @@ fn turn(pen: Pen, relic: Sprite, degrees: F64) {
 }
 
 // How many degrees it has gone toward being upside down.
-fn upending(outfit: Outfit) -> F64 {
-  180.0 * (outfit.first_where(((change, _)) => change is :upend)?.1 else 0.0)
-}
+fn upending(outfit: Outfit) -> F64 { 180.0 * depth_of(outfit, :upend) }
 
 fn finish_of(outfit: Outfit, grayness: F64) -> Finish {
   var finish = Finish { is_rounded: true, grayness }
-  for (change, depth) in outfit {
+  for (change, depth, _) in outfit {
     if change is :tint(color) {
       finish.tint = if finish.amount > 0.0 { finish.tint.toward(color, depth) } else { color }
       finish.amount = max(finish.amount, 0.8 * depth)
@@ -129,43 +147,62 @@ fn finish_of(outfit: Outfit, grayness: F64) -> Finish {
   finish
 }
 
-fn draw_dressed(pen: Pen, relic: Sprite, outfit: Outfit, finish: Finish, seconds: F64) {
-  for (change, depth) in outfit {
-    if change is :behind(sprite) { sprite.stand(pen, 0.0, sprite.foot * depth, depth, seconds) }
+fn draw_dressed(pen: Pen, relic: Sprite, size: F64, outfit: Outfit, finish: Finish, seconds: F64) {
+  solidity = 1.0 - 0.6 * depth_of(outfit, :fade)
+  for (change, depth, emphasis) in outfit {
+    if change is :behind(sprite) {
+      trim(
+        pen,
+        solidity,
+        emphasis,
+        tint => sprite.stand(pen, 0.0, sprite.foot * depth, depth, seconds, finish: tint),
+      )
+    }
   }
 
-  aside(pen, () => {
-    for (change, depth) in outfit {
+  faintly(pen, solidity, () => {
+    for (change, depth, _) in outfit {
       if change is :bite { pen.clip(Path2D(unbitten(depth)), :evenodd) }
     }
 
     relic.draw(pen, seconds, finish: finish)
   })
 
+  // One that has only just faded keeps its edges, or the fog would leave nothing to tell it by.
+  for (change, depth, emphasis) in outfit {
+    if change is :fade {
+      faintly(pen, depth * emphasis, () => relic.ghost().draw(pen, seconds))
+    }
+  }
+
   // Hats go one on top of another, at whichever end is up, since the other may be under water.
   var pile_y = relic.crown.1
-  for (change, depth) in outfit {
-    match change {
-      :in_front(sprite) => sprite.stand(pen, 0.0, sprite.foot * depth, depth, seconds)
-      :underfoot(sprite) => sprite.stand(pen, 0.0, relic.foot, depth, seconds)
+  for (change, depth, emphasis) in outfit {
+    trim(pen, solidity, emphasis, tint => match change {
+      :in_front(sprite) => sprite.stand(pen, 0.0, sprite.foot * depth, depth, seconds, finish: tint)
+      :underfoot(sprite) => sprite.stand(pen, 0.0, relic.foot, depth, seconds, finish: tint)
       :on_top(sprite) => {
-        aside(pen, () => {
-          turn(pen, relic, -upending(outfit))
-          sprite.stand(pen, relic.crown.0, pile_y, hat_size * depth, seconds)
-        })
-
+        turn(pen, relic, -upending(outfit))
+        fit = blend(hat_size, max(hat_size, least_new_hat / size), emphasis)
+        sprite.stand(pen, relic.crown.0, pile_y, fit * depth, seconds, finish: tint)
         pile_y -= 24.0
       }
       else => {}
-    }
+    })
   }
+}
+
+// A trimming that's being shown off is in full color, and solid even if its wearer has faded.
+fn trim(pen: Pen, solidity: F64, emphasis: F64, draw: fn(Finish)) {
+  finish = Finish { grayness: blend(Finish {}.grayness, 0.0, emphasis) }
+  faintly(pen, blend(solidity, 1.0, emphasis), () => draw(finish))
 }
 
 fn unbitten(depth: F64) -> Text {
   radius = (15.0 * depth).to_int_clamped(1, 15)
   "M-400-400H400V400H-400Z"
     + dots(2 * radius, [(72, -36), (-76, 50), (84, 26)])
-    + dots(radius, [(-24, -14), (18, 30), (-20, 70), (16, -50), (-62, -24), (44, 74)])
+    + dots(radius + radius / 4, [(-24, -14), (18, 30), (-20, 70), (16, -50), (-62, -24), (44, 74)])
 }
 
 test "every mark changes the picture, each in its own way" {

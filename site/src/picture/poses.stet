@@ -5,10 +5,13 @@ import ./motion { blend, frame_width, quay_y, ramp, wave }
 import ./promenade { plinth_x, plinth_y, statue_size }
 import ./scene { Scene }
 import ./skyline { lot_roof_y, lot_x }
-import ./staging { Entrance, staging }
+import ./staging { Entrance, is_wedged, staging }
 
 // By its last night, a relic is down to this share of its first size.
 const dwindled = 0.55
+
+// Lots that are this close have only a tower between them.
+const next_door = 170.0
 
 // `x` and `y` are the middle of its foot.
 pub data Pose { x: F64, y: F64, size: F64 }
@@ -34,15 +37,36 @@ pub fn at_rest(scene: Scene, trace: Trace) -> Pose {
   size =
     plan.perch.size * blend(1.0, dwindled, ramp(scene.age(trace), 0.0, F64(nights_standing - 1)))
   bob = wave(scene.seconds * 0.13 + F64(trace.night) * 0.3)
+
+  // A prominent relic rises clear of the flood, or if it's wedged and small, of the roof in front.
+  prominence = scene.prominence(trace)
   y = match plan.perch {
-    :wedged => 520.0
+    :wedged => blend(520.0, min(520.0, 380.0 + plan.relic.foot * size), prominence)
     :sky => 305.0 + plan.relic.foot * size + 7.0 * bob
     :roof => lot_roof_y
-    :street => quay_y
+    :street => blend(quay_y, min(water_level(scene), quay_y), prominence)
     :harbor => min(water_level(scene), quay_y) + 72.0 + 3.0 * bob
   }
 
-  Pose { x: lot_x(trace.night), y, size }
+  Pose { x: lot_x(trace.night) + sidestep(scene, trace), y, size }
+}
+
+// One that steps forward next door to tonight's marvel also steps aside, so as not to upstage it. A
+// wedged one can do neither, so its neighbors step aside for it.
+fn sidestep(scene: Scene, trace: Trace) -> F64 {
+  if is_wedged(trace.word) { return 0.0 }
+  var shift = 0.0
+  for other in scene.traces {
+    gap = lot_x(trace.night) - lot_x(other.night)
+    if gap.abs() > next_door { continue }
+    if other.night == scene.now.night {
+      shift += gap.sign() * scene.prominence(trace)
+    } else if is_wedged(other.word) {
+      shift += gap.sign() * scene.prominence(other)
+    }
+  }
+
+  45.0 * shift
 }
 
 fn in_the_wings(settled: Pose, entrance: Entrance) -> Pose {

@@ -1,5 +1,6 @@
-import ../rules/timetable { night_length }
+import ../rules/timetable { marvel_begins, night_length }
 import ../rules/words { Word }
+import ./aftermath
 import ./scene { scene_after }
 
 fn first_pose(scene: Scene) -> Pose { pose(scene, scene.traces[0]) }
@@ -21,4 +22,29 @@ test "on its last morning a relic goes to the very spot where its statue will be
 test "no two standing relics share a lot" {
   scene = scene_after(List.filled(each(6..=12), Word.owl))
   expect Set.of(scene.traces.map(trace => pose(scene, trace).x.to_int_clamped())).size == 6
+}
+
+// Where every relic stands and how every tower leans, in the photograph's units.
+fn layout(scene: Scene, relics: Int) -> List<F64> {
+  scene.traces[..relics]
+      .map(trace => at_rest(scene, trace))
+      .flat_map(at => [at.x, at.y, 100.0 * at.size].list())
+    + scene.towers.map(tower => aftermath.warped(scene, tower).lean * tower.height)
+}
+
+test "relics step forward and back smoothly, and not before the marvel has begun" {
+  set_time_limit(120s)
+  words: List<Word> = [:tide, :moon, :lion, :noon, :train, each(Word.rain, :gale, :moon, :owl)]
+  for ms in 16..night_length by 16 {
+    (before, after) = (scene_after(words, ms: ms - 16), scene_after(words, ms: ms))
+    (here, there) = (layout(before, 5), layout(after, 5))
+    expect List.filled_by(here.size, i => (here[i] - there[i]).abs()).all(step => step < 1.0)
+    if ms <= marvel_begins {
+      expect after.traces.all(trace => after.prominence(trace) == 0.0)
+    }
+  }
+
+  dawn = layout(scene_after(words, ms: night_length - 1), 6)[3..].list()
+  dusk = layout(scene_after(words + [Word.door], ms: 0), 5)
+  expect List.filled_by(dusk.size, i => (dawn[i] - dusk[i]).abs()).all(step => step < 1.0)
 }

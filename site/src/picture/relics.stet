@@ -1,7 +1,8 @@
 // Draws what the marvels have left standing.
 import browser
 import ../rules/timetable { marvel_begins }
-import ../rules/traces { Trace }
+import ../rules/traces { Touch, Trace }
+import ../rules/words { Mark }
 import ./marks { Marking, draw_marked }
 import ./motion { blend, frame_height, frame_width, ramp }
 import ./paint { Pen, aside, black, faintly, glow, segment, stroke, white }
@@ -23,10 +24,23 @@ pub fn draw_floodlights(pen: Pen, scene: Scene) {
 
 pub fn draw_relics(pen: Pen, scene: Scene, perch: Perch) {
   for trace in scene.traces {
-    faintly(pen, presence(scene, trace, perch), () => {
+    faintly(pen, presence(scene, trace, perch) * dissolve(1.0 - scene.prominence(trace)), () => {
       aside(pen, () => draw_relic(pen, scene, trace))
       draw_scaffold(pen, scene, trace)
     })
+  }
+}
+
+// Draws those that have stepped forward, in front of their scaffolds and of the others on these
+// perches. The oldest are the smallest, so they go in the front row.
+pub fn draw_prominent(pen: Pen, scene: Scene, perches: [Perch]) {
+  for trace in reverse scene.traces {
+    for perch in perches {
+      faintly(pen, presence(scene, trace, perch) * dissolve(scene.prominence(trace)), () => {
+        aside(pen, () => draw_scaffold(pen, scene, trace))
+        draw_relic(pen, scene, trace)
+      })
+    }
   }
 }
 
@@ -51,12 +65,32 @@ fn draw_relic(pen: Pen, scene: Scene, trace: Trace) {
     hide_below(pen, blend(poses.at_rest(scene, trace).y, frame_height, casting_off(scene, trace)))
   }
 
-  pen.transform(pose.size, 0, 0, pose.size, pose.x, pose.y)
+  pen.translate(pose.x, pose.y)
+  markings = trace.touches.map(touch => marking(scene, trace, touch))
+  grayness = 0.4 + 0.4 * staleness(scene, trace)
+  draw_marked(pen, plan.relic, pose.size, markings, grayness, scene.seconds)
+}
 
-  staying = 1.0 - scene.departure(trace)
-  markings =
-    trace.touches.map(touch => Marking { mark: touch.mark, depth: scene.depth(touch) * staying })
-  draw_marked(pen, plan.relic, markings, 0.4 + 0.4 * staleness(scene, trace), scene.seconds)
+fn marking(scene: Scene, trace: Trace, touch: Touch) -> Marking {
+  depth = scene.depth(touch) * (1.0 - scene.departure(trace))
+  prominence = scene.prominence(trace)
+  if touch.night == scene.now.night {
+    return Marking { mark: touch.mark, depth, emphasis: prominence }
+  }
+
+  Marking {
+    mark: touch.mark,
+    depth: depth * (1.0 - respite(touch.mark) * prominence),
+    emphasis: 0.0,
+  }
+}
+
+// Some marks leave little of a relic to see, so they let up by this much while it shows off
+// another.
+table respite(mark: Mark) -> F64 {
+  :faded               => 0.7
+  :shrunken or :melted => 0.4
+  else                 => 0.0
 }
 
 fn hide_below(pen: Pen, waterline: F64) {

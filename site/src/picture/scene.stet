@@ -20,6 +20,10 @@ pub data Scene {
   seconds: F64,
   traces: List<Trace>,
   statues: List<Word>,
+
+  // The relics that tonight marks, by their own nights. It's kept apart from `traces`, so that the
+  // darkroom can take a mark away and leave its wearer standing just where it was.
+  in_the_news: List<Int>,
 }
 
 pub fn Scene.new(chronicle: Chronicle, now: Instant, seconds: F64) -> Scene {
@@ -27,18 +31,26 @@ pub fn Scene.new(chronicle: Chronicle, now: Instant, seconds: F64) -> Scene {
   claim result.now == now and result.neon == Neon(chronicle.sign, chronicle.issues[now.night].lit)
   claim result.traces == traces.standing(chronicle.issues, now)
   claim result.statues == traces.statues(chronicle.issues, now)
+  claim every night: Int {
+    result.in_the_news.has(night) == (any trace in result.traces {
+      trace.night == night and any touch in trace.touches { touch.night == now.night }
+    })
+  }
 
   staged(chronicle.seed, chronicle.sign, chronicle.issues, now, seconds)
 }
 
 pub fn staged(seed: u32, sign: Sign, issues: [Issue], now: Instant, seconds: F64) -> Scene {
+  standing = traces.standing(issues, now)
+  marked = standing.filter(trace => trace.touches.any(touch => touch.night == now.night))
   Scene {
     towers: skyline.towers(seed),
     neon: Neon(sign, issues[now.night].lit),
     now,
     seconds,
-    traces: traces.standing(issues, now),
+    traces: standing,
     statues: traces.statues(issues, now),
+    in_the_news: marked.map(trace => trace.night),
   }
 }
 
@@ -72,6 +84,12 @@ pub fn Scene.arrival(self, trace: Trace) -> F64 {
 
 pub fn Scene.depth(self, touch: Touch) -> F64 {
   if touch.night == @now.night { @progress(marks_begin, marks_are_made) } else { 1.0 }
+}
+
+// A relic that tonight marks steps forward in time for that, and goes back in the morning.
+pub fn Scene.prominence(self, trace: Trace) -> F64 {
+  if not @in_the_news.has(trace.night) { return 0.0 }
+  @progress(marvel_begins, marks_begin) - @progress(morning_begins, night_length)
 }
 
 pub fn Scene.is_last_night(self, trace: Trace) -> Bool {

@@ -64,6 +64,8 @@ pub table staging(word: Word) -> Staging {
   :net    => staged(objects.net, :sky, :crosses)
 }
 
+pub fn is_wedged(word: Word) -> Bool { staging(word).perch == :wedged }
+
 test "no two words leave the same relic" {
   for word in Word.all {
     expect Word.all.count(other => staging(other).relic == staging(word).relic) == 1
