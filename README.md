@@ -42,7 +42,8 @@ No proof reaches the canvas or the markup, and none covers a call that panics.
   word is spelled until morning, its letters are at full brightness and the rest at none.
 - Only tested: where the tubes hang, and that the canvas shows them.
 
-**As the nights run, no letter goes dark more than three times in a second** of the reader's own time.
+**As the nights run, no letter goes dark more than three times in a second** of the reader's own
+time.
 
 A failing tube strikes on a beat that no pace speeds up. If another window cuts a night short, the
 new one goes at a steady pace until a second after the last flash. Leafing through photographs,
@@ -80,8 +81,8 @@ while paused or in the back issues, is as quick as the reader makes it.
   the moon is seen through it at every age.
 - Only checked by eye: what the drawings look like, and how they move.
 
-**A mark that the paper reports tonight can be seen in tonight's photograph.** That is, it changes at
-least 50 pixels of a print that's 300 wide. On later nights it may be covered again.
+**A mark that the paper reports tonight can be seen in tonight's photograph.** That is, it changes
+at least 50 pixels of a print that's 300 wide. On later nights it may be covered again.
 
 As the marvel arrives, each relic that it will mark steps forward until morning. It comes in front
 of its neighbors and its scaffold, rises clear of the flood, and moves aside from the marvel. If it
@@ -96,9 +97,9 @@ away from them.
   four crowded marvels stay two thirds in sight, and that nothing jumps on the way.
 - Only checked by eye: that a reader can tell which relic wears the mark.
 - Limit: in a crowd, a hat can still be lost behind an older relic, or against another hat. In the
-  first 180 nights of seeds 1 to 50, that left 2 of 21,851 marks short, at 48 and 39 pixels: Nos. 16 and
-  160 of seed 43. Those prints were all made at one instant of the relics' swaying, and at another,
-  1 of 8,758 was short.
+  first 180 nights of seeds 1 to 50, that left 2 of 21,851 marks short, at 48 and 39 pixels: Nos. 16
+  and 160 of seed 43. Those prints were all made at one instant of the relics' swaying, and at
+  another, 1 of 8,758 was short.
 
 **A letter that's being kept burns tomorrow.**
 
