@@ -57,7 +57,12 @@ test "the moon's night puts a halo round the cloud that the rain left" {
 test "on the seventh night the cloud is a statue, though not in the back issues" {
   tab = open_paper()
   step_through(tab, 7)
-  expect lightness(tab, 598.0, 688.0) > 150
+  expect lightness(tab, 598.0, 688.0) > 150 and inked(tab, 425, 486) == 0
+
+  // No. 6 has the net's reflection there. That's made of dots, which a statue is painted over.
+  tab.click("Earlier issue")
+  wait(500ms)
+  expect inked(tab, 425, 486) > 9
   tab.click("Earlier issue")
   wait(500ms)
   expect lightness(tab, 598.0, 688.0) < 100
