@@ -88,7 +88,7 @@ As the marvel arrives, each relic that it will mark steps forward until morning.
 of its neighbors and its scaffold, rises clear of the flood, and moves aside from the marvel. If it
 had shrunk, melted or faded, that partly lets up. Its new trimmings are solid and in full color, and
 a hat on a small relic is oversized. The moon and the sun stay wedged behind the towers, which lean
-away from them.
+just enough to hold them by the rim.
 
 - Proved: the camera is told to bring forward just the relics that tonight marks.
 - Only tested, by taking away the mark alone and leaving its relic in front: all 430 marks of the

@@ -2,7 +2,9 @@
 import test_tabs { BrowserTab, open_tab }
 import ./news/edition { Edition }
 import ./picture/motion { frame_width }
+import ./picture/poses
 import ./picture/promenade { plinth_x, plinth_y }
+import ./picture/scene { scene_after }
 import ./picture/skyline { lot_x }
 import ./picture/staging { Perch, staging }
 import ./rules/chronicle { Chronicle, after_nights }
@@ -298,14 +300,18 @@ test "the relics that tonight marks leave most of its marvel in sight" {
   expect 3 * prints[0].changes_from(prints[1]).size > 2 * prints[2].changes_from(prints[3]).size
 }
 
-test "a moon that's being marked is still behind the towers on either side" {
+test "a moon that's being marked is still behind the towers on either side, at every age" {
   set_time_limit(120s)
-  city = city_after([:moon, :tea])
-  prints = print_all([city, city.blackened(0)])
+  city = city_after([Word.moon] + List.filled(each(0..5), Word.door) + [Word.hats])
+  open_sky = Negative { ..city, traces: city.traces[..1] }
+  prints = print_all([open_sky, open_sky.blackened(0)])
+  moon = poses.pose(scene_after(city.issues.map(issue => issue.word)), city.traces[0])
+  radius = 100.0 * moon.size
 
-  // At this height, the moon reaches about 135 each way.
-  spots = prints[0].changes_from(prints[1]).filter(spot => (spot.y - 420.0).abs() < 10.0)
-  expect spots.size > 100 and spots.all(spot => (spot.x - lot_x(0)).abs() < 120.0)
+  // Its middle is in sight, but a little lower down, both of its rims are hidden.
+  spots = prints[0].changes_from(prints[1])
+    .filter(spot => (spot.y - (moon.y - radius + 25.0)).abs() < 10.0)
+  expect spots.size > 50 and spots.all(spot => (spot.x - moon.x).abs() < 0.87 * radius)
 }
 
 // The city that a word leaves, once the next night is dark and before that has done anything.

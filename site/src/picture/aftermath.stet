@@ -3,6 +3,7 @@ import ../rules/timetable { marvel_begins, morning_begins, night_length }
 import ../rules/traces { Trace, nights_standing }
 import ../rules/words { Mark, Word }
 import ./motion { blend, quay_y, ramp, scatter, wave }
+import ./poses
 import ./scene { Scene }
 import ./skyline { Tower, lot_x }
 import ./staging { is_wedged }
@@ -87,16 +88,19 @@ pub fn warped(scene: Scene, tower: Tower) -> Tower {
   }
 }
 
-// Whatever else has bent it, a tower leans clear of a wedged relic that's showing off a mark. One
-// that has the moon on one side and the sun on the other stands straight.
+// Whatever else has bent it, a tower leans just enough to hold the rim of a wedged relic that's
+// showing off a mark. One that has the moon on one side and the sun on the other splits the
+// difference.
 fn giving_way(scene: Scene, tower: Tower, lean: F64) -> F64 {
   var away = 0.0, need = 0.0
   for trace in scene.traces {
     gap = tower.x - lot_x(trace.night)
-    if is_wedged(trace.word) and tower.row == :tall and gap.abs() < 160.0 {
-      away += 0.25 * gap.sign()
-      need = max(need, scene.prominence(trace))
-    }
+    if not is_wedged(trace.word) or tower.row != :tall or gap.abs() >= 160.0 { continue }
+
+    // The relic's middle is about 200 above the quay, and a twinned tower is twice as wide.
+    room = gap.abs() - (1.0 + lingering(scene, :twin)) * tower.width / 2.0
+    away += gap.sign() * min((80.0 * poses.at_rest(scene, trace).size - room) / 200.0, 0.25)
+    need = max(need, scene.prominence(trace))
   }
 
   blend(lean, away, need)
