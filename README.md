@@ -18,7 +18,10 @@ one has only been tried in Chromium.
 - **Tap a letter** of the sign to keep it burning tomorrow, and again to let it go. Keep several to
   narrow down the word. If no word has them all, the oldest are let go, and the paper says so.
 - **Pause, Hurry** or go to the **Next night**, with those buttons or P, H and N.
-- **Leaf through back issues** with the arrows or the rack of covers. The city waits while you read.
+- **Leaf through back issues** with the arrows or the rack of covers, or type an issue's number in
+  the rack. The city waits while you read.
+- **Open a word's file** by tapping the word on record, its statue, or its relic in "Still with us".
+  F takes the keyboard to the words. The city waits for that too.
 - **Visit another city** at the foot of the page, or with `?seed=7`. A seed picks the sign, the
   skyline and the order of the words.
 
@@ -31,6 +34,17 @@ A marvel leaves a relic, such as the moon or a steamer, and many also flood, ben
 The next night always marks that relic, perhaps with a hat, a frost or a nest. Some words mark all
 that's standing, and some pairs have an encounter of their own, as when WINTER freezes the flood.
 The damage wears away over six nights, and then the relic becomes a statue on the promenade.
+
+The relic's marks pass to its word's statue, on every visit. A statue wears its three newest
+different marks, by the night that each was made.
+
+Each night also calls on one statue, and gives it the word's usual mark. It passes over any that
+wears that mark already, or whose word has a relic standing. Of the rest, it takes the one that this
+word has called on least often, then the one that has waited longest, and then the older. The story
+reports the call, a blue pencil rings the statue, and a second photograph shows it close up.
+
+A word's file has its statue, and a line for each issue in which the word was spelled, or its relic
+or statue was marked. None of this is saved, since it all follows from the words.
 
 ## The rules
 
@@ -100,6 +114,16 @@ just enough to hold them by the rim.
   first 180 nights of seeds 1 to 50, that left 2 of 21,851 marks short, at 48 and 39 pixels: Nos. 16
   and 160 of seed 43. Those prints were all made at one instant of the relics' swaying, and at
   another, 1 of 8,758 was short.
+
+**A statue wears only marks that its file accounts for,** and each line of a file opens an issue
+where that happened.
+
+**Later nights only add to a file.** The same history gives the same statues, calls and files,
+whether it was watched, hurried, reloaded or followed from another window.
+
+**The photograph can be read by itself.** Once the word is spelled, the pencil numbers its letters
+in order. Tonight's relic is wholly inside the frame. A phone that's held sideways shows the headline
+and the whole photograph without scrolling.
 
 **A letter that's being kept burns tomorrow.**
 
