@@ -55,6 +55,13 @@ pub fn standing(issues: [Issue], now: Instant) -> List<Trace> {
   traces
 }
 
+// The trace that was cleared away on the morning before the last of these nights.
+pub fn last_removed(issues: [Issue]) -> Trace? {
+  night = issues.size - 1 - nights_standing
+  if night < 0 { return none }
+  Trace { night, word: issues[night].word, touches: touches(issues[..issues.size - 1], night) }
+}
+
 // Lists the words that have a statue on the promenade, in the order that they first came.
 pub fn statues(issues: [Issue], now: Instant) -> List<Word> {
   require now.night < issues.size
