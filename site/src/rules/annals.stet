@@ -3,7 +3,7 @@ import ./chronicle { Issue }
 import ./statues { Promenade }
 import ./timetable { Instant }
 
-pub type Annals { pub readonly issues: List<Issue> = [], nights: List<Promenade> = [] }
+pub type Annals { pub readonly issues: List<Issue> = [], pub readonly nights: List<Promenade> = [] }
 
 pub fn Annals.new(issues: [Issue]) -> Annals {
   var annals = Annals {}

@@ -91,7 +91,7 @@ fn distinct_words(issues: [Issue]) -> List<Word> {
 
 fn nights_cleared(now: Instant) -> Int { max(now.night + 1 - nights_standing, 0) }
 
-// Lists what later nights have done to one night's trace. A mark is only made once.
+// Lists what later nights have done to one night's trace.
 fn touches(issues: [Issue], origin: Int) -> List<Touch> {
   require 0 <= origin < issues.size
   claim every touch in result {
@@ -102,12 +102,24 @@ fn touches(issues: [Issue], origin: Int) -> List<Touch> {
 
   var made = List<Touch>()
   for night in origin + 1..issues.size {
-    word = issues[night].word
-    mark = mark_made(word, issues[origin].word, night - origin) else continue
-    if made.all(touch => touch.mark != mark) { made.push(Touch { night, word, mark }) }
+    mark = new_mark(issues, origin, night) else continue
+    made.push(Touch { night, word: issues[night].word, mark })
   }
 
   made
+}
+
+// The mark that a later night leaves on one night's trace. A mark is only made once.
+pub fn new_mark(issues: [Issue], origin: Int, night: Int) -> Mark? {
+  require 0 <= origin < night < issues.size
+
+  resident = issues[origin].word
+  mark = try mark_made(issues[night].word, resident, night - origin)
+  for earlier in origin + 1..night {
+    if mark_made(issues[earlier].word, resident, earlier - origin) == mark { return none }
+  }
+
+  mark
 }
 
 fn mark_made(newcomer: Word, resident: Word, nights_apart: Int) -> Mark? {
