@@ -7,6 +7,7 @@ import ./picture/promenade { plinth_x, plinth_y }
 import ./picture/scene { scene_after }
 import ./picture/skyline { lot_x }
 import ./picture/staging { Perch, staging }
+import ./rules/annals { Annals }
 import ./rules/chronicle { Chronicle, after_nights }
 import ./rules/timetable {
   marks_are_made, marks_begin, marvel_begins, morning_begins, photograph_is_taken, photographed,
@@ -163,7 +164,7 @@ test "in No. 7 of the fourth city, the moon is in sight at the right" {
   city = after_nights(4, 7).negative(7)
   moon = city.traces.find_where(trace => trace.word == :moon) else panic("the moon is standing")
   expect city.issues[6].word == :tide
-  expect Edition(city.issues, city.now).listings
+  expect Edition(Annals(city.issues), city.now).listings
     .any(it => it.name == "The moon" and it.state == "nibbled, doubled, hung with kelp")
 
   prints = print_all([city, city.blackened(moon)])
@@ -227,7 +228,7 @@ test "the moon's nightcap, kelp and umbrella, the oak's nest and the sun's dance
   city = after_nights(1, number).negative(number)
   at = city.traces.find_where(trace => trace.word == relic) else panic("the relic is standing")
   expect city.traces[at].touches.last() == Touch { night: number - 1, word: tonight, mark }
-  expect Edition(city.issues, city.now).listings.reversed()[at].state == state
+  expect Edition(Annals(city.issues), city.now).listings.reversed()[at].state == state
 
   // It's on the relic, and there's enough of the relic to tell it by.
   prints = print_all([city, city.untouched(relic: at), city.blackened(at)])

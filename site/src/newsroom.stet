@@ -3,6 +3,7 @@ import router
 import storage
 import ./news/edition { Edition }
 import ./picture/scene { Scene }
+import ./rules/annals { Annals }
 import ./rules/chronicle { Chronicle }
 import ./rules/library { Library }
 import ./rules/signs { first_seed }
@@ -33,6 +34,7 @@ live saved = storage.slot(
 )
 
 pub var chronicle = opening_city()
+pub var annals = Annals(@chronicle.issues)
 pub var pace = if prefers_stillness() { Pace.paused } else { Pace.steady }
 var ms = if prefers_stillness() { photograph_is_taken } else { 0 }
 var nights_to_rush = 0
@@ -55,7 +57,7 @@ pub live press_time = if @now.is_spelled() {
   Instant { ..@now, ms: 0 }
 }
 
-pub live front_page = Edition(@chronicle.issues, @press_time)
+pub live front_page = Edition(@annals, @press_time)
 
 fn opening_city() -> Chronicle { @saved.value.city(@seed) }
 
@@ -147,6 +149,7 @@ fn start_night() {
   // The word is still to be spelled, or else it's burning in a still photograph.
   claim @ms < word_is_spelled or (@pace == :paused and @ms <= morning_begins)
 
+  @annals.follow(@chronicle.issues)
   @dropped = []
   @ms = if @pace == :paused { photograph_is_taken } else { 0 }
   @nights_to_rush = max(@nights_to_rush - 1, 0)

@@ -264,3 +264,23 @@ test "the page survives a reader who presses everything" {
   set_time_limit(120s)
   open_paper().run_random_steps(60)
 }
+
+test "a call is the same whether it was hurried to, stepped to, reloaded or followed" {
+  set_time_limit(120s)
+  report = "BROOM also called on the statue of the moon, which has been knocked askew."
+  (leader, follower) = (open_still([after_nights(1, 7)]), open_still([after_nights(1, 7)]))
+  leader.double_click("Next night")
+  leader.click("Hurry")
+  wait(4500ms)
+  for tab in [leader, follower] { expect tab.is_visible(report) }
+  leader.reload()
+  expect leader.is_visible(report)
+}
+
+test "the calls follow another tab's history, where that differs from this one's" {
+  tab = open_still([spelling_out([:rain, :moon, :tide, :giant, :train, :net, :twin])])
+  expect text_of(tab, ".story").contains("the statue of the cloud")
+  theirs = spelling_out([:pear, :moon, :tide, :giant, :train, :net, :twin])
+  tab.store(:local, "library", saved_text([theirs]))
+  expect text_of(tab, ".story").contains("the statue of the pear")
+}

@@ -1,6 +1,7 @@
 // Writes the front page for a moment in the city's history. It never names a word before the sign
 // does.
 import time
+import ../rules/annals { Annals }
 import ../rules/chronicle { Issue }
 import ../rules/encounters { encounter }
 import ../rules/timetable { Instant }
@@ -28,7 +29,8 @@ pub data Listing { key night: Int, name: Text, state: Text, stay: Text }
 
 pub data Edition { headline: Text, caption: Text, paragraphs: List<Text>, listings: List<Listing> }
 
-pub fn Edition.new(issues: [Issue], now: Instant) -> Edition {
+pub fn Edition.new(annals: Annals, now: Instant) -> Edition {
+  issues = annals.issues
   standing = traces.standing(issues, now)
   listings = standing.reversed().map(trace => listing(trace, now.night))
   if not now.is_spelled() {
@@ -46,6 +48,12 @@ pub fn Edition.new(issues: [Issue], now: Instant) -> Edition {
   aftermath = news_of(standing, now.night)
   var paragraphs: List<Text> = ["Tonight the sign said {word.text}. {story(word).report}"]
   if not aftermath.is_empty() { paragraphs.push(aftermath) }
+  if annals.promenade(now).call is some(call) {
+    paragraphs.push(
+      "{word.text} also called on the statue of the {story(call.statue.word).relic}, which {wording(word.mark).news}."
+    )
+  }
+
   if nights_left(standing[0], now.night) == 0 {
     paragraphs.push("Public Works will remove the {story(standing[0].word).relic} by morning.")
   }
@@ -59,14 +67,14 @@ pub fn Edition.new(issues: [Issue], now: Instant) -> Edition {
 }
 
 // So no word is given away early, and no back issue is changed by what came after it.
-pub proof fn reports_only_what_was_spelled(one: [Issue], other: [Issue], now: Instant) {
-  require now.night < one.size and now.night < other.size
-  require one[..now.nights_spelled()] == other[..now.nights_spelled()]
+pub proof fn reports_only_what_was_spelled(one: Annals, other: Annals, now: Instant) {
+  require now.night < one.issues.size and now.night < other.issues.size
+  require one.issues[..now.nights_spelled()] == other.issues[..now.nights_spelled()]
   claim if Edition(one, now) returns page {
     if Edition(other, now) returns other_page { page == other_page }
   }
 
-  prove identical(traces.standing(one, now), traces.standing(other, now))
+  prove identical(traces.standing(one.issues, now), traces.standing(other.issues, now))
 }
 
 // A word that keeps coming back takes its two headlines in turn.

@@ -2,7 +2,9 @@ import ../rules/timetable { photographed, word_is_spelled }
 import ../rules/traces { history }
 import ../rules/words { Word }
 
-fn edition_after(words: [Word]) -> Edition { Edition(history(words), photographed(words.size - 1)) }
+fn edition_after(words: [Word]) -> Edition {
+  Edition(Annals(history(words)), photographed(words.size - 1))
+}
 
 expect [dateline(0), dateline(31), dateline(151)]
   == ["October 1, 1931", "November 1, 1931", "February 29, 1932"]
@@ -13,7 +15,7 @@ test "until it's spelled, the page is the same whatever the word will be" (
   b: Word,
 ) {
   dusk = Instant { night: past.size, ms: word_is_spelled - 1 }
-  expect Edition(history(past + [a]), dusk) == Edition(history(past + [b]), dusk)
+  expect Edition(Annals(history(past + [a])), dusk) == Edition(Annals(history(past + [b])), dusk)
 }
 
 test "a back issue isn't changed by what came after" (
@@ -21,7 +23,7 @@ test "a back issue isn't changed by what came after" (
   past: List<Word>,
   later: List<Word>,
 ) {
-  expect Edition(history([first] + past + later), photographed(past.size))
+  expect Edition(Annals(history([first] + past + later)), photographed(past.size))
     == edition_after([first] + past)
 }
 
@@ -43,3 +45,10 @@ test "a removal is announced on a relic's sixth night" {
 }
 
 expect edition_after([:pear, :owl, :pear]).headline == "Another Pear, Making a Pair"
+
+test "the story reports a call, and says nothing if there's none" {
+  opening: List<Word> = [:rain, :moon, :tide, :giant, :train, :net]
+  expect edition_after(opening + [Word.twin]).paragraphs[2]
+    == "TWIN also called on the statue of the cloud, which has been joined by another just like it."
+  expect edition_after(opening + [Word.noon]).paragraphs.all(text => not text.contains("statue"))
+}
