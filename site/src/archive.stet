@@ -76,11 +76,12 @@ view Cover(night: Int, ...button) {
 }
 
 fn develop(canvas: HTMLCanvasElement, night: Int) {
-  claim before Scene.new(_, now, _) { now.night == night }
+  claim before Scene.new(_, _, _, now, _) { now.night == night }
 
   // The canvas has no size until its dialog has opened.
   _ = await Window.next_frame()
-  scene = Scene(newsroom.chronicle, photographed(night), 0.0)
+  (seed, sign) = (newsroom.chronicle.seed, newsroom.chronicle.sign)
+  scene = Scene(seed, sign, newsroom.annals, photographed(night), 0.0)
   loop {
     var camera = Camera(canvas)
     camera.shoot(scene)

@@ -3,19 +3,23 @@
 // has no step for.
 import browser
 import ./picture/camera { Camera }
-import ./picture/scene { Scene, staged }
+import ./picture/scene { Scene }
+import ./rules/annals { Annals }
 import ./rules/chronicle { Issue }
 import ./rules/signs { first_seed, raised_by }
+import ./rules/statues { Promenade }
 import ./rules/timetable { Instant }
 import ./rules/traces { Trace }
 
-// A moment in a city. `traces` are given apart, so that a test can leave something out.
+// A moment in a city. `traces` are given apart, and `promenade` can be, so that a test can leave
+// something out.
 pub data Negative {
   issues: List<Issue>,
   now: Instant,
   traces: List<Trace>,
   width: Int,
   seed: u32 = first_seed,
+  promenade: Promenade? = none,
 }
 
 // A browser wipes every canvas, and resets its pen, when the graphics driver restarts. And a device
@@ -43,8 +47,10 @@ task print_negatives {
   while Darkroom.next_negative() is some(negative) {
     canvas = document.create_element("canvas")
     var camera = Camera.sized(canvas, negative.width)
-    whole = staged(negative.seed, raised_by(negative.seed), negative.issues, negative.now, 0.0)
-    camera.shoot(Scene { ..whole, traces: negative.traces })
+    whole =
+      Scene(negative.seed, raised_by(negative.seed), Annals(negative.issues), negative.now, 0.0)
+    promenade = negative.promenade else whole.promenade
+    camera.shoot(Scene { ..whole, traces: negative.traces, promenade })
     print = canvas.get_context("2d") else panic("a canvas has a 2D context")
     Darkroom.hang_up(print.get_image_data(0, 0, canvas.width, canvas.height).data.list())
   }

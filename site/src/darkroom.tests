@@ -9,9 +9,10 @@ import ./picture/skyline { lot_x }
 import ./picture/staging { Perch, staging }
 import ./rules/annals { Annals }
 import ./rules/chronicle { Chronicle, after_nights }
+import ./rules/statues { Statue }
 import ./rules/timetable {
-  marks_are_made, marks_begin, marvel_begins, morning_begins, photograph_is_taken, photographed,
-  word_is_spelled,
+  marks_are_made, marks_begin, marvel_begins, morning_begins, night_length, photograph_is_taken,
+  photographed, word_is_spelled,
 }
 import ./rules/traces { Touch, history, standing }
 import ./rules/words { Mark, Word }
@@ -383,4 +384,53 @@ test "nothing jumps as a relic's last night turns from one part to the next, mar
 
   // A scaffold that's going up can tip one row of dots, but nothing as big as a mark may change.
   expect leaps(words, hours).filter(pixels => pixels >= least_mark_pixels) == []
+}
+
+pub fn statue_of(word: Word, marks: [Mark]) -> Statue {
+  touches = marks.map(mark => Touch { night: 0, word: :hand, mark })
+  Statue { word, marks: touches, waiting_since: 0, calls_from: [] }
+}
+
+test "every mark shows on a statue, in a full promenade" {
+  set_time_limit(120s)
+  words = raised_by(first_seed).words()
+  bare = words.map(word => Frozen.of(statue_of(word, [])))
+
+  // Those that are marked together stand too far apart to be taken for each other.
+  row = each(0..4)
+  marked = List
+    .filled_by(Mark.all.size, plinth => plinth)
+    .filter(plinth => (31.0 * plinth_x(plinth) / frame_width).to_int_clamped() % 4 == row)
+  var dressed = copy bare
+  for plinth in marked {
+    dressed[plinth] = Frozen.of(statue_of(words[plinth], [Mark.all[plinth]]))
+  }
+
+  prints = print_all([bare, dressed].map(at_dusk => Negative {
+    ..city_after([:door]),
+    width: 900,
+    promenade: Promenade { at_dusk },
+  }))
+
+  spots = prints[0].changes_from(prints[1])
+  expect marked.size >= 6
+  expect marked.filter(plinth => spots.count(spot => (spot.x - plinth_x(plinth)).abs() < 60.0) < 30)
+    == []
+}
+
+test "nothing jumps as a relic gives way to its statue, on its first visit or a later one" {
+  set_time_limit(120s)
+  city = after_nights(1, 49)
+  number = each(6, 7, 9, 48)
+  words = city.issues[..=number].map(issue => issue.word)
+  prints = print_all([city_after(words[..number], ms: night_length - 1), city_after(words, ms: 0)])
+  expect prints[0].changes_from(prints[1]).count(spot => spot.y > 600.0) == 0
+}
+
+test "nor as a statue gets one mark and loses another" {
+  set_time_limit(120s)
+  words = after_nights(1, 9).issues.map(issue => issue.word)
+  ms = each(word_is_spelled - 1, marks_begin, marks_are_made - 1)
+  prints = print_all([city_after(words, ms: ms), city_after(words, ms: ms + 1)])
+  expect prints[0].changes_from(prints[1]).count(spot => spot.y > 600.0) == 0
 }

@@ -63,7 +63,9 @@ fn opening_city() -> Chronicle { @saved.value.city(@seed) }
 
 fn prefers_stillness() -> Bool { Window.matches_media("(prefers-reduced-motion: reduce)") }
 
-pub fn scene() -> Scene { Scene(@chronicle, @now, @seconds) }
+pub fn scene() -> Scene {
+  Scene(@chronicle.seed, @chronicle.sign, @annals, @now, @seconds)
+}
 
 // Changes to this pace, or back to a steady one if it's already chosen.
 pub fn toggle_pace(chosen: Pace) {

@@ -1,13 +1,12 @@
 // Takes the photograph: draws a scene from back to front on a plate, and prints that in halftone.
 import browser
-import ../rules/words { Word }
 import ./buildings
 import ./halftone
 import ./harbor
 import ./motion { frame_height, frame_width }
 import ./neon
 import ./paint { Pen, scratch_pen }
-import ./promenade
+import ./promenade { Figure }
 import ./relics { draw_relics }
 import ./scene { Scene }
 import ./sky
@@ -27,9 +26,9 @@ pub type Camera {
   backdrop: Pen,
   mirror: Pen,
 
-  // The statues change once a night at most, so they're kept ready drawn.
+  // Most statues stay the same all night, so they're kept ready drawn.
   retouching: Pen,
-  statues: List<Word> = [],
+  figures: List<Figure> = [],
 }
 
 // Sizes the canvas to the display's own pixels.
@@ -73,10 +72,10 @@ pub fn Camera.is_usable(self) -> Bool {
 }
 
 pub fn Camera.shoot(edit self, scene: Scene) {
-  if @statues != scene.statues {
-    @statues = scene.statues
-    @retouching.clear_rect(0, 0, frame_width, frame_height)
-    promenade.draw_statues(@retouching, scene)
+  figures = promenade.figures(scene)
+  if @figures != figures {
+    promenade.retouch(@retouching, @figures, figures)
+    @figures = figures
   }
 
   @expose(scene)

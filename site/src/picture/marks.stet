@@ -1,4 +1,4 @@
-// Draws a relic with all that later nights have done to it. Any mark fits any relic.
+// Draws a relic or a statue with all that later nights have done to it. Any mark fits any of them.
 import browser
 import ../art/objects
 import ../art/sprite { Finish, Layer, Sprite, dots }
@@ -72,7 +72,7 @@ pub fn draw_marked(
   relic: Sprite,
   size: F64,
   markings: [Marking],
-  grayness: F64,
+  base: Finish,
   seconds: F64,
 ) {
   outfit: Outfit = markings
@@ -96,7 +96,7 @@ pub fn draw_marked(
       }
 
       turn(pen, relic, upending(outfit))
-      draw_dressed(pen, relic, size, outfit, finish_of(outfit, grayness), seconds)
+      draw_dressed(pen, relic, size, outfit, finish_of(outfit, base), seconds)
     })
   }
 }
@@ -131,8 +131,8 @@ fn turn(pen: Pen, relic: Sprite, degrees: F64) {
 // How many degrees it has gone toward being upside down.
 fn upending(outfit: Outfit) -> F64 { 180.0 * depth_of(outfit, :upend) }
 
-fn finish_of(outfit: Outfit, grayness: F64) -> Finish {
-  var finish = Finish { is_rounded: true, grayness }
+fn finish_of(outfit: Outfit, base: Finish) -> Finish {
+  var finish = Finish { ..base, is_rounded: true }
   for (change, depth, _) in outfit {
     if change is :tint(color) {
       finish.tint = if finish.amount > 0.0 { finish.tint.toward(color, depth) } else { color }
@@ -185,7 +185,7 @@ fn draw_dressed(pen: Pen, relic: Sprite, size: F64, outfit: Outfit, finish: Fini
         turn(pen, relic, -upending(outfit))
         fit = blend(hat_size, max(hat_size, least_new_hat / size), emphasis)
         sprite.stand(pen, relic.crown.0, pile_y, fit * depth, seconds, finish: tint)
-        pile_y -= 24.0
+        pile_y -= 24.0 * depth
       }
       else => {}
     })

@@ -14,6 +14,9 @@ pub fn ramp(value: F64, start: F64, end: F64) -> F64 {
   along * along * (3.0 - 2.0 * along)
 }
 
+// How solid something is while it dissolves into another. The new is whole before the old fades.
+pub fn dissolve(share: F64) -> F64 { ramp(share, 0.0, 0.5) }
+
 pub fn fraction(value: F64) -> F64 { value - value.floor() }
 
 // Gives a number from 0 to 1 that looks random, and is always the same for the same arguments.

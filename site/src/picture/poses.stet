@@ -1,4 +1,5 @@
 // Where a relic is at each moment: it arrives, dwindles night by night, and leaves for its plinth.
+import ../rules/statues
 import ../rules/traces { Trace, nights_standing }
 import ./aftermath { water_level }
 import ./motion { blend, frame_width, quay_y, ramp, wave }
@@ -26,7 +27,7 @@ fn Pose.toward(self, other: Pose, amount: F64) -> Pose {
 
 pub fn pose(scene: Scene, trace: Trace) -> Pose {
   settled = at_rest(scene, trace)
-  plinth = scene.statues.find(trace.word) else scene.statues.size
+  plinth = statues.plinth_for(scene.promenade.at_dusk, trace.word)
   in_the_wings(settled, staging(trace.word).entrance)
     .toward(settled, scene.arrival(trace))
     .toward(Pose { x: plinth_x(plinth), y: plinth_y, size: statue_size }, scene.departure(trace))

@@ -1,12 +1,14 @@
 // Draws what the marvels have left standing.
 import browser
+import ../art/sprite { Finish }
 import ../rules/timetable { marvel_begins }
 import ../rules/traces { Touch, Trace }
 import ../rules/words { Mark }
 import ./marks { Marking, draw_marked }
-import ./motion { blend, frame_height, frame_width, ramp }
+import ./motion { blend, dissolve, frame_height, frame_width, ramp }
 import ./paint { Pen, aside, black, faintly, glow, segment, stroke, white }
 import ./poses
+import ./promenade { unveiling }
 import ./scene { Scene }
 import ./staging { Perch, staging }
 
@@ -45,15 +47,13 @@ pub fn draw_prominent(pen: Pen, scene: Scene, perches: [Perch]) {
 }
 
 // How much of a relic is drawn on a perch's plane. One that's leaving comes to the front, on its
-// way over the water.
+// way over the water, and then gives way to its statue.
 fn presence(scene: Scene, trace: Trace, plane: Perch) -> F64 {
   if scene.arrival(trace) == 0.0 { return 0.0 }
   at_home = if plane == staging(trace.word).perch { 1.0 - casting_off(scene, trace) } else { 0.0 }
   dissolve(if plane == :harbor { at_home + casting_off(scene, trace) } else { at_home })
+    * dissolve(1.0 - unveiling(scene, trace))
 }
-
-// A relic changes planes by a dissolve. It's solid in the new one before it fades from the old.
-fn dissolve(share: F64) -> F64 { ramp(share, 0.0, 0.5) }
 
 // Runs from 0 to 1 over the first moments of a relic's departure.
 fn casting_off(scene: Scene, trace: Trace) -> F64 { ramp(scene.departure(trace), 0.0, 0.2) }
@@ -68,11 +68,11 @@ fn draw_relic(pen: Pen, scene: Scene, trace: Trace) {
   pen.translate(pose.x, pose.y)
   markings = trace.touches.map(touch => marking(scene, trace, touch))
   grayness = 0.4 + 0.4 * staleness(scene, trace)
-  draw_marked(pen, plan.relic, pose.size, markings, grayness, scene.seconds)
+  draw_marked(pen, plan.relic, pose.size, markings, Finish { grayness }, scene.seconds)
 }
 
 fn marking(scene: Scene, trace: Trace, touch: Touch) -> Marking {
-  depth = scene.depth(touch) * (1.0 - scene.departure(trace))
+  depth = scene.depth(touch)
   prominence = scene.prominence(trace)
   if touch.night == scene.now.night {
     return Marking { mark: touch.mark, depth, emphasis: prominence }

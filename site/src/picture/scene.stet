@@ -1,12 +1,13 @@
-// All that the camera is told. It learns of marvels only through `traces.standing` and `statues`.
-import ../rules/chronicle { Chronicle, Issue }
+// All that the camera is told. It learns of marvels only through `traces.standing` and the
+// night's promenade.
+import ../rules/annals { Annals }
 import ../rules/signs { Sign }
+import ../rules/statues { Promenade }
 import ../rules/timetable {
   Instant, marks_are_made, marks_begin, marvel_begins, marvel_has_arrived, morning_begins,
   night_length, word_is_spelled,
 }
 import ../rules/traces { Touch, Trace, nights_standing }
-import ../rules/words { Word }
 import ./motion { quay_y, ramp }
 import ./neon { Neon }
 import ./skyline { Tower }
@@ -19,48 +20,51 @@ pub data Scene {
   now: Instant,
   seconds: F64,
   traces: List<Trace>,
-  statues: List<Word>,
+  promenade: Promenade,
 
   // The relics that tonight marks, by their own nights. It's kept apart from `traces`, so that the
   // darkroom can take a mark away and leave its wearer standing just where it was.
   in_the_news: List<Int>,
 }
 
-pub fn Scene.new(chronicle: Chronicle, now: Instant, seconds: F64) -> Scene {
-  require now.night < chronicle.issues.size
-  claim result.now == now and result.neon == Neon(chronicle.sign, chronicle.issues[now.night].lit)
-  claim result.traces == traces.standing(chronicle.issues, now)
-  claim result.statues == traces.statues(chronicle.issues, now)
+pub fn Scene.new(seed: u32, sign: Sign, annals: Annals, now: Instant, seconds: F64) -> Scene {
+  require now.night < annals.issues.size
+  claim result.now == now and result.neon == Neon(sign, annals.issues[now.night].lit)
+  claim result.traces == traces.standing(annals.issues, now)
+  claim result.promenade == annals.promenade(now)
   claim every night: Int {
     result.in_the_news.has(night) == (any trace in result.traces {
       trace.night == night and any touch in trace.touches { touch.night == now.night }
     })
   }
 
-  staged(chronicle.seed, chronicle.sign, chronicle.issues, now, seconds)
-}
-
-pub fn staged(seed: u32, sign: Sign, issues: [Issue], now: Instant, seconds: F64) -> Scene {
-  standing = traces.standing(issues, now)
+  standing = traces.standing(annals.issues, now)
   marked = standing.filter(trace => trace.touches.any(touch => touch.night == now.night))
   Scene {
     towers: skyline.towers(seed),
-    neon: Neon(sign, issues[now.night].lit),
+    neon: Neon(sign, annals.issues[now.night].lit),
     now,
     seconds,
     traces: standing,
-    statues: traces.statues(issues, now),
+    promenade: annals.promenade(now),
     in_the_news: marked.map(trace => trace.night),
   }
 }
 
 // Apart from the sign itself, nothing in a scene depends on a word that has yet to be spelled.
-pub proof fn gives_nothing_away(one: Chronicle, other: Chronicle, now: Instant, seconds: F64) {
-  require one.seed == other.seed and now.night < one.issues.size and now.night < other.issues.size
+pub proof fn gives_nothing_away(
+  seed: u32,
+  sign: Sign,
+  one: Annals,
+  other: Annals,
+  now: Instant,
+  seconds: F64,
+) {
+  require now.night < one.issues.size and now.night < other.issues.size
   require one.issues[..now.nights_spelled()] == other.issues[..now.nights_spelled()]
 
-  spec seen = Scene(one, now, seconds)
-  claim identical(seen, Scene { ..Scene(other, now, seconds), neon: seen.neon })
+  spec seen = Scene(seed, sign, one, now, seconds)
+  claim identical(seen, Scene { ..Scene(seed, sign, other, now, seconds), neon: seen.neon })
 }
 
 // Eases from 0 to 1 between two of tonight's hours.

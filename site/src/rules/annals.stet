@@ -2,6 +2,7 @@
 import ./chronicle { Issue }
 import ./statues { Promenade }
 import ./timetable { Instant }
+import ./words { Word }
 
 pub type Annals { pub readonly issues: List<Issue> = [], pub readonly nights: List<Promenade> = [] }
 
@@ -23,6 +24,16 @@ pub fn Annals.follow(edit self, issues: [Issue]) {
 // A night has no call until its word is spelled.
 pub fn Annals.promenade(self, now: Instant) -> Promenade {
   require now.night < @issues.size
+
+  // A word has one statue if it was spelled six or more nights ago, and otherwise none.
+  claim every word: Word {
+    (any statue in result.at_dusk { statue.word == word })
+      == (any night in 0..now.night - 5 { @issues[night].word == word })
+  }
+
+  claim every i, statue in result.at_dusk {
+    every other in result.at_dusk[..i] { other.word != statue.word }
+  }
 
   tonight = @nights[now.night]
   if now.is_spelled() { tonight } else { Promenade { at_dusk: tonight.at_dusk } }

@@ -2,7 +2,7 @@ import ./chronicle { after_nights }
 import ./encounters { encounter }
 import ./timetable { photographed, word_is_spelled }
 import ./traces { Touch, history, standing }
-import ./words { Mark, Word }
+import ./words { Mark }
 
 // A statue's word, and its marks.
 type Likeness = (Word, List<Mark>)

@@ -29,7 +29,7 @@ pub fn Promenade.next(self, issues: [Issue]) -> Promenade {
 
   var at_dusk = @statues()
   if traces.last_removed(issues) is some(relic) {
-    (plinth, statue) = heir(at_dusk, relic)
+    (plinth, statue) = (plinth_for(at_dusk, relic.word), Frozen.of(heir(at_dusk, relic)))
     if plinth < at_dusk.size { at_dusk[plinth] = statue } else { at_dusk.push(statue) }
   }
 
@@ -43,22 +43,22 @@ pub fn Promenade.next(self, issues: [Issue]) -> Promenade {
   Promenade { at_dusk, call }
 }
 
-// The plinth that a relic goes to when it's removed, and the statue that then stands there.
-pub fn heir(statues: [Frozen<Statue>], relic: Trace) -> (Int, Frozen<Statue>) {
-  plinth = statues.find_where(statue => statue.word == relic.word) else statues.size
-  var statue = if plinth < statues.size {
-    statues[plinth].value
-  } else {
-    Statue {
-      word: relic.word,
-      marks: [],
-      waiting_since: relic.night + nights_standing,
-      calls_from: List.filled(Word.all.size, 0),
-    }
+// A word that has no statue yet gets the next plinth.
+pub fn plinth_for(statues: [Frozen<Statue>], word: Word) -> Int {
+  statues.find_where(statue => statue.word == word) else statues.size
+}
+
+// A relic's statue, as it will be once that relic has been removed.
+pub fn heir(statues: [Frozen<Statue>], relic: Trace) -> Statue {
+  var statue = statues.get(plinth_for(statues, relic.word))?.value else Statue {
+    word: relic.word,
+    marks: [],
+    waiting_since: relic.night + nights_standing,
+    calls_from: List.filled(Word.all.size, 0),
   }
 
   for touch in relic.touches { statue.marks = adding(statue.marks, touch) }
-  (plinth, Frozen.of(statue))
+  statue
 }
 
 // A relic can hand down a mark that's older than those that its statue has already.

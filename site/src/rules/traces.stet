@@ -62,33 +62,6 @@ pub fn last_removed(issues: [Issue]) -> Trace? {
   Trace { night, word: issues[night].word, touches: touches(issues[..issues.size - 1], night) }
 }
 
-// Lists the words that have a statue on the promenade, in the order that they first came.
-pub fn statues(issues: [Issue], now: Instant) -> List<Word> {
-  require now.night < issues.size
-  claim every word: Word {
-    result.has(word) == (any night in 0..now.night - 5 { issues[night].word == word })
-  }
-
-  claim every i, word in result { not result[..i].has(word) }
-
-  distinct_words(issues[..nights_cleared(now)])
-}
-
-fn distinct_words(issues: [Issue]) -> List<Word> {
-  claim every word: Word {
-    result.has(word) == (any issue in issues { issue.word == word })
-  }
-
-  claim every i, word in result { not result[..i].has(word) }
-
-  var words = List<Word>()
-  for issue in issues {
-    if not words.has(issue.word) { words.push(issue.word) }
-  }
-
-  words
-}
-
 fn nights_cleared(now: Instant) -> Int { max(now.night + 1 - nights_standing, 0) }
 
 // Lists what later nights have done to one night's trace.

@@ -1,3 +1,4 @@
+import ./annals { Annals }
 import ./timetable { photographed }
 
 pub fn history(words: [Word]) -> List<Issue> {
@@ -31,6 +32,10 @@ test "an encounter reaches back over other nights, and has its own mark" {
 
 test "nothing gets a second hat" {
   expect marks_after([:pear, :hats, :hats]) == [[:hatted], [:hatted], []]
+}
+
+fn statues(issues: [Issue], now: Instant) -> List<Word> {
+  Annals(issues).promenade(now).statues().map(statue => statue.word)
 }
 
 test "a trace is cleared after six nights, and each word gets one statue" {
