@@ -98,9 +98,10 @@ button[aria-pressed="true"]:enabled { background: var(--ink); color: var(--paper
   text-transform: uppercase;
 }
 
-.spread { display: grid; grid-template-columns: minmax(0, 1fr) 26%; gap: 16px 22px; }
+.spread { display: grid; grid-template: auto 1fr / minmax(0, 1fr) 26%; gap: 16px 22px; }
 
 canvas { display: block; width: 100%; aspect-ratio: 5 / 3; background: var(--ink); }
+canvas.portrait { aspect-ratio: 4 / 3; }
 figcaption { padding: 3px 0 8px; font-size: 0.88rem; font-style: italic; }
 
 figure { position: relative; }
@@ -146,7 +147,7 @@ figure { position: relative; }
 .tray button.suggested { box-shadow: inset 0 -5px var(--pencil); }
 .tray button[aria-pressed="true"]:enabled { background: var(--pencil); color: var(--ink); }
 
-.story { min-height: 14rem; padding-bottom: 12px; line-height: 1.32; font-size: 1.03rem; }
+.story { min-height: 17rem; padding-bottom: 12px; line-height: 1.32; font-size: 1.03rem; }
 .story p + p { text-indent: 1.2em; }
 .story p:first-child::first-letter {
   float: left;
@@ -156,14 +157,27 @@ figure { position: relative; }
   line-height: 0.85;
 }
 
-.listings { padding: 0; list-style: none; }
+.standing { min-height: 8.2rem; }
+.listings {
+  display: grid;
+  grid-template-columns: repeat(auto-fill, minmax(15rem, 1fr));
+  column-gap: 22px;
+  padding: 0;
+  list-style: none;
+}
 .listings li { padding: 5px 0; border-top: 1px solid #17151a40; line-height: 1.25; }
 .listings small { float: right; color: var(--faint-ink); }
 .listings i { display: block; }
 
-.column { display: flex; flex-direction: column; }
-.column section { flex: 1; padding-bottom: 10px; }
-.advertisement { padding: 10px; border: 4px double var(--ink); text-align: center; }
+.column { display: flex; flex-direction: column; grid-row: span 2; }
+.advertisement {
+  display: grid;
+  flex: 1;
+  place-content: center;
+  padding: 10px;
+  border: 4px double var(--ink);
+  text-align: center;
+}
 .advertisement b {
   display: block;
   font-family: var(--font-banner);
@@ -219,6 +233,10 @@ button.cover {
   .dateline { order: -1; width: 100%; text-align: center; }
   .headline { height: 2.4em; font-size: 6.6cqw; }
   .story { min-height: 0; }
+  /* The advertisement holds the close-up's place, so the page moves less when a call is reported. */
+  .close-up, .advertisement { width: 100%; max-width: 340px; margin-inline: auto; }
+  .advertisement { aspect-ratio: 8 / 7; }
+  .close-up + .advertisement { display: none; }
   .notice { min-height: 66px; }
   .notice b { display: none; }
   .tray { display: flex; }

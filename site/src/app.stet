@@ -3,6 +3,7 @@ import icons { Icon }
 import widgets/shortcuts { Command }
 import ./archive { BackIssueNotice, LeafButtons }
 import ./classifieds { OtherCities, Vocabulary }
+import ./closeup { CloseUp }
 import ./darkroom { Darkroom }
 import ./letters { Forecast, LetterTray }
 import ./news/edition { dateline }
@@ -86,10 +87,11 @@ view Page() {
           <article class="story">
             for paragraph in newsroom.front_page.paragraphs { <p>{paragraph}</p> }
           </article>
-          <StillStanding/>
+          if newsroom.front_page.close_up is some(caption) { <CloseUp caption={caption}/> }
           // Like any paper, it fills a short column with an advertisement.
-          if newsroom.front_page.listings.size < 5 { <Advertisement/> }
+          <Advertisement/>
         </div>
+        <StillStanding/>
       </div>
     </main>
     <footer class="classifieds">
@@ -115,7 +117,7 @@ view PaceButtons() {
 }
 
 view StillStanding() {
-  <section>
+  <section class="standing">
     <h3>"Still with us"</h3>
     if newsroom.front_page.listings.is_empty() { <p>"Nothing unusual, so far."</p> }
     <ul class="listings">

@@ -3,6 +3,7 @@
 // has no step for.
 import browser
 import ./picture/camera { Camera }
+import ./picture/portrait { Portrait, PortraitCamera }
 import ./picture/scene { Scene }
 import ./rules/annals { Annals }
 import ./rules/chronicle { Issue }
@@ -30,6 +31,9 @@ pub port Darkroom {
   next_mishap() -> Mishap?
   next_negative() -> Negative?
 
+  // It comes with the width to print it at.
+  next_portrait() -> (Portrait, Int)?
+
   // Each pixel has four bytes: red, green, blue and alpha.
   hang_up(pixels: [u8])
 }
@@ -40,6 +44,7 @@ pub data Closed {}
 pub Closed is Darkroom {
   fn next_mishap(self) -> Mishap? { none }
   fn next_negative(self) -> Negative? { none }
+  fn next_portrait(self) -> (Portrait, Int)? { none }
   fn hang_up(self, _pixels: [u8]) {}
 }
 
@@ -51,9 +56,19 @@ task print_negatives {
       Scene(negative.seed, raised_by(negative.seed), Annals(negative.issues), negative.now, 0.0)
     promenade = negative.promenade else whole.promenade
     camera.shoot(Scene { ..whole, traces: negative.traces, promenade })
-    print = canvas.get_context("2d") else panic("a canvas has a 2D context")
-    Darkroom.hang_up(print.get_image_data(0, 0, canvas.width, canvas.height).data.list())
+    dry(canvas)
   }
+
+  while Darkroom.next_portrait() is some((sitter, width)) {
+    canvas = document.create_element("canvas")
+    PortraitCamera.sized(canvas, width).shoot(sitter)
+    dry(canvas)
+  }
+}
+
+fn dry(canvas: HTMLCanvasElement) {
+  print = canvas.get_context("2d") else panic("a canvas has a 2D context")
+  Darkroom.hang_up(print.get_image_data(0, 0, canvas.width, canvas.height).data.list())
 }
 
 // They come a second apart, counting from when the page loads.

@@ -29,12 +29,12 @@ const plain_change = 40
 
 // Something is in sight if it covers this many pixels of a small print, which has 54,000.
 const least_relic_pixels = 100
-const least_mark_pixels = 50
+pub const least_mark_pixels = 50
 
 pub data Print { width: Int, pixels: List<u8> }
 
 // Where a pixel is, in the photograph's own units.
-data Spot { x: F64, y: F64 }
+pub data Spot { x: F64, y: F64 }
 
 pub fn print_all(negatives: [Negative]) -> List<Print> {
   done = Darkroom.hang_up.calls.size
@@ -47,7 +47,17 @@ pub fn print_all(negatives: [Negative]) -> List<Print> {
   List.filled_by(negatives.size, i => Print { width: negatives[i].width, pixels: hung[i] })
 }
 
-fn Print.changes_from(self, other: Print) -> List<Spot> {
+pub fn print_portraits(portraits: [Portrait], width: Int = small_print) -> List<Print> {
+  done = Darkroom.hang_up.calls.size
+  for batch in portraits.chunks(2 * prints_per_load) {
+    for sitter in batch { Darkroom.next_portrait.answer_next((sitter, width)) }
+    open_tab("/", browser: "darkroom").close()
+  }
+
+  Darkroom.hang_up.calls[done..].map(call => Print { width, pixels: call.args.pixels })
+}
+
+pub fn Print.changes_from(self, other: Print) -> List<Spot> {
   unit = frame_width / F64(@width)
   var spots = List<Spot>()
   for pixel in 0..@pixels.size / 4 {

@@ -4,8 +4,9 @@ import time
 import ../rules/annals { Annals }
 import ../rules/chronicle { Issue }
 import ../rules/encounters { encounter }
+import ../rules/statues { Statue }
 import ../rules/timetable { Instant }
-import ../rules/traces { Trace, nights_standing }
+import ../rules/traces { Touch, Trace, nights_standing }
 import ./prose { series }
 import ./stories { story, wording }
 
@@ -27,7 +28,14 @@ const months =
 // Something that's still standing, with what has been done to it.
 pub data Listing { key night: Int, name: Text, state: Text, stay: Text }
 
-pub data Edition { headline: Text, caption: Text, paragraphs: List<Text>, listings: List<Listing> }
+// `close_up` is the second photograph's caption, on a night that has a call.
+pub data Edition {
+  headline: Text,
+  caption: Text,
+  close_up: Text? = none,
+  paragraphs: List<Text>,
+  listings: List<Listing>,
+}
 
 pub fn Edition.new(annals: Annals, now: Instant) -> Edition {
   issues = annals.issues
@@ -48,9 +56,10 @@ pub fn Edition.new(annals: Annals, now: Instant) -> Edition {
   aftermath = news_of(standing, now.night)
   var paragraphs: List<Text> = ["Tonight the sign said {word.text}. {story(word).report}"]
   if not aftermath.is_empty() { paragraphs.push(aftermath) }
-  if annals.promenade(now).call is some(call) {
+  called = annals.promenade(now).call?.statue
+  if called is some(statue) {
     paragraphs.push(
-      "{word.text} also called on the statue of the {story(call.statue.word).relic}, which {wording(word.mark).news}."
+      "{word.text} also called on the statue of the {story(statue.word).relic}, which {wording(word.mark).news}."
     )
   }
 
@@ -61,6 +70,7 @@ pub fn Edition.new(annals: Annals, now: Instant) -> Edition {
   Edition {
     headline: headline(issues, now.night),
     caption: "The city from the promenade, with the sign reading {word.text}.",
+    close_up: called.map(statue => statue_caption(statue.value)),
     paragraphs,
     listings,
   }
@@ -115,12 +125,20 @@ fn news_of(standing: [Trace], night: Int) -> Text {
 fn nights_left(trace: Trace, night: Int) -> Int { trace.night + nights_standing - 1 - night }
 
 fn listing(trace: Trace, night: Int) -> Listing {
-  states = trace.touches.map(touch => wording(touch.mark).state)
   left = nights_left(trace, night)
   Listing {
     night: trace.night,
     name: "The {story(trace.word).relic}",
-    state: if states.is_empty() { "as it came" } else { states.join(", ") },
+    state: state_of(trace.touches),
     stay: if left == 0 { "goes at dawn" } else { left.with_noun("more night", "more nights") },
   }
+}
+
+pub fn statue_caption(statue: Statue) -> Text {
+  "The statue of the {story(statue.word).relic}: {state_of(statue.marks)}."
+}
+
+fn state_of(touches: [Touch]) -> Text {
+  states = touches.map(touch => wording(touch.mark).state)
+  if states.is_empty() { "as it came" } else { states.join(", ") }
 }

@@ -6,6 +6,7 @@ import ./harbor
 import ./motion { frame_height, frame_width }
 import ./neon
 import ./paint { Pen, scratch_pen }
+import ./pencil
 import ./promenade { Figure }
 import ./relics { draw_relics }
 import ./scene { Scene }
@@ -50,25 +51,30 @@ pub fn Camera.sized(canvas: HTMLCanvasElement, width: Int) -> Camera {
 }
 
 // Gives a canvas the photograph's shape, and has its pen draw in the photograph's units.
-fn framed(pen: Pen, width: Int) -> Pen {
+pub fn framed(pen: Pen, width: Int, height: F64 = frame_height) -> Pen {
   pen.canvas.width = width
-  pen.canvas.height = (F64(width) * frame_height / frame_width).round()
-  pen.scale(F64(width) / frame_width, F64(pen.canvas.height) / frame_height)
+  pen.canvas.height = (F64(width) * height / frame_width).round()
+  pen.scale(F64(width) / frame_width, F64(pen.canvas.height) / height)
   pen.line_cap = :round
   pen.line_join = :round
   pen
 }
 
-fn pixels_across(canvas: HTMLCanvasElement) -> Int {
+pub fn pixels_across(canvas: HTMLCanvasElement) -> Int {
   width = canvas.get_bounding_client_rect().width * window.device_pixel_ratio
   width.round().to_int_clamped(100, most_pixels_across)
 }
 
+pub fn Camera.is_usable(self) -> Bool {
+  are_usable(@print, [@plate, @backdrop, @mirror, @retouching])
+}
+
 // A camera has to be replaced once its canvas is resized, or the browser has wiped any of its
 // sheets, as it does when the graphics driver restarts. That undoes what `framed` did to the pen.
-pub fn Camera.is_usable(self) -> Bool {
-  @print.canvas.width == pixels_across(@print.canvas)
-    and [@print, @plate, @backdrop, @mirror, @retouching].all(pen => pen.line_cap == :round)
+pub fn are_usable(print: Pen, sheets: [Pen]) -> Bool {
+  print.canvas.width == pixels_across(print.canvas)
+    and print.line_cap == :round
+    and sheets.all(pen => pen.line_cap == :round)
 }
 
 pub fn Camera.shoot(edit self, scene: Scene) {
@@ -81,6 +87,7 @@ pub fn Camera.shoot(edit self, scene: Scene) {
   @expose(scene)
   halftone.print(@print, @plate.canvas, @screen)
   lay(@retouching, @print)
+  pencil.ring_statue(@print, scene)
   neon.draw_burning_tubes(@print, scene)
 }
 

@@ -56,6 +56,8 @@ table changes(mark: Mark) -> List<Change> {
 }
 
 const hat_size = 0.42
+const hat_spacing = 24.0
+const twins_apart = 58.0
 
 // A hat that's being shown off is at least this big in the photograph, however small its wearer.
 const least_new_hat = 0.55
@@ -75,17 +77,13 @@ pub fn draw_marked(
   base: Finish,
   seconds: F64,
 ) {
-  outfit: Outfit = markings
-    .filter(marking => marking.depth > 0.0)
-    .flat_map(
-      marking => changes(marking.mark).map(change => (change, marking.depth, marking.emphasis))
-    )
+  outfit = outfit_of(markings)
   parting = depth_of(outfit, :double)
   sides: List<F64> = if parting > 0.0 { [1.0, -1.0] } else { [0.0] }
   for side in sides {
     aside(pen, () => {
       pen.scale(size, size)
-      pen.translate(side * parting * 58.0, -relic.foot)
+      pen.translate(side * parting * twins_apart, -relic.foot)
       for (change, depth, _) in outfit { strike_pose(pen, relic, change, depth, seconds) }
       for (change, depth, emphasis) in outfit {
         :turn(degrees) = change else continue
@@ -99,6 +97,39 @@ pub fn draw_marked(
       draw_dressed(pen, relic, size, outfit, finish_of(outfit, base), seconds)
     })
   }
+}
+
+fn outfit_of(markings: [Marking]) -> Outfit {
+  markings
+    .filter(marking => marking.depth > 0.0)
+    .flat_map(
+      marking => changes(marking.mark).map(change => (change, marking.depth, marking.emphasis))
+    )
+}
+
+// The room that it needs at size 1: to either side of its foot, and above it.
+pub fn extent(relic: Sprite, markings: [Marking]) -> (F64, F64) {
+  var reach = 150.0, height = relic.foot + 112.0, pile = relic.foot - relic.crown.1 + 54.0
+  var across = 1.0, up = 1.0, sideways = 0.0, upward = 0.0
+  for (change, depth, _) in outfit_of(markings) {
+    match change {
+      :stretch(wider, taller) => {
+        across *= blend(1.0, wider, depth)
+        up *= blend(1.0, taller, depth)
+      }
+      :behind(_) => height += 16.0 * depth
+      :on_top(_) => pile += hat_spacing * depth
+      :turn(_) | :dance => {
+        reach += 30.0 * depth
+        upward += 24.0 * depth
+      }
+      :lift => upward += 42.0 * depth
+      :double => sideways += twins_apart * depth
+      else => {}
+    }
+  }
+
+  (reach * across + sideways, max(height, pile) * up + upward * max(up, 1.0))
 }
 
 fn depth_of(outfit: Outfit, wanted: Change) -> F64 {
@@ -185,7 +216,7 @@ fn draw_dressed(pen: Pen, relic: Sprite, size: F64, outfit: Outfit, finish: Fini
         turn(pen, relic, -upending(outfit))
         fit = blend(hat_size, max(hat_size, least_new_hat / size), emphasis)
         sprite.stand(pen, relic.crown.0, pile_y, fit * depth, seconds, finish: tint)
-        pile_y -= 24.0 * depth
+        pile_y -= hat_spacing * depth
       }
       else => {}
     })

@@ -87,7 +87,7 @@ fn marking(scene: Scene, trace: Trace, touch: Touch) -> Marking {
 
 // Some marks leave little of a relic to see, so they let up by this much while it shows off
 // another.
-table respite(mark: Mark) -> F64 {
+pub table respite(mark: Mark) -> F64 {
   :faded               => 0.7
   :shrunken or :melted => 0.4
   else                 => 0.0

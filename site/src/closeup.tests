@@ -1,0 +1,159 @@
+import test_tabs { BrowserTab, css, wait }
+import ./app { open_still, text_of }
+import ./darkroom { Closed, Darkroom, least_mark_pixels, print_portraits, statue_of }
+import ./picture/promenade { plinth_x, plinth_y }
+import ./picture/scene { Scene, scene_after }
+import ./rules/chronicle { after_nights }
+import ./rules/statues { Call, Promenade }
+import ./rules/timetable { marks_begin, photograph_is_taken }
+import ./rules/words { Mark, Word }
+
+with test_tabs, Darkroom = Closed {}
+
+fn first_city(number: Int, ms: Int = photograph_is_taken) -> Scene {
+  scene_after(after_nights(1, number).issues.map(issue => issue.word), ms: ms)
+}
+
+fn close_up(scene: Scene) -> Portrait { portrait.of_call(scene) else panic("there's a call") }
+
+pub fn shows(tab: BrowserTab, canvas: Str, sitter: Portrait) -> Bool {
+  width = tab.attribute(css(canvas), "width")?.to_int() else panic("the canvas has been sized")
+  print_portraits([sitter], width: width)[0].is_shown(tab, css(canvas))
+}
+
+pub fn shows_call(tab: BrowserTab, number: Int) -> Bool {
+  shows(tab, "#close-up", close_up(first_city(number)))
+}
+
+pub fn is_penciled(tab: BrowserTab, x: F64, y: F64) -> Bool {
+  zoom = tab.bounding_box(css("#photograph")).width / 1200.0
+  pixel = tab.color_at(css("#photograph"), x * zoom, y * zoom)
+  pixel.b > 200 and pixel.r < 110
+}
+
+fn ringed_plinths(tab: BrowserTab) -> List<Int> {
+  List
+    .filled_by(31, plinth => plinth)
+    .filter(plinth => is_penciled(tab, plinth_x(plinth), plinth_y + 19.5))
+}
+
+test "nothing is picked out or shown close up until the word is spelled" {
+  set_time_limit(120s)
+  tab = open_still([after_nights(1, 7)])
+  tab.set_reduced_motion(false)
+  tab.reload()
+  wait(4s)
+  expect tab.count(css("#close-up")) == 0 and ringed_plinths(tab) == []
+  expect not text_of(tab, ".column").contains("statue")
+
+  wait(2s)
+  expect text_of(tab, "#close-up-caption") == "The statue of the cloud: haloed, doubled."
+  expect ringed_plinths(tab) == [0]
+
+  // The statue is seen to get its mark.
+  tab.click("Pause")
+  wait(250ms)
+  expect shows(tab, "#close-up", close_up(first_city(7, ms: marks_begin)))
+    and not shows_call(tab, 7)
+  tab.click("Hurry")
+  wait(3s)
+  tab.click("Pause")
+  wait(250ms)
+  expect shows_call(tab, 7)
+}
+
+test "each back issue has its own call, or none" {
+  set_time_limit(120s)
+  tab = open_still([after_nights(1, 10)])
+  for (number, plinth, caption) in [
+    (10, 1, "The statue of the moon: netted, doubled, askew."),
+    (9, 0, "The statue of the cloud: doubled, frozen, clawed."),
+    (8, 0, "The statue of the cloud: haloed, doubled, frozen."),
+  ] {
+    wait(500ms)
+    expect text_of(tab, "#close-up-caption") == caption and ringed_plinths(tab) == [plinth]
+    expect shows_call(tab, number)
+    tab.press("left")
+  }
+
+  tab.press("left")
+  wait(500ms)
+  expect tab.count(css("#close-up")) == 0 and ringed_plinths(tab) == []
+}
+
+test "NOON has no close-up, if the only statue has a halo already" {
+  tab = open_still([after_nights(1, 6)])
+  for letter in ["N of GRAND", "O 2 of METROPOLITAN", "O of HOTEL", "N of AND"] {
+    tab.click(css(".sign-buttons [aria-label='{letter}']"))
+  }
+
+  tab.click("Next night")
+  wait(500ms)
+  expect text_of(tab, "#caption").ends_with("reading NOON.")
+  expect tab.count(css("#close-up")) == 0 and ringed_plinths(tab) == []
+}
+
+test "the close-up comes back after the browser has wiped it" {
+  set_time_limit(120s)
+  Darkroom.next_mishap.answer_next(:wiped_canvases)
+  tab = open_still([after_nights(1, 10)])
+  wait(2s)
+  expect shows_call(tab, 10)
+}
+
+// Lists the close-ups in which the new mark can't be seen, or little of the statue can, or the
+// frame cuts something off. The mark is measured by taking it away, and leaving the camera where it
+// was.
+fn poor_close_ups(sitters: [Portrait]) -> List<Portrait> {
+  marked = print_portraits(sitters)
+  unmarked = print_portraits(sitters.map(sitter => {
+    Portrait { ..sitter, markings: sitter.markings[..sitter.markings.size - 1] }
+  }))
+
+  backdrop = print_portraits([Portrait { word: :moon, markings: [], size: 0.0 }])[0]
+  var poor = List<Portrait>()
+  for i, sitter in sitters {
+    statue = marked[i].changes_from(backdrop).filter(spot => spot.y < 900.0 - 80.0 * sitter.size)
+    if marked[i].changes_from(unmarked[i]).size < least_mark_pixels
+        or statue.size < 400
+        or statue.any(spot => spot.y < 4.0 or not (4.0 <= spot.x < 1196.0)) {
+      poor.push(sitter)
+    }
+  }
+
+  poor
+}
+
+test "every call of the first city's first 180 nights is plain in its close-up" {
+  set_time_limit(240s)
+  words = after_nights(1, 180).issues.map(issue => issue.word)
+  first = 7 + 58 * each(0..3)
+  expect poor_close_ups(List.filled_by(58, i => close_up(scene_after(words[..first + i])))) == []
+}
+
+// The close-up of a statue that has these marks, and is getting the last of them.
+fn getting(word: Word, marks: [Mark]) -> Portrait {
+  var statue = statue_of(word, marks)
+  call = Call { plinth: 0, statue: Frozen.of(statue) }
+  _ = statue.marks.pop()
+  promenade = Promenade { at_dusk: [Frozen.of(statue)], call }
+  close_up(Scene { ..scene_after([:hand]), promenade })
+}
+
+test "so is every mark on the slightest statues, however little is left of them" {
+  set_time_limit(240s)
+  (word, worn) = each(
+    (Word.kites, [Mark.shrunken, :faded]),
+    (Word.broom, [Mark.shrunken, :melted]),
+    (Word.gale, [Mark.nibbled, :sooty]),
+    (Word.fog, [Mark.swollen, :doubled]),
+  )
+  marks = Mark.all.filter(mark => not worn.has(mark))
+  expect poor_close_ups(marks.map(mark => getting(word, worn.list() + [mark]))) == []
+}
+
+test "every word's statue fits its close-up, in the bulkiest outfits" {
+  set_time_limit(240s)
+  outfit = each([Mark.swollen, :hatted, :hoisted], [Mark.doubled, :swollen, :askew])
+  expect poor_close_ups(Word.all.map(word => getting(word, outfit))) == []
+}
