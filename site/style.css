@@ -52,6 +52,22 @@ button {
 button:hover:enabled { background: #17151a18; }
 button[aria-pressed="true"]:enabled { background: var(--ink); color: var(--paper); }
 
+/* Words or a picture that can be tapped, and look as they did. */
+button.plain, .lines button {
+  display: block;
+  width: 100%;
+  height: auto;
+  padding: 0;
+  border: 0;
+  color: inherit;
+  font: inherit;
+  letter-spacing: inherit;
+  text-align: left;
+  text-transform: none;
+  white-space: normal;
+}
+.listings b, .seen button, .lines b { text-decoration: underline dotted; text-underline-offset: 3px; }
+
 .masthead {
   display: grid;
   grid-template-columns: 10rem 1fr 10rem;
@@ -105,8 +121,10 @@ canvas.portrait { aspect-ratio: 4 / 3; }
 figcaption { padding: 3px 0 8px; font-size: 0.88rem; font-style: italic; }
 
 figure { position: relative; }
-.sign-buttons { position: absolute; top: 0; width: 100%; aspect-ratio: 5 / 3; }
-.sign-buttons button {
+.sign-buttons, .statue-buttons { position: absolute; top: 0; width: 100%; aspect-ratio: 5 / 3; }
+.statue-buttons { pointer-events: none; }
+.statue-buttons button { bottom: 0; height: max(12%, 36px); pointer-events: auto; }
+.sign-buttons button, .statue-buttons button {
   position: absolute;
   min-width: 0;
   min-height: 0;
@@ -115,8 +133,11 @@ figure { position: relative; }
   border-radius: 5px;
   font-size: 0;
 }
-.sign-buttons button:hover:enabled { border-color: var(--paper); background: #ffffff20; }
-.sign-buttons button:focus-visible { outline: 3px solid var(--paper); }
+:is(.sign-buttons, .statue-buttons) button:hover:enabled {
+  border-color: var(--paper);
+  background: #ffffff20;
+}
+:is(.sign-buttons, .statue-buttons) button:focus-visible { outline: 3px solid var(--paper); }
 .sign-buttons button.suggested { border-bottom-color: var(--pencil); border-radius: 0; }
 .sign-buttons button[aria-pressed="true"]:enabled {
   border-color: var(--pencil);
@@ -165,7 +186,8 @@ figure { position: relative; }
   padding: 0;
   list-style: none;
 }
-.listings li { padding: 5px 0; border-top: 1px solid #17151a40; line-height: 1.25; }
+.listings button { padding: 5px 0; }
+.listings li { border-top: 1px solid #17151a40; line-height: 1.25; }
 .listings small { float: right; color: var(--faint-ink); }
 .listings i { display: block; }
 
@@ -198,6 +220,9 @@ figure { position: relative; }
   color: var(--faint-ink);
   letter-spacing: 0.1em;
 }
+.vocabulary li { margin: 0; break-inside: avoid; line-height: 26px; }
+.vocabulary button { min-height: 0; }
+.hint { color: var(--faint-ink); font-size: 0.88rem; font-style: italic; }
 .vocabulary .seen { color: var(--red-ink); font-weight: 700; }
 .papers { margin: 0 0 8px; padding-left: 1.3em; }
 .papers a { color: inherit; }
@@ -226,6 +251,45 @@ button.cover {
 }
 .cover small { color: var(--red-ink); }
 
+dialog.file {
+  width: min(560px, 94vw);
+  max-width: none;
+  max-height: 94dvh;
+  /* It hangs from the top, so that its arrows stay put as one file follows another. */
+  margin-top: 3dvh;
+  padding: 0 clamp(10px, 3vw, 20px) 14px;
+  background: var(--paper);
+  color: var(--ink);
+  overscroll-behavior: contain;
+  scroll-padding-top: 60px;
+}
+.file > * { margin-block: 0; }
+.file header { position: sticky; z-index: 1; top: 0; padding-top: 10px; background: var(--paper); }
+.file h2 { font-size: 1.35rem; }
+.file figure {
+  display: grid;
+  grid-template-columns: auto minmax(0, 72dvh) auto;
+  gap: 0 5px;
+  align-items: center;
+  justify-content: center;
+  padding-top: 10px;
+}
+.file figure button { min-height: 44px; padding: 0 6px; }
+.file figcaption { grid-column: 1 / -1; font-size: 1rem; text-align: center; }
+.no-statue { padding: 24px 0; font-style: italic; text-align: center; }
+.lines { padding: 0; list-style: none; }
+.lines li { margin: 0; }
+.lines button {
+  display: flex;
+  gap: 10px;
+  justify-content: start;
+  min-height: 40px;
+  padding: 4px 0;
+  border-top: 1px solid #17151a40;
+  line-height: 1.2;
+}
+.lines b { flex: none; min-width: 4.4em; color: var(--red-ink); }
+
 @media (max-width: 860px) {
   .masthead, .spread, .classifieds { grid-template-columns: minmax(0, 1fr); }
   .ear { display: none; }
@@ -241,4 +305,5 @@ button.cover {
   .notice b { display: none; }
   .tray { display: flex; }
   button { min-height: 36px; }
+  .vocabulary li { line-height: 36px; }
 }

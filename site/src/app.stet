@@ -6,6 +6,7 @@ import ./classifieds { OtherCities, Vocabulary }
 import ./closeup { CloseUp }
 import ./darkroom { Darkroom }
 import ./letters { Forecast, LetterTray }
+import ./morgue { OpenFile }
 import ./news/edition { dateline }
 import ./newsroom
 import ./photograph { Photograph }
@@ -33,7 +34,7 @@ claim never uses Library.city except [
 // Everything that's saved goes through one function, which files the city that's open.
 claim never uses Storage.set except [newsroom.save]
 
-type Shortcut = earlier | later | pause | hurry | next_night
+type Shortcut = earlier | later | pause | hurry | next_night | files
 
 const commands: List<Command<Shortcut>> = [
   Command { id: :earlier, label: "Earlier issue", keys: "left" },
@@ -41,6 +42,7 @@ const commands: List<Command<Shortcut>> = [
   Command { id: :pause, label: "Pause", keys: "p" },
   Command { id: :hurry, label: "Hurry", keys: "h" },
   Command { id: :next_night, label: "Next night", keys: "n" },
+  Command { id: :files, label: "The words’ files", keys: "f" },
 ]
 
 var listener = shortcuts.Listener()
@@ -54,6 +56,7 @@ fn obey(key: KeyEvent) {
     :pause => newsroom.toggle_pace(:paused)
     :hurry => newsroom.toggle_pace(:hurried)
     :next_night => newsroom.next_night()
+    :files => Window.focus_match(".vocabulary button", 0)
   }
 }
 
@@ -72,7 +75,9 @@ view Page() {
       <PaceButtons/>
     </div>
     <main>
-      <h2 class="headline" aria-live="polite"><span>{newsroom.front_page.headline}</span></h2>
+      <h2 id="headline" class="headline" tabindex="-1" aria-live="polite">
+        <span>{newsroom.front_page.headline}</span>
+      </h2>
       <div class="spread">
         <div>
           <Photograph/>
@@ -87,7 +92,7 @@ view Page() {
           <article class="story">
             for paragraph in newsroom.front_page.paragraphs { <p>{paragraph}</p> }
           </article>
-          if newsroom.front_page.close_up is some(caption) { <CloseUp caption={caption}/> }
+          if newsroom.promenade.call is some(call) { <CloseUp statue={call.statue.value}/> }
           // Like any paper, it fills a short column with an advertisement.
           <Advertisement/>
         </div>
@@ -99,6 +104,7 @@ view Page() {
       <OtherCities/>
       <section><h3>"For typists"</h3><shortcuts.Sheet commands={commands}/></section>
     </footer>
+    if newsroom.file is some(file) { <OpenFile file={file}/> }
   </div>
 }
 
@@ -122,7 +128,11 @@ view StillStanding() {
     if newsroom.front_page.listings.is_empty() { <p>"Nothing unusual, so far."</p> }
     <ul class="listings">
       for listing in newsroom.front_page.listings {
-        <li><b>{listing.name}</b>" "<small>{listing.stay}</small>" "<i>{listing.state}</i></li>
+        <li>
+          <button class="plain" on.click={newsroom.open_file(listing.word)}>
+            <b>{listing.name}</b>" "<small>{listing.stay}</small>" "<i>{listing.state}</i>
+          </button>
+        </li>
       }
     </ul>
   </section>

@@ -36,24 +36,25 @@ test "a kept letter's night doesn't go by behind the rack" {
   expect text_of(tab, ".dateline").starts_with("No. 1 ") and notice(tab).starts_with("Keeping B,")
 }
 
-type Distraction = back_issue | rack | another_tab
+type Distraction = back_issue | rack | file | another_tab
 
 test "the night waits while it's out of sight, at any pace, and then goes on" {
   set_time_limit(480s)
-  distraction = each(Distraction.back_issue, :rack, :another_tab)
+  distraction = each(Distraction.back_issue, :rack, :file, :another_tab)
   tab = open_paper()
   tab.store(:local, "library", saved_text([after_nights(1, 2)]))
   if each(none, "Hurry", "Next night") is some(button) { tab.click(button) }
   match distraction {
     :back_issue => tab.click("Earlier issue")
     :rack => tab.click("Back issues")
+    :file => tab.click("RAIN")
     :another_tab => tab.hide()
   }
 
   wait(5s)
   match distraction {
     :back_issue => tab.click("Back to tonight")
-    :rack => tab.press("escape")
+    :rack | :file => tab.press("escape")
     :another_tab => tab.show()
   }
 

@@ -11,10 +11,15 @@ pub view Vocabulary() {
 
   <section>
     <h3 id="tally">"Words on record: {@seen.size} of {@words.size}"</h3>
+    if not @seen.is_empty() {
+      <p class="hint">"Tap a word, a statue or a relic to see its file."</p>
+    }
     <ul class="vocabulary">
       for word in @words {
         if @seen.has(word) {
-          <li class="seen">{word.text}</li>
+          <li class="seen">
+            <button class="plain" on.click={newsroom.open_file(word)}>{word.text}</button>
+          </li>
         } else {
           <li>"{word.text[..1]}{"·".repeat(word.text.size - 1)}"</li>
         }

@@ -1,7 +1,9 @@
 // The small photographs of statues.
 import browser
+import ./news/edition { statue_caption }
 import ./newsroom
 import ./picture/portrait { Portrait, PortraitCamera }
+import ./rules/statues { Statue }
 
 // Keeps a canvas showing its subject, for as long as it's on the page.
 pub fn sit_for(canvas: HTMLCanvasElement, subject: fn() -> Portrait?) {
@@ -17,15 +19,17 @@ pub fn sit_for(canvas: HTMLCanvasElement, subject: fn() -> Portrait?) {
   }
 }
 
-pub view CloseUp(caption: Str) {
+pub view CloseUp(statue: Statue) {
   <figure class="close-up">
-    <canvas
-      id="close-up"
-      class="portrait"
-      role="img"
-      aria-labelledby="close-up-caption"
-      on.mount={await sit_for(element, () => portrait.of_call(newsroom.scene()))}
-    ></canvas>
-    <figcaption id="close-up-caption">{caption}</figcaption>
+    <button class="plain" on.click={newsroom.open_file(statue.word)}>
+      <canvas
+        id="close-up"
+        class="portrait"
+        role="img"
+        aria-labelledby="close-up-caption"
+        on.mount={await sit_for(element, () => portrait.of_call(newsroom.scene()))}
+      ></canvas>
+    </button>
+    <figcaption id="close-up-caption">{statue_caption(statue)}</figcaption>
   </figure>
 }

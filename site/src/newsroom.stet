@@ -5,12 +5,14 @@ import ./news/edition { Edition }
 import ./picture/scene { Scene }
 import ./rules/annals { Annals }
 import ./rules/chronicle { Chronicle }
+import ./rules/files { file_on }
 import ./rules/library { Library }
 import ./rules/signs { first_seed }
 import ./rules/timetable {
   Instant, morning_begins, night_length, photograph_is_taken, photographed, stutter_begins,
   word_is_spelled,
 }
+import ./rules/words { Word }
 
 // A hidden tab gets no frames, and the city waits for it.
 const longest_frame_ms = 250
@@ -47,6 +49,7 @@ pub var dropped: List<Int> = []
 // The night that's being read about, if it isn't tonight.
 pub var back_issue: Int? = none
 pub var is_rack_open = false
+var looked_up: Word? = none
 
 live now = @back_issue.map(photographed) else Instant { night: @chronicle.tonight(), ms: @ms }
 
@@ -58,6 +61,10 @@ pub live press_time = if @now.is_spelled() {
 }
 
 pub live front_page = Edition(@annals, @press_time)
+pub live promenade = @annals.promenade(@press_time)
+
+// The file that's open.
+pub live file = if @looked_up is some(word) { file_on(word, @annals, @press_time) } else { none }
 
 fn opening_city() -> Chronicle { @saved.value.city(@seed) }
 
@@ -88,10 +95,14 @@ pub fn open_issue(night: Int) {
   @back_issue = if night < @chronicle.tonight() { night } else { none }
   @nights_to_rush = 0
   close_rack()
+  close_file()
 }
 
 pub fn open_rack() { @is_rack_open = true }
 pub fn close_rack() { @is_rack_open = false }
+
+pub fn open_file(word: Word) { @looked_up = word }
+pub fn close_file() { @looked_up = none }
 
 pub fn leaf(nights: Int) { open_issue(max(@now.night + nights, 0)) }
 
@@ -125,7 +136,7 @@ task keep_time {
 
 fn pass(elapsed_ms: Int) {
   @seconds += F64(elapsed_ms) / 1000.0
-  if @back_issue is not none or @is_rack_open { return }
+  if @back_issue is not none or @is_rack_open or @file is not none { return }
   later = @ms + elapsed_ms * speed()
   if @ms < word_is_spelled and later >= stutter_begins { @last_stutter = @seconds }
   if later < night_length { @ms = later } else { begin_next_night() }
@@ -177,6 +188,9 @@ fn follow_other_tab() {
   promised = copy @chronicle.tomorrow
   if @chronicle.catch_up(@saved.value.city(@chronicle.seed)) { start_night() }
   if @chronicle.tomorrow != promised { @dropped = [] }
+
+  // Its word may not be on record in the other tab's history.
+  if @file is none { close_file() }
 }
 
 task follow_address {

@@ -1,6 +1,7 @@
 // The living photograph.
 import browser
 import ./letters { SignButtons }
+import ./morgue { StatueButtons }
 import ./newsroom
 import ./picture/camera { Camera }
 
@@ -34,6 +35,7 @@ pub view Photograph() {
       on.mount={await film(element)}
     ></canvas>
     if newsroom.back_issue is none { <SignButtons/> }
+    <StatueButtons/>
     <figcaption id="caption">{newsroom.front_page.caption}</figcaption>
   </figure>
 }

@@ -4,9 +4,11 @@ import time
 import ../rules/annals { Annals }
 import ../rules/chronicle { Issue }
 import ../rules/encounters { encounter }
+import ../rules/files { Line }
 import ../rules/statues { Statue }
 import ../rules/timetable { Instant }
 import ../rules/traces { Touch, Trace, nights_standing }
+import ../rules/words { Word }
 import ./prose { series }
 import ./stories { story, wording }
 
@@ -26,16 +28,9 @@ const months =
   "January February March April May June July August September October November December"
 
 // Something that's still standing, with what has been done to it.
-pub data Listing { key night: Int, name: Text, state: Text, stay: Text }
+pub data Listing { key night: Int, word: Word, name: Text, state: Text, stay: Text }
 
-// `close_up` is the second photograph's caption, on a night that has a call.
-pub data Edition {
-  headline: Text,
-  caption: Text,
-  close_up: Text? = none,
-  paragraphs: List<Text>,
-  listings: List<Listing>,
-}
+pub data Edition { headline: Text, caption: Text, paragraphs: List<Text>, listings: List<Listing> }
 
 pub fn Edition.new(annals: Annals, now: Instant) -> Edition {
   issues = annals.issues
@@ -56,8 +51,7 @@ pub fn Edition.new(annals: Annals, now: Instant) -> Edition {
   aftermath = news_of(standing, now.night)
   var paragraphs: List<Text> = ["Tonight the sign said {word.text}. {story(word).report}"]
   if not aftermath.is_empty() { paragraphs.push(aftermath) }
-  called = annals.promenade(now).call?.statue
-  if called is some(statue) {
+  if annals.promenade(now).call?.statue is some(statue) {
     paragraphs.push(
       "{word.text} also called on the statue of the {story(statue.word).relic}, which {wording(word.mark).news}."
     )
@@ -70,7 +64,6 @@ pub fn Edition.new(annals: Annals, now: Instant) -> Edition {
   Edition {
     headline: headline(issues, now.night),
     caption: "The city from the promenade, with the sign reading {word.text}.",
-    close_up: called.map(statue => statue_caption(statue.value)),
     paragraphs,
     listings,
   }
@@ -128,6 +121,7 @@ fn listing(trace: Trace, night: Int) -> Listing {
   left = nights_left(trace, night)
   Listing {
     night: trace.night,
+    word: trace.word,
     name: "The {story(trace.word).relic}",
     state: state_of(trace.touches),
     stay: if left == 0 { "goes at dawn" } else { left.with_noun("more night", "more nights") },
@@ -136,6 +130,22 @@ fn listing(trace: Trace, night: Int) -> Listing {
 
 pub fn statue_caption(statue: Statue) -> Text {
   "The statue of the {story(statue.word).relic}: {state_of(statue.marks)}."
+}
+
+// Says what a line of a word's file records.
+pub fn line_text(word: Word, line: Line) -> Text {
+  var sentences = List<Text>()
+  if line.by == word { sentences.push("The sign said {word.text}.") }
+  if line.on_relic is some(mark) {
+    which = if line.by == word { "an earlier" } else { "the" }
+    sentences.push("{line.by.text} marked {which} {story(word).relic}: {wording(mark).state}.")
+  }
+
+  if line.on_statue is some(mark) {
+    sentences.push("{line.by.text} called on the statue: {wording(mark).state}.")
+  }
+
+  sentences.join(" ")
 }
 
 fn state_of(touches: [Touch]) -> Text {

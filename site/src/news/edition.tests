@@ -1,6 +1,5 @@
 import ../rules/timetable { photographed, word_is_spelled }
 import ../rules/traces { history }
-import ../rules/words { Word }
 
 fn edition_after(words: [Word]) -> Edition {
   Edition(Annals(history(words)), photographed(words.size - 1))

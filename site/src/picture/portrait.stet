@@ -1,5 +1,6 @@
 // Photographs one statue close up, for the front page or for its word's file.
 import browser
+import ../art/sprite { Finish }
 import ../rules/statues { Statue }
 import ../rules/words { Word }
 import ./camera { framed, pixels_across }
@@ -7,7 +8,7 @@ import ./halftone
 import ./marks { Marking, extent }
 import ./motion { blend, frame_width }
 import ./paint { Pen, aside, glow, gray, scratch_pen, white }
-import ./promenade { draw_statue }
+import ./promenade { draw_statue, marble }
 import ./relics { respite }
 import ./scene { Scene }
 import ./staging { staging }
@@ -20,6 +21,9 @@ const plinth_shown = 80.0
 
 // The camera comes no closer than this, so that a shrunken statue still looks small on its plinth.
 const closest = 4.6
+
+// From this close, the marble shows all of its carving.
+const carved = Finish { ..marble, grayness: 0.9, amount: 0.3 }
 
 pub data Portrait { word: Word, markings: List<Marking>, size: F64 }
 
@@ -76,12 +80,12 @@ pub fn PortraitCamera.sized(canvas: HTMLCanvasElement, width: Int) -> PortraitCa
 pub fn PortraitCamera.is_usable(self) -> Bool { camera.are_usable(@print, [@plate]) }
 
 pub fn PortraitCamera.shoot(self, portrait: Portrait) {
-  @plate.fill_style = gray(0.17).css()
+  @plate.fill_style = gray(0.2).css()
   @plate.fill_rect(0, 0, frame_width, portrait_height)
   glow(@plate, frame_width / 2.0, portrait_height / 2.0, 760.0, white, 0.3)
   aside(@plate, () => {
     @plate.translate(frame_width / 2.0, portrait_height - plinth_shown * portrait.size)
-    draw_statue(@plate, portrait.word, portrait.markings, portrait.size)
+    draw_statue(@plate, portrait.word, portrait.markings, portrait.size, carved)
   })
 
   halftone.print(@print, @plate.canvas, @screen)

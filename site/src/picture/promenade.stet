@@ -22,7 +22,7 @@ const widest_reach = 68.0
 // A statue keeps the pose that its relic had at this second, when a dancer is in mid-step.
 const sitting = 0.4
 
-const marble = Finish { tint: color(0.84, 0.81, 0.73), amount: 0.75 }
+pub const marble = Finish { tint: color(0.84, 0.81, 0.73), amount: 0.75 }
 
 // Striding twelve plinths at a time spreads the statues out, and reaches each plinth once.
 pub fn plinth_x(index: Int) -> F64 {
@@ -123,7 +123,7 @@ pub fn retouch(pen: Pen, painted: [Figure], wanted: [Figure]) {
       if changed.all(other => (other - x).abs() > 2.0 * widest_reach) { continue }
       faintly(pen, figure.opacity, () => {
         pen.translate(x, plinth_y)
-        draw_statue(pen, figure.word, figure.markings.map(at_a_distance), statue_size)
+        draw_statue(pen, figure.word, figure.markings.map(at_a_distance), statue_size, marble)
       })
     }
   })
@@ -136,8 +136,8 @@ fn at_a_distance(marking: Marking) -> Marking {
 }
 
 // Draws it on its plinth, with the middle of its foot at the origin.
-pub fn draw_statue(pen: Pen, word: Word, markings: [Marking], size: F64) {
+pub fn draw_statue(pen: Pen, word: Word, markings: [Marking], size: F64, stone: Finish) {
   pen.fill_style = color(0.52, 0.5, 0.46).css()
   pen.fill_rect(-60.0 * size, 0, 120.0 * size, 80.0 * size)
-  draw_marked(pen, staging(word).relic, size, markings, marble, sitting)
+  draw_marked(pen, staging(word).relic, size, markings, stone, sitting)
 }
