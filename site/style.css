@@ -227,7 +227,7 @@ figure { position: relative; }
 .papers { margin: 0 0 8px; padding-left: 1.3em; }
 .papers a { color: inherit; }
 .classifieds form { flex-flow: row; }
-.classifieds input { min-width: 0; min-height: 30px; padding-block: 0; background: none; }
+.classifieds input, .finder input { min-width: 0; min-height: 30px; padding-block: 0; background: none; }
 
 dialog.rack {
   width: min(1000px, 94vw);
@@ -236,6 +236,10 @@ dialog.rack {
   background: var(--paper);
   color: var(--ink);
 }
+.finder { display: flex; flex-flow: row wrap; gap: 5px; align-items: center; margin-block: 8px; }
+.finder input { width: 9rem; }
+.finder button { margin: 0; }
+.finder p { color: var(--red-ink); }
 .covers { display: grid; grid-template-columns: repeat(auto-fill, minmax(250px, 1fr)); gap: 6px; }
 button.cover {
   display: flex;

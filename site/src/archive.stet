@@ -56,6 +56,7 @@ view Rack(on.close) {
         <button on.click={on.close()}>"Close"</button>
       </div>
     </header>
+    <IssueFinder/>
     if @printed == 0 {
       <p>"This is our first issue. It will be filed here in the morning."</p>
     }
@@ -65,6 +66,36 @@ view Rack(on.close) {
       }
     </div>
   </dialog.Dialog>
+}
+
+view IssueFinder() {
+  var typed = ""
+  var is_refused = false
+
+  fn find() {
+    night = newsroom.chronicle.night_numbered(@typed) else {
+      @is_refused = true
+      return
+    }
+
+    newsroom.open_issue(night)
+  }
+
+  <form class="finder" on.submit={find()}>
+    <input
+      aria-label="Issue number"
+      placeholder="Issue number"
+      inputmode="numeric"
+      value={edit @typed}
+      on.input={@is_refused = false}
+    />
+    <button>"Open"</button>
+    <p role="alert">
+      if @is_refused {
+        "We have no such issue. Ask for a number from 1 to {newsroom.chronicle.issues.size}."
+      }
+    </p>
+  </form>
 }
 
 view Cover(night: Int, ...button) {

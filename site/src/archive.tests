@@ -1,4 +1,4 @@
-import test_tabs { becomes_true, css, wait }
+import test_tabs { BrowserTab, becomes_true, css, wait }
 import ./app { open_paper, open_still, sign_reads, step_through, text_of }
 import ./darkroom { Closed, Darkroom, print_for, shows_last_mark }
 import ./letters { notice }
@@ -150,4 +150,34 @@ test "the keys pause, step and leaf, and stop at either end" {
   expect text_of(tab, ".dateline").starts_with("No. 1 ")
   for _ in 0..3 { tab.press("right") }
   expect text_of(tab, ".dateline").starts_with("No. 2 ")
+}
+
+fn ask_for(tab: BrowserTab, number: Str) {
+  tab.type("Issue number", number)
+  tab.press_in("Issue number", "enter")
+}
+
+test "a saved city has its calls, and the rack opens any of its issues by number" {
+  set_time_limit(240s)
+  tab = open_still([after_nights(1, 420)])
+  expect text_of(tab, ".story").contains("PEAR also called on the statue of the eel")
+  expect text_of(tab, "#close-up-caption") == "The statue of the eel: nibbled, asleep, swollen."
+
+  tab.click("Back issues")
+  ask_for(tab, "150")
+  expect text_of(tab, ".dateline").starts_with("No. 150 ") and tab.count(css(".rack")) == 0
+  expect text_of(tab, "#close-up-caption")
+    == "The statue of the flower: haloed, electrified, in a nest."
+
+  tab.click("Back issues")
+  for number in ["0", "421", "1.5", "moon", ""] {
+    ask_for(tab, number)
+    expect text_of(tab, ".finder p") == "We have no such issue. Ask for a number from 1 to 420."
+    expect text_of(tab, ".dateline").starts_with("No. 150 ")
+  }
+
+  tab.type("Issue number", "420")
+  expect text_of(tab, ".finder p") == ""
+  tab.click("Open")
+  expect text_of(tab, ".dateline").starts_with("No. 420 ") and tab.is_disabled("Later issue")
 }

@@ -61,6 +61,14 @@ pub fn Chronicle.new(seed: u32) -> Chronicle {
 
 pub fn Chronicle.tonight(self) -> Int { @issues.size - 1 }
 
+// The night whose issue has this number on its front page, where they're counted from 1.
+pub fn Chronicle.night_numbered(self, typed: Str) -> Int? {
+  claim if result is some(night) { 0 <= night < @issues.size }
+
+  number = try typed.trim().parse_digits(10)
+  if 1 <= number <= @issues.size { number - 1 } else { none }
+}
+
 pub fn Chronicle.begin_next_night(edit self) {
   // What was promised is printed, and no back issue changes.
   claim @issues == old @issues + [old @tomorrow]

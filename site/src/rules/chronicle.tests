@@ -77,3 +77,10 @@ test "whatever was tapped before, the last letter tapped burns" (seed: u32, taps
   chronicle.begin_next_night()
   if places.last() is some(place) { expect chronicle.issues[1].lit.has(place) }
 }
+
+expect ["1", " 2 ", "03"].map(typed => after_nights(1, 3).night_numbered(typed))
+  == [some(0), some(1), some(2)]
+
+expect after_nights(1, 3)
+    .night_numbered(each("", "0", "4", "-1", "+1", "1.0", "1e0", "1 2", "9".repeat(30)))
+  is none
