@@ -1,10 +1,11 @@
 import test_tabs { BrowserTab, css, wait }
 import ./app { lightness, open_paper, open_still, sign_reads, step_through, text_of }
+import ./closeup { is_penciled }
 import ./darkroom { Closed, Darkroom }
-import ./picture/tubes { Glimpse, flashes_a_second, tubes }
+import ./picture/tubes { Glimpse, first_row_y, flashes_a_second, tubes }
 import ./rules/chronicle { after_nights }
 import ./rules/library { saved_text }
-import ./rules/signs { raised_by }
+import ./rules/signs { Sign, raised_by }
 
 with test_tabs, Darkroom = Closed {}
 
@@ -147,4 +148,45 @@ test "the sign flashes gently while another window keeps cutting a rushed night 
 
   expect 1 <= (stems.map(flashes_a_second).max() else 0) <= 3
   expect text_of(tab, ".dateline").starts_with("No. 8 ")
+}
+
+// Points on the numerals from 1 to 6, about their centers. Each numeral alone has both of its own.
+const strokes_of_numerals = [
+  [(1.0, 0.0), (1.0, 6.0)],
+  [(-2.0, 6.0), (9.0, 12.0)],
+  [(-2.0, -1.0), (6.0, -6.0)],
+  [(-10.0, 5.0), (10.0, 5.0)],
+  [(-6.0, -7.0), (8.0, -12.0)],
+  [(-7.0, 5.0), (-1.0, 12.0)],
+]
+
+// Reads the sign from the canvas's own pixels, in the order of the numerals beside its letters.
+fn pencil_reads(tab: BrowserTab, sign: Sign) -> Text {
+  var letters = ""
+  for points in strokes_of_numerals {
+    for tube in tubes(sign) {
+      y = tube.y + (if tube.y == first_row_y { -43.0 } else { 47.0 })
+      if points.all(((across, down)) => is_penciled(tab, tube.x + across, y + down)) {
+        letters.push(tube.letter)
+      }
+    }
+  }
+
+  letters
+}
+
+test "the pencil gives the letters' order, once the word is spelled and not before" {
+  set_time_limit(240s)
+  (seed, number, word) = each((u32(1), 150, "OWL"), (u32(2), 25, "PLANET"))
+  tab = open_still([after_nights(seed, number)])
+  tab.set_reduced_motion(false)
+  tab.reload()
+  wait(4250ms)
+  expect pencil_reads(tab, raised_by(seed)) == ""
+  wait(2s)
+  expect pencil_reads(tab, raised_by(seed)) == word
+
+  // A letter that has been numbered can still be kept.
+  tab.click(css(".sign-buttons button:nth-child({if seed == 1 { 26 } else { 16 }})"))
+  expect text_of(tab, ".notice p").starts_with(if seed == 1 { "Keeping W," } else { "Keeping P," })
 }

@@ -88,6 +88,7 @@ pub fn Camera.shoot(edit self, scene: Scene) {
   halftone.print(@print, @plate.canvas, @screen)
   lay(@retouching, @print)
   pencil.ring_statue(@print, scene)
+  pencil.number_letters(@print, scene)
   neon.draw_burning_tubes(@print, scene)
 }
 

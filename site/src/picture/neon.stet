@@ -43,6 +43,14 @@ fn light_of(scene: Scene, tube: Tube) -> F64 {
   brightness(scene.neon.lit, scene.now, (scene.seconds * 1000.0).to_int_clamped(), tube.place)
 }
 
+// The letters that spell tonight's word, in its order. There are none until it has been spelled.
+pub fn spelled_tubes(scene: Scene) -> List<Tube> {
+  claim scene.now.is_spelled() or result.is_empty()
+
+  if not scene.now.is_spelled() { return [] }
+  tubes(scene.neon.sign).filter(tube => scene.neon.lit.has(tube.place))
+}
+
 // Draws the glow and the dead glass, which go through the halftone screen.
 pub fn draw_glass(pen: Pen, scene: Scene) {
   all = tubes(scene.neon.sign)
