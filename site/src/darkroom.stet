@@ -21,6 +21,7 @@ pub data Negative {
   width: Int,
   seed: u32 = first_seed,
   promenade: Promenade? = none,
+  seconds: F64 = 0.0,
 }
 
 // A browser wipes every canvas, and resets its pen, when the graphics driver restarts. And a device
@@ -52,8 +53,13 @@ task print_negatives {
   while Darkroom.next_negative() is some(negative) {
     canvas = document.create_element("canvas")
     var camera = Camera.sized(canvas, negative.width)
-    whole =
-      Scene(negative.seed, raised_by(negative.seed), Annals(negative.issues), negative.now, 0.0)
+    whole = Scene(
+      negative.seed,
+      raised_by(negative.seed),
+      Annals(negative.issues),
+      negative.now,
+      negative.seconds,
+    )
     promenade = negative.promenade else whole.promenade
     camera.shoot(Scene { ..whole, traces: negative.traces, promenade })
     dry(canvas)

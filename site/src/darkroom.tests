@@ -444,3 +444,37 @@ test "nor as a statue gets one mark and loses another" {
   prints = print_all([city_after(words, ms: ms), city_after(words, ms: ms + 1)])
   expect prints[0].changes_from(prints[1]).count(spot => spot.y > 600.0) == 0
 }
+
+// Lists the cities whose newest relic reaches a side of the frame. Its reflection may.
+fn cut_off(cities: [Negative]) -> List<Word> {
+  clean = print_all(cities)
+  sooty = print_all(cities.map(city => city.blackened(city.traces.size - 1)))
+  var words = List<Word>()
+  for i, city in cities {
+    spots = sooty[i].changes_from(clean[i])
+    expect spots.size >= least_relic_pixels
+    word = city.issues[city.now.night].word
+    waterline = if staging(word).perch == :harbor { 650.0 } else { 580.0 }
+    if spots.any(spot => spot.y < waterline and not (4.0 <= spot.x < frame_width - 4.0)) {
+      words.push(word)
+    }
+  }
+
+  words
+}
+
+test "in the second city, the steamer of No. 28 and the ant of No. 40 are whole" {
+  set_time_limit(120s)
+  city = after_nights(2, 40)
+  expect city.issues[27].word == :tide and city.issues[39].word == :ants
+  expect cut_off([city.negative(28), city.negative(40)]) == []
+}
+
+test "so is every word's relic, on both of the outer lots" {
+  set_time_limit(480s)
+
+  // Most relics sway to one side and then the other at about these seconds.
+  (night, seconds) = each((3, 0.8), (4, 2.5))
+  cities = Word.all.map(word => city_after(List.filled(night, Word.door) + [word]))
+  expect cut_off(cities.map(city => Negative { ..city, seconds })) == []
+}

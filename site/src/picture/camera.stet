@@ -109,6 +109,7 @@ fn Camera.expose(self, scene: Scene) {
   relics.draw_prominent(@plate, scene, [:sky, :roof, :street])
   neon.draw_glass(@plate, scene)
   harbor.draw_water(@plate, @mirror, scene)
+  promenade.draw_shadow(@plate)
   draw_relics(@plate, scene, :harbor)
   relics.draw_prominent(@plate, scene, [:harbor])
   weather.draw_weather(@plate, scene)

@@ -14,6 +14,8 @@ const dwindled = 0.55
 // Lots that are this close have only a tower between them.
 const next_door = 170.0
 
+const frame_margin = 6.0
+
 // `x` and `y` are the middle of its foot.
 pub data Pose { x: F64, y: F64, size: F64 }
 
@@ -35,8 +37,12 @@ pub fn pose(scene: Scene, trace: Trace) -> Pose {
 
 pub fn at_rest(scene: Scene, trace: Trace) -> Pose {
   plan = staging(trace.word)
-  size =
-    plan.perch.size * blend(1.0, dwindled, ramp(scene.age(trace), 0.0, F64(nights_standing - 1)))
+  wear = ramp(scene.age(trace), 0.0, F64(nights_standing - 1))
+  (x, size) = in_frame(
+    lot_x(trace.night) + sidestep(scene, trace),
+    plan.perch.size * blend(1.0, dwindled, wear),
+    plan.reach,
+  )
   bob = wave(scene.seconds * 0.13 + F64(trace.night) * 0.3)
 
   // A prominent relic rises clear of the flood, or if it's wedged and small, of the roof in front.
@@ -49,7 +55,14 @@ pub fn at_rest(scene: Scene, trace: Trace) -> Pose {
     :harbor => min(water_level(scene), quay_y) + 72.0 + 3.0 * bob
   }
 
-  Pose { x: lot_x(trace.night) + sidestep(scene, trace), y, size }
+  Pose { x, y, size }
+}
+
+// Gives the place and size of a relic that may be too wide for an outer lot. It loses what would
+// overhang the frame, and its other side stays put, so that it hides no more of its neighbor.
+fn in_frame(x: F64, size: F64, reach: F64) -> (F64, F64) {
+  overhang = max(reach * size + frame_margin - min(x, frame_width - x), 0.0)
+  (x + (frame_width / 2.0 - x).sign() * overhang / 2.0, size - overhang / 2.0 / reach)
 }
 
 // One that steps forward next door to tonight's marvel also steps aside, so as not to upstage it. A

@@ -48,3 +48,14 @@ test "relics step forward and back smoothly, and not before the marvel has begun
   dusk = layout(scene_after(words + [Word.door], ms: 0), 5)
   expect List.filled_by(dusk.size, i => (dawn[i] - dusk[i]).abs()).all(step => step < 1.0)
 }
+
+test "tonight's relic is inside the frame, on every lot" {
+  for word in Word.all {
+    for night in 0..6 {
+      scene = scene_after(List.filled(night, Word.moon) + [word])
+      at = pose(scene, scene.traces[night])
+      reach = staging(word).reach * at.size
+      expect reach < at.x < frame_width - reach
+    }
+  }
+}

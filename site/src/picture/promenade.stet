@@ -29,14 +29,16 @@ pub fn plinth_x(index: Int) -> F64 {
   (F64((index * 12 + 15) % plinths) + 0.5) * frame_width / F64(plinths)
 }
 
-pub fn draw_promenade(pen: Pen, scene: Scene) {
-  // The water is darker under the sea wall, which sets off the statues and their marks.
-  shade = pen.create_linear_gradient(0, plinth_y - 50.0, 0, plinth_y - 20.0)
+// The water is darker under the sea wall, which sets off the statues and their marks.
+pub fn draw_shadow(pen: Pen) {
+  shade = pen.create_linear_gradient(0, plinth_y - 40.0, 0, plinth_y - 14.0)
   shade.add_color_stop(0, black.css(0.0))
-  shade.add_color_stop(1, black.css(0.55))
+  shade.add_color_stop(1, black.css(0.45))
   pen.fill_style = shade
-  pen.fill_rect(0, plinth_y - 50.0, frame_width, frame_height)
+  pen.fill_rect(0, plinth_y - 40.0, frame_width, frame_height)
+}
 
+pub fn draw_promenade(pen: Pen, scene: Scene) {
   pen.fill_style = black.css()
   pen.fill_rect(0, frame_height - 10.0, frame_width, 10)
   for onlooker in 0..34 { draw_onlooker(pen, onlooker, scene.seconds) }

@@ -17,51 +17,52 @@ pub table Perch | size: F64 {
 
 pub type Entrance = descends | sprouts | crosses | surfaces
 
-pub data Staging { relic: Sprite, perch: Perch, entrance: Entrance }
+// `reach` is the farthest that the relic gets from its middle at size 1, however it sways.
+pub data Staging { relic: Sprite, perch: Perch, entrance: Entrance, reach: F64 }
 
-fn staged(relic: Sprite, perch: Perch, entrance: Entrance) -> Staging {
-  Staging { relic, perch, entrance }
+fn staged(relic: Sprite, perch: Perch, entrance: Entrance, reach: F64) -> Staging {
+  Staging { relic, perch, entrance, reach }
 }
 
 pub table staging(word: Word) -> Staging {
-  :rain   => staged(nature.cloud, :sky, :crosses)
-  :moon   => staged(nature.moon, :wedged, :descends)
-  :tide   => staged(objects.steamer, :harbor, :crosses)
-  :gale   => staged(nature.pinwheel, :roof, :crosses)
-  :winter => staged(nature.snowman, :street, :sprouts)
-  :melt   => staged(objects.candle, :roof, :sprouts)
-  :gold   => staged(objects.crown, :roof, :descends)
-  :bloom  => staged(nature.flower, :roof, :sprouts)
-  :trees  => staged(nature.oak, :street, :sprouts)
-  :grow   => staged(objects.watering_can, :sky, :crosses)
-  :giant  => staged(creatures.giant, :street, :surfaces)
-  :moths  => staged(creatures.moth, :sky, :crosses)
-  :hats   => staged(objects.top_hat, :roof, :descends)
-  :piano  => staged(objects.piano, :roof, :descends)
-  :train  => staged(objects.locomotive, :roof, :crosses)
-  :tea    => staged(objects.teapot, :roof, :descends)
-  :owl    => staged(creatures.owl, :roof, :descends)
-  :lion   => staged(creatures.lion, :street, :crosses)
-  :eels   => staged(creatures.eel, :harbor, :surfaces)
-  :hand   => staged(creatures.hand, :sky, :descends)
-  :door   => staged(objects.door, :sky, :sprouts)
-  :mail   => staged(objects.envelope, :roof, :descends)
-  :wool   => staged(creatures.sheep, :street, :crosses)
-  :planet => staged(nature.planet, :sky, :descends)
-  :noon   => staged(nature.sun, :wedged, :surfaces)
-  :dream  => staged(objects.bed, :sky, :crosses)
-  :broom  => staged(objects.broom, :street, :crosses)
-  :drain  => staged(objects.plug, :harbor, :surfaces)
-  :twin   => staged(objects.cherries, :roof, :sprouts)
-  :pear   => staged(nature.pear, :street, :descends)
-  :whale  => staged(creatures.whale, :harbor, :surfaces)
-  :fog    => staged(objects.lighthouse, :street, :surfaces)
-  :comet  => staged(nature.comet, :sky, :crosses)
-  :kites  => staged(objects.kite, :sky, :surfaces)
-  :cat    => staged(creatures.cat, :roof, :descends)
-  :fish   => staged(creatures.fish, :sky, :crosses)
-  :ants   => staged(creatures.ant, :street, :crosses)
-  :net    => staged(objects.net, :sky, :crosses)
+  :rain   => staged(nature.cloud, :sky, :crosses, 106.0)
+  :moon   => staged(nature.moon, :wedged, :descends, 102.0)
+  :tide   => staged(objects.steamer, :harbor, :crosses, 116.0)
+  :gale   => staged(nature.pinwheel, :roof, :crosses, 84.0)
+  :winter => staged(nature.snowman, :street, :sprouts, 104.0)
+  :melt   => staged(objects.candle, :roof, :sprouts, 90.0)
+  :gold   => staged(objects.crown, :roof, :descends, 106.0)
+  :bloom  => staged(nature.flower, :roof, :sprouts, 78.0)
+  :trees  => staged(nature.oak, :street, :sprouts, 98.0)
+  :grow   => staged(objects.watering_can, :sky, :crosses, 120.0)
+  :giant  => staged(creatures.giant, :street, :surfaces, 62.0)
+  :moths  => staged(creatures.moth, :sky, :crosses, 120.0)
+  :hats   => staged(objects.top_hat, :roof, :descends, 102.0)
+  :piano  => staged(objects.piano, :roof, :descends, 102.0)
+  :train  => staged(objects.locomotive, :roof, :crosses, 116.0)
+  :tea    => staged(objects.teapot, :roof, :descends, 116.0)
+  :owl    => staged(creatures.owl, :roof, :descends, 68.0)
+  :lion   => staged(creatures.lion, :street, :crosses, 130.0)
+  :eels   => staged(creatures.eel, :harbor, :surfaces, 112.0)
+  :hand   => staged(creatures.hand, :sky, :descends, 84.0)
+  :door   => staged(objects.door, :sky, :sprouts, 72.0)
+  :mail   => staged(objects.envelope, :roof, :descends, 98.0)
+  :wool   => staged(creatures.sheep, :street, :crosses, 114.0)
+  :planet => staged(nature.planet, :sky, :descends, 128.0)
+  :noon   => staged(nature.sun, :wedged, :surfaces, 106.0)
+  :dream  => staged(objects.bed, :sky, :crosses, 106.0)
+  :broom  => staged(objects.broom, :street, :crosses, 84.0)
+  :drain  => staged(objects.plug, :harbor, :surfaces, 92.0)
+  :twin   => staged(objects.cherries, :roof, :sprouts, 94.0)
+  :pear   => staged(nature.pear, :street, :descends, 70.0)
+  :whale  => staged(creatures.whale, :harbor, :surfaces, 120.0)
+  :fog    => staged(objects.lighthouse, :street, :surfaces, 114.0)
+  :comet  => staged(nature.comet, :sky, :crosses, 128.0)
+  :kites  => staged(objects.kite, :sky, :surfaces, 62.0)
+  :cat    => staged(creatures.cat, :roof, :descends, 108.0)
+  :fish   => staged(creatures.fish, :sky, :crosses, 120.0)
+  :ants   => staged(creatures.ant, :street, :crosses, 116.0)
+  :net    => staged(objects.net, :sky, :crosses, 108.0)
 }
 
 pub fn is_wedged(word: Word) -> Bool { staging(word).perch == :wedged }
