@@ -294,7 +294,7 @@ dialog.file {
 }
 .lines b { flex: none; min-width: 4.4em; color: var(--red-ink); }
 
-@media (max-width: 860px) {
+@media (max-width: 860px), (min-width: 501px) and (max-height: 500px) {
   .masthead, .spread, .classifieds { grid-template-columns: minmax(0, 1fr); }
   .ear { display: none; }
   .folio { justify-content: center; }
@@ -310,4 +310,34 @@ dialog.file {
   .tray { display: flex; }
   button { min-height: 36px; }
   .vocabulary li { line-height: 36px; }
+}
+
+/* On a phone that's held sideways, the banner and the photograph have the whole height of the
+   screen, and the masthead and its buttons go beside them. */
+@media (min-width: 501px) and (max-height: 500px) {
+  .paper {
+    display: grid;
+    grid-template:
+      "headline headline" auto
+      "picture  masthead" auto
+      "picture  folio" auto
+      "picture  column" 1fr
+      "standing column" auto
+      "foot     foot" auto
+      / minmax(0, calc((100svh - 5.5vw - 10px) * 5 / 3)) minmax(12.9rem, 1fr);
+    column-gap: 14px;
+    padding-top: 2px;
+  }
+  main, .spread { display: contents; }
+  .headline { grid-area: headline; height: 1.4em; font-size: 4.05cqw; }
+  .picture { grid-area: picture; }
+  .masthead { grid-area: masthead; }
+  .masthead h1 { font-size: 1.2rem; }
+  .paper > .folio { grid-area: folio; }
+  .paper > .folio .buttons { flex-wrap: wrap; justify-content: center; }
+  .dateline { font-size: 0.8rem; letter-spacing: 0.04em; }
+  .column { grid-area: column; padding-top: 8px; }
+  .advertisement { flex: none; }
+  .standing { grid-area: standing; margin-top: 16px; }
+  .classifieds { grid-area: foot; }
 }

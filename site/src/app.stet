@@ -61,8 +61,8 @@ fn obey(key: KeyEvent) {
 }
 
 view Page() {
-  <div class="paper light" on.keydown={obey(event)}>
-    <header id="masthead" class="masthead">
+  <div id="paper" class="paper light" on.keydown={obey(event)}>
+    <header class="masthead">
       <p class="ear">"“All the News That’s Fit to Spell”"</p>
       <h1>{newsroom.chronicle.sign.newspaper}</h1>
       <p class="ear">"Tonight’s weather:"<br/>"see sign."</p>
@@ -79,7 +79,7 @@ view Page() {
         <span>{newsroom.front_page.headline}</span>
       </h2>
       <div class="spread">
-        <div>
+        <div class="picture">
           <Photograph/>
           if newsroom.back_issue is none {
             <Forecast/>

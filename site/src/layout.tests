@@ -77,3 +77,24 @@ test "in every city and at every width, each button is on the screen, and a lett
     }
   }
 }
+
+test "a phone that's held sideways has the headline and the whole photograph on its first screen" {
+  set_time_limit(240s)
+  tab = open_still([spelling_out([:rain, :moon, :tide, :giant, :train, :net, :gold])])
+  for (width, height) in [(844, 390), (932, 430), (844, 330), (667, 375), (568, 320)] {
+    tab.resize(width, height)
+    (banner, picture) = (tab.bounding_box(css(".headline")), tab.bounding_box(css("#photograph")))
+    expect banner.y >= 0.0 and headline_fits(tab) and not banner.overlaps(picture)
+    expect picture.y + picture.height <= F64(height) and picture.height > 0.6 * F64(height)
+    expect not tab.overflows_horizontally(css("html"))
+    for button in tab.bounding_boxes(css(".folio button")) {
+      expect button.y + button.height <= F64(height) and not button.overlaps(picture)
+    }
+
+    tab.click("The statue of the cloud")
+    wait(500ms)
+    statue = tab.bounding_box(css(".file figure"))
+    expect statue.y + statue.height <= F64(height)
+    tab.click("Close")
+  }
+}

@@ -53,7 +53,7 @@ action turn_to(night: Int) {
   newsroom.open_issue(night)
   await next_draw()
   Window.focus("headline")
-  Window.scroll_to("masthead")
+  Window.scroll_to("paper")
 }
 
 pub view OpenFile(file: File) {

@@ -115,7 +115,8 @@ test "on a phone, a tap on each statue opens its file, and the arrows go along t
 
 test "on a phone, a line brings its issue into sight" {
   tab = open_still([after_nights(1, 10)])
-  tab.resize(360, 640)
+  (width, height) = each((360, 640), (844, 390))
+  tab.resize(width, height)
   tab.click("MOON")
   expect tab.bounding_box(css(".headline")).y < 0.0
   open_line(tab, 3)

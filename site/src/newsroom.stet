@@ -200,5 +200,5 @@ task follow_address {
   @chronicle = @saved.value.city(@seed)
   open_issue(@chronicle.tonight())
   start_night()
-  Window.scroll_to("masthead")
+  Window.scroll_to("paper")
 }
