@@ -1,10 +1,10 @@
 import test_tabs { BrowserTab, css, wait }
 import ./app { open_still, text_of }
-import ./darkroom { Closed, Darkroom, least_mark_pixels, print_portraits, statue_of }
+import ./darkroom { Closed, Darkroom, least_mark_pixels, print_portraits }
 import ./picture/promenade { plinth_x, plinth_y }
 import ./picture/scene { Scene, scene_after }
 import ./rules/chronicle { after_nights }
-import ./rules/statues { Call, Promenade }
+import ./rules/statues { Call, Promenade, statue_of }
 import ./rules/timetable { marks_begin, photograph_is_taken }
 import ./rules/words { Mark, Word }
 
@@ -133,10 +133,8 @@ test "every call of the first city's first 180 nights is plain in its close-up" 
 
 // The close-up of a statue that has these marks, and is getting the last of them.
 fn getting(word: Word, marks: [Mark]) -> Portrait {
-  var statue = statue_of(word, marks)
-  call = Call { plinth: 0, statue: Frozen.of(statue) }
-  _ = statue.marks.pop()
-  promenade = Promenade { at_dusk: [Frozen.of(statue)], call }
+  call = Call { plinth: 0, statue: Frozen.of(statue_of(word, marks)) }
+  promenade = Promenade { at_dusk: [Frozen.of(statue_of(word, marks[..marks.size - 1]))], call }
   close_up(Scene { ..scene_after([:hand]), promenade })
 }
 

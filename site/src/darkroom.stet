@@ -4,23 +4,23 @@
 import browser
 import ./picture/camera { Camera }
 import ./picture/portrait { Portrait, PortraitCamera }
+import ./picture/promenade { Figure }
 import ./picture/scene { Scene }
 import ./rules/annals { Annals }
 import ./rules/chronicle { Issue }
 import ./rules/signs { first_seed, raised_by }
-import ./rules/statues { Promenade }
 import ./rules/timetable { Instant }
 import ./rules/traces { Trace }
 
-// A moment in a city. `traces` are given apart, and `promenade` can be, so that a test can leave
-// something out.
+// A moment in a city. `traces` are given apart, and the statues' `figures` can be, so that a test
+// can leave something out.
 pub data Negative {
   issues: List<Issue>,
   now: Instant,
   traces: List<Trace>,
   width: Int,
   seed: u32 = first_seed,
-  promenade: Promenade? = none,
+  figures: List<Figure>? = none,
   seconds: F64 = 0.0,
 }
 
@@ -60,8 +60,8 @@ task print_negatives {
       negative.now,
       negative.seconds,
     )
-    promenade = negative.promenade else whole.promenade
-    camera.shoot(Scene { ..whole, traces: negative.traces, promenade })
+    scene = Scene { ..whole, traces: negative.traces }
+    camera.shoot_with(scene, negative.figures else promenade.figures(scene))
     dry(canvas)
   }
 

@@ -3,13 +3,13 @@ import test_tabs { BrowserTab, open_tab }
 import ./news/edition { Edition }
 import ./picture/motion { frame_width }
 import ./picture/poses
-import ./picture/promenade { plinth_x, plinth_y }
+import ./picture/promenade { figure_of, plinth_x, plinth_y }
 import ./picture/scene { scene_after }
 import ./picture/skyline { lot_x }
 import ./picture/staging { Perch, staging }
 import ./rules/annals { Annals }
 import ./rules/chronicle { Chronicle, after_nights }
-import ./rules/statues { Statue }
+import ./rules/statues { statue_of }
 import ./rules/timetable {
   marks_are_made, marks_begin, marvel_begins, morning_begins, night_length, photograph_is_taken,
   photographed, word_is_spelled,
@@ -396,15 +396,10 @@ test "nothing jumps as a relic's last night turns from one part to the next, mar
   expect leaps(words, hours).filter(pixels => pixels >= least_mark_pixels) == []
 }
 
-pub fn statue_of(word: Word, marks: [Mark]) -> Statue {
-  touches = marks.map(mark => Touch { night: 0, word: :hand, mark })
-  Statue { word, marks: touches, waiting_since: 0, calls_from: [] }
-}
-
 test "every mark shows on a statue, in a full promenade" {
   set_time_limit(120s)
   words = raised_by(first_seed).words()
-  bare = words.map(word => Frozen.of(statue_of(word, [])))
+  bare = List.filled_by(words.size, plinth => figure_of(statue_of(words[plinth], []), plinth))
 
   // Those that are marked together stand too far apart to be taken for each other.
   row = each(0..4)
@@ -413,13 +408,13 @@ test "every mark shows on a statue, in a full promenade" {
     .filter(plinth => (31.0 * plinth_x(plinth) / frame_width).to_int_clamped() % 4 == row)
   var dressed = copy bare
   for plinth in marked {
-    dressed[plinth] = Frozen.of(statue_of(words[plinth], [Mark.all[plinth]]))
+    dressed[plinth] = figure_of(statue_of(words[plinth], [Mark.all[plinth]]), plinth)
   }
 
-  prints = print_all([bare, dressed].map(at_dusk => Negative {
+  prints = print_all([bare, dressed].map(figures => Negative {
     ..city_after([:door]),
     width: 900,
-    promenade: Promenade { at_dusk },
+    figures,
   }))
 
   spots = prints[0].changes_from(prints[1])

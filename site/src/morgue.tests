@@ -1,9 +1,10 @@
 import test_tabs { BrowserTab, css, wait }
 import ./app { open_paper, open_still, text_of }
 import ./closeup { shows, shows_call }
-import ./darkroom { Closed, Darkroom, statue_of }
+import ./darkroom { Closed, Darkroom }
 import ./rules/chronicle { after_nights, spelling_out }
 import ./rules/library { saved_text }
+import ./rules/statues { statue_of }
 
 with test_tabs, Darkroom = Closed {}
 

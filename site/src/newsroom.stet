@@ -43,6 +43,9 @@ var nights_to_rush = 0
 var seconds = 0.0
 var last_stutter: F64? = none
 
+// Whatever changes the issues starts a night, and that brings the annals up to date.
+tested claim @annals.issues == @chronicle.issues
+
 // The letters that the latest tap put out, because no word had room for them.
 pub var dropped: List<Int> = []
 

@@ -1,7 +1,7 @@
 // Writes the front page for a moment in the city's history. It never names a word before the sign
 // does.
 import time
-import ../rules/annals { Annals }
+import ../rules/annals { Annals, depends_on_the_past }
 import ../rules/chronicle { Issue }
 import ../rules/encounters { encounter }
 import ../rules/files { Line }
@@ -77,6 +77,7 @@ pub proof fn reports_only_what_was_spelled(one: Annals, other: Annals, now: Inst
     if Edition(other, now) returns other_page { page == other_page }
   }
 
+  depends_on_the_past(one, other, now)
   prove identical(traces.standing(one.issues, now), traces.standing(other.issues, now))
 }
 

@@ -77,8 +77,9 @@ pub fn are_usable(print: Pen, sheets: [Pen]) -> Bool {
     and sheets.all(pen => pen.line_cap == :round)
 }
 
-pub fn Camera.shoot(edit self, scene: Scene) {
-  figures = promenade.figures(scene)
+pub fn Camera.shoot(edit self, scene: Scene) { @shoot_with(scene, promenade.figures(scene)) }
+
+pub fn Camera.shoot_with(edit self, scene: Scene, figures: [Figure]) {
   if @figures != figures {
     promenade.retouch(@retouching, @figures, figures)
     @figures = figures

@@ -1,6 +1,6 @@
 // All that the camera is told. It learns of marvels only through `traces.standing` and the
 // night's promenade.
-import ../rules/annals { Annals }
+import ../rules/annals { Annals, depends_on_the_past }
 import ../rules/signs { Sign }
 import ../rules/statues { Promenade }
 import ../rules/timetable {
@@ -65,6 +65,8 @@ pub proof fn gives_nothing_away(
 
   spec seen = Scene(seed, sign, one, now, seconds)
   claim identical(seen, Scene { ..Scene(seed, sign, other, now, seconds), neon: seen.neon })
+
+  depends_on_the_past(one, other, now)
 }
 
 // Eases from 0 to 1 between two of tonight's hours.

@@ -46,7 +46,22 @@ pub fn standing(issues: [Issue], now: Instant) -> List<Trace> {
     trace.touches == touches(issues[..now.nights_spelled()], trace.night)
   }
 
+  // Each has every mark that tonight leaves on it, once the word is spelled, and no other of
+  // tonight's.
+  claim if now.is_spelled() {
+    every trace in result {
+      every mark: Mark {
+        trace.touches.has(Touch { night: now.night, word: issues[now.night].word, mark })
+          == leaves(issues, trace.night, now.night, mark)
+      }
+    }
+  }
+
   spelled = issues[..now.nights_spelled()]
+  if now.is_spelled() {
+    proof ignores_later_nights(issues, spelled, now.night)
+  }
+
   var traces = List<Trace>()
   for night in nights_cleared(now)..spelled.size {
     traces.push(Trace { night, word: spelled[night].word, touches: touches(spelled, night) })
@@ -55,11 +70,22 @@ pub fn standing(issues: [Issue], now: Instant) -> List<Trace> {
   traces
 }
 
-// The trace that was cleared away on the morning before the last of these nights.
-pub fn last_removed(issues: [Issue]) -> Trace? {
-  night = issues.size - 1 - nights_standing
+// The trace that's cleared away on the morning after the last of these nights.
+pub fn leaving(issues: [Issue]) -> Trace? {
+  claim (result is none) == (issues.size < 6)
+  claim if result is some(trace) {
+    trace.night == issues.size - 6
+      and trace.word == issues[trace.night].word
+      and every touch in trace.touches { was_left(issues, trace.night, touch) }
+  }
+
+  night = issues.size - nights_standing
   if night < 0 { return none }
-  Trace { night, word: issues[night].word, touches: touches(issues[..issues.size - 1], night) }
+  Trace { night, word: issues[night].word, touches: touches(issues, night) }
+}
+
+pub spec fn was_left(issues: [Issue], origin: Int, touch: Touch) -> Bool {
+  leaves(issues, origin, touch.night, touch.mark) and issues[touch.night].word == touch.word
 }
 
 fn nights_cleared(now: Instant) -> Int { max(now.night + 1 - nights_standing, 0) }
@@ -69,6 +95,15 @@ fn touches(issues: [Issue], origin: Int) -> List<Touch> {
   require 0 <= origin < issues.size
   claim every touch in result {
     origin < touch.night < issues.size and issues[touch.night].word == touch.word
+  }
+
+  claim every touch in result { leaves(issues, origin, touch.night, touch.mark) }
+  claim every night in origin + 1..issues.size {
+    every mark: Mark {
+      if leaves(issues, origin, night, mark) {
+        result.has(Touch { night, word: issues[night].word, mark })
+      }
+    }
   }
 
   claim if origin + 1 < issues.size { result.size > 0 and result[0].night == origin + 1 }
@@ -85,6 +120,11 @@ fn touches(issues: [Issue], origin: Int) -> List<Touch> {
 // The mark that a later night leaves on one night's trace. A mark is only made once.
 pub fn new_mark(issues: [Issue], origin: Int, night: Int) -> Mark? {
   require 0 <= origin < night < issues.size
+  claim if result is some(mark) {
+    leaves(issues, origin, night, mark)
+  } else {
+    every mark: Mark { not leaves(issues, origin, night, mark) }
+  }
 
   resident = issues[origin].word
   mark = try mark_made(issues[night].word, resident, night - origin)
@@ -93,6 +133,25 @@ pub fn new_mark(issues: [Issue], origin: Int, night: Int) -> Mark? {
   }
 
   mark
+}
+
+pub spec fn leaves(issues: [Issue], origin: Int, night: Int, mark: Mark) -> Bool {
+  0 <= origin < night < issues.size
+    and mark_made(issues[night].word, issues[origin].word, night - origin) == mark
+    and every earlier in origin + 1..night {
+      mark_made(issues[earlier].word, issues[origin].word, earlier - origin) != mark
+    }
+}
+
+pub proof fn ignores_later_nights(one: [Issue], other: [Issue], night: Int) {
+  require 0 <= night < one.size and night < other.size and one[..=night] == other[..=night]
+  claim every origin in 0..night {
+    every mark: Mark {
+      leaves(one, origin, night, mark) == leaves(other, origin, night, mark)
+    }
+  }
+
+  prove every earlier in 0..=night { one[earlier].word == other[earlier].word }
 }
 
 fn mark_made(newcomer: Word, resident: Word, nights_apart: Int) -> Mark? {
