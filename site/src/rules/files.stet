@@ -16,33 +16,40 @@ pub data File { word: Word, statue: Frozen<Statue>?, lines: List<Line> }
 // A word has no file until it has been spelled.
 pub fn file_on(word: Word, annals: Annals, now: Instant) -> File? {
   require now.night < annals.issues.size
-  claim (result is none)
-    == every night in 0..now.nights_spelled() { line_on(word, annals, night) is none }
-
-  // Its statue is the one on the promenade.
+  claim (result is none) == lines_up_to(now.nights_spelled(), word, annals).is_empty()
   claim if result is some(file) {
-    file.statue == annals.promenade(now).statues().first_where(statue => statue.word == word)
+    file.lines == lines_up_to(now.nights_spelled(), word, annals)
+      and file.statue == annals.promenade(now).statues().first_where(statue => statue.word == word)
   }
 
-  // It has each night's line, if there is one, up to the last word that has been spelled.
-  claim if result is some(file) {
-    (every line in file.lines {
-      0 <= line.night < now.nights_spelled() and line_on(word, annals, line.night) == line
-    })
-      and (every night in 0..now.nights_spelled() {
-        if line_on(word, annals, night) is some(line) { file.lines.has(line) }
-      })
-      and every at in 1..file.lines.size { file.lines[at].night < file.lines[at - 1].night }
-  }
-
-  var lines = List<Line>()
-  for night in reverse 0..now.nights_spelled() {
-    if line_on(word, annals, night) is some(line) { lines.push(line) }
-  }
-
+  lines = lines_up_to(now.nights_spelled(), word, annals)
   if lines.is_empty() { return none }
   statue = annals.promenade(now).statues().first_where(statue => statue.word == word)
   File { word, statue, lines }
+}
+
+// Lists the line of each of the first `nights` that has one.
+fn lines_up_to(nights: Int, word: Word, annals: Annals) -> List<Line> {
+  require 0 <= nights <= annals.issues.size
+  claim every line in result {
+    0 <= line.night < nights and line_on(word, annals, line.night) == line
+  }
+
+  claim every night in 0..nights {
+    if line_on(word, annals, night) is some(line) { result.has(line) }
+  }
+
+  claim every at in 1..result.size { result[at].night < result[at - 1].night }
+
+  var lines = List<Line>()
+  for night in reverse 0..nights {
+    invariant every line in lines { line.night >= night }
+    invariant every at in 1..lines.size { lines[at].night < lines[at - 1].night }
+
+    if line_on(word, annals, night) is some(line) { lines.push(line) }
+  }
+
+  lines
 }
 
 fn line_on(word: Word, annals: Annals, night: Int) -> Line? {
