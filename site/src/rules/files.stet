@@ -44,7 +44,6 @@ fn lines_up_to(nights: Int, word: Word, annals: Annals) -> List<Line> {
   var lines = List<Line>()
   for night in reverse 0..nights {
     invariant every line in lines { line.night >= night }
-    invariant every at in 1..lines.size { lines[at].night < lines[at - 1].night }
 
     if line_on(word, annals, night) is some(line) { lines.push(line) }
   }

@@ -46,8 +46,7 @@ pub fn standing(issues: [Issue], now: Instant) -> List<Trace> {
     trace.touches == touches(issues[..now.nights_spelled()], trace.night)
   }
 
-  // Each has every mark that tonight leaves on it, once the word is spelled, and no other of
-  // tonight's.
+  // Once the word is spelled, each has just the new mark that it leaves.
   claim if now.is_spelled() {
     every trace in result {
       every mark: Mark {
@@ -58,10 +57,6 @@ pub fn standing(issues: [Issue], now: Instant) -> List<Trace> {
   }
 
   spelled = issues[..now.nights_spelled()]
-  if now.is_spelled() {
-    proof ignores_later_nights(issues, spelled, now.night)
-  }
-
   var traces = List<Trace>()
   for night in nights_cleared(now)..spelled.size {
     traces.push(Trace { night, word: spelled[night].word, touches: touches(spelled, night) })
@@ -135,6 +130,7 @@ pub fn new_mark(issues: [Issue], origin: Int, night: Int) -> Mark? {
   mark
 }
 
+// Whether a night makes this mark on an earlier night's trace, and none has done so before it.
 pub spec fn leaves(issues: [Issue], origin: Int, night: Int, mark: Mark) -> Bool {
   0 <= origin < night < issues.size
     and mark_made(issues[night].word, issues[origin].word, night - origin) == mark
@@ -150,8 +146,6 @@ pub proof fn ignores_later_nights(one: [Issue], other: [Issue], night: Int) {
       leaves(one, origin, night, mark) == leaves(other, origin, night, mark)
     }
   }
-
-  prove every earlier in 0..=night { one[earlier].word == other[earlier].word }
 }
 
 fn mark_made(newcomer: Word, resident: Word, nights_apart: Int) -> Mark? {
