@@ -21,7 +21,8 @@ one has only been tried in Chromium.
 - **Leaf through back issues** with the arrows or the rack of covers, or type an issue's number in
   the rack. The city waits while you read.
 - **Open a word's file** by tapping the word on record, its statue, or its relic in "Still with us".
-  F takes the keyboard to the words. The city waits for that too.
+  F takes the keyboard to the words. On a phone a statue is narrower than a finger, so a file's
+  arrows lead to those on either side. The city waits while a file is open.
 - **Visit another city** at the foot of the page, or with `?seed=7`. A seed picks the sign, the
   skyline and the order of the words.
 
@@ -30,10 +31,10 @@ night again from dusk. If your device asks for reduced motion, the page opens pa
 
 ## How the city gathers a history
 
-A marvel leaves a relic, such as the moon or a steamer, and many also flood, bend or litter the city.
-The next night always marks that relic, perhaps with a hat, a frost or a nest. Some words mark all
-that's standing, and some pairs have an encounter of their own, as when WINTER freezes the flood.
-The damage wears away over six nights, and then the relic becomes a statue on the promenade.
+A marvel leaves a relic, such as the moon or a steamer, and many also flood, bend or litter the
+city. The next night always marks that relic, perhaps with a hat, a frost or a nest. Some words mark
+all that's standing, and some pairs have an encounter of their own, as when WINTER freezes the
+flood. The damage wears away over six nights, and then the relic becomes a statue on the promenade.
 
 The relic's marks pass to its word's statue, on every visit. A statue wears its three newest
 different marks, by the night that each was made.
@@ -71,8 +72,9 @@ while paused or in the back issues, is as quick as the reader makes it.
 **Nothing happens unless it was spelled first.**
 
 - Proved: no relic stands, and no mark is on one, unless its word has been spelled by that moment.
-  The stories don't depend on a word that's still to come. Nor does anything that the camera is
-  told, apart from the sign's surviving letters, which only the sign's own drawing can read.
+  The stories and the calls don't depend on a word that's still to come. Nor does anything that the
+  camera is told, apart from the sign's surviving letters, which until then only the sign's own
+  drawing can read.
 - Checked each time that a tab ends a night: its word has been spelled.
 - Only tested: a millisecond before the word is spelled, the city's pixels are the same for all 38
   words. The list of words on record waits for the sign too, and the night waits while it's out of
@@ -87,16 +89,16 @@ while paused or in the back issues, is as quick as the reader makes it.
 - Proved: each of the last six nights has left one relic once its word is spelled, and each but the
   newest has a mark from the night after it. A word has one statue if it was spelled six or more
   nights ago, and otherwise none. The camera is given just those relics and statues.
-- Only tested, on the first city's skyline: every word's relic is in sight on each of its six nights,
-  every word's mark shows on a relic of each kind of perch, and all 31 statues show. So do each word's
-  weather, litter and damage. Also which mark a word makes, and how the flood, the towers and the
-  snow recover.
+- Only tested, on the first city's skyline: every word's relic is in sight on each of its six
+  nights, every word's mark shows on a relic of each kind of perch, and all 31 statues show. So do
+  each word's weather, litter and damage. Also which mark a word makes, and how the flood, the
+  towers and the snow recover.
 - Only tested, on other skylines: the towers leave a gap above each lot, and in six of those cities
   the moon is seen through it at every age.
 - Only checked by eye: what the drawings look like, and how they move.
 
-**A mark that the paper reports tonight can be seen in tonight's photograph.** That is, it changes
-at least 50 pixels of a print that's 300 wide. On later nights it may be covered again.
+**A mark that the paper reports on a relic can be seen in tonight's photograph.** That is, it
+changes at least 50 pixels of a print that's 300 wide. On later nights it may be covered again.
 
 As the marvel arrives, each relic that it will mark steps forward until morning. It comes in front
 of its neighbors and its scaffold, rises clear of the flood, and moves aside from the marvel. If it
@@ -115,15 +117,53 @@ just enough to hold them by the rim.
   and 160 of seed 43. Those prints were all made at one instant of the relics' swaying, and at
   another, 1 of 8,758 was short.
 
+**A statue wears its three newest different marks, and each night calls on the statue that's due.**
+
+- Proved: a statue has at most three marks, all different and oldest first. When one is added, a
+  mark gives way only to a newer one of its kind, or to three that are no older.
+- Proved: there's a call just when some statue lacks the word's mark and has no relic standing. It
+  goes to such a statue, and adds no mark but the word's usual one. The search for it finds the
+  best, going by the tallies of calls and waits that the statues keep.
+- Only tested, against a slow model that forgets nothing: that those tallies are right, and that
+  every mark of a relic or a call does reach the statue.
+- Only tested: each mark shows on the promenade, and comes and goes by degrees. There, a shrunken or
+  melted statue keeps most of its size, or it would be lost.
+
+**A call's mark is plain in its close-up,** by the same 50 pixels of a print that's 300 wide.
+
+- Only tested: all the calls of the first city's first 180 nights, each mark on four slight statues,
+  and every statue in two bulky outfits. Also that the frame cuts none of them off, and that the
+  pencil rings the right plinth.
+- Only checked by eye: that a reader can recognize the statue.
+
 **A statue wears only marks that its file accounts for,** and each line of a file opens an issue
 where that happened.
+
+- Proved: each mark that a statue wears has a line, with its night and the word that made it. A
+  night's line has just the marks that its issue shows as new, on the word's relics and by its call.
+  A file has every such line and every night that spelled its word, newest first, up to the last
+  word that has been spelled.
+- Only tested: the lines' wording, and that each opens its issue.
 
 **Later nights only add to a file.** The same history gives the same statues, calls and files,
 whether it was watched, hurried, reloaded or followed from another window.
 
+- Proved: a night's statues, call and lines depend only on the issues up to that night. Each night's
+  promenade is kept once it's worked out, and what's kept is never out of date for its history.
+- Only tested, though after every event of every test: that history is the one on the page.
+- Measured by hand, at 10,000 nights: a frame takes no longer than it did without the marks, and a
+  file opens in about a twentieth of a second. The page and the rack each take a tenth of a second
+  longer to open.
+
 **The photograph can be read by itself.** Once the word is spelled, the pencil numbers its letters
-in order. Tonight's relic is wholly inside the frame. A phone that's held sideways shows the headline
-and the whole photograph without scrolling.
+and joins them with arrows. Tonight's relic is wholly inside the frame. A phone that's held sideways
+shows the headline and the whole photograph without scrolling.
+
+- Proved: the pencil is given no letters until the word is spelled.
+- Only tested: the numerals of two issues, every word's relic on both outer lots, and five sizes of
+  phone.
+- Limit: a neighbor can still stand in front of part of tonight's relic, and on later nights a mark
+  such as a halo can run off the edge.
 
 **A letter that's being kept burns tomorrow.**
 
@@ -163,7 +203,8 @@ and the whole photograph without scrolling.
   Its own saved issues give way only to a longer history. What's saved reads back the same, and a
   city opens on its longest history. Once a damaged library has been split into cities, each that's
   sound is kept.
-- Only tested: that splitting, and that `save`, the one function that may write, does nothing but file.
+- Only tested: that splitting, and that `save`, the one function that may write, does nothing but
+  file.
 - A damaged city starts again, and the next save sets the old text aside as `library.replaced`. If
   the text isn't a list of cities at all, they all start again, and it's kept as `library.unread`.
 - Limit: saved text that's been edited has no further guard. If a history is given another city's
@@ -178,12 +219,15 @@ The buttons, the keys and the layout are only tested.
 
 In site/src, `rules/` has the history and its claims, `news/` writes the stories, `art/` has the
 sprites, and `picture/` stages and prints them, starting from camera.stet. newsroom.stet holds the
-state, and the files beside it are the views. The claims about every handler are in app.stet.
-darkroom.stet prints whole photographs and stages mishaps for the tests, and does nothing for a
-reader.
+state, and the files beside it are the views, with the words' files in morgue.stet. The claims about
+every handler are in app.stet. darkroom.stet prints whole photographs and stages mishaps for the
+tests, and does nothing for a reader.
 
-The page uses Stet's look, icons, dialog and shortcuts. It leaves out three parts that might have fit:
+The page uses Stet's look, icons, dialog and shortcuts. It leaves out four parts that might have
+fit:
 
-- extra/data_table, since "Still with us" is a short list with nothing to sort or filter.
+- extra/data_table, since "Still with us" and a word's file are lists in one fixed order, with
+  nothing to sort or filter. A long file draws only the lines in sight, by Stet's `row_height`.
 - extra/zoomable, since the dots are matched to the display's pixels, and a tap belongs to a letter.
+- tooltips, since a statue's name is for a mouse alone, and the browser's own title does that.
 - toasts, since the one notice, about tomorrow, has to stay for as long as it's true.

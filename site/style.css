@@ -66,7 +66,10 @@ button.plain, .lines button {
   text-transform: none;
   white-space: normal;
 }
-.listings b, .seen button, .lines b { text-decoration: underline dotted; text-underline-offset: 3px; }
+.listings b, .seen button, .lines b {
+  text-decoration: underline dotted;
+  text-underline-offset: 3px;
+}
 
 .masthead {
   display: grid;
@@ -227,7 +230,12 @@ figure { position: relative; }
 .papers { margin: 0 0 8px; padding-left: 1.3em; }
 .papers a { color: inherit; }
 .classifieds form { flex-flow: row; }
-.classifieds input, .finder input { min-width: 0; min-height: 30px; padding-block: 0; background: none; }
+.classifieds input, .finder input {
+  min-width: 0;
+  min-height: 30px;
+  padding-block: 0;
+  background: none;
+}
 
 dialog.rack {
   width: min(1000px, 94vw);
@@ -301,7 +309,7 @@ dialog.file {
   .dateline { order: -1; width: 100%; text-align: center; }
   .headline { height: 2.4em; font-size: 6.6cqw; }
   .story { min-height: 0; }
-  /* The advertisement holds the close-up's place, so the page moves less when a call is reported. */
+  /* The advertisement holds the close-up's place, so the page moves less at a call. */
   .close-up, .advertisement { width: 100%; max-width: 340px; margin-inline: auto; }
   .advertisement { aspect-ratio: 8 / 7; }
   .close-up + .advertisement { display: none; }
