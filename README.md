@@ -115,7 +115,8 @@ just enough to hold them by the rim.
 - Limit: in a crowd, a hat can still be lost behind an older relic, or against another hat. In the
   first 180 nights of seeds 1 to 50, that left 2 of 21,851 marks short, at 48 and 39 pixels: Nos. 16
   and 160 of seed 43. Those prints were all made at one instant of the relics' swaying, and at
-  another, 1 of 8,758 was short.
+  another, 1 of 8,758 was short. That was before the pencil and the statues' marks. Since then only
+  seeds 2, 3, 4 and 43 have been surveyed again, and the same two of their 1,748 marks are short.
 
 **A statue wears its three newest different marks, and each night calls on the statue that's due.**
 
