@@ -23,6 +23,9 @@ one has only been tried in Chromium.
 - **Open a word's file** by tapping the word on record, its statue, or its relic in "Still with us".
   F takes the keyboard to the words. On a phone a statue is narrower than a finger, so a file's
   arrows lead to those on either side. The city waits while a file is open.
+- **Ask for a word** with "Ask for it tomorrow" in its file. That keeps all the letters of one
+  spelling in place of any others, and tomorrow is that word. Change a letter, and they're just
+  kept letters again. If a word can't be asked for, as in a back issue, its file says why.
 - **Visit another city** at the foot of the page, or with `?seed=7`. A seed picks the sign, the
   skyline and the order of the words.
 
@@ -42,7 +45,8 @@ different marks, by the night that each was made.
 Each night also calls on one statue, and gives it the word's usual mark. It passes over any that
 wears that mark already, or whose word has a relic standing. Of the rest, it takes the one that this
 word has called on least often, then the one that has waited longest, and then the older. The story
-reports the call, a blue pencil rings the statue, and a second photograph shows it close up.
+reports the call, in other words than it uses for a relic. A blue pencil rings the statue, and a
+second photograph shows it close up.
 
 A word's file has its statue, and a line for each issue in which the word was spelled, or its relic
 or statue was marked. None of this is saved, since it all follows from the words.
@@ -173,6 +177,17 @@ shows the headline and the whole photograph without scrolling.
   until some word has all that are left.
 - Only tested, though for every case: each letter of each sign is in some word.
 - Only tested: a tab that has slept reads the file before it keeps a letter or begins a night.
+
+**A word that's asked for comes tomorrow,** and asking changes no issue that has been printed. A
+request lasts for one night, and neither changes the pace nor begins a night.
+
+A word's rest outranks a request. That only matters for RAIN on the Wellington, Flamingo and Dogwood
+signs, where every spelling of it is part of TRAIN, and on two of them of DRAIN too. There it can't
+be asked for while it's resting and one of those isn't. At dusk, tonight's word is taken to be RAIN
+for this purpose, so that the file doesn't give the real one away.
+
+**When the notice names one word for tomorrow, that word comes,** unless the kept letters are
+changed first.
 
 **A back issue shows its own night.**
 
