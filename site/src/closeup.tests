@@ -155,3 +155,15 @@ test "every word's statue fits its close-up, in the bulkiest outfits" {
   outfit = each([Mark.swollen, :hatted, :hoisted], [Mark.doubled, :swollen, :askew])
   expect poor_close_ups(Word.all.map(word => getting(word, outfit))) == []
 }
+
+test "the story tells of the kelp on a statue in other words, tonight and in a back issue" {
+  nights_since = each(0, 1)
+  tab = open_still([after_nights(2, 28 + nights_since)])
+  for _ in 0..nights_since { tab.click("Earlier issue") }
+  story = text_of(tab, ".story")
+  expect story.contains("The pinwheel is hung with kelp.")
+  expect story.contains("TIDE also called on the statue of the piano, and left kelp all over it.")
+  expect story.split_text("hung with kelp").list().size == 2
+  expect text_of(tab, "#close-up-caption")
+    == "The statue of the piano: dancing, gilded, hung with kelp."
+}

@@ -267,7 +267,7 @@ test "the page survives a reader who presses everything" {
 
 test "a call is the same whether it was hurried to, stepped to, reloaded or followed" {
   set_time_limit(120s)
-  report = "BROOM also called on the statue of the moon, which has been knocked askew."
+  report = "BROOM also called on the statue of the moon, and left it somewhat askew."
   (leader, follower) = (open_still([after_nights(1, 7)]), open_still([after_nights(1, 7)]))
   leader.double_click("Next night")
   leader.click("Hurry")

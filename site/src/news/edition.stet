@@ -53,7 +53,7 @@ pub fn Edition.new(annals: Annals, now: Instant) -> Edition {
   if not aftermath.is_empty() { paragraphs.push(aftermath) }
   if annals.promenade(now).call?.statue is some(statue) {
     paragraphs.push(
-      "{word.text} also called on the statue of the {story(statue.word).relic}, which {wording(word.mark).news}."
+      "{word.text} also called on the statue of the {story(statue.word).relic}, and {wording(word.mark).call}."
     )
   }
 

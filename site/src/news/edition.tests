@@ -1,5 +1,6 @@
 import ../rules/timetable { photographed, word_is_spelled }
 import ../rules/traces { history }
+import ../rules/words { Mark }
 
 fn edition_after(words: [Word]) -> Edition {
   Edition(Annals(history(words)), photographed(words.size - 1))
@@ -48,6 +49,19 @@ expect edition_after([:pear, :owl, :pear]).headline == "Another Pear, Making a P
 test "the story reports a call, and says nothing if there's none" {
   opening: List<Word> = [:rain, :moon, :tide, :giant, :train, :net]
   expect edition_after(opening + [Word.twin]).paragraphs[2]
-    == "TWIN also called on the statue of the cloud, which has been joined by another just like it."
+    == "TWIN also called on the statue of the cloud, and left it with a double."
   expect edition_after(opening + [Word.noon]).paragraphs.all(text => not text.contains("statue"))
 }
+
+test "a call shares no three words running with anything else that its night's story could say" {
+  for word in Word.all {
+    reports = Word.all.filter_map(resident => encounter(word, resident)?.report)
+    rest = "{story(word).report} {wording(word.mark).news} {reports.join(" ")}"
+    call = wording(word.mark).call.words().list()
+    expect call.size >= 3
+    for end in 3..=call.size { expect not rest.contains(call[end - 3..end].join(" ")) }
+  }
+}
+
+// No two marks are told alike.
+expect Set.of(Mark.all.map(mark => wording(mark).call)).size == Mark.all.size

@@ -49,39 +49,40 @@ pub table story(word: Word) -> Story {
   :net    => filed("net", "City Caught, but Expects to Be Thrown Back", "Net Gain for Someone", "A net has been lowered over the entire municipality. The Mayor urges citizens not to flutter.")
 }
 
-// `news` follows a relic's name on the night, and `state` describes it afterward.
-pub data Wording { news: Text, state: Text }
+// `news` follows a relic's name on the night, and `state` describes it afterward. `call` is what a
+// caller did to a statue, in other words, since a story usually has both that and the news.
+pub data Wording { news: Text, state: Text, call: Text }
 
-fn worded(news: Str, state: Str) -> Wording { Wording { news, state } }
+fn worded(news: Str, state: Str, call: Str) -> Wording { Wording { news, state, call } }
 
 pub table wording(mark: Mark) -> Wording {
-  :sheltered   => worded("has been issued an umbrella", "under an umbrella")
-  :haloed      => worded("has caught the light, and wears a halo", "haloed")
-  :weedy       => worded("is hung with kelp", "hung with kelp")
-  :askew       => worded("has been knocked askew", "askew")
-  :frozen      => worded("has frozen over", "frozen")
-  :melted      => worded("has begun to run", "half melted")
-  :gilded      => worded("is now solid gold", "gilded")
-  :flowering   => worded("has come into flower", "in flower")
-  :overgrown   => worded("is covered in ivy", "overgrown")
-  :swollen     => worded("has ripened to an awkward size", "swollen")
-  :upended     => worded("was picked up and put back upside down", "upside down")
-  :nibbled     => worded("has been partly eaten", "nibbled")
-  :hatted      => worded("is wearing a hat", "in a hat")
-  :dancing     => worded("has started to dance", "dancing")
-  :sooty       => worded("is blotched with soot", "sooty")
-  :steeped     => worded("has been served in a cup", "in a teacup")
-  :nested      => worded("has been taken for an egg, and given a nest", "in a nest")
-  :clawed      => worded("has been used as a scratching post", "clawed")
-  :electrified => worded("is live, and should not be touched", "electrified")
-  :hoisted     => worded("has been lifted, and left hanging from balloons", "on balloons")
-  :tenanted    => worded("has acquired a front door and lodgers", "let to lodgers")
-  :parceled    => worded("has been tied up for posting", "parceled")
-  :knitted     => worded("has been given a striped sweater", "in a sweater")
-  :ringed      => worded("has picked up a ring", "ringed")
-  :asleep      => worded("has dropped off", "asleep")
-  :shrunken    => worded("is down to half its size", "shrunken")
-  :doubled     => worded("has been joined by another just like it", "doubled")
-  :faded       => worded("can now be seen through", "faded")
-  :netted      => worded("is tangled in the mesh", "netted")
+  :sheltered   => worded("has been issued an umbrella", "under an umbrella", "left its umbrella behind")
+  :haloed      => worded("has caught the light, and wears a halo", "haloed", "awarded it a halo")
+  :weedy       => worded("is hung with kelp", "hung with kelp", "left kelp all over it")
+  :askew       => worded("has been knocked askew", "askew", "left it somewhat askew")
+  :frozen      => worded("has frozen over", "frozen", "left it frozen stiff")
+  :melted      => worded("has begun to run", "half melted", "stayed until it had half melted")
+  :gilded      => worded("is now solid gold", "gilded", "had it gilded")
+  :flowering   => worded("has come into flower", "in flower", "brought it flowers, which have taken root")
+  :overgrown   => worded("is covered in ivy", "overgrown", "trained ivy up it")
+  :swollen     => worded("has ripened to an awkward size", "swollen", "left it badly swollen")
+  :upended     => worded("was picked up and put back upside down", "upside down", "stood it on its head")
+  :nibbled     => worded("has been partly eaten", "nibbled", "stayed for a nibble")
+  :hatted      => worded("is wearing a hat", "in a hat", "fitted it with a hat")
+  :dancing     => worded("has started to dance", "dancing", "left it dancing")
+  :sooty       => worded("is blotched with soot", "sooty", "tracked soot all over it")
+  :steeped     => worded("has been served in a cup", "in a teacup", "sat it in a teacup")
+  :nested      => worded("has been taken for an egg, and given a nest", "in a nest", "built a nest around it")
+  :clawed      => worded("has been used as a scratching post", "clawed", "left claw marks")
+  :electrified => worded("is live, and should not be touched", "electrified", "had it wired for electricity")
+  :hoisted     => worded("has been lifted, and left hanging from balloons", "on balloons", "sent it up on balloons")
+  :tenanted    => worded("has acquired a front door and lodgers", "let to lodgers", "let it to lodgers")
+  :parceled    => worded("has been tied up for posting", "parceled", "made a parcel of it")
+  :knitted     => worded("has been given a striped sweater", "in a sweater", "knitted it a sweater")
+  :ringed      => worded("has picked up a ring", "ringed", "presented it with a ring")
+  :asleep      => worded("has dropped off", "asleep", "stayed until it fell asleep")
+  :shrunken    => worded("is down to half its size", "shrunken", "left it rather shrunken")
+  :doubled     => worded("has been joined by another just like it", "doubled", "left it with a double")
+  :faded       => worded("can now be seen through", "faded", "left it badly faded")
+  :netted      => worded("is tangled in the mesh", "netted", "threw a net over it")
 }
