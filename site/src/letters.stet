@@ -49,7 +49,7 @@ view LetterButton(place: Int, ...button) {
 pub view Forecast() {
   <div class="notice">
     <b>"Tomorrow"</b>
-    <p role="status">{forecast.forecast(@sign, @kept, newsroom.dropped)}</p>
+    <p role="status">{forecast.forecast(newsroom.chronicle, newsroom.dropped)}</p>
     if not @suggested.is_empty() {
       <small class="wide-only">"Underlined letters can join in."</small>
     }

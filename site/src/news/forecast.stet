@@ -1,14 +1,16 @@
 // What the paper can say about tomorrow, given the letters that are being kept.
+import ../rules/chronicle { Chronicle }
 import ../rules/signs { Sign }
 import ../rules/spelling { ways_to_spell }
 import ./prose { series }
 
-pub fn forecast(sign: Sign, kept: [Int], dropped: [Int]) -> Text {
+pub fn forecast(chronicle: Chronicle, dropped: [Int]) -> Text {
+  (sign, kept) = (chronicle.sign, chronicle.tomorrow.kept)
   if kept.is_empty() {
     return "Tap any letter of the sign to keep it burning tomorrow."
   }
 
-  words = sign.words(kept: kept).map(word => "{word.text}")
+  words = chronicle.prospects().map(word => "{word.text}")
   regret = if dropped.is_empty() {
     ""
   } else {

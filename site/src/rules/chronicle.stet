@@ -1,7 +1,7 @@
 // The city's history, which is a list of the words that its sign has spelled. Everything that's
 // drawn or printed is worked out from it. Nights are counted from 0.
 import json { Json }
-import ./oracle
+import ./oracle { cuts_rest_short }
 import ./signs { Sign }
 import ./spelling { can_spell, spells, spells_keeping }
 import ./words { Word }
@@ -16,6 +16,8 @@ pub type Chronicle {
   pub readonly sign: Sign,
   pub readonly issues: List<Issue>,
   pub readonly tomorrow: Issue,
+  // Whether tomorrow's word was asked for by name, which its letters alone can't always tell.
+  pub readonly is_asked_for: Bool = false,
 }
   claim @issues.size > 0
   // Every word comes from the sign's own letters, in their order.
@@ -72,10 +74,41 @@ pub fn Chronicle.night_numbered(self, typed: Str) -> Int? {
 pub fn Chronicle.begin_next_night(edit self) {
   // What was promised is printed, and no back issue changes.
   claim @issues == old @issues + [old @tomorrow]
-  claim @tomorrow.kept.is_empty()
+  claim @tomorrow.kept.is_empty() and not @is_asked_for
 
   @issues.push(@tomorrow)
   @tomorrow = plan(@seed, @sign, @issues, []) else panic("every sign spells something")
+  @is_asked_for = false
+}
+
+// Lists the words that the paper names for tomorrow.
+pub fn Chronicle.prospects(self) -> List<Word> {
+  claim result.has(@tomorrow.word)
+  claim result == if @is_asked_for { [@tomorrow.word] } else { @sign.words(kept: @tomorrow.kept) }
+
+  if @is_asked_for { [@tomorrow.word] } else { @sign.words(kept: @tomorrow.kept) }
+}
+
+// Makes tomorrow this word, by keeping all the letters of one spelling and no others. Returns false
+// if the sign can't spell it, or not without cutting its rest short.
+pub fn Chronicle.ask_for(edit self, word: Word) -> Bool {
+  claim @issues == old @issues
+  claim if result {
+    @tomorrow.word == word and @tomorrow.kept == @tomorrow.lit and @prospects() == [word]
+  } else {
+    self == old self
+  }
+
+  spec past = (old @issues).map(issue => issue.word)
+  claim if result { not cuts_rest_short(word, @sign, past, @tomorrow.kept) }
+  claim result or every lit: List<Int> {
+    if spells(@sign.text, lit, word.text) { cuts_rest_short(word, @sign, past, lit) }
+  }
+
+  lit = oracle.spelling_for(word, @sign, @issues.map(issue => issue.word)) else return false
+  @tomorrow = Issue { word, lit, kept: lit }
+  @is_asked_for = true
+  true
 }
 
 // Keeps a letter burning tomorrow. If no word has it along with the others that are kept, those are
@@ -99,7 +132,17 @@ pub fn Chronicle.keep(edit self, place: Int) -> Bool {
     result and every other in old @tomorrow.kept { @tomorrow.kept.has(other) }
   }
 
+  // A request stands until the letters change, which they don't if a tab that had fallen behind
+  // keeps one again.
+  claim @is_asked_for == (old @is_asked_for and (not result or (old @tomorrow.kept).has(place)))
+  claim if @is_asked_for { @tomorrow.word == old @tomorrow.word }
+
   others = @tomorrow.kept.filter(other => other != place)
+  if @is_asked_for and @tomorrow.kept.has(place) {
+    @tomorrow.kept = others + [place]
+    return true
+  }
+
   for dropped in 0..=others.size {
     invariant every fewer in 0..dropped { not @sign.can_keep(others[fewer..] + [place]) }
     invariant dropped == 0 or not @tomorrow.lit.has(place)
@@ -112,6 +155,7 @@ pub fn Chronicle.keep(edit self, place: Int) -> Bool {
     prove if @tomorrow.lit.has(place) { can_spell(@sign.text, @tomorrow.word.text, wanted) }
     if plan(@seed, @sign, @issues, wanted) is some(issue) {
       @tomorrow = issue
+      @is_asked_for = false
       return true
     }
   }
@@ -122,9 +166,12 @@ pub fn Chronicle.keep(edit self, place: Int) -> Bool {
 pub fn Chronicle.let_go(edit self, place: Int) {
   claim @issues == old @issues
   claim @tomorrow.kept == (old @tomorrow.kept).filter(other => other != place)
+  claim if (old @tomorrow.kept).has(place) { not @is_asked_for } else { self == old self }
 
+  if not @tomorrow.kept.has(place) { return }
   others = @tomorrow.kept.filter(other => other != place)
   @tomorrow = plan(@seed, @sign, @issues, others) else panic("tomorrow's word has these letters")
+  @is_asked_for = false
 }
 
 // Takes up the history that another tab has saved, unless this one is further on. Returns whether

@@ -84,3 +84,91 @@ expect ["1", " 2 ", "03"].map(typed => after_nights(1, 3).night_numbered(typed))
 expect after_nights(1, 3)
     .night_numbered(each("", "0", "4", "-1", "+1", "1.0", "1e0", "1 2", "9".repeat(30)))
   is none
+
+// Every spelling of RAIN is part of TRAIN on the signs of seeds 3, 4 and 5.
+fn asking_for_rain() -> Chronicle {
+  var chronicle = spelling_out([:tea], seed: 3)
+  expect chronicle.ask_for(:rain)
+  chronicle
+}
+
+test "any word of any sign can be asked for, in place of what was kept, and for one night" {
+  for seed in 1..=5 {
+    var before = spelling_out([:tea], seed: u32(seed))
+    expect before.keep(0)
+    for word in Word.all {
+      var chronicle = copy before
+      expect chronicle.ask_for(word) == before.sign.words().has(word)
+      if not before.sign.words().has(word) {
+        expect chronicle == before
+        continue
+      }
+
+      kept = copy chronicle.tomorrow.kept
+      expect kept.map(place => "{Char(before.sign.text[place])}").join("") == word.text
+      expect chronicle.prospects() == [word] and chronicle.issues == before.issues
+      chronicle.begin_next_night()
+      expect chronicle.issues == before.issues + [Issue { word, lit: kept, kept }]
+      expect chronicle.tomorrow.kept.is_empty() and chronicle.prospects() == before.sign.words()
+    }
+  }
+}
+
+test "a word can be asked for again the night after, but for RAIN on three signs" {
+  for seed in 1..=5 {
+    for word in signs.raised_by(u32(seed)).words() {
+      var chronicle = spelling_out([word], seed: u32(seed))
+      expect chronicle.ask_for(word) == (word != :rain or seed < 3)
+    }
+  }
+}
+
+fn grants_rain(past: [Word], seed: u32) -> Bool {
+  var chronicle = spelling_out(past, seed: seed)
+  is_granted = chronicle.ask_for(:rain)
+  expect is_granted or chronicle == spelling_out(past, seed: seed)
+  is_granted
+}
+
+test "there RAIN has its twelve nights of rest, unless the longer words are resting too" {
+  expect not grants_rain([Word.rain] + List.filled(11, Word.tea), 3)
+  expect grants_rain([Word.rain] + List.filled(12, Word.tea), 3)
+  expect not grants_rain([:train, :rain], 3) and grants_rain([:drain, :train, :rain], 3)
+
+  // This sign has no DRAIN around its RAIN.
+  expect grants_rain([:train, :rain], 4)
+}
+
+test "once a letter is changed, those that were asked for are like any that were tapped" {
+  var asked = after_nights(u32(each(1, 3)), 1), tapped = copy asked
+  expect asked.ask_for(each(Word.rain, :train))
+  kept = copy asked.tomorrow.kept
+  for place in kept { expect tapped.keep(place) }
+  for place, letter in asked.sign.text.bytes {
+    if letter.is_space() { continue }
+    var one = copy asked, other = copy tapped
+    if kept.has(place) {
+      one.let_go(place)
+      other.let_go(place)
+    } else {
+      expect one.keep(place) and other.keep(place)
+    }
+
+    expect one == other
+  }
+}
+
+test "a request outlasts a tap that changes no letter" {
+  var chronicle = asking_for_rain()
+  for place in copy chronicle.tomorrow.kept { expect chronicle.keep(place) }
+  chronicle.let_go(0)
+  expect not chronicle.keep(-1) and chronicle == asking_for_rain()
+}
+
+test "a request is saved, and a city that was saved before there were any still opens" {
+  expect json.decode<Chronicle>(json.encode(asking_for_rain())).prospects() == [Word.rain]
+  older = json.decode<Chronicle>(
+    `{"seed":1,"sign":"metropolitan","issues":[{"word":"rain","lit":[1,2,14,17],"kept":[]}],"tomorrow":{"word":"gale","lit":[0,2,13,22],"kept":[0]}}`
+  )
+  expect older.prospects() == [Word.gale, :gold, :grow, :giant]
+}

@@ -2,7 +2,7 @@
 import random
 import ./encounters { encounter }
 import ./signs { Sign, first_seed }
-import ./spelling { spells_keeping, ways_to_spell }
+import ./spelling { spells, spells_keeping, ways_to_spell }
 import ./traces { nights_standing }
 import ./words { Word }
 
@@ -34,6 +34,27 @@ pub fn propose(seed: u32, sign: Sign, past: [Word], kept: [Int]) -> (Word, List<
   (word, try rng.choice(ways_to_spell(sign.text, word.text, kept)))
 }
 
+// Whether `word` is resting, and these kept letters leave another that isn't.
+pub spec fn cuts_rest_short(word: Word, sign: Sign, past: [Word], kept: [Int]) -> Bool {
+  is_recent(word, past) and any other in sign.words(kept: kept) { not is_recent(other, past) }
+}
+
+// Picks the letters to keep for a word that's asked for. They may all be part of a longer word, as
+// RAIN's are of TRAIN on some signs, and then the word has to have its rest.
+pub fn spelling_for(word: Word, sign: Sign, past: [Word]) -> List<Int>? {
+  claim if result is some(lit) {
+    spells(sign.text, lit, word.text) and not cuts_rest_short(word, sign, past, lit)
+  } else {
+    every lit: List<Int> {
+      if spells(sign.text, lit, word.text) { cuts_rest_short(word, sign, past, lit) }
+    }
+  }
+
+  ways_to_spell(sign.text, word.text, []).first_where(
+    lit => is_rested(word, past) or not sign.words(kept: lit).any(other => is_rested(other, past))
+  )
+}
+
 fn shortlist(seed: u32, possible: [Word], past: [Word]) -> List<Word> {
   claim result.is_empty() == possible.is_empty()
   claim every word in result { possible.has(word) }
@@ -41,13 +62,15 @@ fn shortlist(seed: u32, possible: [Word], past: [Word]) -> List<Word> {
     every word in result { not is_recent(word, past) }
   }
 
-  rested = possible.filter(word => nights_away(word, past) > nights_of_rest)
+  rested = possible.filter(word => is_rested(word, past))
   if seed == first_seed and opening.get(past.size) is some(word) and rested.has(word) {
     return [word]
   }
 
   if rested.is_empty() { possible } else { rested }
 }
+
+fn is_rested(word: Word, past: [Word]) -> Bool { nights_away(word, past) > nights_of_rest }
 
 fn nights_away(word: Word, past: [Word]) -> Int {
   latest = past.find_last_where(other => other == word) else return longest_absence
