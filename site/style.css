@@ -156,6 +156,7 @@ figure { position: relative; }
   padding: 4px 10px;
   border: 2px solid var(--ink);
   line-height: 1.2;
+  scroll-margin: 8px;
 }
 .notice b {
   color: var(--red-ink);
@@ -280,7 +281,8 @@ dialog.file {
 .file h2 { font-size: 1.35rem; }
 .file figure {
   display: grid;
-  grid-template-columns: auto minmax(0, 72dvh) auto;
+  /* On a short screen, the statue leaves room for the button that's under it. */
+  grid-template-columns: auto minmax(0, min(72dvh, (94dvh - 145px) * 4 / 3)) auto;
   gap: 0 5px;
   align-items: center;
   justify-content: center;
@@ -289,6 +291,16 @@ dialog.file {
 .file figure button { min-height: 44px; padding: 0 6px; }
 .file figcaption { grid-column: 1 / -1; font-size: 1rem; text-align: center; }
 .no-statue { padding: 24px 0; font-style: italic; text-align: center; }
+.request {
+  display: flex;
+  flex-wrap: wrap;
+  gap: 5px 12px;
+  align-items: center;
+  justify-content: center;
+  padding-bottom: 8px;
+}
+.request p { flex: 1 1 16rem; font-size: 0.88rem; line-height: 1.2; }
+.request button:enabled { border-color: var(--red-ink); color: var(--red-ink); }
 .lines { padding: 0; list-style: none; }
 .lines li { margin: 0; }
 .lines button {

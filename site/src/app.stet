@@ -16,10 +16,11 @@ import ./rules/library { Library }
 with Darkroom = darkroom.Closed {}
 
 // These cover every handler and task. Only the clock and "Next night" add to a history, and only
-// the letters' own controls choose what's kept.
+// the letters' own controls and a file's button choose what's kept.
 claim never uses Chronicle.begin_next_night except [newsroom.keep_time, newsroom.next_night]
 claim never uses Chronicle.keep except [newsroom.toggle_letter]
 claim never uses Chronicle.let_go except [newsroom.toggle_letter, newsroom.let_all_go]
+claim never uses Chronicle.ask_for except [newsroom.ask_for]
 
 // A city starts afresh only if it has no history on file, and one is taken from the file only on
 // arriving in its city, or to follow another tab.

@@ -47,7 +47,7 @@ view LetterButton(place: Int, ...button) {
 }
 
 pub view Forecast() {
-  <div class="notice">
+  <div id="tomorrow" class="notice" tabindex="-1">
     <b>"Tomorrow"</b>
     <p role="status">{forecast.forecast(newsroom.chronicle, newsroom.dropped)}</p>
     if not @suggested.is_empty() {

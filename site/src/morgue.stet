@@ -4,6 +4,7 @@ import icons { Icon }
 import widgets/dialog
 import ./closeup { sit_for }
 import ./news/edition { line_text, statue_caption }
+import ./news/forecast { excuse }
 import ./news/stories { story }
 import ./newsroom
 import ./picture/motion { frame_width }
@@ -56,6 +57,19 @@ action turn_to(night: Int) {
   Window.scroll_to("paper")
 }
 
+action ask_for(word: Word) {
+  restart if running
+
+  if not newsroom.ask_for(word) { return }
+  newsroom.close_file()
+  await next_draw()
+  Window.focus("tomorrow")
+
+  // Coming from the top leaves the sign and its kept letters in sight too, if there's room.
+  Window.scroll_to("paper")
+  Window.scroll_into_view("tomorrow")
+}
+
 pub view OpenFile(file: File) {
   <dialog.Dialog class="file" aria-labelledby="file-title" on.close={newsroom.close_file()}>
     <header class="folio">
@@ -79,6 +93,7 @@ pub view OpenFile(file: File) {
     } else {
       <p class="no-statue">"The {story(file.word).relic} has no statue yet."</p>
     }
+    <Request word={file.word}/>
     <ol class="lines">
       for line in file.lines row_height 40 {
         <li>
@@ -89,6 +104,15 @@ pub view OpenFile(file: File) {
       }
     </ol>
   </dialog.Dialog>
+}
+
+view Request(word: Word) {
+  live obstacle = newsroom.obstacle(word)
+
+  <div class="request">
+    <button disabled={@obstacle is not none} on.click={ask_for(word)}>"Ask for it tomorrow"</button>
+    if @obstacle is some(obstacle) { <p role="status">{excuse(word, obstacle)}</p> }
+  </div>
 }
 
 // On a phone a statue is narrower than a finger, so its file leads on to those on either side.

@@ -1,7 +1,8 @@
 import test_tabs { BrowserTab, css, wait }
-import ./app { open_paper, open_still, text_of }
+import ./app { open_paper, open_still, sign_reads, text_of }
 import ./closeup { shows, shows_call }
 import ./darkroom { Closed, Darkroom }
+import ./letters { invitation, notice }
 import ./rules/chronicle { after_nights, spelling_out }
 import ./rules/library { saved_text }
 import ./rules/statues { statue_of }
@@ -77,7 +78,7 @@ test "a file opens from its word, its statue, its close-up, its relic and the ke
 
   for key in ["f", "tab", "enter"] { tab.press(key) }
   expect text_of(tab, "#file-title") == "The file on GIANT"
-  for key in ["tab", "tab", "tab", "tab", "enter"] { tab.press(key) }
+  for key in ["tab", "tab", "tab", "tab", "tab", "enter"] { tab.press(key) }
   expect text_of(tab, ".dateline").starts_with("No. 5 ")
 }
 
@@ -144,4 +145,187 @@ test "a file of 10,000 lines draws just those in sight, and its oldest can be re
   wait(500ms)
   open_line(tab, 1)
   expect text_of(tab, ".dateline").starts_with("No. 1 ")
+}
+
+const ask = "Ask for it tomorrow"
+
+pub fn request(tab: BrowserTab, word: Str) {
+  tab.click(css(".vocabulary button", text: word))
+  tab.click(ask)
+  wait(500ms)
+}
+
+fn kept_letters(tab: BrowserTab) -> Text {
+  tab.texts(css(".sign-buttons [aria-pressed=true]")).join("")
+}
+
+// Turns a paused city to its next photograph, and reads the word in the caption.
+fn next_word(tab: BrowserTab) -> Text {
+  tab.click("Next night")
+  wait(500ms)
+  text_of(tab, "#caption").cut_last(' ').1?.replace(".", "") else panic("a caption has spaces")
+}
+
+expect [28, 4, 21].map(number => after_nights(1, number).issues[number - 1].word)
+  == [Word.gale, :giant, :mail]
+
+test "WINTER is asked for in the flood, and comes the next night in place of GALE" {
+  set_time_limit(120s)
+  tab = open_still([after_nights(1, 27)])
+  before = text_of(tab, ".dateline, .headline, .column, .listings")
+  request(tab, "WINTER")
+  expect tab.count(css(".file")) == 0 and kept_letters(tab) == "WINTER"
+  expect notice(tab) == "Keeping W, I, N, T, E and R, so tomorrow will be WINTER."
+  wait(30s)
+  expect before.starts_with("No. 27 ") and sign_reads(tab) == "TIDE"
+  expect text_of(tab, ".dateline, .headline, .column, .listings") == before
+  expect tab.attribute("Pause", "aria-pressed") == "true"
+
+  expect next_word(tab) == "WINTER" and sign_reads(tab) == "WINTER"
+  expect tab.texts(css(".listings b"))[1] == "The steamer"
+  expect tab.texts(css(".listings i"))[1] == "frozen"
+  expect kept_letters(tab) == "" and notice(tab) == invitation
+}
+
+test "MOON comes back when it's asked for, though it was spelled last night" {
+  tab = open_still([after_nights(1, 3)])
+  request(tab, "MOON")
+  expect next_word(tab) == "MOON"
+  expect text_of(tab, ".story").contains("the flood has risen three more floors")
+}
+
+test "a request replaces the kept letters without regret, and a second replaces the first" {
+  tab = open_still([after_nights(1, 20)])
+  if each(false, true) { tab.click("G of GRAND") }
+  tab.click("B of BALLROOMS")
+  request(tab, "GIANT")
+  expect notice(tab) == "Keeping G, I, A, N and T, so tomorrow will be GIANT."
+  expect kept_letters(tab) == "GIANT"
+  request(tab, "TWIN")
+  expect kept_letters(tab) == "TWIN" and next_word(tab) == "TWIN"
+}
+
+test "Let go takes a request back" {
+  tab = open_still([after_nights(1, 20)])
+  request(tab, "TWIN")
+  tab.click("Let go")
+  expect notice(tab) == invitation and next_word(tab) == "MAIL"
+}
+
+test "a request is shared with a second window, and outlasts a reload" {
+  set_time_limit(120s)
+  (first, second) = (open_still([after_nights(1, 20)]), open_still([after_nights(1, 20)]))
+  request(first, "TIDE")
+  first.reload()
+  expect kept_letters(first) == "TIDE" and kept_letters(second) == "TIDE"
+  expect next_word(second) == "TIDE" and text_of(first, "#caption").ends_with("reading TIDE.")
+}
+
+test "a back issue's file says why its word can't be asked for" {
+  set_time_limit(120s)
+  tab = open_still([after_nights(1, 20)])
+  tab.click("B of BALLROOMS")
+  tab.click("Back issues")
+  tab.type("Issue number", "10")
+  tab.click("Open")
+  tab.click("MOON")
+  expect tab.is_disabled(ask)
+  expect text_of(tab, ".request p")
+    == "This is a back issue, so go back to tonight’s to ask for MOON."
+  tab.click("Close")
+  tab.click("Back to tonight")
+  expect kept_letters(tab) == "B"
+}
+
+test "a request made at dusk leaves the pace and tonight's word alone" {
+  set_time_limit(120s)
+  tab = open_still([after_nights(1, 3)])
+  tab.set_reduced_motion(false)
+  tab.reload()
+  tab.click("Hurry")
+  request(tab, "RAIN")
+  wait(2s)
+  expect tab.attribute("Hurry", "aria-pressed") == "true"
+  expect text_of(tab, ".dateline").starts_with("No. 3 ") and sign_reads(tab) == "TIDE"
+  wait(6s)
+  expect text_of(tab, ".dateline").starts_with("No. 4 ") and sign_reads(tab) == "RAIN"
+}
+
+fn is_within(tab: BrowserTab, selector: Str, top: F64, bottom: F64) -> Bool {
+  box = tab.bounding_box(css(selector))
+  top <= box.y and box.y + box.height <= bottom
+}
+
+test "on a phone, the button is in sight and then the notice is, by finger or by keyboard" {
+  set_time_limit(240s)
+  tab = open_still([after_nights(1, 20)])
+  (width, height) = each((360, 640), (844, 390), (568, 320))
+  by_keyboard = each(false, true)
+  tab.resize(width, height)
+  if by_keyboard {
+    // GIANT is the fifth word on record.
+    for key in ["f", "tab", "tab", "tab", "tab", "enter"] { tab.press(key) }
+  } else {
+    tab.click("GIANT")
+  }
+
+  wait(500ms)
+  file = tab.bounding_box(css(".file"))
+  expect is_within(tab, ".request", file.y, min(file.y + file.height, F64(height)))
+  expect tab.bounding_box(css(".notice")).y < 0.0
+  if by_keyboard {
+    for key in ["tab", "tab", "tab", "enter"] { tab.press(key) }
+  } else {
+    tab.click(ask)
+  }
+
+  wait(500ms)
+  expect kept_letters(tab) == "GIANT" and tab.count(css(".file")) == 0
+  expect is_within(tab, ".notice", 0.0, F64(height)) and tab.is_focused(css(".notice"))
+}
+
+// On the sign of seed 3, the only letters that spell RAIN are part of TRAIN and of DRAIN.
+const rested_rain: List<Word> = [Word.rain] + List.filled(12, Word.tea)
+
+test "RAIN is named alone and comes, even where its letters are part of longer words" {
+  set_time_limit(120s)
+  tab = open_still([spelling_out(rested_rain, seed: 3)])
+  request(tab, "RAIN")
+  tab.reload()
+  expect notice(tab) == "Keeping R, A, I and N, so tomorrow will be RAIN."
+  tab.double_click("R of COMMODORE")
+  expect notice(tab) == "Keeping R, A, I and N, so tomorrow will be RAIN, TRAIN or DRAIN."
+  request(tab, "RAIN")
+  expect next_word(tab) == "RAIN"
+
+  tab.click("RAIN")
+  expect tab.is_disabled(ask)
+  expect text_of(tab, ".request p")
+    == "RAIN is resting for twelve nights, and on this sign its letters would bring a longer word instead."
+}
+
+test "at dusk, RAIN's file doesn't tell whether tonight is RAIN" {
+  tab = open_still([spelling_out(rested_rain + [each(Word.rain, :tea)], seed: 3)])
+  tab.set_reduced_motion(false)
+  tab.reload()
+  tab.click("RAIN")
+  expect tab.is_disabled(ask)
+  expect text_of(tab, ".request p")
+    == "On this sign the letters of RAIN may bring a longer word, so look again once tonight’s is spelled."
+}
+
+test "a tab that has slept asks from the night that's on file, or finds that it can't" {
+  set_time_limit(120s)
+  tonight = each(Word.tea, :rain)
+  theirs = spelling_out(rested_rain + [tonight], seed: 3)
+  tab = open_still([spelling_out(rested_rain, seed: 3)])
+  tab.store(:local, "library", saved_text([theirs]), is_heard: false)
+  request(tab, "RAIN")
+  expect text_of(tab, ".dateline").starts_with("No. 14 ")
+  if tonight == :rain {
+    expect text_of(tab, ".request p").starts_with("RAIN is resting") and kept_letters(tab) == ""
+    expect tab.stored(:local, "library") == saved_text([theirs])
+  } else {
+    expect next_word(tab) == "RAIN"
+  }
 }

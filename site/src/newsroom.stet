@@ -7,6 +7,7 @@ import ./rules/annals { Annals }
 import ./rules/chronicle { Chronicle }
 import ./rules/files { file_on }
 import ./rules/library { Library }
+import ./rules/requests { Obstacle, obstacle_to }
 import ./rules/signs { first_seed }
 import ./rules/timetable {
   Instant, morning_begins, night_length, photograph_is_taken, photographed, stutter_begins,
@@ -124,6 +125,18 @@ pub fn let_all_go() {
   for place in copy @chronicle.tomorrow.kept { @chronicle.let_go(place) }
   @dropped = []
   save()
+}
+
+// Says what stands in the way of asking for a word, if anything does.
+pub fn obstacle(word: Word) -> Obstacle? { obstacle_to(word, @chronicle, @press_time) }
+
+// Returns false if there's an obstacle, which a tab that has slept may only now find.
+pub fn ask_for(word: Word) -> Bool {
+  check_the_file()
+  if obstacle(word) is not none or not @chronicle.ask_for(word) { return false }
+  @dropped = []
+  save()
+  true
 }
 
 task keep_time {

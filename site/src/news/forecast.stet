@@ -1,7 +1,9 @@
 // What the paper can say about tomorrow, given the letters that are being kept.
 import ../rules/chronicle { Chronicle }
+import ../rules/requests { Obstacle }
 import ../rules/signs { Sign }
 import ../rules/spelling { ways_to_spell }
+import ../rules/words { Word }
 import ./prose { series }
 
 pub fn forecast(chronicle: Chronicle, dropped: [Int]) -> Text {
@@ -18,6 +20,13 @@ pub fn forecast(chronicle: Chronicle, dropped: [Int]) -> Text {
   }
 
   "Keeping {letters(sign, kept)}, so tomorrow will be {series(words, "or")}.{regret}"
+}
+
+// Says why a word can't be asked for.
+pub table excuse(word: Word, obstacle: Obstacle) -> Text {
+  _ | :back_issue => "This is a back issue, so go back to tonight’s to ask for {word.text}."
+  _ | :resting    => "{word.text} is resting for twelve nights, and on this sign its letters would bring a longer word instead."
+  _ | :too_early  => "On this sign the letters of {word.text} may bring a longer word, so look again once tonight’s is spelled."
 }
 
 // Lists the places that could be kept as well, without letting any letter go.
