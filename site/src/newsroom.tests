@@ -2,6 +2,7 @@ import random
 import test_tabs { BrowserTab, css, wait }
 import ./app { open_paper, open_still, sign_reads, step_through, text_of }
 import ./letters { invitation, notice }
+import ./morgue { request }
 import ./picture/tubes { tubes }
 import ./rules/chronicle { Chronicle, Issue, after_nights, g_of_grand, spelling_out, w_of_winter }
 import ./rules/library { cities_in, saved_text, with_a_wrong_letter }
@@ -258,6 +259,43 @@ test "whatever a tab has slept through, its next move carries on from what's on 
     expect text_of(tab, ".dateline").starts_with("No. {city.issues.size} ")
     expect tab.count(css(".sign-buttons [aria-pressed=true]")) == city.tomorrow.kept.size
   }
+}
+
+test "whatever two windows ask for or tap, a word that the notice names alone is the one to come" {
+  set_time_limit(240s)
+
+  // These three share their letters on this sign, and are all resting.
+  city = spelling_out([:rain, :train, :drain], seed: 3)
+  tabs = [open_still([city]), open_still([city])]
+  var rng = random.new(each(1, 2)), promises = 0
+  for _ in 0..8 {
+    printed = copy saved_cities(tabs[0])[0].issues
+    for _ in 0..1 + rng.below(2) {
+      request(tabs[rng.below(2)], city.issues[rng.below(3)].word.text)
+    }
+
+    match rng.below(3) {
+      0 => tabs[rng.below(2)].click(css(".sign-buttons button:nth-child({rng.below(30) + 1})"))
+      1 => tabs[rng.below(2)].reload()
+      else => {}
+    }
+
+    wait(250ms)
+    promised = notice(tabs[0])
+    expect notice(tabs[1]).cut('.').0 == promised.cut('.').0
+    expect saved_cities(tabs[0])[0].issues == printed
+    tabs[rng.below(2)].click("Next night")
+    wait(250ms)
+
+    named = promised.cut_text("will be ").1?.cut('.').0 else panic("letters are being kept")
+    if named.has(' ') { continue }
+    promises += 1
+    for tab in tabs {
+      expect text_of(tab, "#caption").ends_with("reading {named}.")
+    }
+  }
+
+  expect promises >= 4
 }
 
 test "the page survives a reader who presses everything" {
