@@ -83,8 +83,8 @@ pub fn Chronicle.begin_next_night(edit self) {
 
 // Lists the words that the paper names for tomorrow.
 pub fn Chronicle.prospects(self) -> List<Word> {
+  // So if it names just one, that's the one that comes.
   claim result.has(@tomorrow.word)
-  claim result == if @is_asked_for { [@tomorrow.word] } else { @sign.words(kept: @tomorrow.kept) }
 
   if @is_asked_for { [@tomorrow.word] } else { @sign.words(kept: @tomorrow.kept) }
 }

@@ -55,6 +55,15 @@ pub fn spelling_for(word: Word, sign: Sign, past: [Word]) -> List<Int>? {
   )
 }
 
+// No word on the latest night is harder on a request than the one that's asked for.
+pub proof fn worst_is_itself(word: Word, sign: Sign, supposed: [Word], real: [Word]) {
+  require 0 < supposed.size == real.size and supposed[supposed.size - 1] == word
+  require every night in 0..real.size - 1 { supposed[night] == real[night] }
+  claim every kept: List<Int> {
+    if cuts_rest_short(word, sign, real, kept) { cuts_rest_short(word, sign, supposed, kept) }
+  }
+}
+
 fn shortlist(seed: u32, possible: [Word], past: [Word]) -> List<Word> {
   claim result.is_empty() == possible.is_empty()
   claim every word in result { possible.has(word) }
