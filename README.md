@@ -87,6 +87,7 @@ while paused or in the back issues, is as quick as the reader makes it.
 **A word rests for twelve nights,** unless the kept letters leave no other.
 
 - Proved of the function that picks the word. That it's given the right history is only tested.
+- Proved of a word that's asked for.
 
 **Each marvel leaves a trace, and later nights visibly act on it.**
 
@@ -186,8 +187,24 @@ signs, where every spelling of it is part of TRAIN, and on two of them of DRAIN 
 be asked for while it's resting and one of those isn't. At dusk, tonight's word is taken to be RAIN
 for this purpose, so that the file doesn't give the real one away.
 
+- Proved: a request that's granted makes tomorrow that word, keeps just the letters of one spelling,
+  and leaves it the only word to be named. The next night prints it and keeps nothing. No request
+  changes an issue, and one that's refused changes nothing at all.
+- Proved: a request is refused only if no spelling respects the word's rest. What a file offers
+  would be granted, a back issue offers nothing, and the offer doesn't depend on a word that's still
+  to come.
+- Only tested: the button, its sentences, the pace, saving and sharing, and that after a change of
+  letter they act just as tapped ones do. Also that the button and then the notice are in sight, on
+  three sizes of phone.
+
 **When the notice names one word for tomorrow, that word comes,** unless the kept letters are
 changed first.
+
+- Proved: tomorrow's word is always among those that the notice is given to name, and the next night
+  is that word. A request stands through a tap that changes no letter.
+- Only tested: the notice's wording, and two windows that ask and tap at random.
+- Limit: a request can be lost as any kept letter can, if two windows save within a few
+  milliseconds.
 
 **A back issue shows its own night.**
 
@@ -200,10 +217,10 @@ changed first.
 
 - Proved: a new night adds one issue, and nothing changes a printed one except taking up another
   tab's history. That one is never shorter, and if its issues differ, the night starts again.
-- Checked by the compiler: only the clock and `next_night` begin a night, and only `toggle_letter`
-  and `let_all_go` keep or let go. Which controls call those is only tested. A history is read from
-  the file only on arriving in a city or to follow another tab, and is only begun by looking for it
-  there.
+- Checked by the compiler: only the clock and `next_night` begin a night, and only `toggle_letter`,
+  `let_all_go` and `ask_for` keep or let go. Which controls call those is only tested. A history is
+  read from the file only on arriving in a city or to follow another tab, and is only begun by
+  looking for it there.
 - No claim can stop newsroom.stet from putting back an old copy of its own variable. A test of two
   tabs making random moves looks at the history after each one.
 - Limit: windows on one city share its history, and any of them may begin a night, even while
