@@ -53,7 +53,9 @@ or statue was marked. None of this is saved, since it all follows from the words
 
 ## The rules
 
-No proof reaches the canvas or the markup, and none covers a call that panics.
+The proofs are about the history and what's worked out from it. That the page hands those rules the
+right history and hour, and then draws and prints their answers, is only tested. No proof covers
+code that panics. Below, "the camera" is the code that draws the photograph.
 
 **Every word is spelled by the sign's own letters, in their order.**
 
@@ -84,10 +86,10 @@ while paused or in the back issues, is as quick as the reader makes it.
   words. The list of words on record waits for the sign too, and the night waits while it's out of
   sight.
 
-**A word rests for twelve nights,** unless the kept letters leave no other.
+**A word rests for twelve nights,** unless every word that has the kept letters is resting. So
+keeping all of a word's letters, or asking for it, can usually bring it straight back.
 
-- Proved of the function that picks the word. That it's given the right history is only tested.
-- Proved of a word that's asked for.
+- Proved, both when the sign picks the word and when it's asked for.
 
 **Each marvel leaves a trace, and later nights visibly act on it.**
 
@@ -125,13 +127,13 @@ just enough to hold them by the rim.
 
 **A statue wears its three newest different marks, and each night calls on the statue that's due.**
 
-- Proved: a statue has at most three marks, all different and oldest first. When one is added, a
-  mark gives way only to a newer one of its kind, or to three that are no older.
+- Proved: a statue has at most three marks, all different and oldest first.
 - Proved: there's a call just when some statue lacks the word's mark and has no relic standing. It
-  goes to such a statue, and adds no mark but the word's usual one. The search for it finds the
-  best, going by the tallies of calls and waits that the statues keep.
-- Only tested, against a slow model that forgets nothing: that those tallies are right, and that
-  every mark of a relic or a call does reach the statue.
+  goes to such a statue, and adds no mark but the word's usual one.
+- Only tested, against a slow model that forgets nothing: that a statue gets every mark of its
+  relics and calls, that it keeps the newest three from night to night, and that the call goes to
+  the one that's due. Two steps of that are proved: adding one mark to a list keeps the newest, and
+  the search finds the statue that's due, if the counts of calls and waits are right.
 - Only tested: each mark shows on the promenade, and comes and goes by degrees. There, a shrunken or
   melted statue keeps most of its size, or it would be lost.
 
@@ -154,9 +156,10 @@ where that happened.
 **Later nights only add to a file.** The same history gives the same statues, calls and files,
 whether it was watched, hurried, reloaded or followed from another window.
 
-- Proved: a night's statues, call and lines depend only on the issues up to that night. Each night's
-  promenade is kept once it's worked out, and what's kept is never out of date for its history.
-- Only tested, though after every event of every test: that history is the one on the page.
+- Proved: a night's statues, call and lines depend only on the issues up to that night, whether
+  they're worked out afresh or remembered.
+- Only tested, though after every event of every test: they're worked out from the history that's on
+  the page.
 - Measured by hand, at 10,000 nights: a frame takes no longer than it did without the marks, and a
   file opens in about a twentieth of a second. The page and the rack each take a tenth of a second
   longer to open.
@@ -177,22 +180,25 @@ shows the headline and the whole photograph without scrolling.
   so a letter is refused only if no word has it. Other letters are let go oldest first, and only
   until some word has all that are left.
 - Only tested, though for every case: each letter of each sign is in some word.
-- Only tested: a tab that has slept reads the file before it keeps a letter or begins a night.
+- Only tested: a tab that has slept reads what's saved before it keeps a letter or begins a night.
 
 **A word that's asked for comes tomorrow,** and asking changes no issue that has been printed. A
 request lasts for one night, and neither changes the pace nor begins a night.
 
-A word's rest outranks a request. That only matters for RAIN on the Wellington, Flamingo and Dogwood
-signs, where every spelling of it is part of TRAIN, and on two of them of DRAIN too. There it can't
-be asked for while it's resting and one of those isn't. At dusk, tonight's word is taken to be RAIN
-for this purpose, so that the file doesn't give the real one away.
+RAIN can't always be asked for on the Wellington, Flamingo and Dogwood signs (seeds 3, 4 and 5).
+There its letters are always part of TRAIN, and on two of them of DRAIN too. So it's refused while
+it's resting and one of those isn't. At dusk it always counts as resting, so that its file doesn't
+give tonight's word away.
 
 - Proved: a request that's granted makes tomorrow that word, keeps just the letters of one spelling,
-  and leaves it the only word to be named. The next night prints it and keeps nothing. No request
-  changes an issue, and one that's refused changes nothing at all.
-- Proved: a request is refused only if no spelling respects the word's rest. What a file offers
-  would be granted, a back issue offers nothing, and the offer doesn't depend on a word that's still
-  to come.
+  and leaves it the only word for the notice to name. The next night prints it and keeps nothing. No
+  request changes an issue, and one that's refused changes nothing at all.
+- Proved: if a file offers its word, the request is granted. A back issue offers none, and no offer
+  gives away a word that's still to come.
+- Proved, once tonight's word is spelled: one of the sign's words is refused only if it's resting,
+  and each spelling of it is part of another word that isn't.
+- Only tested: that no word but RAIN is refused for that reason, and that a word can be asked for at
+  dusk.
 - Only tested: the button, its sentences, the pace, saving and sharing, and that after a change of
   letter they act just as tapped ones do. Also that the button and then the notice are in sight, on
   three sizes of phone.
@@ -201,15 +207,14 @@ for this purpose, so that the file doesn't give the real one away.
 changed first.
 
 - Proved: tomorrow's word is always among those that the notice is given to name, and the next night
-  is that word. A request stands through a tap that changes no letter.
-- Only tested: the notice's wording, and two windows that ask and tap at random.
-- Limit: a request can be lost as any kept letter can, if two windows save within a few
-  milliseconds.
+  is that word. A request stands until a kept letter changes.
+- Only tested: the notice's wording, and that it holds with two windows that ask and tap at random.
+- Limit: kept letters can be lost if two windows save at almost the same moment, as is told below.
 
 **A back issue shows its own night.**
 
-- Proved: later nights change neither its stories nor the city that the camera is told of, and a
-  cover's camera is told of the night that the cover was given.
+- Proved: later nights change neither its stories nor what the camera is told of its city. A cover
+  in the rack asks the camera for its own night.
 - Only tested: the covers and the front page show that photograph, at 150 points of each, and get
   it back if the browser wipes their canvases.
 
@@ -218,11 +223,10 @@ changed first.
 - Proved: a new night adds one issue, and nothing changes a printed one except taking up another
   tab's history. That one is never shorter, and if its issues differ, the night starts again.
 - Checked by the compiler: only the clock and `next_night` begin a night, and only `toggle_letter`,
-  `let_all_go` and `ask_for` keep or let go. Which controls call those is only tested. A history is
-  read from the file only on arriving in a city or to follow another tab, and is only begun by
-  looking for it there.
-- No claim can stop newsroom.stet from putting back an old copy of its own variable. A test of two
-  tabs making random moves looks at the history after each one.
+  `let_all_go` and `ask_for` keep or let go. A saved history is taken up only on arriving in a city
+  or to follow another tab, and a new one is begun only after looking for a saved one.
+- Only tested, with two tabs making random moves: which controls do those things, and that the page
+  never goes back to an older copy of its history.
 - Limit: windows on one city share its history, and any of them may begin a night, even while
   another is paused or in the back issues. That one can then miss a word.
 - Limit: no issue is ever dropped to make room. Storage fills after about 110,000 nights, or a month
@@ -232,19 +236,20 @@ changed first.
 
 **Saving one city never drops another.**
 
-- Proved: filing a city keeps all the others, and is accepted if it carries on from what's on file.
-  Its own saved issues give way only to a longer history. What's saved reads back the same, and a
-  city opens on its longest history. Once a damaged library has been split into cities, each that's
-  sound is kept.
-- Only tested: that splitting, and that `save`, the one function that may write, does nothing but
-  file.
+- Proved: adding a city to the saved ones keeps all the others. It's accepted if it carries on from
+  that city's saved history, and saved issues give way only to a longer history. What's saved reads
+  back the same, and a city opens on its longest history.
+- Proved: once damaged text has been split into cities, each that's sound is kept.
+- Only tested: that splitting, and that a save changes nothing else.
 - A damaged city starts again, and the next save sets the old text aside as `library.replaced`. If
   the text isn't a list of cities at all, they all start again, and it's kept as `library.unread`.
 - Limit: saved text that's been edited has no further guard. If a history is given another city's
   seed, and is the longer, it takes that city's place and no copy is kept.
 - If two tabs print different words for one night, the first that's saved stands.
-- A browser has no lock on its storage, so of two saves within a few milliseconds, one can be lost.
-  Its night is saved again with the next, but a letter that it kept is let go.
+- Limit: a browser has no lock on its storage, so if two windows save at almost the same moment, one
+  save can be lost, even if they're on different cities. That moment is a few hundredths of a
+  second, and over a tenth at 50,000 nights. A lost night is saved again with the next, but letters
+  that were kept or asked for are let go without a notice.
 
 The buttons, the keys and the layout are only tested.
 
