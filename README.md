@@ -89,7 +89,8 @@ while paused or in the back issues, is as quick as the reader makes it.
 **A word rests for twelve nights,** unless every word that has the kept letters is resting. So
 keeping all of a word's letters, or asking for it, can usually bring it straight back.
 
-- Proved, both when the sign picks the word and when it's asked for.
+- Proved of a word that's asked for, and of the function that picks any other. That this function is
+  given the right history is only tested.
 
 **Each marvel leaves a trace, and later nights visibly act on it.**
 
