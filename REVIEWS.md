@@ -64,3 +64,70 @@ README.md names each of these, and each was seen.
 - **"The city waits" holds only for one window.** With a second on Hurry, a paused window went from
   No. 20 to No. 22 under an open file.
 - **In No. 16 of seed 43, the sheep is said to wear a hat,** and its head and hat are behind the cat.
+
+## 2027-01-08, a second look, at f1f7774
+
+Three more bugs. None loses any history. The code hasn't changed since the review above, so its two
+bugs are still open.
+
+### What was tried
+
+All of it was in Chromium, and the phones were emulated.
+
+- The 50-pixel rule on 11,400 random histories that a reader might steer, under all five signs,
+  leaning on the words that flood, resize or mark everything. A scratch copy of the page measured
+  them as the tests do. Of 31,759 marks on relics, 11 were short. None of 9,323 close-ups was.
+- Words that work against an earlier one, with each story read against its photograph.
+- A touch on each letter of the tray, at five sizes of phone. Turning a phone with a file open, and
+  reaching the oldest line of a long file whose lines wrap.
+- Storage that's blocked, or cleared under an open window. The browser's Back, from another page and
+  with a file open. Asking while presses of "Next night" are still to run.
+- A real crash of the graphics process, zoom from 25% to 500%, large type, dark mode and high
+  contrast. Odd issue numbers, and the keys after the focused button has gone.
+- 150 rushed nights in a row, over which the script's memory stayed under 5 MB.
+
+### Bugs
+
+To get a word below, pause, keep its letters, and go to the next night. At each letter, take the
+first one on the sign that comes after the last.
+
+**1. After DREAM, EELS says that every lamp is on, over a city that's blacked out.**
+
+- Input: in a new seed 1, get DREAM and then EELS. Or leave seed 1 untouched until No. 178.
+- Right answer: the windows are lit, as they are for EELS after MOON, or the story doesn't say that
+  they are. SPEC.md says that the night's word happens to the city.
+- What it did: No. 3 says "Power Supply Improves for Some Reason" and "every lamp in town is on".
+  Only a handful of windows are lit, far fewer than on an ordinary night, and No. 178 has next to
+  none. This is like the flood's bug above, but here it's tonight's own marvel that doesn't show.
+
+**2. A nest or a gilding that the paper reports can't be seen in that night's photograph.**
+
+- Input: in a new seed 1, get TWIN, NOON and OWL. In a new seed 5, get GOLD, DRAIN, WOOL and GOLD.
+- Right answer: each mark changes at least 50 pixels of a print that's 300 wide, as README.md says.
+  The only exception that it names is a hat in a crowd.
+- What it did: No. 4 of seed 1 says that the sun has been "given a nest". Towers hide all but a
+  sliver of it, which is 26 pixels. With MOON in place of NOON it's 49, and after seed 4's opening
+  GOLD, the same two runs give 26 and 38.
+- No. 5 of seed 5 says "The sheep is now solid gold. The same goes for the plug and the crown." The
+  plug and the older crown are still in red and white stripes, and the crown changes by 35 pixels.
+- The survey's 11 were six hats, three gildings, a nest and a dance.
+
+**3. On a phone, tapping a letter again can keep a different one, since the tray has moved.**
+
+- Input: in a new seed 1 at 390 by 844, tap the middle of the tray's A of AND. Tap the same spot
+  again.
+- Right answer: nothing is kept. README.md says to tap a letter "again to let it go".
+- What it did: the first tap made the notice taller, and the tray moved down 23 pixels. The second
+  kept the L of METROPOLITAN, from the row above: "Keeping L, so tomorrow will be GALE, MELT, GOLD,
+  LION or PLANET." Two of the 40 letters move out from under the finger at that size, 4 at 360 by
+  640, and 11 at 320 by 568, where the tray moves by up to 42 pixels.
+
+### For the owner to decide
+
+- **A hat can be wholly hidden,** where README.md's worst is 39 pixels. In seed 5, with a saved
+  history of TREES, HATS, GOLD, GROW, GOLD, OWL, HATS, TREES, WOOL, WOOL, RAIN and HATS, the newer
+  sheep's hat is behind the oak, and changes no pixel.
+- **The night doesn't wait for a photograph that's scrolled off the screen,** though README.md says
+  that it "waits while it's out of sight". It waits for a back issue, the rack, a file and a hidden
+  tab. On a phone, 56 seconds at the foot of the page put three words on record unseen. Is that
+  wanted?
