@@ -1,3 +1,5 @@
+import ../picture/aftermath { flood_after }
+import ../rules/chronicle { after_nights }
 import ../rules/timetable { photographed, word_is_spelled }
 import ../rules/traces { history }
 import ../rules/words { Mark }
@@ -65,3 +67,53 @@ test "a call shares no three words running with anything else that its night's s
 
 // No two marks are told alike.
 expect Set.of(Mark.all.map(mark => wording(mark).call)).size == Mark.all.size
+
+fn story_after(words: [Word]) -> Text { edition_after(words).paragraphs.join(" ") }
+
+fn untouched(seed: Int, number: Int) -> List<Word> {
+  after_nights(u32(seed), number).issues.map(issue => issue.word)
+}
+
+fn steamer_after(words: [Word]) -> Text? {
+  edition_after(words).listings.first_where(it => it.word == :tide)?.state
+}
+
+fn tells_of_steamer_alone(words: [Word]) -> Bool {
+  story_after(words).contains("the steamer") and not story_after(words).contains("flood")
+}
+
+test "when an old flood goes on falling, MOON and RAIN swell only the steamer" {
+  asked = untouched(1, 7) + [Word.moon]
+  expect steamer_after(asked) == "upside down, swollen"
+  for words in [asked, untouched(4, 52), untouched(4, 178)] {
+    expect flood_after(words) < flood_after(words[..words.size - 1])
+    expect tells_of_steamer_alone(words)
+  }
+}
+
+test "a flood that has been drained makes no more news" {
+  drained: List<Word> = [:rain, :moon, :tide, :drain]
+  expect story_after(drained).contains("The flood has gone down the plughole")
+  for (word, state) in [(Word.moon, "shrunken, swollen"), (:winter, "shrunken, frozen")] {
+    expect steamer_after(drained + [word]) == state and tells_of_steamer_alone(drained + [word])
+  }
+
+  words = untouched(36, 19)
+  expect words[15..] == [Word.drain, :gold, :winter, :rain]
+  for number in 17..=19 { expect tells_of_steamer_alone(words[..number]) }
+}
+
+test "a fresh flood still rises with the moon, and freezes" {
+  flooded: List<Word> = [:rain, :moon, :tide]
+  expect story_after(flooded + [Word.moon])
+    .contains("With a moon so near, the flood has risen three more floors.")
+  expect flood_after(flooded + [Word.moon]) > flood_after(flooded) + 30.0
+  expect story_after(flooded + [Word.winter])
+    .contains("The flood has frozen solid. Commuters are skating to work.")
+}
+
+test "a tide isn't said to keep coming while the water falls" {
+  expect story_after([:tide]).contains("The tide came in and kept coming. An ocean steamer")
+  expect flood_after([:tide, :moon, :tide]) < flood_after([:tide, :moon])
+  expect not story_after([:tide, :moon, :tide]).contains("kept coming")
+}

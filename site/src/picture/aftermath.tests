@@ -1,7 +1,8 @@
 import ../rules/timetable { word_is_spelled }
 import ./scene { scene_after }
 
-fn flood_after(words: [Word]) -> F64 { quay_y - water_level(scene_after(words)) }
+// How far the water is above the quay, in the last of these nights' photograph.
+pub fn flood_after(words: [Word]) -> F64 { quay_y - water_level(scene_after(words)) }
 
 test "the city is untouched when the first word has only just been spelled" {
   for word in Word.all {
