@@ -117,3 +117,45 @@ test "a tide isn't said to keep coming while the water falls" {
   expect flood_after([:tide, :moon, :tide]) < flood_after([:tide, :moon])
   expect not story_after([:tide, :moon, :tide]).contains("kept coming")
 }
+
+// Lists what's wrong with a story's news of the water. It goes by the printed words, so it covers
+// a sentence wherever that was written. Twelve units are three pixels of a print that's 300 wide.
+fn misreports(story: Str, was: F64, depth: F64) -> List<Text> {
+  story.split('.').list().map(sentence => "{sentence}").filter(sentence => {
+    if ["has risen", "topped up", "kept coming"].any(it => sentence.contains(it)) {
+      not (depth >= 12.0 and depth - was >= 12.0)
+    } else if ["gone down", "dried up"].any(it => sentence.contains(it)) {
+      not (was >= 4.0 and was - depth >= 4.0)
+    } else if sentence.contains("harbor has dropped") {
+      depth > -12.0
+    } else {
+      ["flood", "tide", "avenue", "streets"].any(it => sentence.contains(it)) and depth < 12.0
+    }
+  })
+}
+
+test "whatever has happened to the water, what any word's story says of it is true" {
+  set_time_limit(240s)
+
+  // One of each kind of word that moves the water, and one that doesn't, in every order.
+  stirs: List<Word> = [:tide, :moon, :drain, :melt, :door]
+  (oldest, second) = (stirs[each(0..5)], stirs[each(0..5)])
+  for order in 0..125 {
+    past = [oldest, second, stirs[order / 25], stirs[order / 5 % 5], stirs[order % 5]].list()
+    was = flood_after(past)
+    for word in Word.all {
+      words = past + [word]
+      (story, depth) = (story_after(words), flood_after(words))
+      expect (words, misreports(story, was, depth)) == (words, [])
+
+      // News that's true is still printed, and otherwise the steamer's mark is.
+      expect word != :tide or story.contains("kept coming") == (depth - was >= 12.0)
+      meeting = encounter(word, :tide) else continue
+      standing = traces.standing(history(words), photographed(5))
+      if standing.any(it => it.word == :tide and it.touches.last()?.night == 5) {
+        is_true = misreports(meeting.report, was, depth).is_empty()
+        expect if is_true { story.contains(meeting.report) } else { story.contains("steamer") }
+      }
+    }
+  }
+}
