@@ -3,14 +3,15 @@
 import time
 import ../rules/annals { Annals, depends_on_the_past }
 import ../rules/chronicle { Issue }
-import ../rules/encounters { encounter }
+import ../rules/encounters { Encounter, encounter }
 import ../rules/files { Line }
 import ../rules/statues { Statue }
 import ../rules/timetable { Instant }
 import ../rules/traces { Touch, Trace, nights_standing }
 import ../rules/words { Word }
+import ./flood { Flood }
 import ./prose { series }
-import ./stories { story, wording }
+import ./stories { slack_tide, story, wording }
 
 const dusk_headlines: List<Text> = [
   "Hotel Sign Flickers; No Cause for Concern",
@@ -48,8 +49,15 @@ pub fn Edition.new(annals: Annals, now: Instant) -> Edition {
   }
 
   word = issues[now.night].word
-  aftermath = news_of(standing, now.night)
-  var paragraphs: List<Text> = ["Tonight the sign said {word.text}. {story(word).report}"]
+  water = Flood(issues[..=now.night])
+  report = if word == :tide and not water.bears_out(:risen) {
+    slack_tide
+  } else {
+    story(word).report
+  }
+
+  aftermath = news_of(standing, now.night, water)
+  var paragraphs: List<Text> = ["Tonight the sign said {word.text}. {report}"]
   if not aftermath.is_empty() { paragraphs.push(aftermath) }
   if annals.promenade(now).call?.statue is some(statue) {
     paragraphs.push(
@@ -94,12 +102,12 @@ pub fn dateline(night: Int) -> Text {
 }
 
 // Says what this night does to the older traces. Encounters come first, and the rest share a line.
-fn news_of(standing: [Trace], night: Int) -> Text {
+fn news_of(standing: [Trace], night: Int, water: Flood) -> Text {
   var reports = Set<Text>(), alike = List<Text>()
   for trace in reverse standing {
     touch = trace.touches.first_where(it => it.night == night) else continue
     match encounter(touch.word, trace.word) {
-      some(meeting) => _ = reports.add(meeting.report)
+      some(meeting) => _ = reports.add(report_of(meeting, water))
       none => alike.push(story(trace.word).relic)
     }
   }
@@ -114,6 +122,11 @@ fn news_of(standing: [Trace], night: Int) -> Text {
   }
 
   sentences.join(" ")
+}
+
+fn report_of(meeting: Encounter, water: Flood) -> Text {
+  proviso = meeting.proviso else return meeting.report
+  if water.bears_out(proviso.news) { meeting.report } else { "{proviso.otherwise} the steamer." }
 }
 
 fn nights_left(trace: Trace, night: Int) -> Int { trace.night + nights_standing - 1 - night }

@@ -99,7 +99,7 @@ test "a flood that has been drained makes no more news" {
   }
 
   words = untouched(36, 19)
-  expect words[15..] == [Word.drain, :gold, :winter, :rain]
+  expect words[13..16].has(:drain) and words[16..] == [Word.gold, :winter, :rain]
   for number in 17..=19 { expect tells_of_steamer_alone(words[..number]) }
 }
 

@@ -49,6 +49,9 @@ pub table story(word: Word) -> Story {
   :net    => filed("net", "City Caught, but Expects to Be Thrown Back", "Net Gain for Someone", "A net has been lowered over the entire municipality. The Mayor urges citizens not to flutter.")
 }
 
+// TIDE's report, if the water was about as high the night before, or higher.
+pub const slack_tide: Text = "The tide was in already. An ocean steamer is now serving the crosstown route, and is reported to be on time."
+
 // `news` follows a relic's name on the night, and `state` describes it afterward. `call` is what a
 // caller did to a statue, in other words, since a story usually has both that and the news.
 pub data Wording { news: Text, state: Text, call: Text }

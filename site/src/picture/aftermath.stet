@@ -1,44 +1,20 @@
 // What the marvels do to the city as a whole, and how it recovers.
 import ../rules/timetable { marvel_begins, morning_begins, night_length }
-import ../rules/traces { Trace, nights_standing }
+import ../rules/traces { Trace }
 import ../rules/words { Mark, Word }
-import ./motion { blend, quay_y, ramp, scatter, wave }
+import ./motion { blend, quay_y, scatter, wave }
 import ./poses
 import ./scene { Scene }
 import ./skyline { Tower, lot_x }
 import ./staging { is_wedged }
-
-const flood_depth = 62.0
+import ./wear
 
 // How hard tonight's marvel is blowing, from 0 to 1. It's over by dawn.
 pub fn fury(scene: Scene) -> F64 {
   scene.progress(marvel_begins, marvel_begins + 2000) - scene.progress(morning_begins, night_length)
 }
 
-// How much is left of a word's effect. It's 1 on the night, and wears away over those that follow.
-pub fn lingering(scene: Scene, word: Word) -> F64 {
-  var most = 0.0
-  for trace in scene.traces {
-    if trace.word == word { most = max(most, strength(scene, trace)) }
-  }
-
-  most
-}
-
-pub fn strength(scene: Scene, trace: Trace) -> F64 {
-  var left = scene.arrival(trace) * (1.0 - ramp(scene.age(trace), 1.0, F64(nights_standing)))
-  for touch in trace.touches {
-    left *= blend(1.0, multiplier(touch.mark), scene.depth(touch))
-  }
-
-  left
-}
-
-table multiplier(mark: Mark) -> F64 {
-  :swollen             => 1.6
-  :shrunken or :melted => 0.1
-  else                 => 1.0
-}
+pub fn lingering(scene: Scene, word: Word) -> F64 { wear.lingering(scene.now, scene.traces, word) }
 
 // How far the water has taken on a mark, such as by freezing.
 pub fn flood_mark(scene: Scene, mark: Mark) -> F64 {
@@ -61,9 +37,7 @@ fn stain(scene: Scene, flood: Trace, mark: Mark) -> F64 {
   depth * (1.0 - scene.departure(flood))
 }
 
-pub fn water_level(scene: Scene) -> F64 {
-  quay_y - flood_depth * lingering(scene, :tide) + 34.0 * min(lingering(scene, :drain), 1.0)
-}
+pub fn water_level(scene: Scene) -> F64 { quay_y - wear.flood_depth(scene.now, scene.traces) }
 
 // Runs from 0 to 1. NOON's light is the first of all effects to wear off.
 pub fn daylight(scene: Scene) -> F64 {
@@ -112,7 +86,7 @@ fn shouldered_aside(scene: Scene, tower: Tower) -> F64 {
   for trace in scene.traces {
     gap = tower.x - lot_x(trace.night)
     if trace.word == :moon and tower.row == :tall and gap.abs() < 160.0 {
-      lean += 0.22 * gap.sign() * strength(scene, trace)
+      lean += 0.22 * gap.sign() * wear.strength(scene.now, trace)
     }
   }
 

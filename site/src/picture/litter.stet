@@ -5,10 +5,10 @@ import ../art/objects
 import ../art/sprite { Sprite }
 import ../art/trimmings
 import ../rules/words { Word }
-import ./aftermath { strength }
 import ./motion { ramp, scatter }
 import ./scene { Scene }
 import ./skyline { Tower }
+import ./wear { strength }
 
 // `size` is 1 for something as wide as the roof.
 pub data Litter { sprite: Sprite, size: F64 }
@@ -37,7 +37,7 @@ pub fn litter_on(scene: Scene, tower: Tower) -> Litter? {
   for trace in reverse scene.traces {
     (sprite, share) = scattered(trace.word) else continue
     turn = scatter(tower.id, trace.night)
-    size = ramp(share * strength(scene, trace).powi(2), turn, turn + 0.05)
+    size = ramp(share * strength(scene.now, trace).powi(2), turn, turn + 0.05)
     if size > 0.0 { return Litter { sprite, size } }
   }
 

@@ -4,13 +4,14 @@ import ../rules/annals { Annals, depends_on_the_past }
 import ../rules/signs { Sign }
 import ../rules/statues { Promenade }
 import ../rules/timetable {
-  Instant, marks_are_made, marks_begin, marvel_begins, marvel_has_arrived, morning_begins,
+  Instant, marks_begin, marvel_begins, morning_begins,
   night_length, word_is_spelled,
 }
 import ../rules/traces { Touch, Trace, nights_standing }
-import ./motion { quay_y, ramp }
+import ./motion { quay_y }
 import ./neon { Neon }
 import ./skyline { Tower }
+import ./wear
 
 // `seconds` is the reader's own time, which no pace speeds up. It drives the sign's stutter, and
 // the ripples and flutters, which go on in a back issue while its `now` stands still.
@@ -69,28 +70,16 @@ pub proof fn gives_nothing_away(
   depends_on_the_past(one, other, now)
 }
 
-// Eases from 0 to 1 between two of tonight's hours.
-pub fn Scene.progress(self, start: Int, end: Int) -> F64 {
-  ramp(F64(@now.ms), F64(start), F64(end))
-}
+pub fn Scene.progress(self, start: Int, end: Int) -> F64 { wear.progress(@now, start, end) }
 
 // Runs from 0 in the twilight between two nights to 1 in the dead of one.
 pub fn Scene.darkness(self) -> F64 {
   @progress(0, word_is_spelled) - @progress(morning_begins, night_length)
 }
 
-// Counts the nights since the dusk of a trace's own, with their fraction.
-pub fn Scene.age(self, trace: Trace) -> F64 {
-  F64(@now.night - trace.night) + F64(@now.ms) / F64(night_length)
-}
-
-pub fn Scene.arrival(self, trace: Trace) -> F64 {
-  if trace.night == @now.night { @progress(marvel_begins, marvel_has_arrived) } else { 1.0 }
-}
-
-pub fn Scene.depth(self, touch: Touch) -> F64 {
-  if touch.night == @now.night { @progress(marks_begin, marks_are_made) } else { 1.0 }
-}
+pub fn Scene.age(self, trace: Trace) -> F64 { wear.age(@now, trace) }
+pub fn Scene.arrival(self, trace: Trace) -> F64 { wear.arrival(@now, trace) }
+pub fn Scene.depth(self, touch: Touch) -> F64 { wear.depth(@now, touch) }
 
 // A relic that tonight marks steps forward in time for that, and goes back in the morning.
 pub fn Scene.prominence(self, trace: Trace) -> F64 {
