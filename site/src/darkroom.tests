@@ -473,3 +473,36 @@ test "so is every word's relic, on both of the outer lots" {
   cities = Word.all.map(word => city_after(List.filled(night, Word.door) + [word]))
   expect cut_off(cities.map(city => Negative { ..city, seconds })) == []
 }
+
+// The average red, green and blue of some of a print's pixels.
+fn Print.color_of(self, spots: [Spot]) -> List<F64> {
+  zoom = F64(@width) / frame_width
+  starts = spots.map(spot => {
+    4 * (
+      (spot.y * zoom).round().to_int_clamped() * @width + (spot.x * zoom).round().to_int_clamped()
+    )
+  })
+
+  List.filled_by(3, part => starts.sum(at => F64(@pixels[at + part])) / F64(spots.size))
+}
+
+test "a flood looks like what tonight's story says it has turned to, whatever it was before" {
+  set_time_limit(120s)
+  stains: List<Word> = [:gold, :tea, :winter]
+  open_water =
+    List.filled_by(1000, i => Spot { x: 600.0 + 4.0 * F64(i % 100), y: 600.0 + 4.0 * F64(i / 100) })
+  samples = print_all(stains.map(word => city_after([:tide, :door, word])))
+    .map(print => print.color_of(open_water))
+
+  tonight = stains[each(0..3)]
+  [one, other] = stains.filter(word => word != tonight) else panic("there are two others")
+  pasts: List<List<Word>> = [[one], [other], [one, other], [other, one], [tonight, :tide, one]]
+  prints = print_all(pasts.map(past => city_after([Word.tide] + past + [tonight])))
+  for i, past in pasts {
+    color = prints[i].color_of(open_water)
+    gaps =
+      samples.map(sample => List.filled_by(3, part => (sample[part] - color[part]).abs()).sum())
+    nearest = gaps.find_where(gap => gaps.all(it => gap <= it)) else panic("there are three")
+    expect (past, stains[nearest]) == (past, tonight)
+  }
+}
