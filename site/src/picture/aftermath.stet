@@ -26,6 +26,18 @@ pub fn flood_mark(scene: Scene, mark: Mark) -> F64 {
   most
 }
 
+// How far the water is showing off a mark that tonight has made.
+pub fn new_flood_mark(scene: Scene, mark: Mark) -> F64 {
+  for trace in scene.traces {
+    touch = trace.touches.last() else continue
+    if trace.word == :tide and touch.mark == mark and touch.night == scene.now.night {
+      return scene.depth(touch) * scene.prominence(trace)
+    }
+  }
+
+  0.0
+}
+
 // A mark stays in the water until the flood is melted, drained or cleared away.
 fn stain(scene: Scene, flood: Trace, mark: Mark) -> F64 {
   var depth = 0.0

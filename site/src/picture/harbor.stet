@@ -1,6 +1,6 @@
 // Draws the water, which mirrors whatever has been drawn above it.
 import browser
-import ./aftermath { flood_mark, lingering, water_level }
+import ./aftermath { flood_mark, lingering, new_flood_mark, water_level }
 import ./motion { fraction, frame_height, frame_width, quay_y, scatter, wave }
 import ./paint { Pen, black, color, disc, gold, gray, ice, segment, stroke, white }
 import ./scene { Scene }
@@ -19,12 +19,15 @@ pub fn draw_water(pen: Pen, mirror: Pen, scene: Scene) {
   frost = flood_mark(scene, :frozen)
   if level > quay_y { draw_bare_quay(pen, level) }
   draw_reflection(pen, mirror, level, scene.seconds, 1.0 - frost)
+
+  // If the water has just turned to gold or to tea, its other stains let up until morning.
+  (gilding, steeping) = (new_flood_mark(scene, :gilded), new_flood_mark(scene, :steeped))
   stains = [
     sea.css(0.3),
     ice.css(0.14 * lingering(scene, :tide)),
-    gold.css(0.5 * flood_mark(scene, :gilded)),
-    tea.css(0.55 * flood_mark(scene, :steeped)),
-    ice.css(0.6 * frost),
+    gold.css(0.5 * flood_mark(scene, :gilded) * (1.0 - steeping)),
+    tea.css(0.55 * flood_mark(scene, :steeped) * (1.0 - gilding)),
+    ice.css(0.6 * frost * (1.0 - gilding - steeping)),
   ]
   for stain in stains {
     pen.fill_style = stain
