@@ -506,3 +506,25 @@ test "a flood looks like what tonight's story says it has turned to, whatever it
     expect (past, stains[nearest]) == (past, tonight)
   }
 }
+
+// Counts the lit windows among 18 in the middle of the hotel, which no marvel bends.
+fn lamps_on(words: [Word]) -> Int {
+  print = print_all([Negative { ..city_after(words), width: 600 }])[0]
+  var lit = 0
+  for y in [298.0, 318.0, 362.0, 382.0, 402.0, 422.0] {
+    for x in [578.0, 594.0, 608.0] {
+      pane = List.filled_by(9, i => Spot { x: x + F64(2 * (i % 3)), y: y + F64(2 * (i / 3)) })
+      if print.color_of(pane)[1] > 150.0 { lit += 1 }
+    }
+  }
+
+  lit
+}
+
+test "EELS lights every window, even after DREAM or NOON, and DREAM puts them all out" {
+  set_time_limit(120s)
+  expect lamps_on([:rain, :moon, :eels]) == 18 and lamps_on([:rain, :eels, :dream]) == 0
+  expect lamps_on([:rain, :dream, :eels]) == 18 and lamps_on([:rain, :noon, :eels]) == 18
+  untouched = after_nights(1, 178).issues.map(issue => issue.word)
+  expect untouched[177] == :eels and lamps_on(untouched) == 18
+}
