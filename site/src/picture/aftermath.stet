@@ -56,6 +56,11 @@ pub fn daylight(scene: Scene) -> F64 {
   max(1.0 - scene.darkness(), min(lingering(scene, :noon), 1.0).powi(6))
 }
 
+// The share of the windows that are lit. It's all of them from 1 up, and none from 0 down.
+pub fn share_lit(scene: Scene) -> F64 {
+  (0.42 - 0.32 * daylight(scene) + 0.6 * lingering(scene, :eels)) * (1.0 - lingering(scene, :dream))
+}
+
 // The hotel has the sign to hold up, and the lots have the relics, so those keep their shapes.
 pub fn warped(scene: Scene, tower: Tower) -> Tower {
   if tower.row is :hotel | :lot { return tower }

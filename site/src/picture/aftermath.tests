@@ -35,3 +35,20 @@ test "the towers bend in a gale, and stand straight again a week later" {
 test "the ice goes when the flood is melted or drained" {
   expect flood_mark(scene_after([:tide, :winter, each(Word.melt, :drain, :noon)]), :frozen) == 0.0
 }
+
+test "whatever came before, EELS lights every window and DREAM none, once they've been spelled" {
+  set_time_limit(120s)
+
+  // Any word, and then any two of those that change the light, or make a marvel last or fade.
+  stirs: List<Word> = [:dream, :noon, :eels, :grow, :drain, :door]
+  for first in Word.all {
+    for pair in 0..36 {
+      past = [first, stirs[pair / 6], stirs[pair % 6]].list()
+      (eels, dream) = (past + [Word.eels], past + [Word.dream])
+      expect (past, share_lit(scene_after(eels)) >= 1.0) == (past, true)
+      expect (past, share_lit(scene_after(dream)) <= 0.0) == (past, true)
+      expect share_lit(scene_after(eels, ms: word_is_spelled))
+        == share_lit(scene_after(dream, ms: word_is_spelled))
+    }
+  }
+}

@@ -1,6 +1,6 @@
 // Draws the towers.
 import browser
-import ./aftermath { daylight, lingering, warped }
+import ./aftermath { daylight, lingering, share_lit, warped }
 import ./litter { litter_on }
 import ./motion { fraction, quay_y, scatter }
 import ./paint { Color, Pen, aside, cream, gold, gray, white }
@@ -61,8 +61,7 @@ fn wall_color(scene: Scene, tower: Tower) -> Color {
 }
 
 fn draw_windows(pen: Pen, scene: Scene, tower: Tower) {
-  share_lit = (0.42 - 0.32 * daylight(scene) + 0.6 * lingering(scene, :eels))
-    * (1.0 - lingering(scene, :dream))
+  share = share_lit(scene)
   columns = ((tower.width - 10.0) / window_pitch).to_int_clamped(1, 9)
   left = -F64(columns) * window_pitch / 2.0
 
@@ -71,7 +70,7 @@ fn draw_windows(pen: Pen, scene: Scene, tower: Tower) {
     for column in 0..columns {
       // Each room keeps its own hours, so now and then a light goes on or off.
       habit = fraction(scatter(floor * 9 + column, tower.id) + scene.seconds * 0.002)
-      if habit < share_lit {
+      if habit < share {
         pen.rect(left + F64(column) * window_pitch, 10.0 + F64(floor) * floor_height, 8, 11)
       }
     }
