@@ -507,11 +507,11 @@ test "a flood looks like what tonight's story says it has turned to, whatever it
   }
 }
 
-// Counts the lit windows among 18 in the middle of the hotel, which no marvel bends.
+// Counts the lit windows among 18 low in the middle of the hotel, which no marvel bends.
 fn lamps_on(words: [Word]) -> Int {
   print = print_all([Negative { ..city_after(words), width: 600 }])[0]
   var lit = 0
-  for y in [298.0, 318.0, 362.0, 382.0, 402.0, 422.0] {
+  for y in [402.0, 422.0, 448.0, 468.0, 488.0, 508.0] {
     for x in [578.0, 594.0, 608.0] {
       pane = List.filled_by(9, i => Spot { x: x + F64(2 * (i % 3)), y: y + F64(2 * (i / 3)) })
       if print.color_of(pane)[1] > 150.0 { lit += 1 }

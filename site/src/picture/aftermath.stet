@@ -56,9 +56,15 @@ pub fn daylight(scene: Scene) -> F64 {
   max(1.0 - scene.darkness(), min(lingering(scene, :noon), 1.0).powi(6))
 }
 
-// The share of the windows that are lit. It's all of them from 1 up, and none from 0 down.
+// The share of the windows that are lit. From 1 up, it's all of them.
 pub fn share_lit(scene: Scene) -> F64 {
-  (0.42 - 0.32 * daylight(scene) + 0.6 * lingering(scene, :eels)) * (1.0 - lingering(scene, :dream))
+  awake = 1.0 - min(lingering(scene, :dream), 1.0)
+  usual = (0.42 - 0.32 * daylight(scene) + 0.6 * lingering(scene, :eels)) * awake
+
+  // Until their first morning, the eels outdo both sleep and daylight.
+  eels = scene.traces.first_where(it => it.word == :eels and it.night == scene.now.night)
+    else return usual
+  max(usual, scene.arrival(eels) - scene.progress(morning_begins, night_length))
 }
 
 // The hotel has the sign to hold up, and the lots have the relics, so those keep their shapes.
