@@ -1,5 +1,6 @@
-import test_tabs { BrowserTab, css, wait }
+import test_tabs { BrowserTab, css, open_blank_tab, wait }
 import ./app { open_paper, sign_reads, step_through, text_of }
+import ./rules/signs { Sign }
 
 with test_tabs
 
@@ -54,4 +55,46 @@ test "a phone has a tray of letters that a finger can hit" {
   expect tab.bounding_box(letter).width >= 24.0
   tab.click(letter)
   expect notice(tab).starts_with("Keeping B,")
+}
+
+// The first night of a city, paused, on a touch screen.
+fn open_phone(width: Int, height: Int, seed: u32 = 1) -> BrowserTab {
+  tab = open_blank_tab()
+  tab.add_touch_screen()
+  tab.resize(width, height)
+  tab.set_frame_rate(4)
+  tab.set_reduced_motion(true)
+  tab.visit("/?seed={seed}")
+  tab
+}
+
+fn tap_at(tab: BrowserTab, target: Str, x: F64, y: F64) {
+  tab.finger_down(target, x, y)
+  tab.finger_up()
+}
+
+test "on a phone, a second tap on the same spot lets go of the letter that the first one kept" {
+  set_time_limit(240s)
+  (width, height) = each((390, 844), (360, 640), (320, 568))
+  tab = open_phone(width, height)
+  for place in Sign.metropolitan.places_by_word().flat_map(places => places) {
+    letter = css(".tray [aria-label='{letter_name(:metropolitan, place)}']")
+    tab.focus(letter)
+    (box, tray) = (tab.bounding_box(letter), tab.bounding_boxes(css(".tray button")))
+    tap_at(tab, letter, box.width / 2.0, box.height / 2.0)
+    expect tab.attribute(letter, "aria-pressed") == "true"
+    expect tab.bounding_boxes(css(".tray button")) == tray
+    tap_at(tab, letter, box.width / 2.0, box.height / 2.0)
+    expect notice(tab) == invitation and tab.bounding_boxes(css(".tray button")) == tray
+  }
+}
+
+test "at 390 by 844, the photograph, the tray and a notice of twelve words are on one screen" {
+  tab = open_phone(390, 844)
+  tab.tap(css(".tray [aria-label='A of AND']"))
+  expect notice(tab).split(',').list().size == 12 and notice(tab).contains(" or ")
+  for part in ["#photograph", ".tray", ".notice", ".notice p"] {
+    box = tab.bounding_box(css(part))
+    expect 0.0 <= box.y and box.y + box.height <= 844.0
+  }
 }
