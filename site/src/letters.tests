@@ -1,6 +1,9 @@
-import test_tabs { BrowserTab, css, open_blank_tab, wait }
-import ./app { open_paper, sign_reads, step_through, text_of }
-import ./rules/signs { Sign }
+import random
+import test_tabs { BoundingBox, BrowserTab, css, open_blank_tab, wait }
+import ./app { open_paper, open_still, sign_reads, step_through, text_of }
+import ./rules/chronicle { spelling_out }
+import ./rules/signs { Sign, raised_by }
+import ./rules/words { Word }
 
 with test_tabs
 
@@ -96,5 +99,63 @@ test "at 390 by 844, the photograph, the tray and a notice of twelve words are o
   for part in ["#photograph", ".tray", ".notice", ".notice p"] {
     box = tab.bounding_box(css(part))
     expect 0.0 <= box.y and box.y + box.height <= 844.0
+  }
+}
+
+// Where each letter is on the screen, in the photograph and in any tray.
+fn letter_boxes(tab: BrowserTab) -> List<BoundingBox> {
+  tab.bounding_boxes(css(".sign-buttons button, .tray button"))
+}
+
+test "on any sign and screen, no change of letters moves one, and the whole notice can be read" {
+  set_time_limit(240s)
+  (seed, width, height) =
+    each((1, 320, 568), (2, 360, 640), (3, 568, 320), (4, 844, 390), (5, 768, 1024), (2, 861, 600))
+  tab = open_phone(width, height, seed: u32(seed))
+  hotel = raised_by(u32(seed))
+  places = hotel.places_by_word().flat_map(word => word)
+  group = if width <= 860 { ".tray" } else { ".sign-buttons" }
+  var rng = random.new(seed), heights = Set<Int>()
+  for turn in 1..=24 {
+    control = if turn % 8 == 0 and notice(tab) != invitation {
+      css(".notice button")
+    } else {
+      css("{group} [aria-label='{letter_name(hotel, places[rng.below(places.size)])}']")
+    }
+
+    tab.focus(control)
+    before = letter_boxes(tab)
+    tab.tap(control)
+    expect letter_boxes(tab) == before
+
+    (frame, text) = (tab.bounding_box(css(".notice")), tab.bounding_box(css(".notice p")))
+    expect frame.y <= text.y and text.y + text.height <= frame.y + frame.height
+    expect before.all(box => not box.overlaps(frame))
+    expect not frame.overlaps(tab.bounding_box(css(".story")))
+    expect not tab.overflows_horizontally(css("html"))
+    _ = heights.add(text.height.to_int_clamped())
+  }
+
+  expect heights.size > 1
+}
+
+test "nor does the caption move a letter, as dusk gives way to a short word or a long one" {
+  set_time_limit(240s)
+  tab = open_still([spelling_out([each(Word.tea, :winter)])])
+  sizes = [(320, 568), (344, 700), (360, 640), (390, 844), (568, 320)]
+  var layouts = List<List<BoundingBox>>()
+  for is_still in [true, false] {
+    tab.set_reduced_motion(is_still)
+    tab.reload()
+    if not is_still { tab.press("p") }
+    expect text_of(tab, "#caption").starts_with("Dusk") == not is_still
+    for (width, height) in sizes {
+      tab.resize(width, height)
+      layouts.push(letter_boxes(tab))
+    }
+  }
+
+  for i, size in sizes {
+    expect (size, layouts[i] == layouts[sizes.size + i]) == (size, true)
   }
 }
