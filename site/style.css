@@ -16,6 +16,12 @@
     "Liberation Sans Narrow", sans-serif-condensed, sans-serif;
 }
 
+/* In a window that the page just fits, a longer notice would bring a scroll bar, and that would move
+   the sign's letters. */
+@media (min-height: 900px) {
+  html { scrollbar-gutter: stable; }
+}
+
 body { background: #26221f; color: var(--ink); }
 
 .paper {
@@ -123,6 +129,12 @@ canvas { display: block; width: 100%; aspect-ratio: 5 / 3; background: var(--ink
 canvas.portrait { aspect-ratio: 4 / 3; }
 figcaption { padding: 3px 0 8px; font-size: 0.88rem; font-style: italic; }
 
+/* Where some words' captions take two lines, they all do, so that the tray doesn't jump. */
+.picture { container-type: inline-size; }
+@container (max-width: 26rem) {
+  .picture figcaption { box-sizing: content-box; min-height: 2lh; }
+}
+
 figure { position: relative; }
 .sign-buttons, .statue-buttons { position: absolute; top: 0; width: 100%; aspect-ratio: 5 / 3; }
 .statue-buttons { pointer-events: none; }
@@ -166,7 +178,7 @@ figure { position: relative; }
 }
 .notice p { flex: 1; }
 
-.tray { display: none; flex-wrap: wrap; gap: 4px 14px; justify-content: center; padding-top: 8px; }
+.tray { display: none; flex-wrap: wrap; gap: 4px 14px; justify-content: center; padding-bottom: 8px; }
 .tray span { display: flex; gap: 1px; max-width: 100%; }
 .tray button { flex-shrink: 1; width: 27px; min-width: 0; padding: 0; font-size: 1.05rem; }
 .tray button.suggested { box-shadow: inset 0 -5px var(--pencil); }

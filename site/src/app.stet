@@ -83,8 +83,9 @@ view Page() {
         <div class="picture">
           <Photograph/>
           if newsroom.back_issue is none {
-            <Forecast/>
+            // The notice grows and shrinks, so it goes below every letter that can be tapped.
             <LetterTray/>
+            <Forecast/>
           } else {
             <BackIssueNotice/>
           }

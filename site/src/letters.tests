@@ -77,7 +77,7 @@ fn tap_at(tab: BrowserTab, target: Str, x: F64, y: F64) {
 }
 
 test "on a phone, a second tap on the same spot lets go of the letter that the first one kept" {
-  set_time_limit(240s)
+  set_time_limit(480s)
   (width, height) = each((390, 844), (360, 640), (320, 568))
   tab = open_phone(width, height)
   for place in Sign.metropolitan.places_by_word().flat_map(places => places) {

@@ -266,6 +266,8 @@ test "on a phone, the button is in sight and then the notice is, by finger or by
     // GIANT is the fifth word on record.
     for key in ["f", "tab", "tab", "tab", "tab", "enter"] { tab.press(key) }
   } else {
+    // Coming from the foot of the page leaves the notice out of sight.
+    tab.click(css("h3", text: "For typists"))
     tab.click("GIANT")
   }
 
