@@ -4,11 +4,9 @@ import ../rules/annals { Annals, depends_on_the_past }
 import ../rules/signs { Sign }
 import ../rules/statues { Promenade }
 import ../rules/timetable {
-  Instant, marks_begin, marvel_begins, morning_begins,
-  night_length, word_is_spelled,
+  Instant, marks_begin, marvel_begins, morning_begins, night_length, word_is_spelled,
 }
 import ../rules/traces { Touch, Trace, nights_standing }
-import ./motion { quay_y }
 import ./neon { Neon }
 import ./skyline { Tower }
 import ./wear

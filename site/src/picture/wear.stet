@@ -1,4 +1,4 @@
-// How a marvel comes on and wears away. It needs no scene, so the story can ask what the camera sees.
+// How a marvel comes on and wears away. It needs no scene, so that the story can use it too.
 import ../rules/timetable {
   Instant, marks_are_made, marks_begin, marvel_begins, marvel_has_arrived, night_length,
 }
