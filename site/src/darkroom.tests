@@ -528,3 +528,57 @@ test "EELS lights every window, even after DREAM or NOON, and DREAM puts them al
   untouched = after_nights(1, 178).issues.map(issue => issue.word)
   expect untouched[177] == :eels and lamps_on(untouched) == 18
 }
+
+fn city_in(seed: Int, words: [Word]) -> Negative {
+  Negative { ..city_after(words), seed: u32(seed) }
+}
+
+test "the sun's nest and the moon's show in full, between towers that are twinned" {
+  set_time_limit(120s)
+  (seed, first) = each((1, Word.rain), (4, Word.gold))
+  city = city_in(seed, [first, :twin, each(Word.noon, :moon), :owl])
+  prints = print_all([city, city.untouched(relic: 2)])
+  nest = prints[0].changes_from(prints[1])
+  expect nest.size >= least_mark_pixels
+
+  // A sliver of its middle wouldn't look like a nest, so both of its ends show too.
+  expect nest.count(spot => spot.x < lot_x(2) - 100.0) >= least_mark_pixels
+  expect nest.count(spot => spot.x > lot_x(2) + 100.0) >= least_mark_pixels
+}
+
+test "an umbrella or a nightcap isn't lost behind an older relic" {
+  set_time_limit(120s)
+  expect unseen_marks([
+    city_in(1, [:gold, :trees, :melt, :ants, :drain, :trees, :rain]),
+    city_in(3, [:grow, :grow, :rain, :trees, :noon, :trees, :train, :dream]),
+    city_in(3, [:trees, :moon, :trees, :gold, :trees, :trees, :train, :wool, :cat, :rain, :dream]),
+  ]) == []
+}
+
+// Lists the cities in which this relic's new gilding is too slight, or leaves it some other color.
+// Soot shows which pixels are the relic's own, and they're judged in three bands. Gold has far more
+// green in it than blue, which neither red nor white has.
+fn poorly_gilded(cities: [Negative], relic: Int) -> List<List<Mark>> {
+  gilded = print_all(cities)
+  plain = print_all(cities.map(city => city.untouched(relic: relic)))
+  sooty = print_all(cities.map(city => city.untouched(relic: relic).blackened(relic)))
+  var poor = List<List<Mark>>()
+  for i, city in cities {
+    body = sooty[i].changes_from(plain[i])
+    bands = body.chunks(body.size.ceil_div(3)).map(band => gilded[i].color_of(band))
+    if gilded[i].changes_from(plain[i]).size < least_mark_pixels
+        or bands.any(color => color[1] - color[2] < 35.0) {
+      poor.push(city.traces[relic].touches.map(touch => touch.mark))
+    }
+  }
+
+  poor
+}
+
+test "a plug and a crown that are gilded in their sweaters look gold" {
+  set_time_limit(120s)
+  city = city_in(5, [:grow, :gold, :drain, :wool, :gold])
+  expect Edition(Annals(city.issues), city.now).listings[2..4].map(it => it.state)
+    == ["in a sweater, gilded", "shrunken, in a sweater, gilded"]
+  expect poorly_gilded([city], 1) + poorly_gilded([city], 2) == []
+}
