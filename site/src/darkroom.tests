@@ -555,13 +555,20 @@ test "an umbrella or a nightcap isn't lost behind an older relic" {
   ]) == []
 }
 
+// Blackens a relic, or cleans it if it's sooty already.
+fn Negative.with_soot_reversed(self, relic: Int) -> Negative {
+  var cleaned = copy self
+  cleaned.traces[relic].touches.retain(touch => touch.mark != :sooty)
+  if cleaned == self { @blackened(relic) } else { cleaned }
+}
+
 // Lists the cities in which this relic's new gilding is too slight, or leaves it some other color.
 // Soot shows which pixels are the relic's own, and they're judged in three bands. Gold has far more
 // green in it than blue, which neither red nor white has.
 fn poorly_gilded(cities: [Negative], relic: Int) -> List<List<Mark>> {
   gilded = print_all(cities)
   plain = print_all(cities.map(city => city.untouched(relic: relic)))
-  sooty = print_all(cities.map(city => city.untouched(relic: relic).blackened(relic)))
+  sooty = print_all(cities.map(city => city.untouched(relic: relic).with_soot_reversed(relic)))
   var poor = List<List<Mark>>()
   for i, city in cities {
     body = sooty[i].changes_from(plain[i])
@@ -581,4 +588,36 @@ test "a plug and a crown that are gilded in their sweaters look gold" {
   expect Edition(Annals(city.issues), city.now).listings[2..4].map(it => it.state)
     == ["in a sweater, gilded", "shrunken, in a sweater, gilded"]
   expect poorly_gilded([city], 1) + poorly_gilded([city], 2) == []
+}
+
+test "whatever a relic wears, it looks gold on the night that it's gilded" {
+  set_time_limit(480s)
+  city = city_after([each(Word.gold, :drain, :moon), :gold])
+  cities = Mark.all.filter(mark => mark != :gilded).map(mark => {
+    var dressed = copy city
+    dressed.traces[0].touches.insert(0, Touch { night: -1, word: :hand, mark })
+    dressed
+  })
+
+  expect poorly_gilded(cities, 0) == []
+}
+
+test "every word's mark shows on the sun and the moon, between towers that are twinned" {
+  set_time_limit(480s)
+  sitter = each(Word.noon, :moon)
+  cities = Word.all.map(word => city_after([:door, :twin, sitter, word]))
+  touched = print_all(cities)
+  untouched = print_all(cities.map(city => city.untouched(relic: 2)))
+  seen = Word.all.map(word => touched[Int(word)].changes_from(untouched[Int(word)]).size)
+  expect Word.all.filter(word => seen[Int(word)] < least_mark_pixels) == []
+}
+
+test "in a crowd that hides a relic's head, every widespread word's mark but a hat shows" {
+  set_time_limit(480s)
+  crowd: List<Word> = each(
+    [Word.gold, :trees, :melt, :ants, :drain, :trees].list(),
+    [Word.grow, :grow, :rain, :trees, :noon, :trees, :train].list(),
+  )
+  words = Word.all.filter(word => word.is_widespread and word != :hats)
+  expect unseen_marks(words.map(word => city_after(crowd + [word]))) == []
 }
