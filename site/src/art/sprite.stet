@@ -1,7 +1,7 @@
 // A sprite is a stack of SVG paths that fits a square from -100 to 100, with y running downward.
 import browser
 import ../picture/motion { wave }
-import ../picture/paint { Color, Pen, aside, black, gray, white }
+import ../picture/paint { Color, Pen, aside, black, gold, gray, white }
 
 // A body is shaded and outlined, and a patch is flat.
 type Kind = body | patch | line(width: F64)
@@ -22,7 +22,12 @@ pub data Finish {
   tint: Color = white,
   amount: F64 = 0.0,
   overlay: List<Layer> = [],
+
+  // How far the overlay, and anything else that it wears, has turned to gold.
+  plating: F64 = 0.0,
 }
+
+pub fn Finish.of_clothes(self) -> Finish { Finish { tint: gold, amount: @plating } }
 
 pub fn Sprite.new(
   take layers: List<Layer>,
@@ -138,7 +143,7 @@ fn draw_body(pen: Pen, shape: Path2D, shade: Color, finish: Finish) {
   pen.fill(shape)
   if not finish.is_rounded { return }
   pen.clip(shape)
-  for layer in finish.overlay { aside(pen, () => layer.draw(pen, 0.0, Finish {})) }
+  for layer in finish.overlay { aside(pen, () => layer.draw(pen, 0.0, finish.of_clothes())) }
 
   // Its own outline, moved toward the light, leaves a soft shadow inside the far edge.
   pen.translate(-5, -5)

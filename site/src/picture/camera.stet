@@ -108,6 +108,7 @@ fn Camera.expose(self, scene: Scene) {
   draw_relics(@plate, scene, :roof)
   draw_relics(@plate, scene, :street)
   relics.draw_prominent(@plate, scene, [:sky, :roof, :street])
+  relics.draw_new_trimmings(@plate, scene)
   neon.draw_glass(@plate, scene)
   harbor.draw_water(@plate, @mirror, scene)
   promenade.draw_shadow(@plate)

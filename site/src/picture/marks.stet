@@ -78,6 +78,33 @@ pub fn draw_marked(
   seconds: F64,
 ) {
   outfit = outfit_of(markings)
+  finish = finish_of(outfit, Finish { ..base, plating: plating(markings) })
+  posed(
+    pen,
+    relic,
+    size,
+    outfit,
+    seconds,
+    () => draw_dressed(pen, relic, size, outfit, finish, seconds),
+  )
+}
+
+// Draws just what's being shown off on the relic's head or under its foot, where `draw_marked` puts
+// it.
+pub fn draw_new_trimmings(pen: Pen, relic: Sprite, size: F64, markings: [Marking], seconds: F64) {
+  outfit = outfit_of(markings)
+  posed(pen, relic, size, outfit, seconds, () => {
+    for at, (change, _, emphasis) in outfit {
+      if change is :in_front(_) { continue }
+      faintly(pen, emphasis, () => draw_trimming(pen, relic, size, outfit, at, seconds, Finish {
+        grayness: 0.0,
+      }))
+    }
+  })
+}
+
+// Calls `draw` with the pen set for the relic's pose, and again if it has a double.
+fn posed(pen: Pen, relic: Sprite, size: F64, outfit: Outfit, seconds: F64, draw: fn()) {
   parting = depth_of(outfit, :double)
   sides: List<F64> = if parting > 0.0 { [1.0, -1.0] } else { [0.0] }
   for side in sides {
@@ -94,7 +121,7 @@ pub fn draw_marked(
       }
 
       turn(pen, relic, upending(outfit))
-      draw_dressed(pen, relic, size, outfit, finish_of(outfit, base), seconds)
+      draw()
     })
   }
 }
@@ -170,12 +197,19 @@ fn finish_of(outfit: Outfit, base: Finish) -> Finish {
       finish.amount = max(finish.amount, 0.8 * depth)
     }
 
+    // Under plating a pattern is fainter, or it would flatten the shape that the gold shows off.
     if change is :pattern(layers) {
-      finish.overlay.append(layers.map(layer => layer.thinned(depth)))
+      finish.overlay.append(layers.map(layer => layer.thinned(depth * (1.0 - 0.7 * base.plating))))
     }
   }
 
   finish
+}
+
+// A gilding that's being shown off covers all that the relic wears, and not just the relic.
+fn plating(markings: [Marking]) -> F64 {
+  newest = markings.last() else return 0.0
+  if newest.mark == :gilded { 0.8 * newest.depth * newest.emphasis } else { 0.0 }
 }
 
 fn draw_dressed(pen: Pen, relic: Sprite, size: F64, outfit: Outfit, finish: Finish, seconds: F64) {
@@ -186,6 +220,7 @@ fn draw_dressed(pen: Pen, relic: Sprite, size: F64, outfit: Outfit, finish: Fini
         pen,
         solidity,
         emphasis,
+        finish,
         tint => sprite.stand(pen, 0.0, sprite.foot * depth, depth, seconds, finish: tint),
       )
     }
@@ -206,26 +241,45 @@ fn draw_dressed(pen: Pen, relic: Sprite, size: F64, outfit: Outfit, finish: Fini
     }
   }
 
-  // Hats go one on top of another, at whichever end is up, since the other may be under water.
-  var pile_y = relic.crown.1
-  for (change, depth, emphasis) in outfit {
-    trim(pen, solidity, emphasis, tint => match change {
-      :in_front(sprite) => sprite.stand(pen, 0.0, sprite.foot * depth, depth, seconds, finish: tint)
-      :underfoot(sprite) => sprite.stand(pen, 0.0, relic.foot, depth, seconds, finish: tint)
-      :on_top(sprite) => {
-        turn(pen, relic, -upending(outfit))
-        fit = blend(hat_size, max(hat_size, least_new_hat / size), emphasis)
-        sprite.stand(pen, relic.crown.0, pile_y, fit * depth, seconds, finish: tint)
-        pile_y -= hat_spacing * depth
-      }
-      else => {}
-    })
+  for at, (_, _, emphasis) in outfit {
+    trim(
+      pen,
+      solidity,
+      emphasis,
+      finish,
+      tint => draw_trimming(pen, relic, size, outfit, at, seconds, tint),
+    )
+  }
+}
+
+// Draws one of an outfit's changes, if it's something that goes over the relic.
+fn draw_trimming(
+  pen: Pen,
+  relic: Sprite,
+  size: F64,
+  outfit: Outfit,
+  at: Int,
+  seconds: F64,
+  tint: Finish,
+) {
+  (change, depth, emphasis) = outfit[at]
+  match change {
+    :in_front(sprite) => sprite.stand(pen, 0.0, sprite.foot * depth, depth, seconds, finish: tint)
+    :underfoot(sprite) => sprite.stand(pen, 0.0, relic.foot, depth, seconds, finish: tint)
+    :on_top(sprite) => {
+      // Hats go one on top of another, at whichever end is up, since the other may be under water.
+      pile = outfit[..at].filter(worn => worn.0 is :on_top(_)).sum(worn => hat_spacing * worn.1)
+      turn(pen, relic, -upending(outfit))
+      fit = blend(hat_size, max(hat_size, least_new_hat / size), emphasis)
+      sprite.stand(pen, relic.crown.0, relic.crown.1 - pile, fit * depth, seconds, finish: tint)
+    }
+    else => {}
   }
 }
 
 // A trimming that's being shown off is in full color, and solid even if its wearer has faded.
-fn trim(pen: Pen, solidity: F64, emphasis: F64, draw: fn(Finish)) {
-  finish = Finish { grayness: blend(Finish {}.grayness, 0.0, emphasis) }
+fn trim(pen: Pen, solidity: F64, emphasis: F64, wearer: Finish, draw: fn(Finish)) {
+  finish = Finish { ..wearer.of_clothes(), grayness: blend(Finish {}.grayness, 0.0, emphasis) }
   faintly(pen, blend(solidity, 1.0, emphasis), () => draw(finish))
 }
 

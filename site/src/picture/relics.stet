@@ -46,6 +46,21 @@ pub fn draw_prominent(pen: Pen, scene: Scene, perches: [Perch]) {
   }
 }
 
+// Draws tonight's umbrellas, nests and the like once more, so that no tower or neighbor hides one.
+// The harbor's relics are still to be drawn, and a hat takes its chances in the crowd.
+pub fn draw_new_trimmings(pen: Pen, scene: Scene) {
+  for trace in reverse scene.traces {
+    plan = staging(trace.word)
+    if plan.perch == :harbor or trace.touches.last()?.mark == :hatted { continue }
+    faintly(pen, presence(scene, trace, plan.perch) * scene.prominence(trace), () => {
+      pose = poses.pose(scene, trace)
+      pen.translate(pose.x, pose.y)
+      markings = trace.touches.map(touch => marking(scene, trace, touch))
+      marks.draw_new_trimmings(pen, plan.relic, pose.size, markings, scene.seconds)
+    })
+  }
+}
+
 // How much of a relic is drawn on a perch's plane. One that's leaving comes to the front, on its
 // way over the water, and then gives way to its statue.
 fn presence(scene: Scene, trace: Trace, plane: Perch) -> F64 {
