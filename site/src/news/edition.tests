@@ -175,3 +175,26 @@ test "so are steamers, when there's no flood to tell of" {
   expect edition_after([:tide, :tide, :drain, :winter]).paragraphs[1]
     == "The cold has frozen the two steamers. The plug has frozen over."
 }
+
+test "whatever is standing, the story names each kind of relic once, and gives its number" {
+  set_time_limit(240s)
+  resident = Word.all[each(0..Word.all.size)]
+  name = story(resident).relic
+  for tonight in Word.all {
+    if encounter(tonight, resident) is not none { continue }
+
+    // Each of the last five nights was the resident's or another word's, in every way.
+    other = if resident == :door { Word.train } else { :door }
+    for pattern in 1..32 {
+      past = List.filled_by(5, night => if (pattern >> night) & 1 == 1 { resident } else { other })
+      words = past + [tonight]
+      marked = traces.standing(history(words), photographed(5))
+        .count(it => it.word == resident and it.touches.last()?.night == 5)
+      news = edition_after(words).paragraphs[1].lower_ascii()
+      singles = [" ", ",", "."].sum(end => news.split_text("the {name}{end}").list().size - 1)
+      counted = ["two", "three", "four", "five"].filter(it => news.contains("{it} {name[..2]}"))
+      expect (words, singles) == (words, if marked == 1 { 1 } else { 0 })
+      expect marked < 2 or counted.has(["two", "three", "four", "five"][marked - 2])
+    }
+  }
+}
