@@ -10,8 +10,8 @@ import ../rules/timetable { Instant }
 import ../rules/traces { Touch, Trace, nights_standing }
 import ../rules/words { Word }
 import ./flood { Flood }
-import ./prose { series }
-import ./stories { slack_tide, story, wording }
+import ./prose { capitalized, series }
+import ./stories { news_of_several, relics, slack_tide, story, wording }
 
 const dusk_headlines: List<Text> = [
   "Hotel Sign Flickers; No Cause for Concern",
@@ -103,30 +103,36 @@ pub fn dateline(night: Int) -> Text {
 
 // Says what this night does to the older traces. Encounters come first, and the rest share a line.
 fn news_of(standing: [Trace], night: Int, water: Flood) -> Text {
-  var reports = Set<Text>(), alike = List<Text>()
+  var marked = Map<Word, Int>()
   for trace in reverse standing {
-    touch = trace.touches.first_where(it => it.night == night) else continue
-    match encounter(touch.word, trace.word) {
-      some(meeting) => _ = reports.add(report_of(meeting, water))
-      none => alike.push(story(trace.word).relic)
+    if trace.touches.any(it => it.night == night) { marked.get_or_insert(trace.word, 0) += 1 }
+  }
+
+  tonight = standing[standing.size - 1].word
+  var reports = Set<Text>(), alike = List<(Text, Int)>()
+  for word, count in marked {
+    match encounter(tonight, word) {
+      some(meeting) => _ = reports.add(report_of(meeting, water, relics(word, count)))
+      none => alike.push((relics(word, count), count))
     }
   }
 
   var sentences = reports.keys()
-  if alike.first() is some(relic) {
-    sentences.push("The {relic} {wording(standing[standing.size - 1].word.mark).news}.")
+  if alike.first() is some((name, count)) {
+    news = if count == 1 { wording(tonight.mark).news } else { news_of_several(tonight.mark) }
+    sentences.push("{capitalized(name)} {news}.")
   }
 
   if alike.size > 1 {
-    sentences.push("The same goes for {series(alike[1..].map(relic => "the {relic}"), "and")}.")
+    sentences.push("The same goes for {series(alike[1..].map(it => it.0), "and")}.")
   }
 
   sentences.join(" ")
 }
 
-fn report_of(meeting: Encounter, water: Flood) -> Text {
+fn report_of(meeting: Encounter, water: Flood, name: Str) -> Text {
   proviso = meeting.proviso else return meeting.report
-  if water.bears_out(proviso.news) { meeting.report } else { "{proviso.otherwise} the steamer." }
+  if water.bears_out(proviso.news) { meeting.report } else { "{proviso.otherwise} {name}." }
 }
 
 fn nights_left(trace: Trace, night: Int) -> Int { trace.night + nights_standing - 1 - night }

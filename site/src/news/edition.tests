@@ -162,18 +162,18 @@ test "whatever has happened to the water, what any word's story says of it is tr
 
 test "relics of one name that get the same mark are told together, with their number" {
   expect edition_after([:rain, :rain, :rain, :rain, :hats]).paragraphs[1]
-    == "The four clouds are wearing hats."
+    == "Four clouds are wearing hats."
   expect edition_after([:rain, :rain, :rain, :rain, :hats]).listings.map(it => it.name)
     == ["The top hat", "The cloud", "The cloud", "The cloud", "The cloud"]
   expect edition_after([:rain, :moon, :moon, :giant, :hats]).paragraphs[1]
-    == "The giant is wearing a hat. The same goes for the two moons and the cloud."
+    == "The giant is wearing a hat. The same goes for two moons and the cloud."
   expect story_after([:rain, :moon, :tide, :winter])
     .ends_with("The moon has frozen over. The same goes for the cloud.")
 }
 
 test "so are steamers, when there's no flood to tell of" {
   expect edition_after([:tide, :tide, :drain, :winter]).paragraphs[1]
-    == "The cold has frozen the two steamers. The plug has frozen over."
+    == "The cold has frozen two steamers. The plug has frozen over."
 }
 
 test "whatever is standing, the story names each kind of relic once, and gives its number" {
@@ -198,3 +198,6 @@ test "whatever is standing, the story names each kind of relic once, and gives i
     }
   }
 }
+
+expect [Word.winter, :wool, :fish, :twin, :grow].map(word => relics(word, 2))
+  == ["two snowmen", "two sheep", "two fish", "two pairs of cherries", "two watering cans"]

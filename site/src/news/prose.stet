@@ -4,4 +4,6 @@ pub fn series(items: [Text], conjunction: Str) -> Text {
   "{items[..items.size - 1].join(", ")} {conjunction} {items[items.size - 1]}"
 }
 
+pub fn capitalized(words: Str) -> Text { "{words[..1].upper_ascii()}{words[1..]}" }
+
 expect series(["A"], "or") == "A" and series(["A", "B", "C"], "or") == "A, B or C"

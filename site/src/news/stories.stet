@@ -49,6 +49,21 @@ pub table story(word: Word) -> Story {
   :net    => filed("net", "City Caught, but Expects to Be Thrown Back", "Net Gain for Someone", "A net has been lowered over the entire municipality. The Mayor urges citizens not to flutter.")
 }
 
+// Names some of a word's relics, as in "the moon" or "two moons". A night marks five at the most.
+pub fn relics(word: Word, count: Int) -> Text {
+  require 1 <= count <= 5
+
+  if count == 1 { return "the {story(word).relic}" }
+  "{["two", "three", "four", "five"][count - 2]} {plural(word)}"
+}
+
+table plural(word: Word) -> Text {
+  :winter        => "snowmen"
+  :twin          => "pairs of cherries"
+  :wool or :fish => story(word).relic
+  else           => "{story(word).relic}s"
+}
+
 // TIDE's report, if the water was about as high the night before, or higher.
 pub const slack_tide: Text = "The tide was in already. An ocean steamer is now serving the crosstown route, and is reported to be on time."
 
@@ -88,4 +103,20 @@ pub table wording(mark: Mark) -> Wording {
   :doubled     => worded("has been joined by another just like it", "doubled", "left it with a double")
   :faded       => worded("can now be seen through", "faded", "left it badly faded")
   :netted      => worded("is tangled in the mesh", "netted", "threw a net over it")
+}
+
+// A mark's news when it follows several relics' name.
+pub table news_of_several(mark: Mark) -> Text {
+  :sheltered => "have been issued umbrellas"
+  :askew     => "have been knocked askew"
+  :frozen    => "have frozen over"
+  :melted    => "have begun to run"
+  :gilded    => "are now solid gold"
+  :flowering => "have come into flower"
+  :hatted    => "are wearing hats"
+  :dancing   => "have started to dance"
+  :knitted   => "have been given striped sweaters"
+  :asleep    => "have dropped off"
+  :faded     => "can now be seen through"
+  else       => panic("only a widespread word gives its own mark to several relics")
 }

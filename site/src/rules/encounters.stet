@@ -4,7 +4,7 @@ import ./words { Mark, Word }
 pub type FloodNews = risen | fallen | in_the_streets
 
 // A report of the flood is printed only if the photograph bears out its `news`. If not, the paper
-// prints `otherwise`, which ends with the steamer's name.
+// prints `otherwise`, and then the steamer's name.
 pub data Proviso { news: FloodNews, otherwise: Text }
 
 pub data Encounter { mark: Mark, report: Text, proviso: Proviso? = none }
@@ -33,7 +33,7 @@ pub table encounter(newcomer: Word, resident: Word) -> Encounter? {
   :noon                            | :fog                                => met(:shrunken, "The sun has dried up most of the damp.")
   :noon                            | :tide                               => met_flood(:shrunken, :fallen, "The sun has dried up most of the damp.", "The heat has shrunk")
   :gold                            | :tide                               => met_flood(:gilded, :in_the_streets, "The flood has turned to gold. The banks describe themselves as liquid.", "Somebody has gilded")
-  :tea                             | :tide                               => met_flood(:steeped, :in_the_streets, "The flood has been left to steep, and is now a decent Assam.", "Room has been found in the teacups for")
+  :tea                             | :tide                               => met_flood(:steeped, :in_the_streets, "The flood has been left to steep, and is now a decent Assam.", "There was nothing to put in the teacups but")
   :drain                           | :tide                               => met_flood(:shrunken, :fallen, "The flood has gone down the plughole, counterclockwise.", "The suction has shrunk")
   :broom                           | :winter or :mail or :bloom or :ants => met(:shrunken, "Much of the recent mess has been swept under the harbor.")
   :grow                            | :trees or :bloom or :pear           => met(:swollen, "The vegetation was watered too, against advice.")
