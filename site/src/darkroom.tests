@@ -1,7 +1,8 @@
 // Each of these compares photographs that differ in just one thing, so any change is that thing's.
 import test_tabs { BrowserTab, open_tab }
 import ./news/edition { Edition }
-import ./picture/motion { frame_width }
+import ./picture/aftermath { flood_after }
+import ./picture/motion { frame_width, quay_y }
 import ./picture/poses
 import ./picture/promenade { figure_of, plinth_x, plinth_y }
 import ./picture/scene { scene_after }
@@ -505,6 +506,16 @@ test "a flood looks like what tonight's story says it has turned to, whatever it
     nearest = gaps.find_where(gap => gaps.all(it => gap <= it)) else panic("there are three")
     expect (past, stains[nearest]) == (past, tonight)
   }
+}
+
+test "the water is printed at the depth that the story goes by" {
+  set_time_limit(120s)
+
+  // Ice shows where the water begins, well away from the steamer.
+  words = [Word.tide] + List.filled(each(0, 2, 3), Word.door) + [Word.winter]
+  prints = print_all([city_after(words), city_after(words).untouched()])
+  ice = prints[0].changes_from(prints[1]).filter(spot => spot.x > 600.0)
+  expect ice[0].y.is_near(quay_y - flood_after(words), 4.0)
 }
 
 // Counts the lit windows among 18 low in the middle of the hotel, which no marvel bends.

@@ -331,3 +331,16 @@ test "a tab that has slept asks from the night that's on file, or finds that it 
     expect next_word(tab) == "RAIN"
   }
 }
+
+test "a MOON that's asked for in No. 7 swells only the steamer, tonight and as a back issue" {
+  set_time_limit(120s)
+  tab = open_still([after_nights(1, 7)])
+  request(tab, "MOON")
+  expect next_word(tab) == "MOON"
+  story = text_of(tab, ".story")
+  expect story.contains("The pull of the moon has swollen the steamer.")
+  expect not story.contains("flood") and tab.is_visible("upside down, swollen")
+  tab.click("Next night")
+  tab.click("Earlier issue")
+  expect text_of(tab, ".story") == story
+}
