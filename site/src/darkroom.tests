@@ -566,6 +566,14 @@ test "an umbrella or a nightcap isn't lost behind an older relic" {
   ]) == []
 }
 
+test "nor is a tune lost in the harbor, or one umbrella under another" {
+  set_time_limit(120s)
+  expect unseen_marks([
+    city_in(1, [:net, :trees, :mail, :gale, :trees, :pear, :drain, :grow, :drain, :drain, :piano]),
+    city_in(4, [:train, :grow, :lion, :owl, :rain]),
+  ]) == []
+}
+
 // Blackens a relic, or cleans it if it's sooty already.
 fn Negative.with_soot_reversed(self, relic: Int) -> Negative {
   var cleaned = copy self
