@@ -108,12 +108,13 @@ fn Camera.expose(self, scene: Scene) {
   draw_relics(@plate, scene, :roof)
   draw_relics(@plate, scene, :street)
   relics.draw_prominent(@plate, scene, [:sky, :roof, :street])
-  relics.draw_new_trimmings(@plate, scene)
+  relics.draw_new_trimmings(@plate, scene, [:wedged, :sky, :roof, :street])
   neon.draw_glass(@plate, scene)
   harbor.draw_water(@plate, @mirror, scene)
   promenade.draw_shadow(@plate)
   draw_relics(@plate, scene, :harbor)
   relics.draw_prominent(@plate, scene, [:harbor])
+  relics.draw_new_trimmings(@plate, scene, [:harbor])
   weather.draw_weather(@plate, scene)
   promenade.draw_promenade(@plate, scene)
 }

@@ -159,6 +159,18 @@ pub fn extent(relic: Sprite, markings: [Marking]) -> (F64, F64) {
   (reach * across + sideways, max(height, pile) * up + upward * max(up, 1.0))
 }
 
+// How much an umbrella or the like is scaled from side to side, while it's being shown off.
+pub fn new_hat_width(size: F64, markings: [Marking]) -> F64 {
+  var width = max(hat_size * size, least_new_hat)
+  for marking in markings {
+    for change in changes(marking.mark) {
+      if change is :stretch(across, _) { width *= blend(1.0, across, marking.depth) }
+    }
+  }
+
+  width
+}
+
 fn depth_of(outfit: Outfit, wanted: Change) -> F64 {
   outfit.first_where(((change, _, _)) => change == wanted)?.1 else 0.0
 }

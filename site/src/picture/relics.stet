@@ -47,17 +47,18 @@ pub fn draw_prominent(pen: Pen, scene: Scene, perches: [Perch]) {
 }
 
 // Draws tonight's umbrellas, nests and the like once more, so that no tower or neighbor hides one.
-// The harbor's relics are still to be drawn, and a hat takes its chances in the crowd.
-pub fn draw_new_trimmings(pen: Pen, scene: Scene) {
-  for trace in reverse scene.traces {
-    plan = staging(trace.word)
-    if plan.perch == :harbor or trace.touches.last()?.mark == :hatted { continue }
-    faintly(pen, presence(scene, trace, plan.perch) * scene.prominence(trace), () => {
-      pose = poses.pose(scene, trace)
-      pen.translate(pose.x, pose.y)
-      markings = trace.touches.map(touch => marking(scene, trace, touch))
-      marks.draw_new_trimmings(pen, plan.relic, pose.size, markings, scene.seconds)
-    })
+// The widest go first, as two can fall in the same place. A hat takes its chances in the crowd.
+pub fn draw_new_trimmings(pen: Pen, scene: Scene, perches: [Perch]) {
+  wearers = scene.traces
+    .filter(trace => scene.prominence(trace) > 0.0 and trace.touches.last()?.mark != :hatted)
+    .sorted_by(trace => -marks.new_hat_width(poses.pose(scene, trace).size, markings(scene, trace)))
+  for trace in wearers {
+    for perch in perches {
+      faintly(pen, presence(scene, trace, perch) * scene.prominence(trace), () => {
+        size = take_place(pen, scene, trace)
+        marks.draw_new_trimmings(pen, staging(trace.word).relic, size, markings(scene, trace), scene.seconds)
+      })
+    }
   }
 }
 
@@ -74,16 +75,24 @@ fn presence(scene: Scene, trace: Trace, plane: Perch) -> F64 {
 fn casting_off(scene: Scene, trace: Trace) -> F64 { ramp(scene.departure(trace), 0.0, 0.2) }
 
 fn draw_relic(pen: Pen, scene: Scene, trace: Trace) {
-  plan = staging(trace.word)
-  pose = poses.pose(scene, trace)
-  if plan.perch == :harbor {
+  size = take_place(pen, scene, trace)
+  finish = Finish { grayness: 0.4 + 0.4 * staleness(scene, trace) }
+  draw_marked(pen, staging(trace.word).relic, size, markings(scene, trace), finish, scene.seconds)
+}
+
+// Moves the pen to the middle of a relic's foot, and gives the relic's size.
+fn take_place(pen: Pen, scene: Scene, trace: Trace) -> F64 {
+  if staging(trace.word).perch == :harbor {
     hide_below(pen, blend(poses.at_rest(scene, trace).y, frame_height, casting_off(scene, trace)))
   }
 
+  pose = poses.pose(scene, trace)
   pen.translate(pose.x, pose.y)
-  markings = trace.touches.map(touch => marking(scene, trace, touch))
-  grayness = 0.4 + 0.4 * staleness(scene, trace)
-  draw_marked(pen, plan.relic, pose.size, markings, Finish { grayness }, scene.seconds)
+  pose.size
+}
+
+fn markings(scene: Scene, trace: Trace) -> List<Marking> {
+  trace.touches.map(touch => marking(scene, trace, touch))
 }
 
 fn marking(scene: Scene, trace: Trace, touch: Touch) -> Marking {
