@@ -574,6 +574,17 @@ test "nor is a tune lost in the harbor, or one umbrella under another" {
   ]) == []
 }
 
+test "a small relic on a roof shows its mark, next door to a big one in the harbor" {
+  set_time_limit(480s)
+  crowd: List<Word> = each(
+    [Word.ants, :melt, :drain, :eels, :grow].list(),
+    [Word.melt, :melt, :ants, :eels, :grow].list(),
+    [Word.twin, :drain, :moon, :melt, :tide].list(),
+  )
+  words = Word.all.filter(word => word.is_widespread and word != :hats)
+  expect unseen_marks(words.map(word => city_after(crowd + [word]))) == []
+}
+
 // Blackens a relic, or cleans it if it's sooty already.
 fn Negative.with_soot_reversed(self, relic: Int) -> Negative {
   var cleaned = copy self
