@@ -65,6 +65,10 @@ fn in_frame(x: F64, size: F64, reach: F64) -> (F64, F64) {
   (x + (frame_width / 2.0 - x).sign() * overhang / 2.0, size - overhang / 2.0 / reach)
 }
 
+pub fn are_next_door(one: Trace, other: Trace) -> Bool {
+  (lot_x(one.night) - lot_x(other.night)).abs() <= next_door
+}
+
 // One that steps forward next door to tonight's marvel also steps aside, so as not to upstage it. A
 // wedged one can do neither, so its neighbors step aside for it.
 fn sidestep(scene: Scene, trace: Trace) -> F64 {
@@ -72,7 +76,7 @@ fn sidestep(scene: Scene, trace: Trace) -> F64 {
   var shift = 0.0
   for other in scene.traces {
     gap = lot_x(trace.night) - lot_x(other.night)
-    if gap.abs() > next_door { continue }
+    if not are_next_door(trace, other) { continue }
     if other.night == scene.now.night {
       shift += gap.sign() * scene.prominence(trace)
     } else if is_wedged(other.word) {
