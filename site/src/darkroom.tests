@@ -585,6 +585,14 @@ test "a small relic on a roof shows its mark, next door to a big one in the harb
   expect unseen_marks(words.map(word => city_after(crowd + [word]))) == []
 }
 
+test "flowers show on a cloud that's melted and shrunken, and fog on a candle by the steamer" {
+  set_time_limit(120s)
+  expect unseen_marks([
+    city_in(6, [:rain, :melt, :gale, :drain, :bloom]),
+    city_in(4, [:melt, :melt, :tide, :melt, :fog]),
+  ]) == []
+}
+
 // Blackens a relic, or cleans it if it's sooty already.
 fn Negative.with_soot_reversed(self, relic: Int) -> Negative {
   var cleaned = copy self
