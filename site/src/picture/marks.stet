@@ -62,6 +62,9 @@ const twins_apart = 58.0
 // A hat that's being shown off is at least this big in the photograph, however small its wearer.
 const least_new_hat = 0.55
 
+// The same goes for flowers, a scarf or the like, which are otherwise as big as their wearer.
+const least_new_trimming = 0.75
+
 // `depth` runs from 0 to 1 while the mark is being made, and `emphasis` while it's being shown off.
 pub data Marking { mark: Mark, depth: F64, emphasis: F64 }
 
@@ -161,11 +164,13 @@ pub fn extent(relic: Sprite, markings: [Marking]) -> (F64, F64) {
 
 // How much an umbrella or the like is scaled from side to side, while it's being shown off.
 pub fn new_hat_width(size: F64, markings: [Marking]) -> F64 {
-  var width = max(hat_size * size, least_new_hat)
-  for marking in markings {
-    for change in changes(marking.mark) {
-      if change is :stretch(across, _) { width *= blend(1.0, across, marking.depth) }
-    }
+  max(hat_size * size, least_new_hat) * widening(outfit_of(markings))
+}
+
+fn widening(outfit: Outfit) -> F64 {
+  var width = 1.0
+  for (change, depth, _) in outfit {
+    if change is :stretch(across, _) { width *= blend(1.0, across, depth) }
   }
 
   width
@@ -276,7 +281,10 @@ fn draw_trimming(
 ) {
   (change, depth, emphasis) = outfit[at]
   match change {
-    :in_front(sprite) => sprite.stand(pen, 0.0, sprite.foot * depth, depth, seconds, finish: tint)
+    :in_front(sprite) => {
+      fit = depth * blend(1.0, max(1.0, least_new_trimming / (size * widening(outfit))), emphasis)
+      sprite.stand(pen, 0.0, sprite.foot * fit, fit, seconds, finish: tint)
+    }
     :underfoot(sprite) => sprite.stand(pen, 0.0, relic.foot, depth, seconds, finish: tint)
     :on_top(sprite) => {
       // Hats go one on top of another, at whichever end is up, since the other may be under water.

@@ -26,8 +26,7 @@ pub fn draw_floodlights(pen: Pen, scene: Scene) {
 
 pub fn draw_relics(pen: Pen, scene: Scene, perch: Perch) {
   for trace in scene.traces {
-    here = presence(scene, trace, staging(trace.word).perch, perch)
-    faintly(pen, here * dissolve(1.0 - scene.prominence(trace)), () => {
+    faintly(pen, presence(scene, trace, perch) * dissolve(1.0 - scene.prominence(trace)), () => {
       aside(pen, () => draw_relic(pen, scene, trace))
       draw_scaffold(pen, scene, trace)
     })
@@ -39,8 +38,7 @@ pub fn draw_relics(pen: Pen, scene: Scene, perch: Perch) {
 pub fn draw_prominent(pen: Pen, scene: Scene, perches: [Perch]) {
   for trace in reverse scene.traces {
     for perch in perches {
-      here = presence(scene, trace, front_plane(scene, trace), perch)
-      faintly(pen, here * dissolve(scene.prominence(trace)), () => {
+      faintly(pen, front_presence(scene, trace, perch) * dissolve(scene.prominence(trace)), () => {
         aside(pen, () => draw_scaffold(pen, scene, trace))
         draw_relic(pen, scene, trace)
       })
@@ -56,33 +54,45 @@ pub fn draw_new_trimmings(pen: Pen, scene: Scene, perches: [Perch]) {
     .sorted_by(trace => -marks.new_hat_width(poses.pose(scene, trace).size, markings(scene, trace)))
   for trace in wearers {
     for perch in perches {
-      here = presence(scene, trace, front_plane(scene, trace), perch)
-      faintly(pen, here * scene.prominence(trace), () => {
+      faintly(pen, front_presence(scene, trace, perch) * scene.prominence(trace), () => {
         size = take_place(pen, scene, trace)
-        marks.draw_new_trimmings(pen, staging(trace.word).relic, size, markings(scene, trace), scene.seconds)
+        marks.draw_new_trimmings(
+          pen,
+          staging(trace.word).relic,
+          size,
+          markings(scene, trace),
+          scene.seconds,
+        )
       })
     }
   }
 }
 
-// The plane that a relic steps forward to. A newer one in the harbor is tall enough to hide one on
-// the roof next door, which then has to come as far as the harbor too.
-fn front_plane(scene: Scene, trace: Trace) -> Perch {
-  perch = staging(trace.word).perch
-  is_overshadowed = perch == :roof and scene.traces.any(other => {
-    staging(other.word).perch == :harbor and other.night > trace.night and poses.are_next_door(trace, other)
-  })
-
-  if is_overshadowed { :harbor } else { perch }
-}
-
 // How much of a relic is drawn on a perch's plane. One that's leaving comes to the front, on its
 // way over the water, and then gives way to its statue.
-fn presence(scene: Scene, trace: Trace, home: Perch, plane: Perch) -> F64 {
+fn presence(scene: Scene, trace: Trace, plane: Perch) -> F64 {
   if scene.arrival(trace) == 0.0 { return 0.0 }
-  at_home = if plane == home { 1.0 - casting_off(scene, trace) } else { 0.0 }
+  at_home = if plane == staging(trace.word).perch { 1.0 - casting_off(scene, trace) } else { 0.0 }
   dissolve(if plane == :harbor { at_home + casting_off(scene, trace) } else { at_home })
     * dissolve(1.0 - unveiling(scene, trace))
+}
+
+// The same, for one that has stepped forward. A newer relic in the harbor is tall enough to hide
+// one on the roof next door, so that's drawn on the harbor's plane as well as its own, where it's
+// reflected.
+fn front_presence(scene: Scene, trace: Trace, plane: Perch) -> F64 {
+  is_overshadowed = plane == :harbor
+    and staging(trace.word).perch == :roof
+    and scene.traces.any(other => {
+      staging(other.word).perch == :harbor
+        and other.night > trace.night
+        and poses.are_next_door(trace, other)
+    })
+
+  max(
+    presence(scene, trace, plane),
+    if is_overshadowed { presence(scene, trace, :roof) } else { 0.0 },
+  )
 }
 
 // Runs from 0 to 1 over the first moments of a relic's departure.
