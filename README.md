@@ -83,8 +83,10 @@ while paused or in the back issues, is as quick as the reader makes it.
   drawing can read.
 - Checked each time that a tab ends a night: its word has been spelled.
 - Only tested: a millisecond before the word is spelled, the city's pixels are the same for all 38
-  words. The list of words on record waits for the sign too, and the night waits while it's out of
-  sight.
+  words. The list of words on record waits for the sign too.
+
+**The night waits** while it's paused, while a back issue, the rack or a file is open, and while the
+tab is hidden. That's only tested. It goes on while the photograph is scrolled off the screen.
 
 **A word rests for twelve nights,** unless every word that has the kept letters is resting. So
 keeping all of a word's letters, or asking for it, can usually bring it straight back.
@@ -105,26 +107,52 @@ keeping all of a word's letters, or asking for it, can usually bring it straight
   the moon is seen through it at every age.
 - Only checked by eye: what the drawings look like, and how they move.
 
-**A mark that the paper reports on a relic can be seen in tonight's photograph.** That is, it
-changes at least 50 pixels of a print that's 300 wide. On later nights it may be covered again.
+**What a story says of the flood or the lamps is true in that issue's photograph.**
+
+The flood is said to rise only if it's 12 units deeper than in the issue before, and over the quay
+by as much. That's three pixels of a print that's 300 wide. It's said to go down only if it was a
+pixel deep, and has lost one. Any other news of it needs 12 units in the streets. Otherwise the
+story tells of the steamer's mark instead, or on TIDE's own night, that the tide "was in already".
+A flood that has just turned to gold or tea shows that until morning, over any older ice or stain.
+
+EELS lights every window until morning, whatever came before, and DREAM puts them all out.
+
+- Only tested: every word's story after 3,125 histories of the water, and the windows after 1,368
+  histories. On a few prints, also the water's depth and color, and 18 of the hotel's windows.
+
+**Relics of one name that get the same mark are told together,** as in "Four clouds are wearing
+hats." An encounter's own sentence is printed once, however many relics it marks, and has no number.
+
+- Only tested: one to five of each word's relics, under each word that has no encounter with them.
+
+**A mark that the paper reports on a relic can be seen in tonight's photograph,** but for a hat in a
+crowd. That is, it changes at least 50 pixels of a print that's 300 wide. On later nights it may be
+covered again.
 
 As the marvel arrives, each relic that it will mark steps forward until morning. It comes in front
 of its neighbors and its scaffold, rises clear of the flood, and moves aside from the marvel. If it
 had shrunk, melted or faded, that partly lets up. Its new trimmings are solid and in full color, and
-a hat on a small relic is oversized. The moon and the sun stay wedged behind the towers, which lean
-just enough to hold them by the rim.
+its hat, flowers or scarf are oversized if it's small. The moon and the sun stay wedged behind the
+towers, which lean just enough to hold them by the rim. A new nest, umbrella or the like is drawn in
+front of the towers and the neighbors, though a hat isn't. A new gilding turns all that the relic
+wears to gold too, as it does in a statue's close-up.
 
 - Proved: the camera is told to bring forward just the relics that tonight marks.
 - Only tested, by taking away the mark alone and leaving its relic in front: all 430 marks of the
   first city's first 180 nights, a fortnight under each other sign, and each word's mark on eight
   relics that are shrunken, faded, flooded and in scaffolding. Also that the moon stays wedged, that
   four crowded marvels stay two thirds in sight, and that nothing jumps on the way.
-- Only checked by eye: that a reader can tell which relic wears the mark.
-- Limit: in a crowd, a hat can still be lost behind an older relic, or against another hat. In the
-  first 180 nights of seeds 1 to 50, that left 2 of 21,851 marks short, at 48 and 39 pixels: Nos. 16
-  and 160 of seed 43. Those prints were all made at one instant of the relics' swaying, and at
-  another, 1 of 8,758 was short. That was before the pencil and the statues' marks. Since then only
-  seeds 2, 3, 4 and 43 have been surveyed again, and the same two of their 1,748 marks are short.
+- Only tested, in the same way: each word's mark on the sun and the moon between twinned towers, the
+  widespread marks in five crowds, and that three relics look gold over each other mark.
+- Only checked by eye: that a reader can tell which relic wears the mark, and that a nest looks like
+  one.
+- Measured by hand: in 19,221 random steered histories, none ending in HATS, each of 66,608 marks
+  changed 70 pixels or more. That's a sample, and a rare crowd may still fall short. The closest
+  that's known is two umbrellas that fall in almost the same place, at 58.
+- Limit: in a crowd, a hat can be lost behind an older relic or against another hat, and can be
+  wholly hidden. One is in seed 5, after TREES, HATS, GOLD, GROW, GOLD, OWL, HATS, TREES, WOOL,
+  WOOL, RAIN and HATS. It's rare in a city that's left alone: an earlier survey of the first 180
+  nights of seeds 1 to 50 found 2 of 21,851 marks short, both hats in seed 43.
 
 **A statue wears its three newest different marks, and each night calls on the statue that's due.**
 
@@ -182,6 +210,15 @@ shows the headline and the whole photograph without scrolling.
   until some word has all that are left.
 - Only tested, though for every case: each letter of each sign is in some word.
 - Only tested: a tab that has slept reads what's saved before it keeps a letter or begins a night.
+
+**Keeping or letting go of a letter never moves a letter on the screen,** from 320 pixels wide. The
+notice is below the tray, and grows to fit its words.
+
+- Only tested: two taps on each letter of the first sign at three sizes of phone, and random taps on
+  every sign, over six screens. Also that the caption doesn't move the tray as the night goes on.
+- Only checked by hand: that a longer notice doesn't bring a scroll bar that moves the letters.
+- Limit: on a short screen, the end of the notice can need scrolling to. Asking for a word from its
+  file scrolls the page to the notice, on purpose.
 
 **A word that's asked for comes tomorrow,** and asking changes no issue that has been printed. A
 request lasts for one night, and neither changes the pace nor begins a night.
