@@ -173,3 +173,19 @@ test "the page fits a phone, and a paused photograph is printed again at its new
   wait(500ms)
   expect not tab.overflows_horizontally(css("html")) and sign_reads(tab) == "MOON"
 }
+
+test "at dusk the headlines come round weekly, and a word that's still to come is its initial" {
+  tab = open_still([after_nights(1, 3)])
+  tab.set_reduced_motion(false)
+  tab.reload()
+  expect text_of(tab, ".headline") == "Quiet Night Expected"
+  expect text_of(tab, "#tally") == "Words on record: 2 of 31"
+  words = tab.texts(css(".vocabulary li"))
+  expect words[..3] == ["A···", "B····", "B····"]
+  expect words[14..18] == ["M···", "M···", "MOON", "M····"]
+  expect words[23..27] == ["P·····", "RAIN", "T··", "T···"]
+
+  tab.store(:local, "library", saved_text([after_nights(1, 8)]))
+  expect text_of(tab, ".dateline").starts_with("No. 8 ")
+  expect text_of(tab, ".headline") == "Hotel Sign Flickers; No Cause for Concern"
+}

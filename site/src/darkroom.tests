@@ -476,7 +476,7 @@ test "so is every word's relic, on both of the outer lots" {
 }
 
 // The average red, green and blue of some of a print's pixels.
-fn Print.color_of(self, spots: [Spot]) -> List<F64> {
+pub fn Print.color_of(self, spots: [Spot]) -> List<F64> {
   zoom = F64(@width) / frame_width
   starts = spots.map(spot => {
     4 * (
@@ -658,4 +658,23 @@ test "in a crowd that hides a relic's head, every widespread word's mark but a h
   )
   words = Word.all.filter(word => word.is_widespread and word != :hats)
   expect unseen_marks(words.map(word => city_after(crowd + [word]))) == []
+}
+
+// Neither red nor white has much more green in it than blue, and gold has.
+pub fn is_red(color: [F64]) -> Bool { color[0] - color[1] > 40.0 and color[1] - color[2] < 15.0 }
+pub fn is_white(color: [F64]) -> Bool { color[1] > 200.0 and color[1] - color[2] < 25.0 }
+pub fn is_gold(color: [F64]) -> Bool { color[1] - color[2] >= 35.0 }
+
+test "a sweater is red and white again on the night after it looked gold" {
+  set_time_limit(120s)
+  words: List<Word> = [:grow, :gold, :drain, :wool, :gold, :owl]
+  (gilding, after) = (city_in(5, words[..5]), city_in(5, words))
+  plug = Edition(Annals(after.issues), after.now).listings.first_where(it => it.word == :drain)
+  expect plug?.state == "in a sweater, gilded"
+
+  prints = print_all([gilding, gilding.blackened(2), after, after.blackened(2)])
+  before = prints[0].changes_from(prints[1]).map(spot => prints[0].color_of([spot]))
+  since = prints[2].changes_from(prints[3]).map(spot => prints[2].color_of([spot]))
+  expect before.count(is_red) == 0 and before.count(is_gold) > before.size / 2
+  expect since.count(is_red) >= least_mark_pixels and since.count(is_white) >= 20
 }

@@ -1,7 +1,7 @@
 import test_tabs { BrowserTab, css, wait }
 import ./app { open_paper, open_still, sign_reads, text_of }
 import ./closeup { shows, shows_call }
-import ./darkroom { Closed, Darkroom }
+import ./darkroom { Closed, Darkroom, is_gold, is_red, print_portraits }
 import ./letters { invitation, notice }
 import ./rules/chronicle { after_nights, spelling_out }
 import ./rules/library { saved_text }
@@ -343,4 +343,21 @@ test "a MOON that's asked for in No. 7 swells only the steamer, tonight and as a
   tab.click("Next night")
   tab.click("Earlier issue")
   expect text_of(tab, ".story") == story
+}
+
+test "in its file, a statue that was gilded after its sweater is gold all over" {
+  set_time_limit(120s)
+  tab = open_still([spelling_out([:grow, :wool, :gold, :owl, :owl, :owl, :wool], seed: 5)])
+  tab.click("GROW")
+  wait(500ms)
+  expect text_of(tab, "#file-caption") == "The statue of the watering can: in a sweater, gilded."
+  gilded = portrait.of_statue(statue_of(:grow, [:knitted, :gilded]))
+  expect shows(tab, ".file canvas", gilded)
+
+  // The sweater and the scarf are what's red when they come after the gilding.
+  prints = print_portraits([gilded, portrait.of_statue(statue_of(:grow, [:gilded, :knitted]))])
+  clothes = prints[0].changes_from(prints[1]).filter(spot => is_red(prints[1].color_of([spot])))
+  colors = clothes.map(spot => prints[0].color_of([spot]))
+  expect colors.size >= 1000
+  expect colors.count(is_red) == 0 and colors.count(is_gold) > 9 * colors.size / 10
 }

@@ -201,3 +201,45 @@ test "whatever is standing, the story names each kind of relic once, and gives i
 
 expect [Word.winter, :wool, :fish, :twin, :grow].map(word => relics(word, 2))
   == ["two snowmen", "two sheep", "two fish", "two pairs of cherries", "two watering cans"]
+
+test "a tide that's in already keeps its steamer's sentence and its second headline" {
+  edition = edition_after([:rain, :tide, :moon, :tide])
+  expect edition.headline == "Sea Pays Another Call Downtown"
+  expect edition.paragraphs[0]
+    == "Tonight the sign said TIDE. The tide was in already. An ocean steamer is now serving the crosstown route, and is reported to be on time."
+}
+
+test "with the flood drained, TEA, EELS and GOLD each have a sentence for the steamer" {
+  drained: List<Word> = [:rain, :tide, :drain]
+  expect edition_after(drained + [Word.tea]).paragraphs[1]
+    == "There was nothing to put in the teacups but the steamer. The plug has been served in a cup."
+  expect edition_after(drained + [Word.eels]).paragraphs[1]
+    == "The eels have electrified the steamer. The plug is live, and should not be touched."
+  expect edition_after(drained + [Word.gold]).paragraphs[1]
+    == "Somebody has gilded the steamer. The plug is now solid gold. The same goes for the cloud."
+}
+
+test "with too little water left to go down, NOON and DRAIN shrink only the steamer" {
+  shallow: List<Word> = [:rain, :tide, :melt, :door, :door]
+  expect edition_after(shallow + [Word.noon]).paragraphs[1]
+    == "The heat has shrunk the steamer. The door has caught the light, and wears a halo."
+  expect edition_after(shallow + [Word.drain]).paragraphs[1]
+    == "The suction has shrunk the steamer. The door is down to half its size."
+}
+
+test "two pairs of cherries drop off together, and five clouds dance" {
+  expect edition_after([:rain, :twin, :twin, :dream]).paragraphs[1]
+    == "Two pairs of cherries have dropped off. The same goes for the cloud."
+  expect edition_after(List.filled(5, Word.rain) + [Word.piano]).paragraphs[1]
+    == "Five clouds have started to dance."
+}
+
+test "an encounter's own sentence has no number, though a usual mark's news has" {
+  washed = edition_after([:grow, :wool, :wool, :rain])
+  expect washed.paragraphs[1]
+    == "The sheep has shrunk in the wash. The watering can has been issued an umbrella."
+  expect washed.listings.filter(it => it.word == :wool).map(it => it.state)
+    == ["shrunken", "in a sweater, shrunken"]
+  expect edition_after([:grow, :wool, :wool, :gold]).paragraphs[1]
+    == "Two sheep are now solid gold. The same goes for the watering can."
+}
