@@ -1,43 +1,11 @@
-import test_tabs { BrowserTab, css, open_blank_tab, open_tab, wait }
-import ./picture/tubes { tubes }
+import test_tabs { BrowserTab, css, open_tab, wait }
+import ./reader {
+  lightness, open_at_dusk, open_paper, open_still, save_elsewhere, sign_reads, step_through,
+  text_of,
+}
 import ./rules/chronicle { after_nights }
-import ./rules/library { saved_text }
-import ./rules/signs { Sign }
 
 with test_tabs
-
-pub fn open_paper(address: Str = "/") -> BrowserTab {
-  tab = open_tab(address)
-  tab.set_frame_rate(4)
-  tab
-}
-
-// Opens the page on these saved cities, paused at the first one's finished photograph.
-pub fn open_still(cities: [Chronicle]) -> BrowserTab {
-  tab = open_blank_tab()
-  tab.set_frame_rate(4)
-  tab.set_reduced_motion(true)
-  tab.store(:local, "library", saved_text(cities))
-  tab.visit("/?seed={cities[0].seed}")
-  tab
-}
-
-// Reads the sign from the canvas's own pixels, by looking for a tube's core in each letter's cell.
-pub fn sign_reads(tab: BrowserTab, sign: Sign = :metropolitan) -> Text {
-  zoom = tab.bounding_box(css("#photograph")).width / 1200.0
-  lit = tubes(sign).filter(tube => {
-    (x, y) = point_on(tube.letter)
-    tab.color_at(css("#photograph"), (tube.x + x) * zoom, (tube.y + y) * zoom).r > 250
-  })
-
-  lit.map(tube => "{Char(tube.letter)}").join("")
-}
-
-table point_on(letter: u8) -> (F64, F64) {
-  'H' or 'K' or 'L' or 'N' => (-11.0, 0.0)
-  'M' or 'W'               => (-15.0, -20.0)
-  else                     => (0.0, -25.0)
-}
 
 test "the sign dies down to RAIN, and the next night to MOON" {
   set_time_limit(120s)
@@ -48,25 +16,6 @@ test "the sign dies down to RAIN, and the next night to MOON" {
   expect sign_reads(tab) == "RAIN"
   wait(26s)
   expect sign_reads(tab) == "MOON"
-}
-
-pub fn text_of(tab: BrowserTab, selector: Str) -> Text { tab.texts(css(selector)).join(" | ") }
-
-// Pauses, and turns to the finished photograph of a night, counting from the one that's showing.
-pub fn step_through(tab: BrowserTab, nights: Int) {
-  tab.click("Pause")
-  for _ in 0..nights { tab.click("Next night") }
-  wait(500ms)
-}
-
-// Averages a small patch of the photograph, so that the dots even out. It runs from 0 to 255.
-pub fn lightness(tab: BrowserTab, x: F64, y: F64) -> Int {
-  zoom = tab.bounding_box(css("#photograph")).width / 1200.0
-  samples = List.filled_by(
-    18,
-    i => tab.color_at(css("#photograph"), x * zoom + F64(i % 6), y * zoom + F64(i / 6)).g,
-  )
-  samples.sum() / samples.size
 }
 
 test "the paper says nothing of the rain until the sign has" {
@@ -175,9 +124,7 @@ test "the page fits a phone, and a paused photograph is printed again at its new
 }
 
 test "at dusk the headlines come round weekly, and a word that's still to come is its initial" {
-  tab = open_still([after_nights(1, 3)])
-  tab.set_reduced_motion(false)
-  tab.reload()
+  tab = open_at_dusk(after_nights(1, 3))
   expect text_of(tab, ".headline") == "Quiet Night Expected"
   expect text_of(tab, "#tally") == "Words on record: 2 of 31"
   words = tab.texts(css(".vocabulary li"))
@@ -185,7 +132,7 @@ test "at dusk the headlines come round weekly, and a word that's still to come i
   expect words[14..18] == ["M···", "M···", "MOON", "M····"]
   expect words[23..27] == ["P·····", "RAIN", "T··", "T···"]
 
-  tab.store(:local, "library", saved_text([after_nights(1, 8)]))
+  save_elsewhere(tab, after_nights(1, 8))
   expect text_of(tab, ".dateline").starts_with("No. 8 ")
   expect text_of(tab, ".headline") == "Hotel Sign Flickers; No Cause for Concern"
 }

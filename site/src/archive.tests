@@ -1,9 +1,9 @@
 import test_tabs { BrowserTab, becomes_true, css, wait }
-import ./app { open_paper, open_still, sign_reads, step_through, text_of }
 import ./darkroom { Closed, Darkroom, print_for, shows_last_mark }
-import ./letters { notice }
+import ./reader {
+  notice, open_at_dusk, open_paper, open_still, save_elsewhere, sign_reads, step_through, text_of,
+}
 import ./rules/chronicle { after_nights }
-import ./rules/library { saved_text }
 import ./rules/timetable { Instant, photograph_is_taken }
 
 with test_tabs, Darkroom = Closed {}
@@ -42,7 +42,7 @@ test "the night waits while it's out of sight, at any pace, and then goes on" {
   set_time_limit(480s)
   distraction = each(Distraction.back_issue, :rack, :file, :another_tab)
   tab = open_paper()
-  tab.store(:local, "library", saved_text([after_nights(1, 2)]))
+  save_elsewhere(tab, after_nights(1, 2))
   if each(none, "Hurry", "Next night") is some(button) { tab.click(button) }
   match distraction {
     :back_issue => tab.click("Earlier issue")
@@ -85,9 +85,7 @@ test "the rack has every past issue, newest first, and opens the one that's pick
 test "each cover has its own night's photograph and headline, even at dusk" {
   set_time_limit(240s)
   city = after_nights(1, 4)
-  tab = open_still([city])
-  tab.set_reduced_motion(false)
-  tab.reload()
+  tab = open_at_dusk(city)
   tab.click("Pause")
   tab.click("Back issues")
   wait(500ms)
@@ -152,7 +150,7 @@ test "the keys pause, step and leaf, and stop at either end" {
   expect text_of(tab, ".dateline").starts_with("No. 2 ")
 }
 
-fn ask_for(tab: BrowserTab, number: Str) {
+fn enter_issue_number(tab: BrowserTab, number: Str) {
   tab.type("Issue number", number)
   tab.press_in("Issue number", "enter")
 }
@@ -164,14 +162,14 @@ test "a saved city has its calls, and the rack opens any of its issues by number
   expect text_of(tab, "#close-up-caption") == "The statue of the eel: nibbled, asleep, swollen."
 
   tab.click("Back issues")
-  ask_for(tab, "150")
+  enter_issue_number(tab, "150")
   expect text_of(tab, ".dateline").starts_with("No. 150 ") and tab.count(css(".rack")) == 0
   expect text_of(tab, "#close-up-caption")
     == "The statue of the flower: haloed, electrified, in a nest."
 
   tab.click("Back issues")
   for number in ["0", "421", "1.5", "moon", ""] {
-    ask_for(tab, number)
+    enter_issue_number(tab, number)
     expect text_of(tab, ".finder p") == "We have no such issue. Ask for a number from 1 to 420."
     expect text_of(tab, ".dateline").starts_with("No. 150 ")
   }

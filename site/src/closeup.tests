@@ -1,35 +1,17 @@
 import test_tabs { BrowserTab, css, wait }
-import ./app { open_still, text_of }
-import ./darkroom { Closed, Darkroom, least_mark_pixels, print_portraits }
+import ./darkroom {
+  Closed, Darkroom, least_mark_pixels, print_portraits, shows_call, shows_portrait,
+}
+import ./picture/portrait { close_up, close_up_in }
 import ./picture/promenade { plinth_x, plinth_y }
 import ./picture/scene { Scene, scene_after }
-import ./rules/chronicle { after_nights }
+import ./reader { is_penciled, open_at_dusk, open_still, text_of }
+import ./rules/chronicle { after_nights, left_alone }
 import ./rules/statues { Call, Promenade, statue_of }
-import ./rules/timetable { marks_begin, photograph_is_taken }
+import ./rules/timetable { marks_begin }
 import ./rules/words { Mark, Word }
 
 with test_tabs, Darkroom = Closed {}
-
-fn first_city(number: Int, ms: Int = photograph_is_taken) -> Scene {
-  scene_after(after_nights(1, number).issues.map(issue => issue.word), ms: ms)
-}
-
-fn close_up(scene: Scene) -> Portrait { portrait.of_call(scene) else panic("there's a call") }
-
-pub fn shows(tab: BrowserTab, canvas: Str, sitter: Portrait) -> Bool {
-  width = tab.attribute(css(canvas), "width")?.to_int() else panic("the canvas has been sized")
-  print_portraits([sitter], width: width)[0].is_shown(tab, css(canvas))
-}
-
-pub fn shows_call(tab: BrowserTab, number: Int) -> Bool {
-  shows(tab, "#close-up", close_up(first_city(number)))
-}
-
-pub fn is_penciled(tab: BrowserTab, x: F64, y: F64) -> Bool {
-  zoom = tab.bounding_box(css("#photograph")).width / 1200.0
-  pixel = tab.color_at(css("#photograph"), x * zoom, y * zoom)
-  pixel.b > 200 and pixel.r < 110
-}
 
 fn ringed_plinths(tab: BrowserTab) -> List<Int> {
   List
@@ -39,9 +21,7 @@ fn ringed_plinths(tab: BrowserTab) -> List<Int> {
 
 test "nothing is picked out or shown close up until the word is spelled" {
   set_time_limit(120s)
-  tab = open_still([after_nights(1, 7)])
-  tab.set_reduced_motion(false)
-  tab.reload()
+  tab = open_at_dusk(after_nights(1, 7))
   wait(4s)
   expect tab.count(css("#close-up")) == 0 and ringed_plinths(tab) == []
   expect not text_of(tab, ".column").contains("statue")
@@ -53,7 +33,7 @@ test "nothing is picked out or shown close up until the word is spelled" {
   // The statue is seen to get its mark.
   tab.click("Pause")
   wait(250ms)
-  expect shows(tab, "#close-up", close_up(first_city(7, ms: marks_begin)))
+  expect shows_portrait(tab, css("#close-up"), close_up_in(7, ms: marks_begin))
     and not shows_call(tab, 7)
   tab.click("Hurry")
   wait(3s)
@@ -126,7 +106,7 @@ fn poor_close_ups(sitters: [Portrait]) -> List<Portrait> {
 
 test "every call of the first city's first 180 nights is plain in its close-up" {
   set_time_limit(240s)
-  words = after_nights(1, 180).issues.map(issue => issue.word)
+  words = left_alone(1, 180)
   first = 7 + 58 * each(0..3)
   expect poor_close_ups(List.filled_by(58, i => close_up(scene_after(words[..first + i])))) == []
 }

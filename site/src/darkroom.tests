@@ -1,15 +1,16 @@
 // Each of these compares photographs that differ in just one thing, so any change is that thing's.
-import test_tabs { BrowserTab, open_tab }
+import test_tabs { BrowserTab, css, open_tab }
 import ./news/edition { Edition }
 import ./picture/aftermath { flood_after }
 import ./picture/motion { frame_width, quay_y }
+import ./picture/portrait { close_up_in }
 import ./picture/poses
 import ./picture/promenade { figure_of, plinth_x, plinth_y }
 import ./picture/scene { scene_after }
 import ./picture/skyline { lot_x }
 import ./picture/staging { Perch, staging }
 import ./rules/annals { Annals }
-import ./rules/chronicle { Chronicle, after_nights }
+import ./rules/chronicle { Chronicle, after_nights, left_alone }
 import ./rules/statues { statue_of }
 import ./rules/timetable {
   marks_are_made, marks_begin, marvel_begins, morning_begins, night_length, photograph_is_taken,
@@ -74,8 +75,21 @@ pub fn Print.changes_from(self, other: Print) -> List<Spot> {
 
 // Prints what a canvas ought to show at a moment of the first city.
 pub fn print_for(tab: BrowserTab, canvas: Str, issues: [Issue], now: Instant) -> Print {
-  width = tab.attribute(canvas, "width")?.to_int() else panic("the canvas has been sized")
+  width = width_of(tab, canvas)
   print_all([Negative { issues, now, traces: standing(issues, now), width }])[0]
+}
+
+pub fn shows_portrait(tab: BrowserTab, canvas: Str, sitter: Portrait) -> Bool {
+  print_portraits([sitter], width: width_of(tab, canvas))[0].is_shown(tab, canvas)
+}
+
+// Whether the front page has the close-up of an issue of the first city.
+pub fn shows_call(tab: BrowserTab, number: Int) -> Bool {
+  shows_portrait(tab, css("#close-up"), close_up_in(number))
+}
+
+fn width_of(tab: BrowserTab, canvas: Str) -> Int {
+  tab.attribute(canvas, "width")?.to_int() else panic("the canvas has been sized")
 }
 
 // Compares the print with a canvas at 150 points, spread all over it.
@@ -92,7 +106,7 @@ pub fn Print.is_shown(self, tab: BrowserTab, canvas: Str) -> Bool {
 
 // Whether a canvas has the pixels that a back issue's last mark on its oldest relic should change.
 pub fn shows_last_mark(tab: BrowserTab, canvas: Str, city: Chronicle, number: Int) -> Bool {
-  width = tab.attribute(canvas, "width")?.to_int() else panic("the canvas has been sized")
+  width = width_of(tab, canvas)
   negative = Negative { ..city.negative(number), width }
   prints = print_all([negative, negative.untouched()])
   zoom = F64(width) / frame_width
@@ -315,10 +329,11 @@ test "the relics that tonight marks leave most of its marvel in sight" {
 
 test "a moon that's being marked is still behind the towers on either side, at every age" {
   set_time_limit(120s)
-  city = city_after([Word.moon] + List.filled(each(0..5), Word.door) + [Word.hats])
+  words = [Word.moon] + List.filled(each(0..5), Word.door) + [Word.hats]
+  city = city_after(words)
   open_sky = Negative { ..city, traces: city.traces[..1] }
   prints = print_all([open_sky, open_sky.blackened(0)])
-  moon = poses.pose(scene_after(city.issues.map(issue => issue.word)), city.traces[0])
+  moon = poses.pose(scene_after(words), city.traces[0])
   radius = 100.0 * moon.size
 
   // Its middle is in sight, but a little lower down, both of its rims are hidden.
@@ -426,16 +441,15 @@ test "every mark shows on a statue, in a full promenade" {
 
 test "nothing jumps as a relic gives way to its statue, on its first visit or a later one" {
   set_time_limit(120s)
-  city = after_nights(1, 49)
   number = each(6, 7, 9, 48)
-  words = city.issues[..=number].map(issue => issue.word)
+  words = left_alone(1, number + 1)
   prints = print_all([city_after(words[..number], ms: night_length - 1), city_after(words, ms: 0)])
   expect prints[0].changes_from(prints[1]).count(spot => spot.y > 600.0) == 0
 }
 
 test "nor as a statue gets one mark and loses another" {
   set_time_limit(120s)
-  words = after_nights(1, 9).issues.map(issue => issue.word)
+  words = left_alone(1, 9)
   ms = each(word_is_spelled - 1, marks_begin, marks_are_made - 1)
   prints = print_all([city_after(words, ms: ms), city_after(words, ms: ms + 1)])
   expect prints[0].changes_from(prints[1]).count(spot => spot.y > 600.0) == 0
@@ -536,8 +550,8 @@ test "EELS lights every window, even after DREAM or NOON, and DREAM puts them al
   set_time_limit(120s)
   expect lamps_on([:rain, :moon, :eels]) == 18 and lamps_on([:rain, :eels, :dream]) == 0
   expect lamps_on([:rain, :dream, :eels]) == 18 and lamps_on([:rain, :noon, :eels]) == 18
-  untouched = after_nights(1, 178).issues.map(issue => issue.word)
-  expect untouched[177] == :eels and lamps_on(untouched) == 18
+  words = left_alone(1, 178)
+  expect words[177] == :eels and lamps_on(words) == 18
 }
 
 fn city_in(seed: Int, words: [Word]) -> Negative {

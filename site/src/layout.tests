@@ -1,8 +1,7 @@
 import test_tabs { BrowserTab, css, wait }
-import ./app { open_paper, open_still, text_of }
 import ./darkroom { Closed, Darkroom }
+import ./reader { open_paper, open_still, save_elsewhere, text_of }
 import ./rules/chronicle { after_nights, spelling_out }
-import ./rules/library { saved_text }
 import ./rules/signs { Sign, raised_by }
 import ./rules/words { Word }
 
@@ -51,7 +50,7 @@ test "a week of dusks' headlines fit the banner too" {
   tab = open_paper()
   wait(2s)
   for nights in 1..=7 {
-    tab.store(:local, "library", saved_text([after_nights(1, nights)]))
+    save_elsewhere(tab, after_nights(1, nights))
     expect text_of(tab, ".dateline").starts_with("No. {nights} ")
     expect text_of(tab, "#caption").starts_with("Dusk") and headline_fits(tab)
   }

@@ -1,19 +1,18 @@
 import random
-import test_tabs { BoundingBox, BrowserTab, css, open_blank_tab, wait }
-import ./app { open_paper, open_still, sign_reads, step_through, text_of }
+import test_tabs { BoundingBox, BrowserTab, css, wait }
+import ./reader {
+  invitation, notice, open_paper, open_phone, open_still, sign_reads, step_through, text_of,
+  zoom_of,
+}
 import ./rules/chronicle { spelling_out }
 import ./rules/signs { Sign, raised_by }
 import ./rules/words { Word }
 
 with test_tabs
 
-pub const invitation = "Tap any letter of the sign to keep it burning tomorrow."
-
-pub fn notice(tab: BrowserTab) -> Text { text_of(tab, ".notice p") }
-
 test "letters that are tapped in the photograph burn the next night, and only that night" {
   tab = open_paper()
-  zoom = tab.bounding_box(css("#photograph")).width / 1200.0
+  zoom = zoom_of(tab)
   tab.point_at(css(".sign-buttons"), 94.0 * zoom, 58.0 * zoom)
   tab.pointer_down()
   tab.pointer_up()
@@ -58,17 +57,6 @@ test "a phone has a tray of letters that a finger can hit" {
   expect tab.bounding_box(letter).width >= 24.0
   tab.click(letter)
   expect notice(tab).starts_with("Keeping B,")
-}
-
-// The first night of a city, paused, on a touch screen.
-fn open_phone(width: Int, height: Int, seed: u32 = 1) -> BrowserTab {
-  tab = open_blank_tab()
-  tab.add_touch_screen()
-  tab.resize(width, height)
-  tab.set_frame_rate(4)
-  tab.set_reduced_motion(true)
-  tab.visit("/?seed={seed}")
-  tab
 }
 
 fn tap_at(tab: BrowserTab, target: Str, x: F64, y: F64) {

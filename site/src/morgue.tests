@@ -1,9 +1,10 @@
 import test_tabs { BrowserTab, css, wait }
-import ./app { open_paper, open_still, sign_reads, text_of }
-import ./closeup { shows, shows_call }
-import ./darkroom { Closed, Darkroom, is_gold, is_red, print_portraits }
-import ./letters { invitation, notice }
-import ./rules/chronicle { after_nights, spelling_out }
+import ./darkroom { Closed, Darkroom, is_gold, is_red, print_portraits, shows_call, shows_portrait }
+import ./reader {
+  ask_button, invitation, notice, open_at_dusk, open_paper, open_still, request, save_elsewhere,
+  sign_reads, text_of, zoom_of,
+}
+import ./rules/chronicle { after_nights, spelling_out, words_of }
 import ./rules/library { saved_text }
 import ./rules/statues { statue_of }
 
@@ -18,9 +19,7 @@ fn open_line(tab: BrowserTab, number: Int) {
 
 test "MOON's file at dusk, once it's spelled, and from two back issues" {
   set_time_limit(240s)
-  tab = open_still([after_nights(1, 43)])
-  tab.set_reduced_motion(false)
-  tab.reload()
+  tab = open_at_dusk(after_nights(1, 43))
   tab.click("MOON")
   wait(500ms)
   expect numbers(tab) == "30 19 13 10 7 6 3 2"
@@ -35,9 +34,11 @@ test "MOON's file at dusk, once it's spelled, and from two back issues" {
     "The sign said MOON.",
   ]
   expect text_of(tab, "#file-caption") == "The statue of the moon: in flower, nibbled, upside down."
-  expect shows(tab, ".file canvas", portrait.of_statue(statue_of(:moon, [
-    :flowering, :nibbled, :upended,
-  ])))
+  expect shows_portrait(
+    tab,
+    css(".file canvas"),
+    portrait.of_statue(statue_of(:moon, [:flowering, :nibbled, :upended])),
+  )
 
   for control in ["Close", "Pause", "Next night", "MOON"] { tab.click(control) }
   expect numbers(tab) == "43 30 19 13 10 7 6 3 2"
@@ -95,8 +96,8 @@ test "on a phone, a tap on each statue opens its file, and the arrows go along t
   city = after_nights(1, 60)
   tab = open_still([city])
   tab.resize(360, 740)
-  zoom = tab.bounding_box(css("#photograph")).width / frame_width
-  words = Set.of(city.issues.map(issue => issue.word)).keys()
+  zoom = zoom_of(tab)
+  words = Set.of(words_of(city)).keys()
   expect tab.count(css(".statue-buttons button")) == 31
   for plinth, word in words {
     tab.point_at(css(".statue-buttons"), plinth_x(plinth) * zoom, 680.0 * zoom)
@@ -128,11 +129,11 @@ test "on a phone, a line brings its issue into sight" {
 test "an open file follows another tab's nights, and closes if its word was never spelled there" {
   tab = open_still([spelling_out([:rain, :moon])])
   tab.click("MOON")
-  tab.store(:local, "library", saved_text([spelling_out([:rain, :moon, :tide])]))
+  save_elsewhere(tab, spelling_out([:rain, :moon, :tide]))
   expect numbers(tab) == "3 2"
-  tab.store(:local, "library", saved_text([spelling_out([:rain, :grow, :tide])]))
+  save_elsewhere(tab, spelling_out([:rain, :grow, :tide]))
   expect tab.count(css(".file")) == 0
-  tab.store(:local, "library", saved_text([spelling_out([:rain, :grow, :tide, :moon])]))
+  save_elsewhere(tab, spelling_out([:rain, :grow, :tide, :moon]))
   expect tab.count(css(".file")) == 0
 }
 
@@ -145,14 +146,6 @@ test "a file of 10,000 lines draws just those in sight, and its oldest can be re
   wait(500ms)
   open_line(tab, 1)
   expect text_of(tab, ".dateline").starts_with("No. 1 ")
-}
-
-const ask = "Ask for it tomorrow"
-
-pub fn request(tab: BrowserTab, word: Str) {
-  tab.click(css(".vocabulary button", text: word))
-  tab.click(ask)
-  wait(500ms)
 }
 
 fn kept_letters(tab: BrowserTab) -> Text {
@@ -229,7 +222,7 @@ test "a back issue's file says why its word can't be asked for" {
   tab.type("Issue number", "10")
   tab.click("Open")
   tab.click("MOON")
-  expect tab.is_disabled(ask)
+  expect tab.is_disabled(ask_button)
   expect text_of(tab, ".request p")
     == "This is a back issue, so go back to tonight’s to ask for MOON."
   tab.click("Close")
@@ -239,9 +232,7 @@ test "a back issue's file says why its word can't be asked for" {
 
 test "a request made at dusk leaves the pace and tonight's word alone" {
   set_time_limit(120s)
-  tab = open_still([after_nights(1, 3)])
-  tab.set_reduced_motion(false)
-  tab.reload()
+  tab = open_at_dusk(after_nights(1, 3))
   tab.click("Hurry")
   request(tab, "RAIN")
   wait(2s)
@@ -278,7 +269,7 @@ test "on a phone, the button is in sight and then the notice is, by finger or by
   if by_keyboard {
     for key in ["tab", "tab", "tab", "enter"] { tab.press(key) }
   } else {
-    tab.click(ask)
+    tab.click(ask_button)
   }
 
   wait(500ms)
@@ -301,17 +292,15 @@ test "RAIN is named alone and comes, even where its letters are part of longer w
   expect next_word(tab) == "RAIN"
 
   tab.click("RAIN")
-  expect tab.is_disabled(ask)
+  expect tab.is_disabled(ask_button)
   expect text_of(tab, ".request p")
     == "RAIN is resting for twelve nights, and on this sign its letters would bring a longer word instead."
 }
 
 test "at dusk, RAIN's file doesn't tell whether tonight is RAIN" {
-  tab = open_still([spelling_out(rested_rain + [each(Word.rain, :tea)], seed: 3)])
-  tab.set_reduced_motion(false)
-  tab.reload()
+  tab = open_at_dusk(spelling_out(rested_rain + [each(Word.rain, :tea)], seed: 3))
   tab.click("RAIN")
-  expect tab.is_disabled(ask)
+  expect tab.is_disabled(ask_button)
   expect text_of(tab, ".request p")
     == "On this sign the letters of RAIN may bring a longer word, so look again once tonight’s is spelled."
 }
@@ -321,7 +310,7 @@ test "a tab that has slept asks from the night that's on file, or finds that it 
   tonight = each(Word.tea, :rain)
   theirs = spelling_out(rested_rain + [tonight], seed: 3)
   tab = open_still([spelling_out(rested_rain, seed: 3)])
-  tab.store(:local, "library", saved_text([theirs]), is_heard: false)
+  save_elsewhere(tab, theirs, is_heard: false)
   request(tab, "RAIN")
   expect text_of(tab, ".dateline").starts_with("No. 14 ")
   if tonight == :rain {
@@ -352,7 +341,7 @@ test "in its file, a statue that was gilded after its sweater is gold all over" 
   wait(500ms)
   expect text_of(tab, "#file-caption") == "The statue of the watering can: in a sweater, gilded."
   gilded = portrait.of_statue(statue_of(:grow, [:knitted, :gilded]))
-  expect shows(tab, ".file canvas", gilded)
+  expect shows_portrait(tab, css(".file canvas"), gilded)
 
   // The sweater and the scarf are what's red when they come after the gilding.
   prints = print_portraits([gilded, portrait.of_statue(statue_of(:grow, [:gilded, :knitted]))])

@@ -1,9 +1,10 @@
 import random
 import test_tabs { BrowserTab, css, wait }
-import ./app { open_paper, open_still, sign_reads, step_through, text_of }
-import ./letters { invitation, notice }
-import ./morgue { request }
 import ./picture/tubes { tubes }
+import ./reader {
+  invitation, notice, open_paper, open_still, request, save_elsewhere, sign_reads, step_through,
+  text_of,
+}
 import ./rules/chronicle { Chronicle, Issue, after_nights, g_of_grand, spelling_out, w_of_winter }
 import ./rules/library { cities_in, saved_text, with_a_wrong_letter }
 
@@ -67,15 +68,10 @@ test "two tabs tell one history, and don't each add a night to it" {
   }
 }
 
-// Saves a history as another tab would while this one was asleep.
-fn save_unheard(tab: BrowserTab, theirs: Chronicle) {
-  tab.store(:local, "library", saved_text([theirs]), is_heard: false)
-}
-
 test "a tab that slept through a night doesn't print another word in its place" {
   theirs = spelling_out([:rain, :grow])
   tab = open_paper()
-  save_unheard(tab, theirs)
+  save_elsewhere(tab, theirs, is_heard: false)
   step_through(tab, 2)
   expect saved_cities(tab) == [theirs] and sign_reads(tab) == "GROW"
 }
@@ -84,7 +80,7 @@ test "a word that another tab got in first is spelled from dusk here too" {
   tab = open_paper()
   step_through(tab, 2)
   tab.click("Pause")
-  tab.store(:local, "library", saved_text([spelling_out([:rain, :grow])]))
+  save_elsewhere(tab, spelling_out([:rain, :grow]))
   expect text_of(tab, ".listings b") == "The cloud"
   wait(5s)
   expect text_of(tab, ".listings b") == "The watering can | The cloud"
@@ -94,7 +90,7 @@ test "Let go keeps no letter, even in a tab that has fallen behind" {
   tab = open_paper()
   tab.click("G of GRAND")
   tab.click("W of WINTER")
-  save_unheard(tab, after_nights(1, 5))
+  save_elsewhere(tab, after_nights(1, 5), is_heard: false)
   tab.click("Let go")
   expect notice(tab) == invitation and saved_cities(tab) == [after_nights(1, 5)]
 }
@@ -103,14 +99,14 @@ test "a letter that another tab kept while this one slept still burns" {
   var theirs = after_nights(1, 1)
   expect theirs.keep(g_of_grand) and theirs.keep(w_of_winter)
   tab = open_paper()
-  save_unheard(tab, theirs)
+  save_elsewhere(tab, theirs, is_heard: false)
   step_through(tab, 2)
   expect sign_reads(tab) == "GROW"
 }
 
 test "a letter that's tapped in a tab that has fallen behind is kept" {
   tab = open_paper()
-  save_unheard(tab, after_nights(1, 5))
+  save_elsewhere(tab, after_nights(1, 5), is_heard: false)
   tab.click("G of GRAND")
   expect text_of(tab, ".dateline").starts_with("No. 5 ") and notice(tab).starts_with("Keeping G,")
 }
@@ -169,7 +165,7 @@ test "while nothing can be saved, letters are still kept, and a city outlasts a 
 test "a city that has been watched for a whole day opens and goes on" {
   set_time_limit(240s)
   tab = open_paper()
-  tab.store(:local, "library", saved_text([after_nights(1, 3300)]))
+  save_elsewhere(tab, after_nights(1, 3300))
   tab.reload()
   step_through(tab, 2)
   expect text_of(tab, ".dateline") == "No. 3301 · October 13, 1940"
@@ -228,7 +224,7 @@ test "whatever a tab has slept through, its next move carries on from what's on 
       else => expect city.keep(places[rng.below(places.size)])
     }
 
-    save_unheard(tab, city)
+    save_elsewhere(tab, city, is_heard: false)
     match rng.below(4) {
       0 => {
         // If the other tab has begun the next night already, that's the one to turn to.
@@ -319,6 +315,6 @@ test "the calls follow another tab's history, where that differs from this one's
   tab = open_still([spelling_out([:rain, :moon, :tide, :giant, :train, :net, :twin])])
   expect text_of(tab, ".story").contains("the statue of the cloud")
   theirs = spelling_out([:pear, :moon, :tide, :giant, :train, :net, :twin])
-  tab.store(:local, "library", saved_text([theirs]))
+  save_elsewhere(tab, theirs)
   expect text_of(tab, ".story").contains("the statue of the pear")
 }

@@ -1,10 +1,11 @@
 import test_tabs { BrowserTab, css, wait }
-import ./app { lightness, open_paper, open_still, sign_reads, step_through, text_of }
-import ./closeup { is_penciled }
 import ./darkroom { Closed, Darkroom }
 import ./picture/tubes { Glimpse, first_row_y, flashes_a_second, tubes }
+import ./reader {
+  is_penciled, lightness, notice, open_at_dusk, open_paper, save_elsewhere, sign_reads,
+  step_through, text_of, zoom_of,
+}
 import ./rules/chronicle { after_nights }
-import ./rules/library { saved_text }
 import ./rules/signs { Sign, raised_by }
 
 with test_tabs, Darkroom = Closed {}
@@ -98,18 +99,9 @@ test "the sign can still be read after the browser has wiped the canvas" {
 
 const glimpse_ms = 40
 
-// Opens the first city at the dusk of a night, with a frame for every glimpse.
-fn open_at_dusk(number: Int) -> BrowserTab {
-  tab = open_still([after_nights(1, number)])
-  tab.set_reduced_motion(false)
-  tab.set_frame_rate(1000 / glimpse_ms)
-  tab.reload()
-  tab
-}
-
 // Watches the sign's Ls and Ms on the canvas. A stem's edge is red while it burns, and else black.
 fn watch_stems(tab: BrowserTab, frames: Int, before_frame: fn(Int)) -> List<List<Glimpse>> {
-  zoom = tab.bounding_box(css("#photograph")).width / 1200.0
+  zoom = zoom_of(tab)
   stems = tubes(:metropolitan).filter(tube => tube.letter is 'L' | 'M')
   var glimpses = List.filled(stems.size, List<Glimpse>())
   for frame in 0..frames {
@@ -129,7 +121,7 @@ test "on the page, the sign flashes gently at each pace, and then reads its word
   set_time_limit(240s)
   (number, button, frames, word) =
     each((55, none, 115, "DRAIN"), (24, "Hurry", 30, "NOON"), (1, "Next night", 8, "RAIN"))
-  tab = open_at_dusk(number)
+  tab = open_at_dusk(after_nights(1, number), frame_rate: 1000 / glimpse_ms)
   if button is some(label) { tab.click(label) }
   flashes = watch_stems(tab, frames, _ => {}).map(flashes_a_second).max() else 0
   expect (if button is none { 2 } else { 1 }) <= flashes <= 3
@@ -138,12 +130,10 @@ test "on the page, the sign flashes gently at each pace, and then reads its word
 
 test "the sign flashes gently while another window keeps cutting a rushed night short" {
   set_time_limit(240s)
-  tab = open_at_dusk(1)
+  tab = open_at_dusk(after_nights(1, 1), frame_rate: 1000 / glimpse_ms)
   for _ in 0..9 { tab.press("n") }
   stems = watch_stems(tab, 42, frame => {
-    if frame % 6 == 0 {
-      tab.store(:local, "library", saved_text([after_nights(1, 2 + frame / 6)]))
-    }
+    if frame % 6 == 0 { save_elsewhere(tab, after_nights(1, 2 + frame / 6)) }
   })
 
   expect 1 <= (stems.map(flashes_a_second).max() else 0) <= 3
@@ -178,9 +168,7 @@ fn pencil_reads(tab: BrowserTab, sign: Sign) -> Text {
 test "the pencil gives the letters' order, once the word is spelled and not before" {
   set_time_limit(240s)
   (seed, number, word) = each((u32(1), 150, "OWL"), (u32(2), 25, "PLANET"))
-  tab = open_still([after_nights(seed, number)])
-  tab.set_reduced_motion(false)
-  tab.reload()
+  tab = open_at_dusk(after_nights(seed, number))
   wait(4250ms)
   expect pencil_reads(tab, raised_by(seed)) == ""
   wait(2s)
@@ -188,5 +176,5 @@ test "the pencil gives the letters' order, once the word is spelled and not befo
 
   // A letter that has been numbered can still be kept.
   tab.click(css(".sign-buttons button:nth-child({if seed == 1 { 26 } else { 16 }})"))
-  expect text_of(tab, ".notice p").starts_with(if seed == 1 { "Keeping W," } else { "Keeping P," })
+  expect notice(tab).starts_with(if seed == 1 { "Keeping W," } else { "Keeping P," })
 }

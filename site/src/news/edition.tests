@@ -1,5 +1,5 @@
 import ../picture/aftermath { flood_after }
-import ../rules/chronicle { after_nights }
+import ../rules/chronicle { left_alone }
 import ../rules/timetable { photographed, word_is_spelled }
 import ../rules/traces { history }
 import ../rules/words { Mark }
@@ -70,10 +70,6 @@ expect Set.of(Mark.all.map(mark => wording(mark).call)).size == Mark.all.size
 
 fn story_after(words: [Word]) -> Text { edition_after(words).paragraphs.join(" ") }
 
-fn untouched(seed: Int, number: Int) -> List<Word> {
-  after_nights(u32(seed), number).issues.map(issue => issue.word)
-}
-
 fn steamer_after(words: [Word]) -> Text? {
   edition_after(words).listings.first_where(it => it.word == :tide)?.state
 }
@@ -83,9 +79,9 @@ fn tells_of_steamer_alone(words: [Word]) -> Bool {
 }
 
 test "when an old flood goes on falling, MOON and RAIN swell only the steamer" {
-  asked = untouched(1, 7) + [Word.moon]
+  asked = left_alone(1, 7) + [Word.moon]
   expect steamer_after(asked) == "upside down, swollen"
-  for words in [asked, untouched(4, 52), untouched(4, 178)] {
+  for words in [asked, left_alone(4, 52), left_alone(4, 178)] {
     expect flood_after(words) < flood_after(words[..words.size - 1])
     expect tells_of_steamer_alone(words)
   }
@@ -98,7 +94,7 @@ test "a flood that has been drained makes no more news" {
     expect steamer_after(drained + [word]) == state and tells_of_steamer_alone(drained + [word])
   }
 
-  words = untouched(36, 19)
+  words = left_alone(36, 19)
   expect words[13..16].has(:drain) and words[16..] == [Word.gold, :winter, :rain]
   for number in 17..=19 { expect tells_of_steamer_alone(words[..number]) }
 }

@@ -1,4 +1,4 @@
-import ../rules/chronicle { after_nights }
+import ../rules/chronicle { left_alone }
 import ../rules/signs { Sign }
 import ../rules/timetable { night_length }
 import ../rules/words { Mark }
@@ -28,7 +28,7 @@ test "a statue's marks come and go by degrees, and end as the next night finds t
 
   // The cloud loses its halo in No. 9, and the moon takes over a second relic's marks after No. 48.
   (number, plinth) = each((9, 0), (48, 1))
-  words = after_nights(1, number + 1).issues.map(issue => issue.word)
+  words = left_alone(1, number + 1)
   var frames = List
     .filled_by(night_length / 16, frame => scene_after(words[..number], ms: 16 * frame))
     .map(scene => marks_seen(scene, plinth))

@@ -1,4 +1,4 @@
-import ./chronicle { after_nights }
+import ./chronicle { after_nights, left_alone }
 import ./encounters { encounter }
 import ./timetable { photographed, word_is_spelled }
 import ./traces { Touch, history, standing }
@@ -126,7 +126,7 @@ fn agrees_with_the_model(words: [Word]) {
 
 test "each sign's first 200 nights agree with the slow model" {
   set_time_limit(120s)
-  agrees_with_the_model(after_nights(u32(each(1..=5)), 200).issues.map(issue => issue.word))
+  agrees_with_the_model(left_alone(u32(each(1..=5)), 200))
 }
 
 // Kept letters can bring a few words back again and again, so that their relics overlap.

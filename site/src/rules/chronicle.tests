@@ -23,15 +23,18 @@ pub fn spelling_out(words: [Word], seed: u32 = 1) -> Chronicle {
   Chronicle { seed, sign, issues, tomorrow: issues[0] }
 }
 
-fn Chronicle.words(self) -> List<Word> { @issues.map(issue => issue.word) }
+pub fn words_of(city: Chronicle) -> List<Word> { city.issues.map(issue => issue.word) }
 
-expect after_nights(1, 3).words() == [Word.rain, :moon, :tide]
-expect after_nights(6, 10).words() == after_nights(6, 10).words()
-expect after_nights(6, 10).words() != after_nights(11, 10).words()
+// The words of a city's first nights, if no letter is ever kept.
+pub fn left_alone(seed: u32, nights: Int) -> List<Word> { words_of(after_nights(seed, nights)) }
+
+expect left_alone(1, 3) == [Word.rain, :moon, :tide]
+expect left_alone(6, 10) == left_alone(6, 10)
+expect left_alone(6, 10) != left_alone(11, 10)
 
 test "left alone, a sign gets through all of its words, and repeats none within twelve nights" {
   chronicle = after_nights(u32(each(1..=5)), 80)
-  words = chronicle.words()
+  words = words_of(chronicle)
   expect chronicle.sign.words().all(word => words.has(word))
   for night, word in words { expect not words[max(night - 12, 0)..night].has(word) }
 }
@@ -40,7 +43,7 @@ test "kept letters choose the word, for one night" {
   var chronicle = Chronicle(1)
   expect chronicle.keep(g_of_grand) and chronicle.keep(w_of_winter)
   chronicle.begin_next_night()
-  expect chronicle.words() == [Word.rain, :grow]
+  expect words_of(chronicle) == [Word.rain, :grow]
   expect chronicle.tomorrow.kept.is_empty()
 }
 
@@ -48,7 +51,7 @@ test "a TIDE that a kept letter brings early doesn't come again the next night" 
   var chronicle = Chronicle(1)
   expect chronicle.keep(d_of_and)
   chronicle.begin_next_night()
-  expect chronicle.words() == [Word.rain, :tide] and chronicle.tomorrow.word != :tide
+  expect words_of(chronicle) == [Word.rain, :tide] and chronicle.tomorrow.word != :tide
 }
 
 test "a letter that shares no word with the others takes over from them" {
