@@ -4,7 +4,6 @@ import ./reader {
   notice, open_at_dusk, open_paper, open_still, save_elsewhere, sign_reads, step_through, text_of,
 }
 import ./rules/chronicle { after_nights }
-import ./rules/timetable { Instant, photograph_is_taken }
 
 with test_tabs, Darkroom = Closed {}
 
@@ -96,7 +95,7 @@ test "each cover has its own night's photograph and headline, even at dusk" {
   ]
   for night in 0..3 {
     cover = css(".cover:nth-child({3 - night}) canvas")
-    print = print_for(tab, cover, city.issues[..=night], Instant { night, ms: photograph_is_taken })
+    print = print_for(tab, cover, city.issues[..=night])
     expect print.is_shown(tab, cover)
     if night > 0 {
       expect not print.is_shown(tab, css(".cover:last-child canvas"))
@@ -111,8 +110,7 @@ test "the front page shows tonight's photograph, and a back issue shows its own"
   canvas = css("#photograph")
   for night in reverse 5..8 {
     wait(500ms)
-    print =
-      print_for(tab, canvas, city.issues[..=night], Instant { night, ms: photograph_is_taken })
+    print = print_for(tab, canvas, city.issues[..=night])
     expect print.is_shown(tab, canvas)
     tab.click("Earlier issue")
   }
@@ -125,7 +123,7 @@ test "the oak still has its nest when No. 150 is opened as a back issue" {
   tab.double_click("Earlier issue")
   wait(500ms)
   expect text_of(tab, ".dateline").starts_with("No. 150 ")
-  expect shows_last_mark(tab, css("#photograph"), city, 150)
+  expect shows_last_mark(tab, css("#photograph"), city.issues[..150])
 }
 
 test "each time that the browser wipes the canvases, they get their own photographs back" {
@@ -136,8 +134,7 @@ test "each time that the browser wipes the canvases, they get their own photogra
   tab.click("Back issues")
   wait(3s)
   for (canvas, night) in [(css("#photograph"), 7), (css(".cover:first-child canvas"), 6)] {
-    print =
-      print_for(tab, canvas, city.issues[..=night], Instant { night, ms: photograph_is_taken })
+    print = print_for(tab, canvas, city.issues[..=night])
     expect print.is_shown(tab, canvas)
   }
 }
