@@ -118,7 +118,7 @@ fn getting(word: Word, marks: [Mark]) -> Portrait {
   close_up(Scene { ..scene_after([:hand]), promenade })
 }
 
-test "so is every mark on the slightest statues, however little is left of them" {
+test "every mark is plain in a close-up of the slightest statues, however worn they are" {
   set_time_limit(240s)
   (word, worn) = each(
     (Word.kites, [Mark.shrunken, :faded]),

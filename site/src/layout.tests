@@ -44,7 +44,7 @@ test "each word's two headlines fit the banner, in three fonts, on a desktop and
   expect cut_off == [] and done.size == Word.all.size
 }
 
-test "a week of dusks' headlines fit the banner too" {
+test "a week of dusks' headlines fit the banner" {
   set_time_limit(120s)
   Darkroom.next_mishap.answer_next(:fallback_font("Arial"))
   tab = open_paper()

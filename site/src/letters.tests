@@ -127,7 +127,7 @@ test "on any sign and screen, no change of letters moves one, and the whole noti
   expect heights.size > 1
 }
 
-test "nor does the caption move a letter, as dusk gives way to a short word or a long one" {
+test "the caption moves no letter, as dusk gives way to a short word or a long one" {
   set_time_limit(240s)
   tab = open_still([spelling_out([each(Word.tea, :winter)])])
   sizes = [(320, 568), (344, 700), (360, 640), (390, 844), (568, 320)]

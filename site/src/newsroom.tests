@@ -134,7 +134,7 @@ test "a damaged history costs no other city its own, and its text is set aside" 
   expect tab.stored(:local, "library.replaced") == text
 }
 
-test "saved text that isn't a library at all is set aside too" {
+test "saved text that isn't a library at all is set aside" {
   tab = open_paper()
   tab.store(:local, "library", `{"cities":[`, is_heard: false)
   tab.reload()

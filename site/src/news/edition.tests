@@ -167,7 +167,7 @@ test "relics of one name that get the same mark are told together, with their nu
     .ends_with("The moon has frozen over. The same goes for the cloud.")
 }
 
-test "so are steamers, when there's no flood to tell of" {
+test "steamers are told together, when there's no flood to tell of" {
   expect edition_after([:tide, :tide, :drain, :winter]).paragraphs[1]
     == "The cold has frozen two steamers. The plug has frozen over."
 }

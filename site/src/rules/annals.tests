@@ -134,11 +134,11 @@ pub fn drawn_from(few: [Word; 8], picks: [u8; 40]) -> List<Word> {
   picks.map(pick => few[Int(pick) % few.size])
 }
 
-test "so do histories of just a few words" (few: [Word; 8], picks: [u8; 40]) {
+test "histories of just a few words agree with the slow model" (few: [Word; 8], picks: [u8; 40]) {
   agrees_with_the_model(drawn_from(few, picks))
 }
 
-test "it makes no difference what was followed before" (
+test "annals that have followed another history are the same as new ones" (
   shared: List<Word>,
   one: List<Word>,
   other: List<Word>,

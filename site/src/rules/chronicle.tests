@@ -133,7 +133,7 @@ fn grants_rain(past: [Word], seed: u32) -> Bool {
   is_granted
 }
 
-test "there RAIN has its twelve nights of rest, unless the longer words are resting too" {
+test "where RAIN is part of longer words, it rests twelve nights, unless they're resting too" {
   expect not grants_rain([Word.rain] + List.filled(11, Word.tea), 3)
   expect grants_rain([Word.rain] + List.filled(12, Word.tea), 3)
   expect not grants_rain([:train, :rain], 3) and grants_rain([:drain, :train, :rain], 3)
