@@ -1,9 +1,9 @@
 // What the photographs let the paper say of the flood, which can be gone long before its steamer.
-import ../picture/wear { flood_depth }
 import ../rules/chronicle { Issue }
 import ../rules/encounters { FloodNews }
 import ../rules/timetable { photographed }
 import ../rules/traces
+import ../rules/wear { flood_depth }
 
 // These are in the photograph's units: one pixel of a print that's 300 wide, and three.
 const visible = 4.0

@@ -1,20 +1,20 @@
 // What the marvels do to the city as a whole, and how it recovers.
+import ../rules/easing { blend }
 import ../rules/timetable { marvel_begins, morning_begins, night_length }
 import ../rules/traces { Trace }
-import ../rules/words { Mark, Word }
-import ./motion { blend, quay_y, scatter, wave }
+import ../rules/wear { amount_made, arrival, departure, flood_depth, lingering, strength }
+import ../rules/words { Mark }
+import ./motion { quay_y, scatter, wave }
 import ./poses
 import ./scene { Scene }
 import ./skyline { Tower, lot_x }
 import ./staging { is_wedged }
-import ./wear
 
 // How hard tonight's marvel is blowing, from 0 to 1. It's over by dawn.
 pub fn fury(scene: Scene) -> F64 {
-  scene.progress(marvel_begins, marvel_begins + 2000) - scene.progress(morning_begins, night_length)
+  scene.now.progress(marvel_begins, marvel_begins + 2000)
+    - scene.now.progress(morning_begins, night_length)
 }
-
-pub fn lingering(scene: Scene, word: Word) -> F64 { wear.lingering(scene.now, scene.traces, word) }
 
 // How far the water has taken on a mark, such as by freezing.
 pub fn flood_mark(scene: Scene, mark: Mark) -> F64 {
@@ -31,7 +31,7 @@ pub fn new_flood_mark(scene: Scene, mark: Mark) -> F64 {
   for trace in scene.traces {
     touch = trace.touches.last() else continue
     if trace.word == :tide and touch.mark == mark and touch.night == scene.now.night {
-      return scene.depth(touch) * scene.prominence(trace)
+      return amount_made(scene.now, touch) * scene.prominence(trace)
     }
   }
 
@@ -42,40 +42,42 @@ pub fn new_flood_mark(scene: Scene, mark: Mark) -> F64 {
 fn stain(scene: Scene, flood: Trace, mark: Mark) -> F64 {
   var depth = 0.0
   for touch in flood.touches {
-    if touch.mark == mark { depth = scene.depth(touch) }
-    if touch.mark is :melted | :shrunken { depth *= 1.0 - scene.depth(touch) }
+    if touch.mark == mark { depth = amount_made(scene.now, touch) }
+    if touch.mark is :melted | :shrunken { depth *= 1.0 - amount_made(scene.now, touch) }
   }
 
-  depth * (1.0 - scene.departure(flood))
+  depth * (1.0 - departure(scene.now, flood))
 }
 
-pub fn water_level(scene: Scene) -> F64 { quay_y - wear.flood_depth(scene.now, scene.traces) }
+pub fn water_level(scene: Scene) -> F64 { quay_y - flood_depth(scene.now, scene.traces) }
 
 // Runs from 0 to 1. NOON's light is the first of all effects to wear off.
 pub fn daylight(scene: Scene) -> F64 {
-  max(1.0 - scene.darkness(), min(lingering(scene, :noon), 1.0).powi(6))
+  max(1.0 - scene.darkness(), min(lingering(scene.now, scene.traces, :noon), 1.0).powi(6))
 }
 
 // The share of the windows that are lit. From 1 up, it's all of them.
 pub fn share_lit(scene: Scene) -> F64 {
-  awake = 1.0 - min(lingering(scene, :dream), 1.0)
-  usual = (0.42 - 0.32 * daylight(scene) + 0.6 * lingering(scene, :eels)) * awake
+  awake = 1.0 - min(lingering(scene.now, scene.traces, :dream), 1.0)
+  usual = (0.42 - 0.32 * daylight(scene) + 0.6 * lingering(scene.now, scene.traces, :eels)) * awake
 
   // Until their first morning, the eels outdo both sleep and daylight.
   eels = scene.traces.first_where(it => it.word == :eels and it.night == scene.now.night)
     else return usual
-  max(usual, scene.arrival(eels) - scene.progress(morning_begins, night_length))
+  max(usual, arrival(scene.now, eels) - scene.now.progress(morning_begins, night_length))
 }
 
 // The hotel has the sign to hold up, and the lots have the relics, so those keep their shapes.
 pub fn warped(scene: Scene, tower: Tower) -> Tower {
   if tower.row is :hotel | :lot { return tower }
+  now = scene.now
+  standing = scene.traces
   quirk = scatter(tower.id, 21)
-  melt = min(lingering(scene, :melt), 1.0)
-  beat = lingering(scene, :piano) * wave(scene.seconds * 0.6 + F64(tower.id % 2) * 0.5)
-  stretch = 1.0 + (0.2 + 0.3 * quirk) * (lingering(scene, :grow) - melt) + 0.08 * beat
+  melt = min(lingering(now, standing, :melt), 1.0)
+  beat = lingering(now, standing, :piano) * wave(scene.seconds * 0.6 + F64(tower.id % 2) * 0.5)
+  stretch = 1.0 + (0.2 + 0.3 * quirk) * (lingering(now, standing, :grow) - melt) + 0.08 * beat
   lean = melt * (quirk - 0.5) * 0.9
-    - lingering(scene, :gale) * (0.2 + 0.04 * wave(scene.seconds * 0.4 + quirk))
+    - lingering(now, standing, :gale) * (0.2 + 0.04 * wave(scene.seconds * 0.4 + quirk))
     + shouldered_aside(scene, tower)
   Tower {
     ..tower,
@@ -95,7 +97,7 @@ fn giving_way(scene: Scene, tower: Tower, lean: F64) -> F64 {
     if not is_wedged(trace.word) or tower.row != :tall or gap.abs() >= 160.0 { continue }
 
     // The relic's middle is about 200 above the quay, and a twinned tower is twice as wide.
-    room = gap.abs() - (1.0 + lingering(scene, :twin)) * tower.width / 2.0
+    room = gap.abs() - (1.0 + lingering(scene.now, scene.traces, :twin)) * tower.width / 2.0
     away += gap.sign() * min((80.0 * poses.at_rest(scene, trace).size - room) / 200.0, 0.25)
     need = max(need, scene.prominence(trace))
   }
@@ -109,7 +111,7 @@ fn shouldered_aside(scene: Scene, tower: Tower) -> F64 {
   for trace in scene.traces {
     gap = tower.x - lot_x(trace.night)
     if trace.word == :moon and tower.row == :tall and gap.abs() < 160.0 {
-      lean += 0.22 * gap.sign() * wear.strength(scene.now, trace)
+      lean += 0.22 * gap.sign() * strength(scene.now, trace)
     }
   }
 

@@ -1,4 +1,5 @@
 import ../rules/timetable { word_is_spelled }
+import ../rules/words { Word }
 import ./scene { scene_after }
 
 // How far the water is above the quay, in the last of these nights' photograph.

@@ -1,6 +1,7 @@
 // Draws the towers.
 import browser
-import ./aftermath { daylight, lingering, share_lit, warped }
+import ../rules/wear { lingering }
+import ./aftermath { daylight, share_lit, warped }
 import ./litter { litter_on }
 import ./motion { fraction, quay_y, scatter }
 import ./paint { Color, Pen, aside, cream, gold, gray, white }
@@ -20,7 +21,7 @@ table outline(roof: Roof) -> Str {
 }
 
 pub fn draw_row(pen: Pen, scene: Scene, row: Row) {
-  parting = if row is :hotel | :lot { 0.0 } else { lingering(scene, :twin) }
+  parting = if row is :hotel | :lot { 0.0 } else { lingering(scene.now, scene.traces, :twin) }
   for planned in scene.towers {
     if planned.row != row { continue }
     tower = warped(scene, planned)
@@ -57,7 +58,10 @@ fn draw_tower(pen: Pen, scene: Scene, tower: Tower) {
 fn wall_color(scene: Scene, tower: Tower) -> Color {
   level = if tower.row == :far { 0.29 } else { 0.05 }
   stone = gray(level + 0.09 * scatter(tower.id, 1) + 0.16 * daylight(scene))
-  stone.toward(gold, min(lingering(scene, :gold), 1.0) * (0.3 + 0.4 * scatter(tower.id, 2)))
+  stone.toward(
+    gold,
+    min(lingering(scene.now, scene.traces, :gold), 1.0) * (0.3 + 0.4 * scatter(tower.id, 2)),
+  )
 }
 
 fn draw_windows(pen: Pen, scene: Scene, tower: Tower) {

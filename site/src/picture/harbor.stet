@@ -1,6 +1,7 @@
 // Draws the water, which mirrors whatever has been drawn above it.
 import browser
-import ./aftermath { flood_mark, lingering, new_flood_mark, water_level }
+import ../rules/wear { lingering }
+import ./aftermath { flood_mark, new_flood_mark, water_level }
 import ./motion { fraction, frame_height, frame_width, quay_y, scatter, wave }
 import ./paint { Pen, black, color, disc, gold, gray, ice, segment, stroke, white }
 import ./scene { Scene }
@@ -24,7 +25,7 @@ pub fn draw_water(pen: Pen, mirror: Pen, scene: Scene) {
   (gilding, steeping) = (new_flood_mark(scene, :gilded), new_flood_mark(scene, :steeped))
   stains = [
     sea.css(0.3),
-    ice.css(0.14 * lingering(scene, :tide)),
+    ice.css(0.14 * lingering(scene.now, scene.traces, :tide)),
     gold.css(0.5 * flood_mark(scene, :gilded) * (1.0 - steeping)),
     tea.css(0.55 * flood_mark(scene, :steeped) * (1.0 - gilding)),
     ice.css(0.6 * frost * (1.0 - gilding - steeping)),

@@ -4,11 +4,12 @@ import ../art/nature
 import ../art/objects
 import ../art/sprite { Sprite }
 import ../art/trimmings
+import ../rules/easing { ramp }
+import ../rules/wear { strength }
 import ../rules/words { Word }
-import ./motion { ramp, scatter }
+import ./motion { scatter }
 import ./scene { Scene }
 import ./skyline { Tower }
-import ./wear { strength }
 
 // `size` is 1 for something as wide as the roof.
 pub data Litter { sprite: Sprite, size: F64 }

@@ -3,8 +3,9 @@ import browser
 import ../art/objects
 import ../art/sprite { Finish, Layer, Sprite, dots }
 import ../art/trimmings
+import ../rules/easing { blend }
 import ../rules/words { Mark }
-import ./motion { blend, wave }
+import ./motion { wave }
 import ./paint { Color, Pen, aside, faintly, gold, gray, ice }
 
 type Change =

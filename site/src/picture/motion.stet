@@ -1,18 +1,11 @@
 // The arithmetic that every drawing shares. A frame depends only on the time, so nothing is
 // stepped.
+import ../rules/easing { ramp }
 
 // The photograph's size, in the units that everything is drawn in.
 pub const frame_width = 1200.0
 pub const frame_height = 720.0
 pub const quay_y = 585.0
-
-pub fn blend(from: F64, to: F64, amount: F64) -> F64 { from + (to - from) * amount }
-
-// Eases from 0 to 1 as `value` goes from `start` to `end`.
-pub fn ramp(value: F64, start: F64, end: F64) -> F64 {
-  along = ((value - start) / (end - start)).clamp(0.0, 1.0)
-  along * along * (3.0 - 2.0 * along)
-}
 
 // How solid something is while it dissolves into another. The new is whole before the old fades.
 pub fn dissolve(share: F64) -> F64 { ramp(share, 0.0, 0.5) }
@@ -26,5 +19,3 @@ pub fn scatter(index: Int, salt: Int) -> F64 {
 
 // Swings between -1 and 1, once for each whole turn.
 pub fn wave(turns: F64) -> F64 { (fraction(turns) * 360.0).to_radians().sin() }
-
-expect [ramp(1.0, 2.0, 4.0), ramp(3.0, 2.0, 4.0), ramp(9.0, 2.0, 4.0)] == [0.0, 0.5, 1.0]

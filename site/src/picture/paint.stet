@@ -1,7 +1,7 @@
 // Colors, and the few shapes that every drawing uses.
 import browser
 import math { tau }
-import ./motion { blend }
+import ../rules/easing { blend }
 
 pub type Pen = CanvasRenderingContext2D
 

@@ -12,8 +12,8 @@ const blue_pencil = color(0.3, 0.82, 1.0)
 
 // The notes are made once the word is spelled, and are rubbed out in the morning.
 fn pressure(scene: Scene) -> F64 {
-  scene.progress(word_is_spelled, marvel_begins)
-    - scene.progress(morning_begins, night_length - 1000)
+  scene.now.progress(word_is_spelled, marvel_begins)
+    - scene.now.progress(morning_begins, night_length - 1000)
 }
 
 // Rings the statue that tonight calls on, and points to it from the middle of the picture.

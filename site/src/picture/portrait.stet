@@ -1,12 +1,13 @@
 // Photographs one statue close up, for the front page or for its word's file.
 import browser
 import ../art/sprite { Finish }
+import ../rules/easing { blend }
 import ../rules/statues { Statue }
 import ../rules/words { Word }
 import ./camera { framed, pixels_across }
 import ./halftone
 import ./marks { Marking, extent }
-import ./motion { blend, frame_width }
+import ./motion { frame_width }
 import ./paint { Pen, aside, glow, gray, scratch_pen, white }
 import ./promenade { draw_statue, marble }
 import ./relics { respite }

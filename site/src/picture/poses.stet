@@ -1,8 +1,10 @@
 // Where a relic is at each moment: it arrives, dwindles night by night, and leaves for its plinth.
+import ../rules/easing { blend, ramp }
 import ../rules/statues
 import ../rules/traces { Trace, nights_standing }
+import ../rules/wear { age, arrival, departure }
 import ./aftermath { water_level }
-import ./motion { blend, frame_width, quay_y, ramp, wave }
+import ./motion { frame_width, quay_y, wave }
 import ./promenade { plinth_x, plinth_y, statue_size }
 import ./scene { Scene }
 import ./skyline { lot_roof_y, lot_x }
@@ -30,14 +32,15 @@ fn Pose.toward(self, other: Pose, amount: F64) -> Pose {
 pub fn pose(scene: Scene, trace: Trace) -> Pose {
   settled = at_rest(scene, trace)
   plinth = statues.plinth_for(scene.promenade.at_dusk, trace.word)
+  on_plinth = Pose { x: plinth_x(plinth), y: plinth_y, size: statue_size }
   in_the_wings(settled, staging(trace.word).entrance)
-    .toward(settled, scene.arrival(trace))
-    .toward(Pose { x: plinth_x(plinth), y: plinth_y, size: statue_size }, scene.departure(trace))
+    .toward(settled, arrival(scene.now, trace))
+    .toward(on_plinth, departure(scene.now, trace))
 }
 
 pub fn at_rest(scene: Scene, trace: Trace) -> Pose {
   plan = staging(trace.word)
-  wear = ramp(scene.age(trace), 0.0, F64(nights_standing - 1))
+  wear = ramp(age(scene.now, trace), 0.0, F64(nights_standing - 1))
   (x, size) = in_frame(
     lot_x(trace.night) + sidestep(scene, trace),
     plan.perch.size * blend(1.0, dwindled, wear),

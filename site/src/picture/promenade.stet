@@ -1,11 +1,13 @@
 // The near shore, where people come to watch and each marvel ends up as a statue.
 import browser
 import ../art/sprite { Finish }
+import ../rules/easing { ramp }
 import ../rules/statues { Statue }
 import ../rules/traces { Trace }
+import ../rules/wear { amount_made, departure }
 import ../rules/words { Word }
 import ./marks { Marking, draw_marked }
-import ./motion { dissolve, frame_height, frame_width, ramp, scatter, wave }
+import ./motion { dissolve, frame_height, frame_width, scatter, wave }
 import ./paint { Pen, aside, black, color, disc, faintly }
 import ./scene { Scene }
 import ./staging { staging }
@@ -78,7 +80,7 @@ pub fn figures(scene: Scene) -> List<Figure> {
 }
 
 // Runs from 0 to 1 over the last moments of a relic's departure.
-pub fn unveiling(scene: Scene, trace: Trace) -> F64 { ramp(scene.departure(trace), 0.85, 1.0) }
+pub fn unveiling(scene: Scene, trace: Trace) -> F64 { ramp(departure(scene.now, trace), 0.85, 1.0) }
 
 pub fn figure_of(statue: Statue, plinth: Int) -> Figure {
   markings = statue.marks.map(touch => Marking { mark: touch.mark, depth: 1.0, emphasis: 0.0 })
@@ -91,10 +93,17 @@ pub fn called(scene: Scene) -> Figure? {
   given = call.statue.marks.last() else panic("a call leaves a mark")
   var figure = figure_of(scene.promenade.at_dusk[call.plinth].value, call.plinth)
   for edit marking in figure.markings {
-    if not call.statue.value.wears(marking.mark) { marking.depth = 1.0 - scene.depth(given) }
+    if not call.statue.value.wears(marking.mark) {
+      marking.depth = 1.0 - amount_made(scene.now, given)
+    }
   }
 
-  figure.markings.push(Marking { mark: given.mark, depth: scene.depth(given), emphasis: 0.0 })
+  figure.markings.push(Marking {
+    mark: given.mark,
+    depth: amount_made(scene.now, given),
+    emphasis: 0.0,
+  })
+
   figure
 }
 

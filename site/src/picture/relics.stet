@@ -1,11 +1,13 @@
 // Draws what the marvels have left standing.
 import browser
 import ../art/sprite { Finish }
+import ../rules/easing { blend, ramp }
 import ../rules/timetable { marvel_begins }
 import ../rules/traces { Touch, Trace }
+import ../rules/wear { age, amount_made, arrival, departure, is_last_night }
 import ../rules/words { Mark }
 import ./marks { Marking, draw_marked }
-import ./motion { blend, dissolve, frame_height, frame_width, ramp }
+import ./motion { dissolve, frame_height, frame_width }
 import ./paint { Pen, aside, black, faintly, glow, segment, stroke, white }
 import ./poses
 import ./promenade { unveiling }
@@ -13,13 +15,13 @@ import ./scene { Scene }
 import ./staging { Perch, staging }
 
 // The newest relic is floodlit and tinted by hand, and the older ones fade back into the newsprint.
-fn staleness(scene: Scene, trace: Trace) -> F64 { ramp(scene.age(trace), 0.8, 2.2) }
+fn staleness(scene: Scene, trace: Trace) -> F64 { ramp(age(scene.now, trace), 0.8, 2.2) }
 
 pub fn draw_floodlights(pen: Pen, scene: Scene) {
   for trace in scene.traces {
     pose = poses.pose(scene, trace)
     middle_y = pose.y - staging(trace.word).relic.foot * pose.size
-    light = 0.55 * scene.arrival(trace) * (1.0 - staleness(scene, trace))
+    light = 0.55 * arrival(scene.now, trace) * (1.0 - staleness(scene, trace))
     glow(pen, pose.x, middle_y, 220.0 * pose.size, white, light)
   }
 }
@@ -71,7 +73,7 @@ pub fn draw_new_trimmings(pen: Pen, scene: Scene, perches: [Perch]) {
 // How much of a relic is drawn on a perch's plane. One that's leaving comes to the front, on its
 // way over the water, and then gives way to its statue.
 fn presence(scene: Scene, trace: Trace, plane: Perch) -> F64 {
-  if scene.arrival(trace) == 0.0 { return 0.0 }
+  if arrival(scene.now, trace) == 0.0 { return 0.0 }
   at_home = if plane == staging(trace.word).perch { 1.0 - casting_off(scene, trace) } else { 0.0 }
   dissolve(if plane == :harbor { at_home + casting_off(scene, trace) } else { at_home })
     * dissolve(1.0 - unveiling(scene, trace))
@@ -96,7 +98,7 @@ fn front_presence(scene: Scene, trace: Trace, plane: Perch) -> F64 {
 }
 
 // Runs from 0 to 1 over the first moments of a relic's departure.
-fn casting_off(scene: Scene, trace: Trace) -> F64 { ramp(scene.departure(trace), 0.0, 0.2) }
+fn casting_off(scene: Scene, trace: Trace) -> F64 { ramp(departure(scene.now, trace), 0.0, 0.2) }
 
 fn draw_relic(pen: Pen, scene: Scene, trace: Trace) {
   size = take_place(pen, scene, trace)
@@ -120,7 +122,7 @@ fn markings(scene: Scene, trace: Trace) -> List<Marking> {
 }
 
 fn marking(scene: Scene, trace: Trace, touch: Touch) -> Marking {
-  depth = scene.depth(touch)
+  depth = amount_made(scene.now, touch)
   prominence = scene.prominence(trace)
   if touch.night == scene.now.night {
     return Marking { mark: touch.mark, depth, emphasis: prominence }
@@ -149,8 +151,8 @@ fn hide_below(pen: Pen, waterline: F64) {
 
 // The Public Works come on a relic's last night.
 fn draw_scaffold(pen: Pen, scene: Scene, trace: Trace) {
-  raised = scene.progress(0, marvel_begins) * (1.0 - casting_off(scene, trace))
-  if not scene.is_last_night(trace) or raised == 0.0 { return }
+  raised = scene.now.progress(0, marvel_begins) * (1.0 - casting_off(scene, trace))
+  if not is_last_night(scene.now, trace) or raised == 0.0 { return }
   pose = poses.at_rest(scene, trace)
   pen.transform(pose.size, 0, 0, pose.size * raised, pose.x, pose.y)
   pen.begin_path()

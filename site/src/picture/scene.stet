@@ -6,10 +6,9 @@ import ../rules/statues { Promenade }
 import ../rules/timetable {
   Instant, marks_begin, marvel_begins, morning_begins, night_length, word_is_spelled,
 }
-import ../rules/traces { Touch, Trace, nights_standing }
+import ../rules/traces { Trace }
 import ./neon { Neon }
 import ./skyline { Tower }
-import ./wear
 
 // `seconds` is the reader's own time, which no pace speeds up. It drives the sign's stutter, and
 // the ripples and flutters, which go on in a back issue while its `now` stands still.
@@ -68,27 +67,13 @@ pub proof fn gives_nothing_away(
   depends_on_the_past(one, other, now)
 }
 
-pub fn Scene.progress(self, start: Int, end: Int) -> F64 { wear.progress(@now, start, end) }
-
 // Runs from 0 in the twilight between two nights to 1 in the dead of one.
 pub fn Scene.darkness(self) -> F64 {
-  @progress(0, word_is_spelled) - @progress(morning_begins, night_length)
+  @now.progress(0, word_is_spelled) - @now.progress(morning_begins, night_length)
 }
-
-pub fn Scene.age(self, trace: Trace) -> F64 { wear.age(@now, trace) }
-pub fn Scene.arrival(self, trace: Trace) -> F64 { wear.arrival(@now, trace) }
-pub fn Scene.depth(self, touch: Touch) -> F64 { wear.depth(@now, touch) }
 
 // A relic that tonight marks steps forward in time for that, and goes back in the morning.
 pub fn Scene.prominence(self, trace: Trace) -> F64 {
   if not @in_the_news.has(trace.night) { return 0.0 }
-  @progress(marvel_begins, marks_begin) - @progress(morning_begins, night_length)
-}
-
-pub fn Scene.is_last_night(self, trace: Trace) -> Bool {
-  @now.night == trace.night + nights_standing - 1
-}
-
-pub fn Scene.departure(self, trace: Trace) -> F64 {
-  if @is_last_night(trace) { @progress(morning_begins, night_length) } else { 0.0 }
+  @now.progress(marvel_begins, marks_begin) - @now.progress(morning_begins, night_length)
 }

@@ -1,7 +1,8 @@
 // Where each letter of the sign hangs, and how brightly it burns.
+import ../rules/easing { ramp }
 import ../rules/signs { Sign }
 import ../rules/timetable { Instant, morning_begins, night_length, stutter_begins, word_is_spelled }
-import ./motion { frame_width, ramp, scatter }
+import ./motion { frame_width, scatter }
 
 pub const letter_pitch = 44.0
 pub const row_pitch = 76.0

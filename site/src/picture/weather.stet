@@ -5,9 +5,11 @@ import ../art/nature
 import ../art/objects
 import ../art/sprite { Sprite }
 import ../art/trimmings
+import ../rules/easing { blend }
+import ../rules/wear { arrival, lingering }
 import ../rules/words { Word }
-import ./aftermath { fury, lingering, water_level }
-import ./motion { blend, fraction, frame_height, frame_width, quay_y, scatter, wave }
+import ./aftermath { fury, water_level }
+import ./motion { fraction, frame_height, frame_width, quay_y, scatter, wave }
 import ./paint { Pen, aside, cream, glow, ice, segment, stroke, white }
 import ./poses
 import ./scene { Scene }
@@ -59,7 +61,7 @@ table weather(word: Word) -> Weather {
 }
 
 pub fn draw_weather(pen: Pen, scene: Scene) {
-  draw_fog(pen, lingering(scene, :fog), scene.seconds)
+  draw_fog(pen, lingering(scene.now, scene.traces, :fog), scene.seconds)
   tonight = scene.traces.first_where(trace => trace.night == scene.now.night) else return
   if fury(scene) <= 0.0 { return }
   aside(pen, () => {
@@ -78,7 +80,7 @@ pub fn draw_weather(pen: Pen, scene: Scene) {
         }
       }
       :whirlpool => draw_rings(pen, lot_x(tonight.night), scene.seconds)
-      :meshes => draw_meshes(pen, scene.arrival(tonight), scene.seconds)
+      :meshes => draw_meshes(pen, arrival(scene.now, tonight), scene.seconds)
       :flurry(sprite, drift, count, size) => {
         for index in 0..count { draw_drifter(pen, scene, sprite, drift, index, size) }
       }

@@ -1,4 +1,5 @@
 // The hours of a night, in milliseconds from dusk.
+import ./easing { ramp }
 
 pub const stutter_begins = 1500
 pub const word_is_spelled = 4500
@@ -23,3 +24,6 @@ pub fn Instant.nights_spelled(self) -> Int {
 
   if @is_spelled() { @night + 1 } else { @night }
 }
+
+// Eases from 0 to 1 between two of tonight's hours.
+pub fn Instant.progress(self, start: Int, end: Int) -> F64 { ramp(F64(@ms), F64(start), F64(end)) }

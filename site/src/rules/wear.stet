@@ -1,27 +1,32 @@
-// How a marvel comes on and wears away. It needs no scene, so that the story can use it too.
-import ../rules/timetable {
-  Instant, marks_are_made, marks_begin, marvel_begins, marvel_has_arrived, night_length,
+// How a marvel comes on, wears away and leaves. The photograph and the story both go by this.
+import ./easing { blend, ramp }
+import ./timetable {
+  Instant, marks_are_made, marks_begin, marvel_begins, marvel_has_arrived, morning_begins,
+  night_length,
 }
-import ../rules/traces { Touch, Trace, nights_standing }
-import ../rules/words { Mark, Word }
-import ./motion { blend, ramp }
-
-// Eases from 0 to 1 between two of tonight's hours.
-pub fn progress(now: Instant, start: Int, end: Int) -> F64 {
-  ramp(F64(now.ms), F64(start), F64(end))
-}
+import ./traces { Touch, Trace, nights_standing }
+import ./words { Mark, Word }
 
 // Counts the nights since the dusk of a trace's own, with their fraction.
 pub fn age(now: Instant, trace: Trace) -> F64 {
   F64(now.night - trace.night) + F64(now.ms) / F64(night_length)
 }
 
+// This and the two below run from 0 to 1.
 pub fn arrival(now: Instant, trace: Trace) -> F64 {
-  if trace.night == now.night { progress(now, marvel_begins, marvel_has_arrived) } else { 1.0 }
+  if trace.night == now.night { now.progress(marvel_begins, marvel_has_arrived) } else { 1.0 }
 }
 
-pub fn depth(now: Instant, touch: Touch) -> F64 {
-  if touch.night == now.night { progress(now, marks_begin, marks_are_made) } else { 1.0 }
+pub fn departure(now: Instant, trace: Trace) -> F64 {
+  if is_last_night(now, trace) { now.progress(morning_begins, night_length) } else { 0.0 }
+}
+
+pub fn amount_made(now: Instant, touch: Touch) -> F64 {
+  if touch.night == now.night { now.progress(marks_begin, marks_are_made) } else { 1.0 }
+}
+
+pub fn is_last_night(now: Instant, trace: Trace) -> Bool {
+  now.night == trace.night + nights_standing - 1
 }
 
 // How much is left of a word's effect. It's 1 on the night, and wears away over those that follow.
@@ -37,7 +42,7 @@ pub fn lingering(now: Instant, standing: [Trace], word: Word) -> F64 {
 pub fn strength(now: Instant, trace: Trace) -> F64 {
   var left = arrival(now, trace) * (1.0 - ramp(age(now, trace), 1.0, F64(nights_standing)))
   for touch in trace.touches {
-    left *= blend(1.0, multiplier(touch.mark), depth(now, touch))
+    left *= blend(1.0, multiplier(touch.mark), amount_made(now, touch))
   }
 
   left
