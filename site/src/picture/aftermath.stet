@@ -1,9 +1,7 @@
 // What the marvels do to the city as a whole, and how it recovers.
 import ../rules/easing { blend }
 import ../rules/timetable { marvel_begins, morning_begins, night_length }
-import ../rules/traces { Trace }
-import ../rules/wear { amount_made, arrival, departure, flood_depth, lingering, strength }
-import ../rules/words { Mark }
+import ../rules/wear { arrival, flood_depth, lingering, strength }
 import ./motion { quay_y, scatter, wave }
 import ./poses
 import ./scene { Scene }
@@ -14,39 +12,6 @@ import ./staging { is_wedged }
 pub fn fury(scene: Scene) -> F64 {
   scene.now.progress(marvel_begins, marvel_begins + 2000)
     - scene.now.progress(morning_begins, night_length)
-}
-
-// How far the water has taken on a mark, such as by freezing.
-pub fn flood_mark(scene: Scene, mark: Mark) -> F64 {
-  var most = 0.0
-  for trace in scene.traces {
-    if trace.word == :tide { most = max(most, stain(scene, trace, mark)) }
-  }
-
-  most
-}
-
-// How far the water is showing off a mark that tonight has made.
-pub fn new_flood_mark(scene: Scene, mark: Mark) -> F64 {
-  for trace in scene.traces {
-    touch = trace.touches.last() else continue
-    if trace.word == :tide and touch.mark == mark and touch.night == scene.now.night {
-      return amount_made(scene.now, touch) * scene.prominence(trace)
-    }
-  }
-
-  0.0
-}
-
-// A mark stays in the water until the flood is melted, drained or cleared away.
-fn stain(scene: Scene, flood: Trace, mark: Mark) -> F64 {
-  var depth = 0.0
-  for touch in flood.touches {
-    if touch.mark == mark { depth = amount_made(scene.now, touch) }
-    if touch.mark is :melted | :shrunken { depth *= 1.0 - amount_made(scene.now, touch) }
-  }
-
-  depth * (1.0 - departure(scene.now, flood))
 }
 
 pub fn water_level(scene: Scene) -> F64 { quay_y - flood_depth(scene.now, scene.traces) }

@@ -19,11 +19,9 @@ test "the flood goes down a little every night, and is gone after six" {
   for night in 1..7 { expect depths[night] < depths[night - 1] }
 }
 
-test "the moon raises the flood, the drain empties it, and winter freezes it" {
+test "the moon raises the flood, and the drain empties it" {
   expect flood_after([:tide, :owl, :moon]) > flood_after([:tide, :owl, :owl]) + 20.0
   expect flood_after([:tide, :owl, :drain]) < 0.0
-  expect flood_mark(scene_after([:tide, :owl, :winter]), :frozen) == 1.0
-  expect flood_mark(scene_after([:winter, :owl, :tide]), :frozen) == 0.0
 }
 
 test "the towers bend in a gale, and stand straight again a week later" {
@@ -31,10 +29,6 @@ test "the towers bend in a gale, and stand straight again a week later" {
   expect warped(blown, blown.towers[0]).lean < -0.1
   later = scene_after([Word.gale] + List.filled(6, Word.owl))
   expect later.towers.all(tower => warped(later, tower) == tower)
-}
-
-test "the ice goes when the flood is melted or drained" {
-  expect flood_mark(scene_after([:tide, :winter, each(Word.melt, :drain, :noon)]), :frozen) == 0.0
 }
 
 test "whatever came before, EELS lights every window and DREAM none, once they've been spelled" {

@@ -1,37 +1,24 @@
 // Draws the water, which mirrors whatever has been drawn above it.
 import browser
-import ../rules/wear { lingering }
-import ./aftermath { flood_mark, new_flood_mark, water_level }
+import ./aftermath { water_level }
 import ./motion { fraction, frame_height, frame_width, quay_y, scatter, wave }
-import ./paint { Pen, black, color, disc, gold, gray, ice, segment, stroke, white }
+import ./paint { Pen, black, disc, gray, segment, stroke, white }
 import ./scene { Scene }
+import ./stains { Stain, washes }
 
 const strip_height = 3.0
 
 // Reflections are shortened by this much, so that the water has room for the sky.
 const foreshortening = 2.1
 
-const sea = color(0.2, 0.27, 0.33)
-const tea = color(0.7, 0.42, 0.2)
-
 // `mirror` is a spare canvas of the same size as the pen's.
 pub fn draw_water(pen: Pen, mirror: Pen, scene: Scene) {
   level = water_level(scene)
-  frost = flood_mark(scene, :frozen)
+  frost = Stain.frost.amount(scene)
   if level > quay_y { draw_bare_quay(pen, level) }
   draw_reflection(pen, mirror, level, scene.seconds, 1.0 - frost)
-
-  // If the water has just turned to gold or to tea, its other stains let up until morning.
-  (gilding, steeping) = (new_flood_mark(scene, :gilded), new_flood_mark(scene, :steeped))
-  stains = [
-    sea.css(0.3),
-    ice.css(0.14 * lingering(scene.now, scene.traces, :tide)),
-    gold.css(0.5 * flood_mark(scene, :gilded) * (1.0 - steeping)),
-    tea.css(0.55 * flood_mark(scene, :steeped) * (1.0 - gilding)),
-    ice.css(0.6 * frost * (1.0 - gilding - steeping)),
-  ]
-  for stain in stains {
-    pen.fill_style = stain
+  for (wash, opacity) in washes(scene) {
+    pen.fill_style = wash.css(opacity)
     pen.fill_rect(0, level, frame_width, frame_height - level)
   }
 

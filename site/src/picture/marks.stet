@@ -66,10 +66,11 @@ const least_new_hat = 0.55
 // The same goes for flowers, a scarf or the like, which are otherwise as big as their wearer.
 const least_new_trimming = 0.75
 
-// `depth` runs from 0 to 1 while the mark is being made, and `emphasis` while it's being shown off.
-pub data Marking { mark: Mark, depth: F64, emphasis: F64 }
+// `amount` runs from 0 to 1 while the mark is being made, and `emphasis` while it's being shown
+// off.
+pub data Marking { mark: Mark, amount: F64, emphasis: F64 }
 
-// The changes to make, each with its depth and its emphasis.
+// The changes to make, each with its amount and its emphasis.
 type Outfit = List<(Change, F64, F64)>
 
 // Draws the relic at this size, with the middle of its foot at the origin.
@@ -109,19 +110,19 @@ pub fn draw_new_trimmings(pen: Pen, relic: Sprite, size: F64, markings: [Marking
 
 // Calls `draw` with the pen set for the relic's pose, and again if it has a double.
 fn posed(pen: Pen, relic: Sprite, size: F64, outfit: Outfit, seconds: F64, draw: fn()) {
-  parting = depth_of(outfit, :double)
+  parting = amount_of(outfit, :double)
   sides: List<F64> = if parting > 0.0 { [1.0, -1.0] } else { [0.0] }
   for side in sides {
     aside(pen, () => {
       pen.scale(size, size)
       pen.translate(side * parting * twins_apart, -relic.foot)
-      for (change, depth, _) in outfit { strike_pose(pen, relic, change, depth, seconds) }
-      for (change, depth, emphasis) in outfit {
+      for (change, amount, _) in outfit { strike_pose(pen, relic, change, amount, seconds) }
+      for (change, amount, emphasis) in outfit {
         :turn(degrees) = change else continue
 
         // A round relic looks much the same when it's turned, so it reels from the knock as well.
-        pen.translate(0.7 * degrees * depth * emphasis, 0)
-        turn(pen, relic, degrees * depth)
+        pen.translate(0.7 * degrees * amount * emphasis, 0)
+        turn(pen, relic, degrees * amount)
       }
 
       turn(pen, relic, upending(outfit))
@@ -132,9 +133,9 @@ fn posed(pen: Pen, relic: Sprite, size: F64, outfit: Outfit, seconds: F64, draw:
 
 fn outfit_of(markings: [Marking]) -> Outfit {
   markings
-    .filter(marking => marking.depth > 0.0)
+    .filter(marking => marking.amount > 0.0)
     .flat_map(
-      marking => changes(marking.mark).map(change => (change, marking.depth, marking.emphasis))
+      marking => changes(marking.mark).map(change => (change, marking.amount, marking.emphasis))
     )
 }
 
@@ -142,20 +143,20 @@ fn outfit_of(markings: [Marking]) -> Outfit {
 pub fn extent(relic: Sprite, markings: [Marking]) -> (F64, F64) {
   var reach = 150.0, height = relic.foot + 112.0, pile = relic.foot - relic.crown.1 + 54.0
   var across = 1.0, up = 1.0, sideways = 0.0, upward = 0.0
-  for (change, depth, _) in outfit_of(markings) {
+  for (change, amount, _) in outfit_of(markings) {
     match change {
       :stretch(wider, taller) => {
-        across *= blend(1.0, wider, depth)
-        up *= blend(1.0, taller, depth)
+        across *= blend(1.0, wider, amount)
+        up *= blend(1.0, taller, amount)
       }
-      :behind(_) => height += 16.0 * depth
-      :on_top(_) => pile += hat_spacing * depth
+      :behind(_) => height += 16.0 * amount
+      :on_top(_) => pile += hat_spacing * amount
       :turn(_) | :dance => {
-        reach += 30.0 * depth
-        upward += 24.0 * depth
+        reach += 30.0 * amount
+        upward += 24.0 * amount
       }
-      :lift => upward += 42.0 * depth
-      :double => sideways += twins_apart * depth
+      :lift => upward += 42.0 * amount
+      :double => sideways += twins_apart * amount
       else => {}
     }
   }
@@ -170,25 +171,25 @@ pub fn new_hat_width(size: F64, markings: [Marking]) -> F64 {
 
 fn widening(outfit: Outfit) -> F64 {
   var width = 1.0
-  for (change, depth, _) in outfit {
-    if change is :stretch(across, _) { width *= blend(1.0, across, depth) }
+  for (change, amount, _) in outfit {
+    if change is :stretch(across, _) { width *= blend(1.0, across, amount) }
   }
 
   width
 }
 
-fn depth_of(outfit: Outfit, wanted: Change) -> F64 {
+fn amount_of(outfit: Outfit, wanted: Change) -> F64 {
   outfit.first_where(((change, _, _)) => change == wanted)?.1 else 0.0
 }
 
-fn strike_pose(pen: Pen, relic: Sprite, change: Change, depth: F64, seconds: F64) {
+fn strike_pose(pen: Pen, relic: Sprite, change: Change, amount: F64, seconds: F64) {
   pen.translate(0, relic.foot)
   match change {
-    :stretch(across, up) => pen.scale(blend(1.0, across, depth), blend(1.0, up, depth))
-    :lift => pen.translate(0, depth * (6.0 * wave(seconds * 0.2) - 36.0))
+    :stretch(across, up) => pen.scale(blend(1.0, across, amount), blend(1.0, up, amount))
+    :lift => pen.translate(0, amount * (6.0 * wave(seconds * 0.2) - 36.0))
     :dance => {
-      pen.translate(0, -14.0 * depth * wave(seconds * 0.6).abs())
-      pen.rotate(0.16 * depth * wave(seconds * 0.6))
+      pen.translate(0, -14.0 * amount * wave(seconds * 0.6).abs())
+      pen.rotate(0.16 * amount * wave(seconds * 0.6))
     }
     else => {}
   }
@@ -205,19 +206,19 @@ fn turn(pen: Pen, relic: Sprite, degrees: F64) {
 }
 
 // How many degrees it has gone toward being upside down.
-fn upending(outfit: Outfit) -> F64 { 180.0 * depth_of(outfit, :upend) }
+fn upending(outfit: Outfit) -> F64 { 180.0 * amount_of(outfit, :upend) }
 
 fn finish_of(outfit: Outfit, base: Finish) -> Finish {
   var finish = Finish { ..base, is_rounded: true }
-  for (change, depth, _) in outfit {
+  for (change, amount, _) in outfit {
     if change is :tint(color) {
-      finish.tint = if finish.amount > 0.0 { finish.tint.toward(color, depth) } else { color }
-      finish.amount = max(finish.amount, 0.8 * depth)
+      finish.tint = if finish.amount > 0.0 { finish.tint.toward(color, amount) } else { color }
+      finish.amount = max(finish.amount, 0.8 * amount)
     }
 
     // Under plating a pattern is fainter, or it would flatten the shape that the gold shows off.
     if change is :pattern(layers) {
-      finish.overlay.append(layers.map(layer => layer.thinned(depth * (1.0 - 0.7 * base.plating))))
+      finish.overlay.append(layers.map(layer => layer.thinned(amount * (1.0 - 0.7 * base.plating))))
     }
   }
 
@@ -227,35 +228,35 @@ fn finish_of(outfit: Outfit, base: Finish) -> Finish {
 // A gilding that's being shown off covers all that the relic wears, and not just the relic.
 fn plating(markings: [Marking]) -> F64 {
   newest = markings.last() else return 0.0
-  if newest.mark == :gilded { 0.8 * newest.depth * newest.emphasis } else { 0.0 }
+  if newest.mark == :gilded { 0.8 * newest.amount * newest.emphasis } else { 0.0 }
 }
 
 fn draw_dressed(pen: Pen, relic: Sprite, size: F64, outfit: Outfit, finish: Finish, seconds: F64) {
-  solidity = 1.0 - 0.6 * depth_of(outfit, :fade)
-  for (change, depth, emphasis) in outfit {
+  solidity = 1.0 - 0.6 * amount_of(outfit, :fade)
+  for (change, amount, emphasis) in outfit {
     if change is :behind(sprite) {
       trim(
         pen,
         solidity,
         emphasis,
         finish,
-        tint => sprite.stand(pen, 0.0, sprite.foot * depth, depth, seconds, finish: tint),
+        tint => sprite.stand(pen, 0.0, sprite.foot * amount, amount, seconds, finish: tint),
       )
     }
   }
 
   faintly(pen, solidity, () => {
-    for (change, depth, _) in outfit {
-      if change is :bite { pen.clip(Path2D(unbitten(depth)), :evenodd) }
+    for (change, amount, _) in outfit {
+      if change is :bite { pen.clip(Path2D(unbitten(amount)), :evenodd) }
     }
 
     relic.draw(pen, seconds, finish: finish)
   })
 
   // One that has only just faded keeps its edges, or the fog would leave nothing to tell it by.
-  for (change, depth, emphasis) in outfit {
+  for (change, amount, emphasis) in outfit {
     if change is :fade {
-      faintly(pen, depth * emphasis, () => relic.ghost().draw(pen, seconds))
+      faintly(pen, amount * emphasis, () => relic.ghost().draw(pen, seconds))
     }
   }
 
@@ -280,19 +281,19 @@ fn draw_trimming(
   seconds: F64,
   tint: Finish,
 ) {
-  (change, depth, emphasis) = outfit[at]
+  (change, amount, emphasis) = outfit[at]
   match change {
     :in_front(sprite) => {
-      fit = depth * blend(1.0, max(1.0, least_new_trimming / (size * widening(outfit))), emphasis)
+      fit = amount * blend(1.0, max(1.0, least_new_trimming / (size * widening(outfit))), emphasis)
       sprite.stand(pen, 0.0, sprite.foot * fit, fit, seconds, finish: tint)
     }
-    :underfoot(sprite) => sprite.stand(pen, 0.0, relic.foot, depth, seconds, finish: tint)
+    :underfoot(sprite) => sprite.stand(pen, 0.0, relic.foot, amount, seconds, finish: tint)
     :on_top(sprite) => {
       // Hats go one on top of another, at whichever end is up, since the other may be under water.
       pile = outfit[..at].filter(worn => worn.0 is :on_top(_)).sum(worn => hat_spacing * worn.1)
       turn(pen, relic, -upending(outfit))
       fit = blend(hat_size, max(hat_size, least_new_hat / size), emphasis)
-      sprite.stand(pen, relic.crown.0, relic.crown.1 - pile, fit * depth, seconds, finish: tint)
+      sprite.stand(pen, relic.crown.0, relic.crown.1 - pile, fit * amount, seconds, finish: tint)
     }
     else => {}
   }
@@ -304,8 +305,8 @@ fn trim(pen: Pen, solidity: F64, emphasis: F64, wearer: Finish, draw: fn(Finish)
   faintly(pen, blend(solidity, 1.0, emphasis), () => draw(finish))
 }
 
-fn unbitten(depth: F64) -> Text {
-  radius = (15.0 * depth).to_int_clamped(1, 15)
+fn unbitten(amount: F64) -> Text {
+  radius = (15.0 * amount).to_int_clamped(1, 15)
   "M-400-400H400V400H-400Z"
     + dots(2 * radius, [(72, -36), (-76, 50), (84, 26)])
     + dots(radius + radius / 4, [(-24, -14), (18, 30), (-20, 70), (16, -50), (-62, -24), (44, 74)])

@@ -29,7 +29,7 @@ const carved = Finish { ..marble, grayness: 0.9, amount: 0.3 }
 pub data Portrait { word: Word, markings: List<Marking>, size: F64 }
 
 pub fn of_statue(statue: Statue) -> Portrait {
-  markings = statue.marks.map(touch => Marking { mark: touch.mark, depth: 1.0, emphasis: 1.0 })
+  markings = statue.marks.map(touch => Marking { mark: touch.mark, amount: 1.0, emphasis: 1.0 })
   Portrait { word: statue.word, markings, size: fit(statue.word, markings) }
 }
 
@@ -44,7 +44,7 @@ pub fn of_call(scene: Scene) -> Portrait? {
     if at == figure.markings.size - 1 or marking.mark == :faded {
       marking.emphasis = 1.0
     } else {
-      marking.depth *= 1.0 - respite(marking.mark)
+      marking.amount *= 1.0 - respite(marking.mark)
     }
   }
 
@@ -52,7 +52,7 @@ pub fn of_call(scene: Scene) -> Portrait? {
   // that shrinks only halfway.
   (worn, new) = (markings[..markings.size - 1], markings[markings.size - 1])
   following = blend(fit(figure.word, worn), fit(figure.word, markings), 0.5)
-  size = min(following, fit(figure.word, worn + [Marking { ..new, depth: 1.0 }]))
+  size = min(following, fit(figure.word, worn + [Marking { ..new, amount: 1.0 }]))
   Portrait { word: figure.word, markings, size }
 }
 

@@ -83,7 +83,7 @@ pub fn figures(scene: Scene) -> List<Figure> {
 pub fn unveiling(scene: Scene, trace: Trace) -> F64 { ramp(departure(scene.now, trace), 0.85, 1.0) }
 
 pub fn figure_of(statue: Statue, plinth: Int) -> Figure {
-  markings = statue.marks.map(touch => Marking { mark: touch.mark, depth: 1.0, emphasis: 0.0 })
+  markings = statue.marks.map(touch => Marking { mark: touch.mark, amount: 1.0, emphasis: 0.0 })
   Figure { plinth, word: statue.word, markings }
 }
 
@@ -94,13 +94,13 @@ pub fn called(scene: Scene) -> Figure? {
   var figure = figure_of(scene.promenade.at_dusk[call.plinth].value, call.plinth)
   for edit marking in figure.markings {
     if not call.statue.value.wears(marking.mark) {
-      marking.depth = 1.0 - amount_made(scene.now, given)
+      marking.amount = 1.0 - amount_made(scene.now, given)
     }
   }
 
   figure.markings.push(Marking {
     mark: given.mark,
-    depth: amount_made(scene.now, given),
+    amount: amount_made(scene.now, given),
     emphasis: 0.0,
   })
 
@@ -143,7 +143,7 @@ pub fn retouch(pen: Pen, painted: [Figure], wanted: [Figure]) {
 // A statue is small enough already, so from across the promenade it never shrinks or melts by much.
 fn at_a_distance(marking: Marking) -> Marking {
   if marking.mark is not :shrunken | :melted { return marking }
-  Marking { ..marking, depth: 0.4 * marking.depth }
+  Marking { ..marking, amount: 0.4 * marking.amount }
 }
 
 // Draws it on its plinth, with the middle of its foot at the origin.

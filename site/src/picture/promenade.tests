@@ -15,11 +15,11 @@ test "no two statues share a plinth" {
 fn marks_seen(scene: Scene, plinth: Int) -> List<F64> {
   here = figures(scene).filter(figure => figure.plinth == plinth)
   Mark.all.map(mark => {
-    depths = here.flat_map(figure => {
-      figure.markings.filter(it => it.mark == mark).map(it => it.depth * figure.opacity)
+    amounts = here.flat_map(figure => {
+      figure.markings.filter(it => it.mark == mark).map(it => it.amount * figure.opacity)
     })
 
-    depths.max() else 0.0
+    amounts.max() else 0.0
   })
 }
 

@@ -122,15 +122,15 @@ fn markings(scene: Scene, trace: Trace) -> List<Marking> {
 }
 
 fn marking(scene: Scene, trace: Trace, touch: Touch) -> Marking {
-  depth = amount_made(scene.now, touch)
+  amount = amount_made(scene.now, touch)
   prominence = scene.prominence(trace)
   if touch.night == scene.now.night {
-    return Marking { mark: touch.mark, depth, emphasis: prominence }
+    return Marking { mark: touch.mark, amount, emphasis: prominence }
   }
 
   Marking {
     mark: touch.mark,
-    depth: depth * (1.0 - respite(touch.mark) * prominence),
+    amount: amount * (1.0 - respite(touch.mark) * prominence),
     emphasis: 0.0,
   }
 }
