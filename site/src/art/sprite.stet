@@ -1,7 +1,7 @@
 // A sprite is a stack of SVG paths that fits a square from -100 to 100, with y running downward.
 import browser
 import ../picture/motion { wave }
-import ../picture/paint { Color, Pen, aside, black, gold, gray, white }
+import ../picture/paint { Color, Pen, aside, black, gray, white }
 
 // A body is shaded and outlined, and a patch is flat.
 type Kind = body | patch | line(width: F64)
@@ -14,20 +14,20 @@ pub type Layer { kind: Kind, color: Color, path: Text, swing: Swing? = none, opa
 // `crown` is where a hat would go, and `foot` is the height of what it stands on.
 pub data Sprite { layers: List<Layer>, crown: (F64, F64), foot: F64 }
 
+// A color to blend toward, and how far, from 0 to 1.
+pub data Tint { color: Color, amount: F64 }
+
+pub const untinted = Tint { color: white, amount: 0.0 }
+
 // How a sprite's own colors have been changed. A rounded one gets shadows and the `overlay` on each
 // of its bodies, which is too slow for small things that come in dozens.
 pub data Finish {
   is_rounded: Bool = false,
   grayness: F64 = 0.55,
-  tint: Color = white,
-  amount: F64 = 0.0,
+  tint: Tint = untinted,
   overlay: List<Layer> = [],
-
-  // How far the overlay, and anything else that it wears, has turned to gold.
-  plating: F64 = 0.0,
+  overlay_tint: Tint = untinted,
 }
-
-pub fn Finish.of_clothes(self) -> Finish { Finish { tint: gold, amount: @plating } }
 
 pub fn Sprite.new(
   take layers: List<Layer>,
@@ -130,7 +130,7 @@ fn Layer.draw(self, pen: Pen, seconds: F64, finish: Finish) {
 fn Finish.applied_to(self, color: Color) -> Color {
   if color == black { return black }
   lightness = 0.3 * color.r + 0.6 * color.g + 0.1 * color.b
-  color.toward(gray(lightness), @grayness).toward(@tint, @amount)
+  color.toward(gray(lightness), @grayness).toward(@tint.color, @tint.amount)
 }
 
 fn draw_body(pen: Pen, shape: Path2D, shade: Color, finish: Finish) {
@@ -143,7 +143,9 @@ fn draw_body(pen: Pen, shape: Path2D, shade: Color, finish: Finish) {
   pen.fill(shape)
   if not finish.is_rounded { return }
   pen.clip(shape)
-  for layer in finish.overlay { aside(pen, () => layer.draw(pen, 0.0, finish.of_clothes())) }
+  for layer in finish.overlay {
+    aside(pen, () => layer.draw(pen, 0.0, Finish { tint: finish.overlay_tint }))
+  }
 
   // Its own outline, moved toward the light, leaves a soft shadow inside the far edge.
   pen.translate(-5, -5)

@@ -53,8 +53,7 @@ pub fn warped(scene: Scene, tower: Tower) -> Tower {
 }
 
 // Whatever else has bent it, a tower leans just enough to hold the rim of a wedged relic that's
-// showing off a mark. One that has the moon on one side and the sun on the other splits the
-// difference.
+// prominent. One that has the moon on one side and the sun on the other splits the difference.
 fn giving_way(scene: Scene, tower: Tower, lean: F64) -> F64 {
   var away = 0.0, need = 0.0
   for trace in scene.traces {

@@ -1,7 +1,7 @@
 // Draws a relic or a statue with all that later nights have done to it. Any mark fits any of them.
 import browser
 import ../art/objects
-import ../art/sprite { Finish, Layer, Sprite, dots }
+import ../art/sprite { Finish, Layer, Sprite, Tint, dots, untinted }
 import ../art/trimmings
 import ../rules/easing { blend }
 import ../rules/words { Mark }
@@ -56,22 +56,37 @@ table changes(mark: Mark) -> List<Change> {
   :netted      => [:pattern(trimmings.mesh)]
 }
 
-const hat_size = 0.42
-const hat_spacing = 24.0
+// A topper is anything that goes on top of a relic, such as a hat, an umbrella or icicles.
+const topper_size = 0.42
+const topper_spacing = 24.0
 const twins_apart = 58.0
 
-// A hat that's being shown off is at least this big in the photograph, however small its wearer.
-const least_new_hat = 0.55
+// A prominent topper is at least this big in the photograph, however small its wearer.
+const least_prominent_topper = 0.55
 
 // The same goes for flowers, a scarf or the like, which are otherwise as big as their wearer.
-const least_new_trimming = 0.75
+const least_prominent_trimming = 0.75
 
-// `amount` runs from 0 to 1 while the mark is being made, and `emphasis` while it's being shown
-// off.
-pub data Marking { mark: Mark, amount: F64, emphasis: F64 }
+// How a mark looks at one moment. `amount` runs from 0 to 1 while it's being made. `prominence` is
+// its wearer's while the mark is new, and makes it bigger, brighter and more solid.
+pub data Marking { mark: Mark, amount: F64, prominence: F64 = 0.0 }
 
-// The changes to make, each with its amount and its emphasis.
-type Outfit = List<(Change, F64, F64)>
+// Some marks leave little of their wearer to see, so they let up while a newer one is prominent.
+pub fn Marking.letting_up(self, prominence: F64) -> Marking {
+  Marking { ..self, amount: @amount * (1.0 - respite(@mark) * prominence) }
+}
+
+table respite(mark: Mark) -> F64 {
+  :faded               => 0.7
+  :shrunken or :melted => 0.4
+  else                 => 0.0
+}
+
+// One of a mark's changes, with its marking's amount and prominence.
+data Worn { change: Change, amount: F64, prominence: F64 }
+
+// All that a relic wears, oldest first.
+type Outfit = List<Worn>
 
 // Draws the relic at this size, with the middle of its foot at the origin.
 pub fn draw_marked(
@@ -83,7 +98,7 @@ pub fn draw_marked(
   seconds: F64,
 ) {
   outfit = outfit_of(markings)
-  finish = finish_of(outfit, Finish { ..base, plating: plating(markings) })
+  finish = finish_of(outfit, base, plating_of(markings))
   posed(
     pen,
     relic,
@@ -94,16 +109,24 @@ pub fn draw_marked(
   )
 }
 
-// Draws just what's being shown off on the relic's head or under its foot, where `draw_marked` puts
-// it.
-pub fn draw_new_trimmings(pen: Pen, relic: Sprite, size: F64, markings: [Marking], seconds: F64) {
+// Draws just what's prominent on the relic's head or under its foot, where `draw_marked` puts it.
+pub fn draw_prominent_trimmings(
+  pen: Pen,
+  relic: Sprite,
+  size: F64,
+  markings: [Marking],
+  seconds: F64,
+) {
   outfit = outfit_of(markings)
+  full_color = Finish { grayness: 0.0 }
   posed(pen, relic, size, outfit, seconds, () => {
-    for at, (change, _, emphasis) in outfit {
-      if change is :in_front(_) { continue }
-      faintly(pen, emphasis, () => draw_trimming(pen, relic, size, outfit, at, seconds, Finish {
-        grayness: 0.0,
-      }))
+    for at, worn in outfit {
+      if worn.change is :in_front(_) { continue }
+      faintly(
+        pen,
+        worn.prominence,
+        () => draw_trimming(pen, relic, size, outfit, at, seconds, full_color),
+      )
     }
   })
 }
@@ -116,13 +139,13 @@ fn posed(pen: Pen, relic: Sprite, size: F64, outfit: Outfit, seconds: F64, draw:
     aside(pen, () => {
       pen.scale(size, size)
       pen.translate(side * parting * twins_apart, -relic.foot)
-      for (change, amount, _) in outfit { strike_pose(pen, relic, change, amount, seconds) }
-      for (change, amount, emphasis) in outfit {
-        :turn(degrees) = change else continue
+      for worn in outfit { strike_pose(pen, relic, worn.change, worn.amount, seconds) }
+      for worn in outfit {
+        :turn(degrees) = worn.change else continue
 
         // A round relic looks much the same when it's turned, so it reels from the knock as well.
-        pen.translate(0.7 * degrees * amount * emphasis, 0)
-        turn(pen, relic, degrees * amount)
+        pen.translate(0.7 * degrees * worn.amount * worn.prominence, 0)
+        turn(pen, relic, degrees * worn.amount)
       }
 
       turn(pen, relic, upending(outfit))
@@ -134,23 +157,24 @@ fn posed(pen: Pen, relic: Sprite, size: F64, outfit: Outfit, seconds: F64, draw:
 fn outfit_of(markings: [Marking]) -> Outfit {
   markings
     .filter(marking => marking.amount > 0.0)
-    .flat_map(
-      marking => changes(marking.mark).map(change => (change, marking.amount, marking.emphasis))
-    )
+    .flat_map(marking => changes(marking.mark).map(change => {
+      Worn { change, amount: marking.amount, prominence: marking.prominence }
+    }))
 }
 
 // The room that it needs at size 1: to either side of its foot, and above it.
 pub fn extent(relic: Sprite, markings: [Marking]) -> (F64, F64) {
   var reach = 150.0, height = relic.foot + 112.0, pile = relic.foot - relic.crown.1 + 54.0
   var across = 1.0, up = 1.0, sideways = 0.0, upward = 0.0
-  for (change, amount, _) in outfit_of(markings) {
-    match change {
+  for worn in outfit_of(markings) {
+    amount = worn.amount
+    match worn.change {
       :stretch(wider, taller) => {
         across *= blend(1.0, wider, amount)
         up *= blend(1.0, taller, amount)
       }
       :behind(_) => height += 16.0 * amount
-      :on_top(_) => pile += hat_spacing * amount
+      :on_top(_) => pile += topper_spacing * amount
       :turn(_) | :dance => {
         reach += 30.0 * amount
         upward += 24.0 * amount
@@ -164,22 +188,22 @@ pub fn extent(relic: Sprite, markings: [Marking]) -> (F64, F64) {
   (reach * across + sideways, max(height, pile) * up + upward * max(up, 1.0))
 }
 
-// How much an umbrella or the like is scaled from side to side, while it's being shown off.
-pub fn new_hat_width(size: F64, markings: [Marking]) -> F64 {
-  max(hat_size * size, least_new_hat) * widening(outfit_of(markings))
+// How much a prominent topper is scaled from side to side.
+pub fn topper_width(size: F64, markings: [Marking]) -> F64 {
+  max(topper_size * size, least_prominent_topper) * widening(outfit_of(markings))
 }
 
 fn widening(outfit: Outfit) -> F64 {
   var width = 1.0
-  for (change, amount, _) in outfit {
-    if change is :stretch(across, _) { width *= blend(1.0, across, amount) }
+  for worn in outfit {
+    if worn.change is :stretch(across, _) { width *= blend(1.0, across, worn.amount) }
   }
 
   width
 }
 
-fn amount_of(outfit: Outfit, wanted: Change) -> F64 {
-  outfit.first_where(((change, _, _)) => change == wanted)?.1 else 0.0
+fn amount_of(outfit: Outfit, change: Change) -> F64 {
+  outfit.first_where(worn => worn.change == change)?.amount else 0.0
 }
 
 fn strike_pose(pen: Pen, relic: Sprite, change: Change, amount: F64, seconds: F64) {
@@ -208,66 +232,63 @@ fn turn(pen: Pen, relic: Sprite, degrees: F64) {
 // How many degrees it has gone toward being upside down.
 fn upending(outfit: Outfit) -> F64 { 180.0 * amount_of(outfit, :upend) }
 
-fn finish_of(outfit: Outfit, base: Finish) -> Finish {
-  var finish = Finish { ..base, is_rounded: true }
-  for (change, amount, _) in outfit {
-    if change is :tint(color) {
-      finish.tint = if finish.amount > 0.0 { finish.tint.toward(color, amount) } else { color }
-      finish.amount = max(finish.amount, 0.8 * amount)
+fn finish_of(outfit: Outfit, base: Finish, plating: Tint) -> Finish {
+  var finish = Finish { ..base, is_rounded: true, overlay_tint: plating }
+  for worn in outfit {
+    if worn.change is :tint(color) {
+      under = copy finish.tint
+      finish.tint = Tint {
+        color: if under.amount > 0.0 { under.color.toward(color, worn.amount) } else { color },
+        amount: max(under.amount, 0.8 * worn.amount),
+      }
     }
 
-    // Under plating a pattern is fainter, or it would flatten the shape that the gold shows off.
-    if change is :pattern(layers) {
-      finish.overlay.append(layers.map(layer => layer.thinned(amount * (1.0 - 0.7 * base.plating))))
+    // Under plating a pattern is fainter, or it would flatten the shape that the gold brings out.
+    if worn.change is :pattern(layers) {
+      opacity = worn.amount * (1.0 - 0.7 * plating.amount)
+      finish.overlay.append(layers.map(layer => layer.thinned(opacity)))
     }
   }
 
   finish
 }
 
-// A gilding that's being shown off covers all that the relic wears, and not just the relic.
-fn plating(markings: [Marking]) -> F64 {
-  newest = markings.last() else return 0.0
-  if newest.mark == :gilded { 0.8 * newest.amount * newest.emphasis } else { 0.0 }
+// A prominent gilding covers the patterns and trimmings that were there before it, and not just
+// their wearer.
+fn plating_of(markings: [Marking]) -> Tint {
+  newest = markings.last() else return untinted
+  if newest.mark != :gilded { return untinted }
+  Tint { color: gold, amount: 0.8 * newest.amount * newest.prominence }
 }
 
 fn draw_dressed(pen: Pen, relic: Sprite, size: F64, outfit: Outfit, finish: Finish, seconds: F64) {
   solidity = 1.0 - 0.6 * amount_of(outfit, :fade)
-  for (change, amount, emphasis) in outfit {
-    if change is :behind(sprite) {
-      trim(
-        pen,
-        solidity,
-        emphasis,
-        finish,
-        tint => sprite.stand(pen, 0.0, sprite.foot * amount, amount, seconds, finish: tint),
-      )
-    }
+  for worn in outfit {
+    :behind(sprite) = worn.change else continue
+    trim(pen, worn, solidity, finish.overlay_tint, trimmed => {
+      sprite.stand(pen, 0.0, sprite.foot * worn.amount, worn.amount, seconds, finish: trimmed)
+    })
   }
 
   faintly(pen, solidity, () => {
-    for (change, amount, _) in outfit {
-      if change is :bite { pen.clip(Path2D(unbitten(amount)), :evenodd) }
+    for worn in outfit {
+      if worn.change is :bite { pen.clip(Path2D(unbitten(worn.amount)), :evenodd) }
     }
 
     relic.draw(pen, seconds, finish: finish)
   })
 
   // One that has only just faded keeps its edges, or the fog would leave nothing to tell it by.
-  for (change, amount, emphasis) in outfit {
-    if change is :fade {
-      faintly(pen, amount * emphasis, () => relic.ghost().draw(pen, seconds))
+  for worn in outfit {
+    if worn.change is :fade {
+      faintly(pen, worn.amount * worn.prominence, () => relic.ghost().draw(pen, seconds))
     }
   }
 
-  for at, (_, _, emphasis) in outfit {
-    trim(
-      pen,
-      solidity,
-      emphasis,
-      finish,
-      tint => draw_trimming(pen, relic, size, outfit, at, seconds, tint),
-    )
+  for at, worn in outfit {
+    trim(pen, worn, solidity, finish.overlay_tint, trimmed => {
+      draw_trimming(pen, relic, size, outfit, at, seconds, trimmed)
+    })
   }
 }
 
@@ -279,30 +300,34 @@ fn draw_trimming(
   outfit: Outfit,
   at: Int,
   seconds: F64,
-  tint: Finish,
+  finish: Finish,
 ) {
-  (change, amount, emphasis) = outfit[at]
-  match change {
+  worn = outfit[at]
+  match worn.change {
     :in_front(sprite) => {
-      fit = amount * blend(1.0, max(1.0, least_new_trimming / (size * widening(outfit))), emphasis)
-      sprite.stand(pen, 0.0, sprite.foot * fit, fit, seconds, finish: tint)
+      enlarged = max(1.0, least_prominent_trimming / (size * widening(outfit)))
+      fit = worn.amount * blend(1.0, enlarged, worn.prominence)
+      sprite.stand(pen, 0.0, sprite.foot * fit, fit, seconds, finish: finish)
     }
-    :underfoot(sprite) => sprite.stand(pen, 0.0, relic.foot, amount, seconds, finish: tint)
+    :underfoot(sprite) => sprite.stand(pen, 0.0, relic.foot, worn.amount, seconds, finish: finish)
     :on_top(sprite) => {
-      // Hats go one on top of another, at whichever end is up, since the other may be under water.
-      pile = outfit[..at].filter(worn => worn.0 is :on_top(_)).sum(worn => hat_spacing * worn.1)
+      // Toppers go one on another, at whichever end is up, since the other may be under water.
+      pile =
+        outfit[..at].filter(it => it.change is :on_top(_)).sum(it => topper_spacing * it.amount)
       turn(pen, relic, -upending(outfit))
-      fit = blend(hat_size, max(hat_size, least_new_hat / size), emphasis)
-      sprite.stand(pen, relic.crown.0, relic.crown.1 - pile, fit * amount, seconds, finish: tint)
+      enlarged = max(topper_size, least_prominent_topper / size)
+      fit = worn.amount * blend(topper_size, enlarged, worn.prominence)
+      sprite.stand(pen, relic.crown.0, relic.crown.1 - pile, fit, seconds, finish: finish)
     }
     else => {}
   }
 }
 
-// A trimming that's being shown off is in full color, and solid even if its wearer has faded.
-fn trim(pen: Pen, solidity: F64, emphasis: F64, wearer: Finish, draw: fn(Finish)) {
-  finish = Finish { ..wearer.of_clothes(), grayness: blend(Finish {}.grayness, 0.0, emphasis) }
-  faintly(pen, blend(solidity, 1.0, emphasis), () => draw(finish))
+// Calls `draw` with a trimming's finish. A prominent one is in full color, and is solid even if its
+// wearer has faded.
+fn trim(pen: Pen, worn: Worn, solidity: F64, plating: Tint, draw: fn(Finish)) {
+  finish = Finish { tint: plating, grayness: blend(Finish {}.grayness, 0.0, worn.prominence) }
+  faintly(pen, blend(solidity, 1.0, worn.prominence), () => draw(finish))
 }
 
 fn unbitten(amount: F64) -> Text {

@@ -1,6 +1,6 @@
 // Photographs one statue close up, for the front page or for its word's file.
 import browser
-import ../art/sprite { Finish }
+import ../art/sprite { Finish, Tint }
 import ../rules/easing { blend }
 import ../rules/statues { Statue }
 import ../rules/words { Word }
@@ -10,7 +10,6 @@ import ./marks { Marking, extent }
 import ./motion { frame_width }
 import ./paint { Pen, aside, glow, gray, scratch_pen, white }
 import ./promenade { draw_statue, marble }
-import ./relics { respite }
 import ./scene { Scene }
 import ./staging { staging }
 
@@ -24,12 +23,12 @@ const plinth_shown = 80.0
 const closest = 4.6
 
 // From this close, the marble shows all of its carving.
-const carved = Finish { ..marble, grayness: 0.9, amount: 0.3 }
+const carved = Finish { grayness: 0.9, tint: Tint { ..marble.tint, amount: 0.3 } }
 
 pub data Portrait { word: Word, markings: List<Marking>, size: F64 }
 
 pub fn of_statue(statue: Statue) -> Portrait {
-  markings = statue.marks.map(touch => Marking { mark: touch.mark, amount: 1.0, emphasis: 1.0 })
+  markings = statue.marks.map(touch => Marking { mark: touch.mark, amount: 1.0, prominence: 1.0 })
   Portrait { word: statue.word, markings, size: fit(statue.word, markings) }
 }
 
@@ -38,13 +37,12 @@ pub fn of_call(scene: Scene) -> Portrait? {
   figure = try promenade.called(scene)
   var markings = figure.markings
 
-  // The new mark is shown off. A faded statue keeps its edges, and a squashed one some of its
-  // shape.
+  // The new mark is prominent. So is any fading, so that the statue keeps its edges.
   for at, edit marking in markings {
     if at == figure.markings.size - 1 or marking.mark == :faded {
-      marking.emphasis = 1.0
+      marking.prominence = 1.0
     } else {
-      marking.amount *= 1.0 - respite(marking.mark)
+      marking = marking.letting_up(1.0)
     }
   }
 

@@ -72,8 +72,8 @@ pub fn are_next_door(one: Trace, other: Trace) -> Bool {
   (lot_x(one.night) - lot_x(other.night)).abs() <= next_door
 }
 
-// One that steps forward next door to tonight's marvel also steps aside, so as not to upstage it. A
-// wedged one can do neither, so its neighbors step aside for it.
+// A prominent relic that's next door to tonight's marvel moves aside, so as not to upstage it. A
+// wedged one can't move, so its neighbors make room for it.
 fn sidestep(scene: Scene, trace: Trace) -> F64 {
   if is_wedged(trace.word) { return 0.0 }
   var shift = 0.0

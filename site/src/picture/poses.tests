@@ -32,7 +32,7 @@ fn layout(scene: Scene, relics: Int) -> List<F64> {
     + scene.towers.map(tower => aftermath.warped(scene, tower).lean * tower.height)
 }
 
-test "relics step forward and back smoothly, and not before the marvel has begun" {
+test "relics gain and lose prominence smoothly, and not before the marvel has begun" {
   set_time_limit(120s)
   words: List<Word> = [:tide, :moon, :lion, :noon, :train, each(Word.rain, :gale, :moon, :owl)]
   for ms in 16..night_length by 16 {

@@ -1,6 +1,6 @@
 // The near shore, where people come to watch and each marvel ends up as a statue.
 import browser
-import ../art/sprite { Finish }
+import ../art/sprite { Finish, Tint }
 import ../rules/easing { ramp }
 import ../rules/statues { Statue }
 import ../rules/traces { Trace }
@@ -24,7 +24,7 @@ const widest_reach = 68.0
 // A statue keeps the pose that its relic had at this second, when a dancer is in mid-step.
 const sitting = 0.4
 
-pub const marble = Finish { tint: color(0.84, 0.81, 0.73), amount: 0.75 }
+pub const marble = Finish { tint: Tint { color: color(0.84, 0.81, 0.73), amount: 0.75 } }
 
 // Striding twelve plinths at a time spreads the statues out, and reaches each plinth once.
 pub fn plinth_x(index: Int) -> F64 {
@@ -83,7 +83,7 @@ pub fn figures(scene: Scene) -> List<Figure> {
 pub fn unveiling(scene: Scene, trace: Trace) -> F64 { ramp(departure(scene.now, trace), 0.85, 1.0) }
 
 pub fn figure_of(statue: Statue, plinth: Int) -> Figure {
-  markings = statue.marks.map(touch => Marking { mark: touch.mark, amount: 1.0, emphasis: 0.0 })
+  markings = statue.marks.map(touch => Marking { mark: touch.mark, amount: 1.0 })
   Figure { plinth, word: statue.word, markings }
 }
 
@@ -98,11 +98,7 @@ pub fn called(scene: Scene) -> Figure? {
     }
   }
 
-  figure.markings.push(Marking {
-    mark: given.mark,
-    amount: amount_made(scene.now, given),
-    emphasis: 0.0,
-  })
+  figure.markings.push(Marking { mark: given.mark, amount: amount_made(scene.now, given) })
 
   figure
 }

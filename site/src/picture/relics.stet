@@ -5,7 +5,6 @@ import ../rules/easing { blend, ramp }
 import ../rules/timetable { marvel_begins }
 import ../rules/traces { Touch, Trace }
 import ../rules/wear { age, amount_made, arrival, departure, is_last_night }
-import ../rules/words { Mark }
 import ./marks { Marking, draw_marked }
 import ./motion { dissolve, frame_height, frame_width }
 import ./paint { Pen, aside, black, faintly, glow, segment, stroke, white }
@@ -35,7 +34,7 @@ pub fn draw_relics(pen: Pen, scene: Scene, perch: Perch) {
   }
 }
 
-// Draws those that have stepped forward, in front of their scaffolds and of the others on these
+// Draws the prominent ones, in front of their scaffolds and of the others on these
 // perches. The oldest are the smallest, so they go in the front row.
 pub fn draw_prominent(pen: Pen, scene: Scene, perches: [Perch]) {
   for trace in reverse scene.traces {
@@ -53,12 +52,12 @@ pub fn draw_prominent(pen: Pen, scene: Scene, perches: [Perch]) {
 pub fn draw_new_trimmings(pen: Pen, scene: Scene, perches: [Perch]) {
   wearers = scene.traces
     .filter(trace => scene.prominence(trace) > 0.0 and trace.touches.last()?.mark != :hatted)
-    .sorted_by(trace => -marks.new_hat_width(poses.pose(scene, trace).size, markings(scene, trace)))
+    .sorted_by(trace => -marks.topper_width(poses.pose(scene, trace).size, markings(scene, trace)))
   for trace in wearers {
     for perch in perches {
       faintly(pen, front_presence(scene, trace, perch) * scene.prominence(trace), () => {
         size = take_place(pen, scene, trace)
-        marks.draw_new_trimmings(
+        marks.draw_prominent_trimmings(
           pen,
           staging(trace.word).relic,
           size,
@@ -79,7 +78,7 @@ fn presence(scene: Scene, trace: Trace, plane: Perch) -> F64 {
     * dissolve(1.0 - unveiling(scene, trace))
 }
 
-// The same, for one that has stepped forward. A newer relic in the harbor is tall enough to hide
+// The same, for one that's prominent. A newer relic in the harbor is tall enough to hide
 // one on the roof next door, so that's drawn on the harbor's plane as well as its own, where it's
 // reflected.
 fn front_presence(scene: Scene, trace: Trace, plane: Perch) -> F64 {
@@ -122,25 +121,13 @@ fn markings(scene: Scene, trace: Trace) -> List<Marking> {
 }
 
 fn marking(scene: Scene, trace: Trace, touch: Touch) -> Marking {
-  amount = amount_made(scene.now, touch)
+  made = Marking { mark: touch.mark, amount: amount_made(scene.now, touch) }
   prominence = scene.prominence(trace)
   if touch.night == scene.now.night {
-    return Marking { mark: touch.mark, amount, emphasis: prominence }
+    Marking { ..made, prominence }
+  } else {
+    made.letting_up(prominence)
   }
-
-  Marking {
-    mark: touch.mark,
-    amount: amount * (1.0 - respite(touch.mark) * prominence),
-    emphasis: 0.0,
-  }
-}
-
-// Some marks leave little of a relic to see, so they let up by this much while it shows off
-// another.
-pub table respite(mark: Mark) -> F64 {
-  :faded               => 0.7
-  :shrunken or :melted => 0.4
-  else                 => 0.0
 }
 
 fn hide_below(pen: Pen, waterline: F64) {

@@ -22,7 +22,7 @@ pub data Scene {
 
   // The relics that tonight marks, by their own nights. It's kept apart from `traces`, so that the
   // darkroom can take a mark away and leave its wearer standing just where it was.
-  in_the_news: List<Int>,
+  prominent: List<Int>,
 }
 
 pub fn Scene.new(seed: u32, sign: Sign, annals: Annals, now: Instant, seconds: F64) -> Scene {
@@ -31,7 +31,7 @@ pub fn Scene.new(seed: u32, sign: Sign, annals: Annals, now: Instant, seconds: F
   claim result.traces == traces.standing(annals.issues, now)
   claim result.promenade == annals.promenade(now)
   claim every night: Int {
-    result.in_the_news.has(night) == (any trace in result.traces {
+    result.prominent.has(night) == (any trace in result.traces {
       trace.night == night and any touch in trace.touches { touch.night == now.night }
     })
   }
@@ -45,7 +45,7 @@ pub fn Scene.new(seed: u32, sign: Sign, annals: Annals, now: Instant, seconds: F
     seconds,
     traces: standing,
     promenade: annals.promenade(now),
-    in_the_news: marked.map(trace => trace.night),
+    prominent: marked.map(trace => trace.night),
   }
 }
 
@@ -72,8 +72,9 @@ pub fn Scene.darkness(self) -> F64 {
   @now.progress(0, word_is_spelled) - @now.progress(morning_begins, night_length)
 }
 
-// A relic that tonight marks steps forward in time for that, and goes back in the morning.
+// A relic that tonight marks is prominent, so that its new mark can be seen. This rises from 0 to 1
+// in time for the mark, and falls back in the morning.
 pub fn Scene.prominence(self, trace: Trace) -> F64 {
-  if not @in_the_news.has(trace.night) { return 0.0 }
+  if not @prominent.has(trace.night) { return 0.0 }
   @now.progress(marvel_begins, marks_begin) - @now.progress(morning_begins, night_length)
 }
