@@ -7,8 +7,9 @@ import ./motion { frame_height, frame_width }
 import ./neon
 import ./paint { Pen, scratch_pen }
 import ./pencil
+import ./planes { draw_plane }
 import ./promenade { Figure }
-import ./relics { draw_relics }
+import ./relics
 import ./scene { Scene }
 import ./sky
 import ./skyline { Row }
@@ -100,21 +101,14 @@ fn Camera.expose(self, scene: Scene) {
 
   sky.draw_stars(@plate, scene)
   buildings.draw_row(@plate, scene, :far)
-  draw_relics(@plate, scene, :wedged)
-  relics.draw_prominent(@plate, scene, [:wedged])
+  draw_plane(@plate, scene, :behind_towers)
   neon.draw_ironwork(@plate)
   for row in [Row.hotel, :tall, :lot, :waterfront] { buildings.draw_row(@plate, scene, row) }
-  draw_relics(@plate, scene, :sky)
-  draw_relics(@plate, scene, :roof)
-  draw_relics(@plate, scene, :street)
-  relics.draw_prominent(@plate, scene, [:sky, :roof, :street])
-  relics.draw_new_trimmings(@plate, scene, [:wedged, :sky, :roof, :street])
+  draw_plane(@plate, scene, :city)
   neon.draw_glass(@plate, scene)
   harbor.draw_water(@plate, @mirror, scene)
   promenade.draw_shadow(@plate)
-  draw_relics(@plate, scene, :harbor)
-  relics.draw_prominent(@plate, scene, [:harbor])
-  relics.draw_new_trimmings(@plate, scene, [:harbor])
+  draw_plane(@plate, scene, :water)
   weather.draw_weather(@plate, scene)
   promenade.draw_promenade(@plate, scene)
 }

@@ -189,7 +189,7 @@ pub fn extent(relic: Sprite, markings: [Marking]) -> (F64, F64) {
 }
 
 // How much a prominent topper is scaled from side to side.
-pub fn topper_width(size: F64, markings: [Marking]) -> F64 {
+pub fn prominent_topper_width(size: F64, markings: [Marking]) -> F64 {
   max(topper_size * size, least_prominent_topper) * widening(outfit_of(markings))
 }
 

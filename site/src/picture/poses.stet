@@ -38,6 +38,11 @@ pub fn pose(scene: Scene, trace: Trace) -> Pose {
     .toward(on_plinth, departure(scene.now, trace))
 }
 
+// Runs from 0 to 1 over the first moments of a relic's departure.
+pub fn casting_off(scene: Scene, trace: Trace) -> F64 {
+  ramp(departure(scene.now, trace), 0.0, 0.2)
+}
+
 pub fn at_rest(scene: Scene, trace: Trace) -> Pose {
   plan = staging(trace.word)
   wear = ramp(age(scene.now, trace), 0.0, F64(nights_standing - 1))

@@ -1,17 +1,16 @@
-// Draws what the marvels have left standing.
+// Draws one of the relics that the marvels have left standing. planes.stet puts them in order.
 import browser
 import ../art/sprite { Finish }
 import ../rules/easing { blend, ramp }
 import ../rules/timetable { marvel_begins }
 import ../rules/traces { Touch, Trace }
-import ../rules/wear { age, amount_made, arrival, departure, is_last_night }
+import ../rules/wear { age, amount_made, arrival, is_last_night }
 import ./marks { Marking, draw_marked }
-import ./motion { dissolve, frame_height, frame_width }
-import ./paint { Pen, aside, black, faintly, glow, segment, stroke, white }
-import ./poses
-import ./promenade { unveiling }
+import ./motion { frame_height, frame_width }
+import ./paint { Pen, aside, black, glow, segment, stroke, white }
+import ./poses { casting_off }
 import ./scene { Scene }
-import ./staging { Perch, staging }
+import ./staging { staging }
 
 // The newest relic is floodlit and tinted by hand, and the older ones fade back into the newsprint.
 fn staleness(scene: Scene, trace: Trace) -> F64 { ramp(age(scene.now, trace), 0.8, 2.2) }
@@ -25,79 +24,26 @@ pub fn draw_floodlights(pen: Pen, scene: Scene) {
   }
 }
 
-pub fn draw_relics(pen: Pen, scene: Scene, perch: Perch) {
-  for trace in scene.traces {
-    faintly(pen, presence(scene, trace, perch) * dissolve(1.0 - scene.prominence(trace)), () => {
-      aside(pen, () => draw_relic(pen, scene, trace))
-      draw_scaffold(pen, scene, trace)
-    })
-  }
+pub fn draw_behind_scaffold(pen: Pen, scene: Scene, trace: Trace) {
+  aside(pen, () => draw_relic(pen, scene, trace))
+  draw_scaffold(pen, scene, trace)
 }
 
-// Draws the prominent ones, in front of their scaffolds and of the others on these
-// perches. The oldest are the smallest, so they go in the front row.
-pub fn draw_prominent(pen: Pen, scene: Scene, perches: [Perch]) {
-  for trace in reverse scene.traces {
-    for perch in perches {
-      faintly(pen, front_presence(scene, trace, perch) * dissolve(scene.prominence(trace)), () => {
-        aside(pen, () => draw_scaffold(pen, scene, trace))
-        draw_relic(pen, scene, trace)
-      })
-    }
-  }
+pub fn draw_before_scaffold(pen: Pen, scene: Scene, trace: Trace) {
+  aside(pen, () => draw_scaffold(pen, scene, trace))
+  draw_relic(pen, scene, trace)
 }
 
-// Draws tonight's umbrellas, nests and the like once more, so that no tower or neighbor hides one.
-// The widest go first, as two can fall in the same place. A hat takes its chances in the crowd.
-pub fn draw_new_trimmings(pen: Pen, scene: Scene, perches: [Perch]) {
-  wearers = scene.traces
-    .filter(trace => scene.prominence(trace) > 0.0 and trace.touches.last()?.mark != :hatted)
-    .sorted_by(trace => -marks.topper_width(poses.pose(scene, trace).size, markings(scene, trace)))
-  for trace in wearers {
-    for perch in perches {
-      faintly(pen, front_presence(scene, trace, perch) * scene.prominence(trace), () => {
-        size = take_place(pen, scene, trace)
-        marks.draw_prominent_trimmings(
-          pen,
-          staging(trace.word).relic,
-          size,
-          markings(scene, trace),
-          scene.seconds,
-        )
-      })
-    }
-  }
+// Draws just what tonight has put on a relic's head or under its foot.
+pub fn draw_new_trimmings(pen: Pen, scene: Scene, trace: Trace) {
+  size = take_place(pen, scene, trace)
+  relic = staging(trace.word).relic
+  marks.draw_prominent_trimmings(pen, relic, size, markings(scene, trace), scene.seconds)
 }
 
-// How much of a relic is drawn on a perch's plane. One that's leaving comes to the front, on its
-// way over the water, and then gives way to its statue.
-fn presence(scene: Scene, trace: Trace, plane: Perch) -> F64 {
-  if arrival(scene.now, trace) == 0.0 { return 0.0 }
-  at_home = if plane == staging(trace.word).perch { 1.0 - casting_off(scene, trace) } else { 0.0 }
-  dissolve(if plane == :harbor { at_home + casting_off(scene, trace) } else { at_home })
-    * dissolve(1.0 - unveiling(scene, trace))
+pub fn topper_width(scene: Scene, trace: Trace) -> F64 {
+  marks.prominent_topper_width(poses.pose(scene, trace).size, markings(scene, trace))
 }
-
-// The same, for one that's prominent. A newer relic in the harbor is tall enough to hide
-// one on the roof next door, so that's drawn on the harbor's plane as well as its own, where it's
-// reflected.
-fn front_presence(scene: Scene, trace: Trace, plane: Perch) -> F64 {
-  is_overshadowed = plane == :harbor
-    and staging(trace.word).perch == :roof
-    and scene.traces.any(other => {
-      staging(other.word).perch == :harbor
-        and other.night > trace.night
-        and poses.are_next_door(trace, other)
-    })
-
-  max(
-    presence(scene, trace, plane),
-    if is_overshadowed { presence(scene, trace, :roof) } else { 0.0 },
-  )
-}
-
-// Runs from 0 to 1 over the first moments of a relic's departure.
-fn casting_off(scene: Scene, trace: Trace) -> F64 { ramp(departure(scene.now, trace), 0.0, 0.2) }
 
 fn draw_relic(pen: Pen, scene: Scene, trace: Trace) {
   size = take_place(pen, scene, trace)

@@ -73,7 +73,9 @@ pub fn Scene.darkness(self) -> F64 {
 }
 
 // A relic that tonight marks is prominent, so that its new mark can be seen. This rises from 0 to 1
-// in time for the mark, and falls back in the morning.
+// in time for the mark, and falls back in the morning. It moves the relic clear of the flood and
+// the marvel (poses.stet), brings it in front (planes.stet), brings out the mark (marks.stet), and
+// makes the towers and the water's stains give way (aftermath.stet and stains.stet).
 pub fn Scene.prominence(self, trace: Trace) -> F64 {
   if not @prominent.has(trace.night) { return 0.0 }
   @now.progress(marvel_begins, marks_begin) - @now.progress(morning_begins, night_length)
