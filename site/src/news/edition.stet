@@ -3,15 +3,16 @@
 import time
 import ../rules/annals { Annals, depends_on_the_past }
 import ../rules/chronicle { Issue }
-import ../rules/encounters { Encounter, encounter }
+import ../rules/encounters { encounter }
 import ../rules/files { Line }
+import ../rules/reports { steamers }
 import ../rules/statues { Statue }
 import ../rules/timetable { Instant }
 import ../rules/traces { Touch, Trace, nights_standing }
 import ../rules/words { Word }
 import ./flood { Flood }
 import ./prose { capitalized, series }
-import ./stories { news_of_several, relics, slack_tide, story, wording }
+import ./stories { news_of_several, relics, story, wording }
 
 const dusk_headlines: List<Text> = [
   "Hotel Sign Flickers; No Cause for Concern",
@@ -50,12 +51,7 @@ pub fn Edition.new(annals: Annals, now: Instant) -> Edition {
 
   word = issues[now.night].word
   water = Flood(issues[..=now.night])
-  report = if word == :tide and not water.bears_out(:risen) {
-    slack_tide
-  } else {
-    story(word).report
-  }
-
+  report = water.truthful(story(word).report)
   aftermath = news_of(standing, now.night, water)
   var paragraphs: List<Text> = ["Tonight the sign said {word.text}. {report}"]
   if not aftermath.is_empty() { paragraphs.push(aftermath) }
@@ -112,7 +108,8 @@ fn news_of(standing: [Trace], night: Int, water: Flood) -> Text {
   var reports = Set<Text>(), alike = List<(Text, Int)>()
   for word, count in marked {
     match encounter(tonight, word) {
-      some(meeting) => _ = reports.add(report_of(meeting, water, relics(word, count)))
+      some(meeting) =>
+        _ = reports.add(water.truthful(meeting.report).replace(steamers, relics(word, count)))
       none => alike.push((relics(word, count), count))
     }
   }
@@ -128,11 +125,6 @@ fn news_of(standing: [Trace], night: Int, water: Flood) -> Text {
   }
 
   sentences.join(" ")
-}
-
-fn report_of(meeting: Encounter, water: Flood, name: Str) -> Text {
-  proviso = meeting.proviso else return meeting.report
-  if water.bears_out(proviso.news) { meeting.report } else { "{proviso.otherwise} {name}." }
 }
 
 fn nights_left(trace: Trace, night: Int) -> Int { trace.night + nights_standing - 1 - night }

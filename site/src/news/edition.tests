@@ -57,8 +57,8 @@ test "the story reports a call, and says nothing if there's none" {
 
 test "a call shares no three words running with anything else that its night's story could say" {
   for word in Word.all {
-    reports = Word.all.filter_map(resident => encounter(word, resident)?.report)
-    rest = "{story(word).report} {wording(word.mark).news} {reports.join(" ")}"
+    reports = Word.all.filter_map(resident => encounter(word, resident)?.report.text)
+    rest = "{story(word).report.text} {wording(word.mark).news} {reports.join(" ")}"
     call = wording(word.mark).call.words().list()
     expect call.size >= 3
     for end in 3..=call.size { expect not rest.contains(call[end - 3..end].join(" ")) }
@@ -149,8 +149,8 @@ test "whatever has happened to the water, what any word's story says of it is tr
       meeting = encounter(word, :tide) else continue
       standing = traces.standing(history(words), photographed(5))
       if standing.any(it => it.word == :tide and it.touches.last()?.night == 5) {
-        is_true = misreports(meeting.report, was, depth).is_empty()
-        expect if is_true { story.contains(meeting.report) } else { story.contains("steamer") }
+        is_true = misreports(meeting.report.text, was, depth).is_empty()
+        expect if is_true { story.contains(meeting.report.text) } else { story.contains("steamer") }
       }
     }
   }

@@ -1,6 +1,6 @@
 // What the photographs let the paper say of the flood, which can be gone long before its steamer.
 import ../rules/chronicle { Issue }
-import ../rules/encounters { FloodNews }
+import ../rules/reports { FloodNews, Report }
 import ../rules/timetable { photographed }
 import ../rules/traces
 import ../rules/wear { flood_depth }
@@ -23,7 +23,13 @@ fn last_depth(issues: [Issue]) -> F64 {
   flood_depth(now, traces.standing(issues, now))
 }
 
-pub fn Flood.bears_out(self, news: FloodNews) -> Bool {
+// Gives a report's text, or its other wording if the photograph would belie that.
+pub fn Flood.truthful(self, report: Report) -> Text {
+  proviso = report.proviso else return report.text
+  if @bears_out(proviso.news) { report.text } else { proviso.otherwise }
+}
+
+fn Flood.bears_out(self, news: FloodNews) -> Bool {
   match news {
     :risen => @depth >= plain and @depth - @was >= plain
     :fallen => @was >= visible and @was - @depth >= visible
