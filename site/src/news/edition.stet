@@ -9,10 +9,10 @@ import ../rules/reports { steamers }
 import ../rules/statues { Statue }
 import ../rules/timetable { Instant }
 import ../rules/traces { Touch, Trace, nights_standing }
-import ../rules/words { Word }
+import ../rules/words { Mark, Word }
 import ./flood { Flood }
 import ./prose { capitalized, series }
-import ./stories { news_of_several, relics, story, wording }
+import ./stories { relics, story, wording }
 
 const dusk_headlines: List<Text> = [
   "Hotel Sign Flickers; No Cause for Concern",
@@ -97,34 +97,45 @@ pub fn dateline(night: Int) -> Text {
   "{months.words().list()[date.month - 1]} {date.day}, {date.year}"
 }
 
-// Says what this night does to the older traces. Encounters come first, and the rest share a line.
+// Some relics that one word left, and that tonight marks.
+data Group { word: Word, count: Int }
+
+fn Group.name(self) -> Text { relics(@word, @count) }
+
+// Says what this night does to the older relics. Encounters come first.
 fn news_of(standing: [Trace], night: Int, water: Flood) -> Text {
-  var marked = Map<Word, Int>()
-  for trace in reverse standing {
-    if trace.touches.any(it => it.night == night) { marked.get_or_insert(trace.word, 0) += 1 }
-  }
-
   tonight = standing[standing.size - 1].word
-  var reports = Set<Text>(), alike = List<(Text, Int)>()
-  for word, count in marked {
-    match encounter(tonight, word) {
-      some(meeting) =>
-        _ = reports.add(water.truthful(meeting.report).replace(steamers, relics(word, count)))
-      none => alike.push((relics(word, count), count))
-    }
+  groups = marked_on(night, standing)
+  others = groups.filter(group => encounter(tonight, group.word) is none)
+  (encounter_news(tonight, groups, water) + usual_news(tonight.mark, others)).join(" ")
+}
+
+// The group that has the newest relic comes first.
+fn marked_on(night: Int, standing: [Trace]) -> List<Group> {
+  var counts = Map<Word, Int>()
+  for trace in reverse standing {
+    if trace.touches.any(it => it.night == night) { counts.get_or_insert(trace.word, 0) += 1 }
   }
 
-  var sentences = reports.keys()
-  if alike.first() is some((name, count)) {
-    news = if count == 1 { wording(tonight.mark).news } else { news_of_several(tonight.mark) }
-    sentences.push("{capitalized(name)} {news}.")
-  }
+  counts.map((word, count) => Group { word, count })
+}
 
-  if alike.size > 1 {
-    sentences.push("The same goes for {series(alike[1..].map(it => it.0), "and")}.")
-  }
+// Two groups can have the same report, and then it's printed once.
+fn encounter_news(tonight: Word, groups: [Group], water: Flood) -> List<Text> {
+  reports = groups.filter_map(group => {
+    water.truthful((try encounter(tonight, group.word)).report).replace(steamers, group.name())
+  })
 
-  sentences.join(" ")
+  Set.of(reports).keys()
+}
+
+// The first group is told of in full, and the rest share a sentence.
+fn usual_news(mark: Mark, groups: [Group]) -> List<Text> {
+  first = groups.first() else return []
+  news = if first.count == 1 { wording(mark).news } else { wording(mark).news_of_several }
+  opening = "{capitalized(first.name())} {news}."
+  rest = groups[1..].map(group => group.name())
+  if rest.is_empty() { [opening] } else { [opening, "The same goes for {series(rest, "and")}."] }
 }
 
 fn nights_left(trace: Trace, night: Int) -> Int { trace.night + nights_standing - 1 - night }

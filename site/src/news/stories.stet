@@ -68,56 +68,43 @@ table plural(word: Word) -> Text {
   else           => "{story(word).relic}s"
 }
 
-// `news` follows a relic's name on the night, and `state` describes it afterward. `call` is what a
-// caller did to a statue, in other words, since a story usually has both that and the news.
-pub data Wording { news: Text, state: Text, call: Text }
+// `news` follows a relic's name on the night, and `news_of_several` follows "two clouds" or the
+// like. `state` describes the relic afterward. `call` is what a caller did to a statue, in other
+// words, since a story usually has both that and the news.
+pub data Wording { news: Text, news_of_several: Text, state: Text, call: Text }
 
-fn worded(news: Str, state: Str, call: Str) -> Wording { Wording { news, state, call } }
-
-pub table wording(mark: Mark) -> Wording {
-  :sheltered   => worded("has been issued an umbrella", "under an umbrella", "left its umbrella behind")
-  :haloed      => worded("has caught the light, and wears a halo", "haloed", "awarded it a halo")
-  :weedy       => worded("is hung with kelp", "hung with kelp", "left kelp all over it")
-  :askew       => worded("has been knocked askew", "askew", "left it somewhat askew")
-  :frozen      => worded("has frozen over", "frozen", "left it frozen stiff")
-  :melted      => worded("has begun to run", "half melted", "stayed until it had half melted")
-  :gilded      => worded("is now solid gold", "gilded", "had it gilded")
-  :flowering   => worded("has come into flower", "in flower", "brought it flowers, which have taken root")
-  :overgrown   => worded("is covered in ivy", "overgrown", "trained ivy up it")
-  :swollen     => worded("has ripened to an awkward size", "swollen", "left it badly swollen")
-  :upended     => worded("was picked up and put back upside down", "upside down", "stood it on its head")
-  :nibbled     => worded("has been partly eaten", "nibbled", "stayed for a nibble")
-  :hatted      => worded("is wearing a hat", "in a hat", "fitted it with a hat")
-  :dancing     => worded("has started to dance", "dancing", "left it dancing")
-  :sooty       => worded("is blotched with soot", "sooty", "tracked soot all over it")
-  :steeped     => worded("has been served in a cup", "in a teacup", "sat it in a teacup")
-  :nested      => worded("has been taken for an egg, and given a nest", "in a nest", "built a nest around it")
-  :clawed      => worded("has been used as a scratching post", "clawed", "left claw marks")
-  :electrified => worded("is live, and should not be touched", "electrified", "had it wired for electricity")
-  :hoisted     => worded("has been lifted, and left hanging from balloons", "on balloons", "sent it up on balloons")
-  :tenanted    => worded("has acquired a front door and lodgers", "let to lodgers", "let it to lodgers")
-  :parceled    => worded("has been tied up for posting", "parceled", "made a parcel of it")
-  :knitted     => worded("has been given a striped sweater", "in a sweater", "knitted it a sweater")
-  :ringed      => worded("has picked up a ring", "ringed", "presented it with a ring")
-  :asleep      => worded("has dropped off", "asleep", "stayed until it fell asleep")
-  :shrunken    => worded("is down to half its size", "shrunken", "left it rather shrunken")
-  :doubled     => worded("has been joined by another just like it", "doubled", "left it with a double")
-  :faded       => worded("can now be seen through", "faded", "left it badly faded")
-  :netted      => worded("is tangled in the mesh", "netted", "threw a net over it")
+fn worded(news: Str, news_of_several: Str, state: Str, call: Str) -> Wording {
+  Wording { news, news_of_several, state, call }
 }
 
-// A mark's news when it follows several relics' name.
-pub table news_of_several(mark: Mark) -> Text {
-  :sheltered => "have been issued umbrellas"
-  :askew     => "have been knocked askew"
-  :frozen    => "have frozen over"
-  :melted    => "have begun to run"
-  :gilded    => "are now solid gold"
-  :flowering => "have come into flower"
-  :hatted    => "are wearing hats"
-  :dancing   => "have started to dance"
-  :knitted   => "have been given striped sweaters"
-  :asleep    => "have dropped off"
-  :faded     => "can now be seen through"
-  else       => panic("only a widespread word gives its own mark to several relics")
+pub table wording(mark: Mark) -> Wording {
+  :sheltered   => worded("has been issued an umbrella", "have been issued umbrellas", "under an umbrella", "left its umbrella behind")
+  :haloed      => worded("has caught the light, and wears a halo", "have caught the light, and wear halos", "haloed", "awarded it a halo")
+  :weedy       => worded("is hung with kelp", "are hung with kelp", "hung with kelp", "left kelp all over it")
+  :askew       => worded("has been knocked askew", "have been knocked askew", "askew", "left it somewhat askew")
+  :frozen      => worded("has frozen over", "have frozen over", "frozen", "left it frozen stiff")
+  :melted      => worded("has begun to run", "have begun to run", "half melted", "stayed until it had half melted")
+  :gilded      => worded("is now solid gold", "are now solid gold", "gilded", "had it gilded")
+  :flowering   => worded("has come into flower", "have come into flower", "in flower", "brought it flowers, which have taken root")
+  :overgrown   => worded("is covered in ivy", "are covered in ivy", "overgrown", "trained ivy up it")
+  :swollen     => worded("has ripened to an awkward size", "have ripened to an awkward size", "swollen", "left it badly swollen")
+  :upended     => worded("was picked up and put back upside down", "were picked up and put back upside down", "upside down", "stood it on its head")
+  :nibbled     => worded("has been partly eaten", "have been partly eaten", "nibbled", "stayed for a nibble")
+  :hatted      => worded("is wearing a hat", "are wearing hats", "in a hat", "fitted it with a hat")
+  :dancing     => worded("has started to dance", "have started to dance", "dancing", "left it dancing")
+  :sooty       => worded("is blotched with soot", "are blotched with soot", "sooty", "tracked soot all over it")
+  :steeped     => worded("has been served in a cup", "have been served in cups", "in a teacup", "sat it in a teacup")
+  :nested      => worded("has been taken for an egg, and given a nest", "have been taken for eggs, and given nests", "in a nest", "built a nest around it")
+  :clawed      => worded("has been used as a scratching post", "have been used as scratching posts", "clawed", "left claw marks")
+  :electrified => worded("is live, and should not be touched", "are live, and should not be touched", "electrified", "had it wired for electricity")
+  :hoisted     => worded("has been lifted, and left hanging from balloons", "have been lifted, and left hanging from balloons", "on balloons", "sent it up on balloons")
+  :tenanted    => worded("has acquired a front door and lodgers", "have acquired front doors and lodgers", "let to lodgers", "let it to lodgers")
+  :parceled    => worded("has been tied up for posting", "have been tied up for posting", "parceled", "made a parcel of it")
+  :knitted     => worded("has been given a striped sweater", "have been given striped sweaters", "in a sweater", "knitted it a sweater")
+  :ringed      => worded("has picked up a ring", "have picked up rings", "ringed", "presented it with a ring")
+  :asleep      => worded("has dropped off", "have dropped off", "asleep", "stayed until it fell asleep")
+  :shrunken    => worded("is down to half its size", "are down to half their size", "shrunken", "left it rather shrunken")
+  :doubled     => worded("has been joined by another just like it", "have been joined by others just like them", "doubled", "left it with a double")
+  :faded       => worded("can now be seen through", "can now be seen through", "faded", "left it badly faded")
+  :netted      => worded("is tangled in the mesh", "are tangled in the mesh", "netted", "threw a net over it")
 }
