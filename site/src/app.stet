@@ -22,7 +22,7 @@ claim never uses Chronicle.keep except [newsroom.toggle_letter]
 claim never uses Chronicle.let_go except [newsroom.toggle_letter, newsroom.let_all_go]
 claim never uses Chronicle.ask_for except [newsroom.ask_for]
 
-// A city starts afresh only if it has no history on file, and one is taken from the file only on
+// A city starts afresh only if it has no saved history, and a saved one is taken up only on
 // arriving in its city, or to follow another tab.
 claim never uses Chronicle.new except [Library.city]
 
@@ -32,7 +32,7 @@ claim never uses Library.city except [
   newsroom.follow_other_tab,
 ]
 
-// Everything that's saved goes through one function, which files the city that's open.
+// Everything that's saved goes through one function, which shelves the city that's open.
 claim never uses Storage.set except [newsroom.save]
 
 type Shortcut = earlier | later | pause | hurry | next_night | files

@@ -1,4 +1,5 @@
-// The paper's files on the words, and the statues that open them.
+// The paper's files on the words, and the statues that open them. "The morgue" is what a newspaper
+// calls the room where it keeps its clippings, filed by subject.
 import browser
 import icons { Icon }
 import widgets/dialog

@@ -305,7 +305,7 @@ test "at dusk, RAIN's file doesn't tell whether tonight is RAIN" {
     == "On this sign the letters of RAIN may bring a longer word, so look again once tonight’s is spelled."
 }
 
-test "a tab that has slept asks from the night that's on file, or finds that it can't" {
+test "a tab that has slept asks from the night that's saved, or finds that it can't" {
   set_time_limit(120s)
   tonight = each(Word.tea, :rain)
   theirs = spelling_out(rested_rain + [tonight], seed: 3)

@@ -67,7 +67,7 @@ pub live press_time = if @now.is_spelled() {
 pub live front_page = Edition(@annals, @press_time)
 pub live promenade = @annals.promenade(@press_time)
 
-// The file that's open.
+// The word's file that's open.
 pub live file = if @looked_up is some(word) { file_on(word, @annals, @press_time) } else { none }
 
 fn opening_city() -> Chronicle { @saved.value.city(@seed) }
@@ -113,7 +113,7 @@ pub fn leaf(nights: Int) { open_issue(max(@now.night + nights, 0)) }
 pub fn toggle_letter(place: Int) {
   // A tap means what it looked like to the reader, whatever another tab has done since.
   looked_kept = @chronicle.tomorrow.kept.has(place)
-  check_the_file()
+  read_storage_again()
   before = copy @chronicle.tomorrow.kept
   if looked_kept { @chronicle.let_go(place) } else { _ = @chronicle.keep(place) }
   @dropped = before.filter(other => other != place and not @chronicle.tomorrow.kept.has(other))
@@ -121,7 +121,7 @@ pub fn toggle_letter(place: Int) {
 }
 
 pub fn let_all_go() {
-  check_the_file()
+  read_storage_again()
   for place in copy @chronicle.tomorrow.kept { @chronicle.let_go(place) }
   @dropped = []
   save()
@@ -132,7 +132,7 @@ pub fn obstacle(word: Word) -> Obstacle? { obstacle_to(word, @chronicle, @press_
 
 // Returns false if there's an obstacle, which a tab that has slept may only now find.
 pub fn ask_for(word: Word) -> Bool {
-  check_the_file()
+  read_storage_again()
   if obstacle(word) is not none or not @chronicle.ask_for(word) { return false }
   @dropped = []
   save()
@@ -167,7 +167,7 @@ fn speed() -> Int {
 fn begin_next_night() {
   if not @now.is_spelled() { panic("a night ends only after its word has been spelled") }
   ending = copy @chronicle.issues
-  check_the_file()
+  read_storage_again()
   if @chronicle.issues != ending { return }  // Another tab's night has begun instead.
   @chronicle.begin_next_night()
   start_night()
@@ -185,14 +185,14 @@ fn start_night() {
 }
 
 fn save() {
-  claim Library.file called
+  claim Library.shelve called
 
   latest = copy @chronicle
-  if not @saved.change(it => it.file(latest)) { follow_other_tab() }
+  if not @saved.change(it => it.shelve(latest)) { follow_other_tab() }
 }
 
 // A tab that has been frozen wasn't told what the others saved, so it looks before each change.
-fn check_the_file() {
+fn read_storage_again() {
   @saved.read_again()
   follow_other_tab()
 }
@@ -205,7 +205,7 @@ fn follow_other_tab() {
   if @chronicle.catch_up(@saved.value.city(@chronicle.seed)) { start_night() }
   if @chronicle.tomorrow != promised { @dropped = [] }
 
-  // Its word may not be on record in the other tab's history.
+  // The other tab's history may never have spelled the word that's being looked up.
   if @file is none { close_file() }
 }
 

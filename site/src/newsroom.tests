@@ -212,7 +212,7 @@ test "whatever two paused tabs do, only Next night adds an issue, and only to it
   }
 }
 
-test "whatever a tab has slept through, its next move carries on from what's on file" {
+test "whatever a tab has slept through, its next move carries on from what's saved" {
   set_time_limit(240s)
   var rng = random.new(each(1, 2)), city = after_nights(1, 2)
   places = tubes(city.sign).map(tube => tube.place)

@@ -51,8 +51,9 @@ pub fn Library.city(self, seed: u32) -> Chronicle {
   @cities.filter(city => city.seed == seed).max_by(city => city.issues.size) else Chronicle(seed)
 }
 
-// Returns false if another tab got to this night first, as when this one has been asleep.
-pub fn Library.file(edit self, chronicle: Chronicle) -> Bool {
+// Puts a city's history in the library. Returns false if another tab got to this night first, as
+// when this one has been asleep.
+pub fn Library.shelve(edit self, chronicle: Chronicle) -> Bool {
   claim if result { @cities.has(chronicle) } else { identical(self, old self) }
 
   // Saving one city never loses another, and its own issues give way only to a longer history.
@@ -62,7 +63,7 @@ pub fn Library.file(edit self, chronicle: Chronicle) -> Bool {
         and (city.issues == chronicle.issues or city.issues.size < chronicle.issues.size))
   }
 
-  // A history that carries on from what's on file is always accepted, and is then the only one.
+  // A history that carries on from what's shelved is always accepted, and is then the only one.
   claim result or any city in old @cities {
     city.seed == chronicle.seed and not chronicle.issues.starts_with(city.issues)
   }
@@ -80,7 +81,7 @@ pub fn Library.file(edit self, chronicle: Chronicle) -> Bool {
   true
 }
 
-// Two tabs can each print a word for the same night, and then the one that was filed first stands.
-fn may_replace(chronicle: Chronicle, filed: Chronicle) -> Bool {
-  chronicle.tonight() > filed.tonight() or chronicle.issues == filed.issues
+// Two tabs can each print a word for the same night, and then the first to be shelved stands.
+fn may_replace(chronicle: Chronicle, shelved: Chronicle) -> Bool {
+  chronicle.tonight() > shelved.tonight() or chronicle.issues == shelved.issues
 }

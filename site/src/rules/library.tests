@@ -2,9 +2,9 @@ import ./chronicle { after_nights, spelling_out }
 
 test "a tab that has fallen behind can't save over a longer history" {
   var library = Library {}
-  expect library.file(after_nights(1, 5)) and library.file(after_nights(2, 1))
-  expect not library.file(after_nights(1, 4))
-  expect library.file(after_nights(1, 6))
+  expect library.shelve(after_nights(1, 5)) and library.shelve(after_nights(2, 1))
+  expect not library.shelve(after_nights(1, 4))
+  expect library.shelve(after_nights(1, 6))
   expect library.cities == [after_nights(2, 1), after_nights(1, 6)]
 }
 
@@ -40,9 +40,9 @@ test "a short history that has been given another city's seed doesn't hide that 
   expect library.city(2) == after_nights(2, 10) and library.city(1) == Chronicle(1)
 }
 
-test "of two words for one night, the first that's filed stands, though its letters can be kept" {
+test "of two words for one night, the first one shelved stands, though its letters can be kept" {
   var first = spelling_out([:rain, :grow]), library = Library {}
-  expect library.file(first) and not library.file(spelling_out([:rain, :moon]))
-  expect first.keep(0) and library.file(first)
+  expect library.shelve(first) and not library.shelve(spelling_out([:rain, :moon]))
+  expect first.keep(0) and library.shelve(first)
   expect library.cities == [first]
 }

@@ -1,5 +1,13 @@
 // What the marvels leave behind, and what later nights do to it. The picture draws only what's
 // here.
+//
+// - A `Trace` is the record of what one night's marvel has left. Its relic is the thing that the
+//   reader sees, such as the moon. That has no type, since it's just the word's sprite and name.
+// - A `Mark`, in words.stet, is a kind of thing that can be done to a relic, such as `:hatted`.
+// - A `Touch` is one occasion of that: the mark, the night, and the word that made it. A trace
+//   lists its touches, and hands them down to its word's statue.
+// - A `Marking`, in picture/marks.stet, is how a touch looks in one frame: how much of the mark has
+//   been made, and how prominent it is.
 import ./chronicle { Issue }
 import ./encounters { encounter }
 import ./timetable { Instant, word_is_spelled }
