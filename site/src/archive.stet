@@ -7,6 +7,7 @@ import ./newsroom
 import ./picture/camera { Camera }
 import ./picture/scene { Scene }
 import ./rules/timetable { photographed }
+import ./tripod { keep_shooting }
 
 const issues_per_rack = 9
 
@@ -113,12 +114,7 @@ fn develop(canvas: HTMLCanvasElement, night: Int) {
   _ = await Window.next_frame()
   (seed, sign) = (newsroom.chronicle.seed, newsroom.chronicle.sign)
   scene = Scene(seed, sign, newsroom.annals, photographed(night), 0.0)
-  loop {
-    var camera = Camera(canvas)
-    camera.shoot(scene)
-    loop {
-      _ = await Window.next_frame()
-      if not camera.is_usable() { break }
-    }
-  }
+
+  // A cover's subject is its night, which never changes, and is quicker to compare than a scene.
+  await keep_shooting(() => Camera(canvas), () => night, (edit camera, _) => camera.shoot(scene))
 }

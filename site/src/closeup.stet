@@ -4,19 +4,12 @@ import ./news/edition { statue_caption }
 import ./newsroom
 import ./picture/portrait { Portrait, PortraitCamera }
 import ./rules/statues { Statue }
+import ./tripod { keep_shooting }
 
-// Keeps a canvas showing its subject, for as long as it's on the page.
 pub fn sit_for(canvas: HTMLCanvasElement, subject: fn() -> Portrait?) {
-  loop {
-    var camera = PortraitCamera(canvas)
-    var printed: Portrait? = none
-    while camera.is_usable() {
-      latest = subject()
-      if printed != latest and latest is some(sitter) { camera.shoot(sitter) }
-      printed = latest
-      _ = await Window.next_frame()
-    }
-  }
+  await keep_shooting(() => PortraitCamera(canvas), subject, (edit camera, latest) => {
+    if latest is some(sitter) { camera.shoot(sitter) }
+  })
 }
 
 pub view CloseUp(statue: Statue) {

@@ -66,12 +66,17 @@ pub fn pixels_across(canvas: HTMLCanvasElement) -> Int {
   width.round().to_int_clamped(100, most_pixels_across)
 }
 
-pub fn Camera.is_usable(self) -> Bool {
-  are_usable(@print, [@plate, @backdrop, @mirror, @retouching])
+// A camera has to be replaced once its canvas is resized, or the browser has wiped any of its
+// sheets, as it does when the graphics driver restarts.
+pub trait Perishable { is_usable(self) -> Bool }
+
+pub Camera is Perishable {
+  fn is_usable(self) -> Bool {
+    are_usable(@print, [@plate, @backdrop, @mirror, @retouching])
+  }
 }
 
-// A camera has to be replaced once its canvas is resized, or the browser has wiped any of its
-// sheets, as it does when the graphics driver restarts. That undoes what `framed` did to the pen.
+// Wiping undoes what `framed` did to a pen.
 pub fn are_usable(print: Pen, sheets: [Pen]) -> Bool {
   print.canvas.width == pixels_across(print.canvas)
     and print.line_cap == :round

@@ -4,7 +4,7 @@ import ../art/sprite { Finish, Tint }
 import ../rules/easing { blend }
 import ../rules/statues { Statue }
 import ../rules/words { Word }
-import ./camera { framed, pixels_across }
+import ./camera { Perishable, are_usable, framed, pixels_across }
 import ./halftone
 import ./marks { Marking, extent }
 import ./motion { frame_width }
@@ -76,7 +76,9 @@ pub fn PortraitCamera.sized(canvas: HTMLCanvasElement, width: Int) -> PortraitCa
   }
 }
 
-pub fn PortraitCamera.is_usable(self) -> Bool { camera.are_usable(@print, [@plate]) }
+pub PortraitCamera is Perishable {
+  fn is_usable(self) -> Bool { are_usable(@print, [@plate]) }
+}
 
 pub fn PortraitCamera.shoot(self, portrait: Portrait) {
   @plate.fill_style = gray(0.2).css()
