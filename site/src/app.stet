@@ -6,6 +6,7 @@ import ./classifieds { OtherCities, Vocabulary }
 import ./closeup { CloseUp }
 import ./darkroom { Darkroom }
 import ./letters { Forecast, LetterTray }
+import ./mishaps { Mishaps, NoMishaps }
 import ./morgue { OpenFile }
 import ./news/edition { dateline }
 import ./newsroom
@@ -13,7 +14,7 @@ import ./photograph { Photograph }
 import ./rules/chronicle { Chronicle }
 import ./rules/library { Library }
 
-with Darkroom = darkroom.Closed {}
+with Darkroom = darkroom.Closed {}, Mishaps = NoMishaps {}
 
 // These cover every handler and task. Only the clock and "Next night" add to a history, and only
 // the letters' own controls and a file's button choose what's kept.

@@ -1,11 +1,12 @@
 import test_tabs { BrowserTab, becomes_true, css, wait }
 import ./darkroom { Closed, Darkroom, print_for, shows_last_mark }
+import ./mishaps { Mishaps, NoMishaps }
 import ./reader {
   notice, open_at_dusk, open_paper, open_still, save_elsewhere, sign_reads, step_through, text_of,
 }
 import ./rules/chronicle { after_nights }
 
-with test_tabs, Darkroom = Closed {}
+with test_tabs, Darkroom = Closed {}, Mishaps = NoMishaps {}
 
 test "a back issue shows the city as it was, and tonight waits with its kept letter" {
   set_time_limit(120s)
@@ -129,7 +130,7 @@ test "the oak still has its nest when No. 150 is opened as a back issue" {
 test "each time that the browser wipes the canvases, they get their own photographs back" {
   set_time_limit(240s)
   city = after_nights(1, 8)
-  for _ in 0..2 { Darkroom.next_mishap.answer_next(:wiped_canvases) }
+  for _ in 0..2 { Mishaps.next.answer_next(:wiped_canvases) }
   tab = open_still([city])
   tab.click("Back issues")
   wait(3s)

@@ -2,6 +2,7 @@ import test_tabs { BrowserTab, css, wait }
 import ./darkroom {
   Closed, Darkroom, least_mark_pixels, print_portraits, shows_call, shows_portrait,
 }
+import ./mishaps { Mishaps, NoMishaps }
 import ./picture/portrait { close_up, close_up_in }
 import ./picture/promenade { plinth_x, plinth_y }
 import ./picture/scene { Scene, scene_after }
@@ -11,7 +12,7 @@ import ./rules/statues { Call, Promenade, statue_of }
 import ./rules/timetable { marks_begin }
 import ./rules/words { Mark, Word }
 
-with test_tabs, Darkroom = Closed {}
+with test_tabs, Darkroom = Closed {}, Mishaps = NoMishaps {}
 
 fn ringed_plinths(tab: BrowserTab) -> List<Int> {
   List
@@ -75,7 +76,7 @@ test "NOON has no close-up, if the only statue has a halo already" {
 
 test "the close-up comes back after the browser has wiped it" {
   set_time_limit(120s)
-  Darkroom.next_mishap.answer_next(:wiped_canvases)
+  Mishaps.next.answer_next(:wiped_canvases)
   tab = open_still([after_nights(1, 10)])
   wait(2s)
   expect shows_call(tab, 10)

@@ -1,6 +1,5 @@
 // Prints whole photographs for the tests, which can otherwise only read a canvas a pixel at a time.
-// They're made by the page's own camera, and never shown. It also stages the mishaps that a test
-// has no step for.
+// They're made by the page's own camera, and never shown.
 import browser
 import ./picture/camera { Camera }
 import ./picture/portrait { Portrait, PortraitCamera }
@@ -24,12 +23,7 @@ pub data Negative {
   seconds: F64 = 0.0,
 }
 
-// A browser wipes every canvas, and resets its pen, when the graphics driver restarts. And a device
-// that has none of the banner's narrow fonts falls back on one of its own.
-pub type Mishap = wiped_canvases | fallback_font(Text)
-
 pub port Darkroom {
-  next_mishap() -> Mishap?
   next_negative() -> Negative?
 
   // It comes with the width to print it at.
@@ -43,7 +37,6 @@ pub port Darkroom {
 pub data Closed {}
 
 pub Closed is Darkroom {
-  fn next_mishap(self) -> Mishap? { none }
   fn next_negative(self) -> Negative? { none }
   fn next_portrait(self) -> (Portrait, Int)? { none }
   fn hang_up(self, _pixels: [u8]) {}
@@ -75,17 +68,4 @@ task print_negatives {
 fn dry(canvas: HTMLCanvasElement) {
   print = canvas.get_context("2d") else panic("a canvas has a 2D context")
   Darkroom.hang_up(print.get_image_data(0, 0, canvas.width, canvas.height).data.list())
-}
-
-// They come a second apart, counting from when the page loads.
-task stage_mishaps {
-  while Darkroom.next_mishap() is some(mishap) {
-    await sleep(1s)
-    match mishap {
-      :wiped_canvases => for canvas in document.query_selector_all("canvas") {
-        canvas.width = canvas.width
-      }
-      :fallback_font(name) => document.element("body").style.set_property("--font-banner", name)
-    }
-  }
 }

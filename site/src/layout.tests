@@ -1,18 +1,18 @@
 import test_tabs { BrowserTab, css, wait }
-import ./darkroom { Closed, Darkroom }
+import ./mishaps { Mishaps, NoMishaps }
 import ./reader { open_paper, open_still, save_elsewhere, text_of }
 import ./rules/chronicle { after_nights, spelling_out }
 import ./rules/signs { Sign, raised_by }
 import ./rules/words { Word }
 
-with test_tabs, Darkroom = Closed {}
+with test_tabs, Mishaps = NoMishaps {}
 
 fn headline_fits(tab: BrowserTab) -> Bool {
   tab.bounding_box(css(".headline span")).height <= tab.bounding_box(css(".headline")).height
 }
 
 test "a long headline isn't cut off on a device that has no narrow font" {
-  Darkroom.next_mishap.answer_next(:fallback_font("Arial"))
+  Mishaps.next.answer_next(:fallback_font("Arial"))
   tab = open_still([spelling_out([:gold])])
   wait(2s)
   expect text_of(tab, ".headline").starts_with("City Turns to Gold") and headline_fits(tab)
@@ -27,7 +27,7 @@ test "each word's two headlines fit the banner, in three fonts, on a desktop and
   for seed in [u32(1), 2, 3] {
     words = raised_by(seed).words().filter(word => not done.has(word))
     done.extend(words)
-    Darkroom.next_mishap.answer_next(:fallback_font(font))
+    Mishaps.next.answer_next(:fallback_font(font))
     tab = open_still([spelling_out(words + words, seed: seed)])
     wait(2s)
     for (width, arrow) in [(1280, "left"), (320, "right")] {
@@ -46,7 +46,7 @@ test "each word's two headlines fit the banner, in three fonts, on a desktop and
 
 test "a week of dusks' headlines fit the banner" {
   set_time_limit(120s)
-  Darkroom.next_mishap.answer_next(:fallback_font("Arial"))
+  Mishaps.next.answer_next(:fallback_font("Arial"))
   tab = open_paper()
   wait(2s)
   for nights in 1..=7 {

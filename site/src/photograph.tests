@@ -1,5 +1,5 @@
 import test_tabs { BrowserTab, css, wait }
-import ./darkroom { Closed, Darkroom }
+import ./mishaps { Mishaps, NoMishaps }
 import ./picture/tubes { Glimpse, first_row_y, flashes_a_second, tubes }
 import ./reader {
   is_penciled, lightness, notice, open_at_dusk, open_paper, save_elsewhere, sign_reads,
@@ -8,7 +8,7 @@ import ./reader {
 import ./rules/chronicle { after_nights }
 import ./rules/signs { Sign, raised_by }
 
-with test_tabs, Darkroom = Closed {}
+with test_tabs, Mishaps = NoMishaps {}
 
 // Counts the dark pixels in one tile of the halftone screen, which is six pixels square here.
 fn inked(tab: BrowserTab, x: Int, y: Int) -> Int {
@@ -91,7 +91,7 @@ test "the camera is still working after it has drawn every word" {
 
 test "the sign can still be read after the browser has wiped the canvas" {
   set_time_limit(120s)
-  Darkroom.next_mishap.answer_next(:wiped_canvases)
+  Mishaps.next.answer_next(:wiped_canvases)
   tab = open_paper()
   wait(5s)
   expect sign_reads(tab) == "RAIN"
