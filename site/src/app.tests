@@ -1,11 +1,31 @@
 import test_tabs { BrowserTab, css, open_tab, wait }
 import ./reader {
-  lightness, open_at_dusk, open_paper, open_still, save_elsewhere, sign_reads, step_through,
+  lightness, notice, open_at_dusk, open_paper, open_still, save_elsewhere, sign_reads, step_through,
   text_of,
 }
 import ./rules/chronicle { after_nights }
 
 with test_tabs
+
+test "the README's example: keeping G and W after RAIN brings GROW, which swells the cloud" {
+  set_time_limit(120s)
+  tab = open_paper()
+  wait(5s)
+  expect sign_reads(tab) == "RAIN"
+  expect text_of(tab, ".headline") == "Rain Follows Sign; Coincidence, Says Mayor"
+  tab.click("Pause")
+
+  for letter in ["G of GRAND", "W of WINTER"] {
+    tab.click(css(".sign-buttons [aria-label='{letter}']"))
+  }
+
+  expect notice(tab) == "Keeping G and W, so tomorrow will be GROW."
+
+  tab.click("Next night")
+  expect text_of(tab, ".headline") == "City Reports Healthy Growth"
+  expect text_of(tab, ".listings b") == "The watering can | The cloud"
+  expect text_of(tab, ".story").ends_with("The cloud has ripened to an awkward size.")
+}
 
 test "the sign dies down to RAIN, and the next night to MOON" {
   set_time_limit(120s)
