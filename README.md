@@ -41,30 +41,34 @@ The proofs are about the history and what's worked out from it, and don't cover 
 These things are proved:
 
 - Every word is spelled by the sign's own letters, in order, and they alone burn from then until
-  morning. Within a night, no tube goes dark more than three times in a second, at any pace.
+  morning. From dusk until morning, no tube goes dark more than three times in a second, at any
+  pace.
 - No relic, mark, story or call depends on a word that's still to come. So later nights change
   neither a back issue's stories, nor what the camera is told of its city, nor its lines in a file.
-- Each of the last six nights has left one relic, and each but the newest has been marked by the
-  night after it. A word that was spelled before those has one statue.
+- Each of the last six nights has left one relic once its word is spelled, and each but the newest
+  has been marked by the night after it. A word that was spelled before those has one statue. The
+  camera is told that just the relics that tonight marks are prominent.
 - A statue has at most three marks, all different, and each has a line in its word's file. A file
   lists just the nights that spelled its word or marked its relic or statue. There's a call just
-  when some statue can take one, and it goes to such a statue.
-- A kept letter is part of tomorrow's word, and is refused only if no word has it. A word that a
-  file offers is granted and comes next. Tomorrow's word is among those that the notice is given to
-  name. The choice of a word respects its rest, given the right history.
+  when some statue lacks the word's mark and has no relic standing, and it goes to such a statue.
+- A kept letter is part of tomorrow's word, and is refused only if no word has it. Others are let go
+  oldest first, and only as needed. A word that a file offers is granted, and becomes tomorrow's.
+  Tomorrow's word is among those that the notice is given to name, and is the next to be printed.
+  The choice of a word respects its rest, given the right history.
 - A new night adds one issue, and nothing changes a printed one except taking up another tab's
-  history, which is never shorter. Saving one city keeps the others, and reads back the same.
+  history, which is never shorter. Saving one city keeps the others, and reads back the same. Once
+  damaged text has been split into cities, each that's sound is kept.
 
 The compiler also checks which functions may begin a night, keep a letter or save. The page checks,
 each time that it ends a night, that the word has been spelled.
 
-Everything else is only tested. That includes whether the page hands those rules the right history
-and hour, the flashes between one night and the next, which mark a word makes, all of the wording
-and whether it's true of the photograph, the buttons, keys and layout, and how tabs share a city.
-That a statue keeps its newest marks, and that a call goes to the one that's due, are tested against
-a slow model. Whatever is said below about pixels is tested on chosen histories, mostly in the first
-city. What the drawings look like, and whether a reader can tell one from another, is only checked
-by eye. That a long notice brings no scroll bar to move the letters is only checked by hand.
+The rest is only tested. That includes whether the page hands those rules the right history and
+hour, the flashes between one night and the next, which mark a word makes, all of the wording and
+whether it's true of the photograph, the buttons, keys and layout, and how tabs share a city. That a
+statue keeps its newest marks, and that a call goes to the one that's due, are tested against a slow
+model. Whatever is said below about pixels is tested on chosen histories, mostly in the first city.
+What the drawings look like, and whether a reader can tell one from another, is only checked by eye.
+That a long notice brings no scroll bar to move the letters is only checked by hand.
 
 ## The rules
 
@@ -116,7 +120,8 @@ gold for that night, as it does in a statue's close-up.
 - Limit: in a crowd, a hat can be lost behind an older relic or against another hat, and can be
   wholly hidden. One is in seed 5, after TREES, HATS, GOLD, GROW, GOLD, OWL, HATS, TREES, WOOL,
   WOOL, RAIN and HATS. A survey of cities that were left alone found 2 such hats in 21,851 marks.
-- Limit: a rare crowd may hide some other mark, though a survey of 66,608 found none.
+- Limit: a rare crowd may hide some other mark, though a survey of 66,608 marks in steered cities
+  found none.
 - Limit: a neighbor can stand in front of part of tonight's relic. On later nights a mark may be
   covered again, and one such as a halo can run off the edge.
 
